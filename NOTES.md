@@ -1,0 +1,20 @@
+# Notes
+
+## Open questions about the spec
+- **Does "the present" include the latest commit while there are uncommitted writes?** Here it does.
+  A prune keeps both the latest commit and what has been written since, so a report can pin the
+  latest version at any moment. Read more narrowly, a prune in the middle of a batch of writes would
+  destroy the latest version. The two readings agree when nothing is uncommitted.
+- **Can an unpinned version be read after a prune, if its entries happened to survive?** Here it
+  can't. Whether a version is readable depends only on the pins, and never on the data.
+
+## Rules that must always hold
+1. A version reads as the array stood when I committed it, including its length.
+2. A version that I've pinned reads the same for as long as it's pinned, whatever is written or
+   pruned.
+3. A version that was pruned, or never committed, is refused. I never get a wrong answer from it.
+4. Pruning removes exactly the entries that neither a pinned version nor the present can see.
+5. A diff lists exactly the positions that read differently, so a cell that was changed and changed
+   back isn't listed.
+6. A cell stores only the versions at which it changed.
+7. A write changes only the cell that I wrote to, and a call that's refused changes nothing.

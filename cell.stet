@@ -1,0 +1,48 @@
+// The history of one position in the array.
+
+// Versions are numbered from 0, in the order that they were committed.
+pub type Version = Int where it >= 0
+
+// A value that a cell held, from version `since` up to but not including version `until`. If
+// `until` is none, the cell still holds it.
+//
+// An entry records its own end, and doesn't just last until the next one. So a pop needs no marker
+// entry, and removing an entry doesn't make the one before it seem to have lasted longer.
+pub data Entry<T: Owned> { value: T, since: Version, until: Version? }
+
+fn Entry.has_ended_by(self, version: Version) -> Bool { @until is some(end) and end <= version }
+
+// The entries are oldest first, and don't overlap.
+pub type Cell<T: Owned + Equal> { entries: List<Entry<T>> }
+
+pub fn Cell.new() -> Cell<T> { Cell { entries: [] } }
+
+// Returns what the cell held at a version, or none if it was past the end of the array.
+pub fn Cell.get(self, version: Version) -> read T? { @entries[try @find(version)].value }
+
+// Returns the index of the entry that a version sees.
+fn Cell.find(self, version: Version) -> Size? {
+  started = @entries.partition_point(entry => entry.since <= version)
+  if started == 0 or @entries[started - 1].has_ended_by(version) { none } else { started - 1 }
+}
+
+// Makes the cell hold a value, or nothing, from version `draft` on. That's the version that will be
+// committed next, so no entry is newer.
+pub fn Cell.write(edit self, draft: Version, take value: T?) {
+  // Starting again from the last commit means that writes which cancel out leave no entry.
+  @revert(draft)
+  if edit @entries.last() is some(last) and last.until is none {
+    if value is some(written) and written == last.value { return }
+    last.until = draft
+  }
+
+  if take value is some(written) {
+    @entries.push(Entry { value: written, since: draft, until: none })
+  }
+}
+
+// Undoes whatever has been written in version `draft`.
+fn Cell.revert(edit self, draft: Version) {
+  if @entries.last() is some(last) and last.since == draft { _ = @entries.pop() }
+  if edit @entries.last() is some(last) and last.until == draft { last.until = none }
+}

@@ -1,0 +1,63 @@
+fn committed(values: [Text]) -> VersionedArray<Text> {
+  var array = VersionedArray<Text>.new()
+  for value in values { array.push(value) }
+  _ = array.commit()
+  array
+}
+
+test "a new array is empty, and is version 0" {
+  array = VersionedArray<Text>.new()
+  expect array.size == 0 and array.latest == 0 and array.at(0).size == 0
+}
+
+test "each version keeps its values and its length" {
+  var array = committed(["a", "b"])
+  array.set(0, "c")
+  expect array.pop() == "b"
+  expect array.commit() == 2
+  array.push("d")
+  array.push("e")
+
+  expect array.at(1).to_list() == ["a", "b"]
+  expect array.at(2).to_list() == ["c"]
+  expect array.at(2).get(1) is none
+  expect array.to_list() == ["c", "d", "e"]
+}
+
+test "a commit with no changes is still a new version" {
+  var array = committed(["a"])
+  expect array.commit() == 2
+  expect array.at(2).to_list() == ["a"]
+}
+
+test "a position that's out of range can't be read or set" {
+  var array = committed(["a", "b"])
+  _ = array.pop()
+  position = each(Int.min_value(), -1, 1, 2, Int.max_value())
+  expect array.get(position) is none
+  expect array.set(position, "c") fails OutOfRange { size: 1, .. }
+  expect array.to_list() == ["a"]
+}
+
+test "popping an empty array returns none" {
+  var array = committed([])
+  expect array.pop() is none and array.size == 0
+}
+
+test "a version that hasn't been committed can't be read" {
+  var array = committed(["a"])
+  array.set(0, "b")
+  expect array.at(each(Int.min_value(), -1, 2, Int.max_value())) fails :not_committed(_)
+}
+
+test "a value that's itself none is still a value" {
+  var array = VersionedArray<Int?>.new()
+  array.push(none)
+  version = array.commit()
+  array.set(0, 7)
+  expect array.at(version).to_list() == [none]
+  expect array.pop() == some(some(7))
+}
+
+expect "{OutOfRange { position: 3, size: 2 }}" == "position 3 is outside an array of size 2"
+expect "{VersionError.not_committed(9)}" == "version 9 hasn't been committed"

@@ -20,6 +20,16 @@ pub fn Cell.new() -> Cell<T> { Cell { entries: [] } }
 // Returns what the cell held at a version, or none if it was past the end of the array.
 pub fn Cell.get(self, version: Version) -> read T? { @entries[try @find(version)].value }
 
+// Whether two versions read differently.
+pub fn Cell.differs(self, first: Version, second: Version) -> Bool {
+  match (@find(first), @find(second)) {
+    // An entry isn't compared with itself, which could be slow, and would be unequal for a NaN.
+    (some(i), some(j)) => i != j and @entries[i].value != @entries[j].value
+    (none, none) => false
+    else => true
+  }
+}
+
 // Returns the index of the entry that a version sees.
 fn Cell.find(self, version: Version) -> Size? {
   started = @entries.partition_point(entry => entry.since <= version)

@@ -98,6 +98,19 @@ pub fn VersionedArray.at(self, version: Int) -> Snapshot<T> fails VersionError {
   Snapshot { cells: @cells, version, size: @commits[version].size }
 }
 
+// Returns the positions that read differently in two versions, in increasing order. That includes
+// those that only one of them has. The versions may be given in either order.
+pub fn VersionedArray.diff(self, first: Int, second: Int) -> List<Int> fails VersionError {
+  a = @at(first)
+  b = @at(second)
+  var positions = List<Int>()
+  for position in 0..max(a.size, b.size) {
+    if @cells[position].differs(a.version, b.version) { positions.push(position) }
+  }
+
+  positions
+}
+
 // Returns the value at a position, or none if that was out of range in this version.
 pub fn Snapshot.get(self, position: Int) -> read T? { (try @cells.get(position)).get(@version) }
 

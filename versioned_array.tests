@@ -59,5 +59,39 @@ test "a value that's itself none is still a value" {
   expect array.pop() == some(some(7))
 }
 
+test "a cell that's changed and changed back isn't listed as different" {
+  var array = committed(["a", "b", "c"])
+  array.set(0, "x")
+  array.set(1, "y")
+  _ = array.pop()
+  _ = array.commit()
+  array.set(0, "a")
+  array.push("c")
+  _ = array.commit()
+
+  expect array.diff(1, 2) == [0, 1, 2]
+  expect array.diff(1, 3) == [1] and array.diff(3, 1) == [1]
+}
+
+test "a diff lists the positions that only one version has" {
+  array = committed(["a", "b"])
+  expect array.diff(0, 1) == [0, 1] and array.diff(1, 0) == [0, 1]
+  expect array.diff(1, 1).is_empty()
+}
+
+test "a diff needs both versions to be committed" {
+  array = committed(["a"])
+  expect array.diff(1, 2) fails :not_committed(2)
+  expect array.diff(2, 1) fails :not_committed(2)
+}
+
+test "a NaN that was left alone isn't listed as different" {
+  var array = VersionedArray<F64>.new()
+  array.push(0.0 / 0.0)
+  first = array.commit()
+  second = array.commit()
+  expect array.diff(first, second).is_empty()
+}
+
 expect "{OutOfRange { position: 3, size: 2 }}" == "position 3 is outside an array of size 2"
 expect "{VersionError.not_committed(9)}" == "version 9 hasn't been committed"

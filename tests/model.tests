@@ -46,12 +46,23 @@ fn expect_same_reads(array: VersionedArray<Color>, model: Model) {
   }
 }
 
+fn expect_same_diffs(array: VersionedArray<Color>, model: Model) {
+  for first, a in model.versions {
+    for second, b in model.versions {
+      positions = List.filled_by(max(a.size, b.size), position => position)
+      expect array.diff(first, second) == positions.filter(at => a.get(at) != b.get(at))
+    }
+  }
+}
+
 fn expect_agreement(steps: [Step]) {
   var array = VersionedArray<Color>.new(), model = Model {}
   for step in steps {
     take_step(edit array, edit model, step)
     expect_same_reads(array, model)
   }
+
+  expect_same_diffs(array, model)
 }
 
 test "it agrees with the model" (steps: List<Step>) { expect_agreement(steps) }

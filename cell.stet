@@ -36,6 +36,13 @@ fn Cell.find(self, version: Version) -> Size? {
   if started == 0 or @entries[started - 1].has_ended_by(version) { none } else { started - 1 }
 }
 
+// Returns the entries as they stood before anything was written in version `draft`.
+pub fn Cell.history<T: Owned + Equal + Copy>(self, draft: Version) -> List<Entry<T>> {
+  var committed = copy self
+  committed.revert(draft)
+  committed.entries
+}
+
 // Makes the cell hold a value, or nothing, from version `draft` on. That's the version that will be
 // committed next, so no entry is newer.
 pub fn Cell.write(edit self, draft: Version, take value: T?) {

@@ -9,6 +9,9 @@ import ./cell { Cell }
 
 pub type Version = cell.Version
 
+// One item of a cell's history: a `value`, held `since` one version and `until` another, or none.
+pub type Entry<T: Owned> = cell.Entry<T>
+
 pub type VersionedArray<T: Owned + Equal + Copy> {
   // There's a cell for each position that any version has, so there may be more than `size`.
   cells: List<Cell<T>>,
@@ -109,6 +112,12 @@ pub fn VersionedArray.diff(self, first: Int, second: Int) -> List<Int> fails Ver
   }
 
   positions
+}
+
+// Returns the committed values of one position, oldest first. If an entry ends and none starts at
+// that version, the position was popped.
+pub fn VersionedArray.history(self, position: Int) -> List<Entry<T>> {
+  if @cells.get(position) is some(found) { found.history(@draft()) } else { [] }
 }
 
 // Returns the value at a position, or none if that was out of range in this version.

@@ -93,5 +93,30 @@ test "a NaN that was left alone isn't listed as different" {
   expect array.diff(first, second).is_empty()
 }
 
+test "a history shows each change, and has a gap where the cell was popped" {
+  var array = committed(["a"])
+  _ = array.commit()
+  array.set(0, "b")
+  _ = array.commit()
+  _ = array.pop()
+  _ = array.commit()
+  array.push("b")
+  _ = array.commit()
+
+  expect array.history(0) == [
+    Entry { value: "a", since: 1, until: 3 },
+    Entry { value: "b", since: 3, until: 4 },
+    Entry { value: "b", since: 5, until: none },
+  ]
+}
+
+test "a history leaves out what hasn't been committed" {
+  var array = committed(["a"])
+  array.set(0, "b")
+  array.push("c")
+  expect array.history(0) == [Entry { value: "a", since: 1, until: none }]
+  expect array.history(each(-1, 1, 2)).is_empty()
+}
+
 expect "{OutOfRange { position: 3, size: 2 }}" == "position 3 is outside an array of size 2"
 expect "{VersionError.not_committed(9)}" == "version 9 hasn't been committed"

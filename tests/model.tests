@@ -1,7 +1,7 @@
 // Compares the package, through its public calls, with a model that keeps a full copy of every
 // version.
 import random
-import versioned_array { OutOfRange, VersionedArray }
+import versioned_array { Entry, OutOfRange, VersionedArray }
 
 // With so few values, cells are often changed back.
 type Color = red | green | blue
@@ -12,6 +12,21 @@ type Position = Int where -1 <= it <= 4
 type Step = set(Position, Color) | push(Color) | pop | commit
 
 type Model { present: List<Color> = [], versions: List<List<Color>> = [[]] }
+
+// Makes an entry for each run of versions in which a position has the same color.
+fn Model.history(self, position: Int) -> List<Entry<Color>> {
+  var entries = List<Entry<Color>>(), since = 0
+  for run in @versions.chunks_by(colors => colors.get(position)) {
+    end = since + run.size
+    if run[0].get(position) is some(value) {
+      entries.push(Entry { value, since, until: if end < @versions.size { end } else { none } })
+    }
+
+    since = end
+  }
+
+  entries
+}
 
 fn take_step(edit array: VersionedArray<Color>, edit model: Model, step: Step) {
   match step {
@@ -46,6 +61,11 @@ fn expect_same_reads(array: VersionedArray<Color>, model: Model) {
   }
 }
 
+fn expect_same_histories(array: VersionedArray<Color>, model: Model) {
+  longest = model.versions.map(colors => colors.size).max() else panic("there's a version 0")
+  for position in -1..=longest { expect array.history(position) == model.history(position) }
+}
+
 fn expect_same_diffs(array: VersionedArray<Color>, model: Model) {
   for first, a in model.versions {
     for second, b in model.versions {
@@ -60,6 +80,7 @@ fn expect_agreement(steps: [Step]) {
   for step in steps {
     take_step(edit array, edit model, step)
     expect_same_reads(array, model)
+    expect_same_histories(array, model)
   }
 
   expect_same_diffs(array, model)

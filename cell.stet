@@ -10,12 +10,20 @@ pub type Version = Int where it >= 0
 // entry, and removing an entry doesn't make the one before it seem to have lasted longer.
 pub data Entry<T: Owned> { value: T, since: Version, until: Version? }
 
-fn Entry.has_ended_by(self, version: Version) -> Bool { @until is some(end) and end <= version }
+fn Entry.has_ended_by(self, version: Int) -> Bool { @until is some(end) and end <= version }
+
+// The versions have to be sorted.
+fn Entry.is_seen_by_any(self, versions: [Int]) -> Bool {
+  first = versions.partition_point(version => version < @since)
+  first < versions.size and not @has_ended_by(versions[first])
+}
 
 // The entries are oldest first, and don't overlap.
 pub type Cell<T: Owned + Equal> { entries: List<Entry<T>> }
 
 pub fn Cell.new() -> Cell<T> { Cell { entries: [] } }
+
+pub fn Cell.is_empty(self) -> Bool { @entries.is_empty() }
 
 // Returns what the cell held at a version, or none if it was past the end of the array.
 pub fn Cell.get(self, version: Version) -> read T? { @entries[try @find(version)].value }
@@ -62,4 +70,13 @@ pub fn Cell.write(edit self, draft: Version, take value: T?) {
 fn Cell.revert(edit self, draft: Version) {
   if @entries.last() is some(last) and last.since == draft { _ = @entries.pop() }
   if edit @entries.last() is some(last) and last.until == draft { last.until = none }
+}
+
+// Removes the entries that none of these versions sees, and returns how many there were. The
+// versions have to be sorted.
+pub fn Cell.prune(edit self, versions: [Int]) -> Size {
+  size_before = @entries.size
+  @entries.retain(entry => entry.is_seen_by_any(versions))
+  if @entries.size < size_before { @entries.shrink_to_fit() }
+  size_before - @entries.size
 }

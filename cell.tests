@@ -25,3 +25,11 @@ test "a value that comes back in a later version gets a new entry" {
   expect written([(1, "a"), (2, none), (3, "a")]).entries
     == [Entry { value: "a", since: 1, until: 2 }, Entry { value: "a", since: 3, until: none }]
 }
+
+test "an entry is kept by its first and last versions, and not by those beside them" {
+  version = each(1..=5)
+  var cell = written([(2, "a"), (5, none)])
+  is_seen = 2 <= version <= 4
+  expect cell.prune([version]) == Int(not is_seen)
+  expect cell.is_empty() == not is_seen
+}

@@ -16,14 +16,14 @@ pub type VersionedArray<T: Owned + Equal + Copy> {
   // There's a cell for each position that any version has, so there may be more than `size`.
   cells: List<Cell<T>>,
   // The versions that can be read.
-  commits: Map<Version, Commit>,
+  commits: Map<Int, Commit>,
   // The present length, which counts pushes and pops that haven't been committed.
   pub readonly size: Size,
   // The version that was committed last.
   pub readonly latest: Version,
 }
 
-type Commit { size: Size }
+type Commit { size: Size, pins: Size = 0 }
 
 // A view of one version. It borrows the array, so to write between two reads, call `at` again.
 pub type Snapshot<T: Owned + Equal + Copy> {
@@ -38,19 +38,26 @@ OutOfRange is Shown {
   fn text(self) -> Text { "position {@position} is outside an array of size {@size}" }
 }
 
-pub type VersionError = not_committed(Int)
+pub type VersionError = not_committed(Int) | pruned(Int)
 
 VersionError is Shown {
   fn text(self) -> Text {
     match self {
       :not_committed(version) => "version {version} hasn't been committed"
+      :pruned(version) => "version {version} has been pruned"
     }
   }
 }
 
+pub data NotPinned { version: Int }
+
+NotPinned is Shown {
+  fn text(self) -> Text { "version {@version} isn't pinned" }
+}
+
 // Returns an empty array, which is already committed as version 0.
 pub fn VersionedArray.new() -> VersionedArray<T> {
-  var commits = Map<Version, Commit>()
+  var commits = Map<Int, Commit>()
   commits[0] = Commit { size: 0 }
   VersionedArray { cells: [], commits, size: 0, latest: 0 }
 }
@@ -97,9 +104,16 @@ pub fn VersionedArray.commit(edit self) -> Version {
 
 // Returns a view of the array as it stood at a version. Nothing is copied.
 pub fn VersionedArray.at(self, version: Int) -> Snapshot<T> fails VersionError {
-  if not (0 <= version <= @latest) { fail :not_committed(version) }
-  Snapshot { cells: @cells, version, size: @commits[version].size }
+  found = @commits.get(version) else fail @why_missing(version)
+  Snapshot { cells: @cells, version, size: found.size }
 }
+
+fn VersionedArray.why_missing(self, version: Int) -> VersionError {
+  if 0 <= version <= @latest { :pruned(version) } else { :not_committed(version) }
+}
+
+// Returns the versions that can be read, oldest first.
+pub fn VersionedArray.versions(self) -> List<Int> { @commits.keys().sorted() }
 
 // Returns the positions that read differently in two versions, in increasing order. That includes
 // those that only one of them has. The versions may be given in either order.
@@ -115,9 +129,42 @@ pub fn VersionedArray.diff(self, first: Int, second: Int) -> List<Int> fails Ver
 }
 
 // Returns the committed values of one position, oldest first. If an entry ends and none starts at
-// that version, the position was popped.
+// that version, the position was popped, or the entry that came next has been pruned.
 pub fn VersionedArray.history(self, position: Int) -> List<Entry<T>> {
   if @cells.get(position) is some(found) { found.history(@draft()) } else { [] }
+}
+
+// Protects a version from `prune`. Pins are counted, so readers that share a version don't have to
+// know about each other: it stays pinned until each `pin` has had its `unpin`.
+pub fn VersionedArray.pin(edit self, version: Int) fails VersionError {
+  edit found = @commits.get(version) else fail @why_missing(version)
+  found.pins += 1
+}
+
+// Takes one pin off a version. It can still be read, and pinned again, until the next `prune`.
+pub fn VersionedArray.unpin(edit self, version: Int) fails NotPinned {
+  if not @is_pinned(version) { fail NotPinned { version } }
+  @commits[version].pins -= 1
+}
+
+pub fn VersionedArray.is_pinned(self, version: Int) -> Bool {
+  @commits.get(version) is some(found) and found.pins > 0
+}
+
+// Drops every version but the pinned ones and the latest, and removes the entries that neither they
+// nor the present can see. Returns the number of entries that it removed.
+pub fn VersionedArray.prune(edit self) -> ignorable Int {
+  latest = @latest
+  @commits.retain((version, found) => found.pins > 0 or version == latest)
+  @commits.shrink_to_fit()
+
+  kept = @versions() + [@draft()]
+  var removed = 0
+  for edit pruned in @cells { removed += pruned.prune(kept) }
+
+  while @cells.last() is some(last) and last.is_empty() { _ = @cells.pop() }
+  @cells.shrink_to_fit()
+  removed
 }
 
 // Returns the value at a position, or none if that was out of range in this version.

@@ -1,0 +1,81 @@
+// Runs each call on a million cells and a million versions, checks the answers and prints the
+// times. A call that took time in proportion to the whole array or history would never finish.
+import versioned_array { VersionedArray }
+
+const count = 1_000_000
+
+// Visits each number below `count` once, in an order that defeats the processor's caches.
+fn scattered(step: Int) -> Int { step * 611_953 % count }
+
+fn check(is_right: Bool, what: Str) {
+  if not is_right { panic("wrong {what}") }
+}
+
+fn timed<E>(label: Str, work: fn() fails E) fails E {
+  start = Clock.monotonic()
+  work()
+  Console.print("{label}: {(Clock.monotonic() - start).ms()} ms")
+}
+
+// Each cell changes once, in a version of its own.
+fn many_cells() {
+  var array = VersionedArray<Int>.new()
+  timed("push every cell", () => for _ in 0..count { array.push(0) })
+  array.pin(array.commit())
+
+  timed(
+    "set and commit each cell",
+    () => for step in 0..count {
+      array.set(scattered(step), step + 1)
+      _ = array.commit()
+    },
+  )
+
+  timed(
+    "read each cell in the past",
+    () => for step in 0..count {
+      check(array.at(step + 2).get(scattered(step)) == step + 1, "past value")
+    },
+  )
+
+  timed("diff", () => check(array.diff(1, array.latest).size == count, "diff"))
+  timed("copy a version", () => check(array.at(1).to_list() == List.filled(count, 0), "copy"))
+  timed("prune nothing", () => check(array.prune() == 0, "prune with a pin"))
+
+  array.unpin(1)
+  timed("prune half", () => check(array.prune() == count, "prune with no pin"))
+  timed("pop every cell", () => while array.pop() is not none {})
+  _ = array.commit()
+  timed("prune everything", () => check(array.prune() == count, "prune of an empty array"))
+}
+
+// One cell changes in every version, and holds that version's number.
+fn long_history() {
+  var array = VersionedArray<Int>.new()
+  array.push(0)
+  timed(
+    "set and commit one cell",
+    () => for version in 1..=count {
+      array.set(0, version)
+      _ = array.commit()
+    },
+  )
+
+  timed(
+    "read one cell at each version",
+    () => for step in 0..count {
+      version = scattered(step) + 1
+      check(array.at(version).get(0) == version, "past value")
+    },
+  )
+
+  timed("history", () => check(array.history(0).size == count, "history"))
+  for version in 2..=count by 2 { array.pin(version) }
+  timed("prune between pins", () => check(array.prune() == count / 2, "prune between pins"))
+  for version in 2..=count by 2 { check(array.at(version).get(0) == version, "pinned value") }
+}
+
+fn main() {
+  many_cells()
+  long_history()
+}

@@ -22,6 +22,8 @@ pub type VersionedArray<T: Owned + Equal + Copy> {
   // The version that was committed last.
   pub readonly latest: Version,
 }
+  claim every version, _ in @commits { 0 <= version <= @latest }
+  claim every each_cell in @cells { each_cell.has_nothing_after(@latest + 1) }
 
 type Commit { size: Size, pins: Size = 0 }
 

@@ -22,8 +22,16 @@ pub type VersionedArray<T: Owned + Equal + Copy> {
   // The version that was committed last.
   pub readonly latest: Version,
 }
+  claim @commits.has(@latest)
   claim every version, _ in @commits { 0 <= version <= @latest }
   claim every each_cell in @cells { each_cell.has_nothing_after(@latest + 1) }
+  // The present and each version have a value at every position below their size, and at no other.
+  claim has_size(@cells, @latest + 1, @size)
+  claim every version, found in @commits { has_size(@cells, version, found.size) }
+  // Only a prune can affect a version that's been committed.
+  claim every pub method except [prune] {
+    every version, _ in old @commits { @reads_same(old self, version) }
+  }
 
 type Commit { size: Size, pins: Size = 0 }
 
@@ -33,6 +41,7 @@ pub type Snapshot<T: Owned + Equal + Copy> {
   version: Version,
   pub readonly size: Size,
 }
+  claim has_size(@cells, @version, @size)
 
 pub data OutOfRange { position: Int, size: Size }
 
@@ -59,6 +68,8 @@ NotPinned is Shown {
 
 // Returns an empty array, which is already committed as version 0.
 pub fn VersionedArray.new() -> VersionedArray<T> {
+  claim result.size == 0 and result.latest == 0 and result.size_at(0) == 0
+
   var commits = Map<Int, Commit>()
   commits[0] = Commit { size: 0 }
   VersionedArray { cells: [], commits, size: 0, latest: 0 }
@@ -70,20 +81,33 @@ fn VersionedArray.draft(self) -> Version { @latest + 1 }
 
 // Returns the present value at a position, or none if that's out of range.
 pub fn VersionedArray.get(self, position: Int) -> read T? {
+  claim result == @present(position)
+  claim (result is not none) == (0 <= position < @size)
+
   (try @cells.get(position)).get(@draft())
 }
 
 // Returns a copy of the present values.
 pub fn VersionedArray.to_list(self) -> List<T> {
+  claim result.size == @size
+  claim every position, value in result { @present(position) == some(value) }
+
   Snapshot { cells: @cells, version: @draft(), size: @size }.to_list()
 }
 
 pub fn VersionedArray.set(edit self, position: Int, take value: T) fails OutOfRange {
+  claim fails == not (0 <= position < old @size)
+  claim if fails { identical(self, old self) } else { @present(position) == some(old value) }
+  claim @size == old @size and @changes_only(old self, position)
+
   if not (0 <= position < @size) { fail OutOfRange { position, size: @size } }
   @cells[position].write(@draft(), value)
 }
 
 pub fn VersionedArray.push(edit self, take value: T) {
+  claim @size == old @size + 1 and @present(old @size) == some(old value)
+  claim @changes_only(old self, old @size)
+
   if @size == @cells.size { @cells.push(Cell.new()) }
   @cells[@size].write(@draft(), value)
   @size += 1
@@ -91,14 +115,23 @@ pub fn VersionedArray.push(edit self, take value: T) {
 
 // Removes the last value and returns it, or returns none if the array is empty.
 pub fn VersionedArray.pop(edit self) -> T? {
+  claim result == (old self).present(old @size - 1)
+  claim if old @size == 0 { identical(self, old self) } else { @size == old @size - 1 }
+  claim @changes_only(old self, @size)
+
   value = copy try @get(@size - 1)
+  @cells[@size - 1].write(@draft(), none)
   @size -= 1
-  @cells[@size].write(@draft(), none)
   value
 }
 
 // Makes the present a new version, even if nothing has changed, and returns its number.
 pub fn VersionedArray.commit(edit self) -> Version {
+  claim result == old @latest + 1 and @latest == result
+  claim @size_at(result) == old @size and @size == old @size
+  claim every position: Int { @value_at(result, position) == (old self).present(position) }
+  claim every position: Int { @present(position) == (old self).present(position) }
+
   @latest = @draft()
   @commits[@latest] = Commit { size: @size }
   @latest
@@ -106,6 +139,12 @@ pub fn VersionedArray.commit(edit self) -> Version {
 
 // Returns a view of the array as it stood at a version. Nothing is copied.
 pub fn VersionedArray.at(self, version: Int) -> Snapshot<T> fails VersionError {
+  claim fails == (@size_at(version) is none)
+  claim if succeeds { @size_at(version) == result.size }
+  claim if succeeds {
+    every position: Int { result.value_at(position) == @value_at(version, position) }
+  }
+
   found = @commits.get(version) else fail @why_missing(version)
   Snapshot { cells: @cells, version, size: found.size }
 }
@@ -120,10 +159,25 @@ pub fn VersionedArray.versions(self) -> List<Int> { @commits.keys().sorted() }
 // Returns the positions that read differently in two versions, in increasing order. That includes
 // those that only one of them has. The versions may be given in either order.
 pub fn VersionedArray.diff(self, first: Int, second: Int) -> List<Int> fails VersionError {
+  claim fails == (@size_at(first) is none or @size_at(second) is none)
+  claim if succeeds {
+    every position: Int {
+      result.has(position) == (@value_at(first, position) != @value_at(second, position))
+    }
+  }
+
+  claim if succeeds {
+    every i in 1..result.size { result[i - 1] < result[i] }
+  }
+
   a = @at(first)
   b = @at(second)
   var positions = List<Int>()
   for position in 0..max(a.size, b.size) {
+    invariant every done: Int {
+      positions.has(done) == (done < position and @value_at(first, done) != @value_at(second, done))
+    }
+
     if @cells[position].differs(a.version, b.version) { positions.push(position) }
   }
 
@@ -170,9 +224,52 @@ pub fn VersionedArray.prune(edit self) -> ignorable Int {
 }
 
 // Returns the value at a position, or none if that was out of range in this version.
-pub fn Snapshot.get(self, position: Int) -> read T? { (try @cells.get(position)).get(@version) }
+pub fn Snapshot.get(self, position: Int) -> read T? {
+  claim result == @value_at(position)
+  claim (result is not none) == (0 <= position < @size)
+
+  (try @cells.get(position)).get(@version)
+}
 
 // Returns a copy of this version's values.
 pub fn Snapshot.to_list(self) -> List<T> {
+  claim result.size == @size
+  claim every position, value in result { @value_at(position) == some(value) }
+
   List.filled_by(@size, position => @get(position) else panic("a version has no gaps"))
+}
+
+// The claims above are written in terms of these definitions.
+
+// A version's length, or none if it can't be read.
+pub spec fn VersionedArray.size_at(self, version: Int) -> Size? { @commits.get(version)?.size }
+
+pub spec fn VersionedArray.value_at(self, version: Int, position: Int) -> T? {
+  (try @cells.get(position)).value_at(version)
+}
+
+pub spec fn VersionedArray.present(self, position: Int) -> T? { @value_at(@latest + 1, position) }
+
+pub spec fn Snapshot.value_at(self, position: Int) -> T? {
+  (try @cells.get(position)).value_at(@version)
+}
+
+// A version has the length and the values that it had before.
+pub spec fn VersionedArray.reads_same(self, before: VersionedArray<T>, version: Int) -> Bool {
+  @size_at(version) == before.size_at(version) and every position: Int {
+    @value_at(version, position) == before.value_at(version, position)
+  }
+}
+
+// No version has been added or dropped, and the present is as before, apart from one position.
+pub spec fn VersionedArray.changes_only(self, before: VersionedArray<T>, position: Int) -> Bool {
+  @latest == before.latest and identical(@commits, before.commits) and every other: Int {
+    other == position or @present(other) == before.present(other)
+  }
+}
+
+spec fn has_size<T: Owned + Equal>(cells: [Cell<T>], version: Int, size: Int) -> Bool {
+  size <= cells.size and every position, each_cell in cells {
+    (each_cell.value_at(version) is not none) == (position < size)
+  }
 }

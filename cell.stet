@@ -111,10 +111,8 @@ fn Cell.revert(edit self, draft: Version) {
 // versions have to be sorted.
 pub fn Cell.prune(edit self, versions: [Int]) -> Size {
   proved require versions.is_sorted()
-  claim @entries
-    == (old @entries).filter(entry => versions.any(version => entry.is_seen_by(version)))
+  claim @is_pruned_from(old self, versions)
   claim result == old @entries.size - @entries.size
-  claim every version in versions { @value_at(version) == (old self).value_at(version) }
 
   size_before = @entries.size
   @entries.retain(entry => entry.is_seen_by_any(versions))
@@ -142,4 +140,10 @@ pub spec fn Cell.has_nothing_after(self, version: Int) -> Bool {
   every entry in @entries {
     entry.since <= version and if entry.until is some(end) { end <= version } else { true }
   }
+}
+
+// This cell has just those entries of the other that the versions see, and they read it the same.
+pub spec fn Cell.is_pruned_from(self, before: Cell<T>, versions: [Int]) -> Bool {
+  @entries == before.entries.filter(entry => versions.any(version => entry.is_seen_by(version)))
+    and every version in versions { @value_at(version) == before.value_at(version) }
 }

@@ -32,6 +32,22 @@ pub type VersionedArray<T: Owned + Equal + Copy> {
   claim every pub method except [prune] {
     every version, _ in old @commits { @reads_same(old self, version) }
   }
+  // No call, even a prune, can affect a pinned version.
+  claim every pub method {
+    every version: Int {
+      if (old self).pin_count(version) > 0 { @reads_same(old self, version) }
+    }
+  }
+  // Pins never come or go by themselves.
+  claim every pub method except [pin, unpin] {
+    every version: Int { @pin_count(version) == (old self).pin_count(version) }
+  }
+  // A version that's been pruned never becomes readable again.
+  claim every pub method {
+    every version in 0..=old @latest {
+      if (old self).size_at(version) is none { @size_at(version) is none }
+    }
+  }
 
 type Commit { size: Size, pins: Size = 0 }
 
@@ -69,6 +85,7 @@ NotPinned is Shown {
 // Returns an empty array, which is already committed as version 0.
 pub fn VersionedArray.new() -> VersionedArray<T> {
   claim result.size == 0 and result.latest == 0 and result.size_at(0) == 0
+  claim every version: Int { result.pin_count(version) == 0 }
 
   var commits = Map<Int, Commit>()
   commits[0] = Commit { size: 0 }
@@ -154,7 +171,12 @@ fn VersionedArray.why_missing(self, version: Int) -> VersionError {
 }
 
 // Returns the versions that can be read, oldest first.
-pub fn VersionedArray.versions(self) -> List<Int> { @commits.keys().sorted() }
+pub fn VersionedArray.versions(self) -> List<Int> {
+  claim result.is_sorted()
+  claim every version: Int { result.has(version) == (@size_at(version) is not none) }
+
+  @commits.keys().sorted()
+}
 
 // Returns the positions that read differently in two versions, in increasing order. That includes
 // those that only one of them has. The versions may be given in either order.
@@ -193,33 +215,112 @@ pub fn VersionedArray.history(self, position: Int) -> List<Entry<T>> {
 // Protects a version from `prune`. Pins are counted, so readers that share a version don't have to
 // know about each other: it stays pinned until each `pin` has had its `unpin`.
 pub fn VersionedArray.pin(edit self, version: Int) fails VersionError {
+  claim fails == ((old self).size_at(version) is none)
+  claim if fails { identical(self, old self) } else { @repins(old self, version, 1) }
+
   edit found = @commits.get(version) else fail @why_missing(version)
   found.pins += 1
 }
 
 // Takes one pin off a version. It can still be read, and pinned again, until the next `prune`.
 pub fn VersionedArray.unpin(edit self, version: Int) fails NotPinned {
+  claim fails == ((old self).pin_count(version) == 0)
+  claim if fails { identical(self, old self) } else { @repins(old self, version, -1) }
+
   if not @is_pinned(version) { fail NotPinned { version } }
   @commits[version].pins -= 1
 }
 
 pub fn VersionedArray.is_pinned(self, version: Int) -> Bool {
+  claim result == (@pin_count(version) > 0)
+
   @commits.get(version) is some(found) and found.pins > 0
 }
 
 // Drops every version but the pinned ones and the latest, and removes the entries that neither they
 // nor the present can see. Returns the number of entries that it removed.
 pub fn VersionedArray.prune(edit self) -> ignorable Int {
+  // Each cell keeps exactly the entries that are needed.
+  claim @cells.size <= old @cells.size
+  claim every position, before in old @cells {
+    @entries_at(position) == before.entries.filter(entry => (old self).needs(entry))
+  }
+
+  claim result == entry_count(old @cells) - entry_count(@cells)
+
+  // The pinned versions and the latest read as they did, and the rest are refused.
+  claim every version: Int {
+    if (old self).keeps(version) {
+      @reads_same(old self, version)
+    } else {
+      @size_at(version) is none
+    }
+  }
+
+  claim @size == old @size and @latest == old @latest
+  claim every position: Int { @present(position) == (old self).present(position) }
+
   latest = @latest
   @commits.retain((version, found) => found.pins > 0 or version == latest)
   @commits.shrink_to_fit()
-
   kept = @versions() + [@draft()]
-  var removed = 0
-  for edit pruned in @cells { removed += pruned.prune(kept) }
+  prove every version: Int {
+    kept.has(version) == ((old self).keeps(version) or version == latest + 1)
+  }
 
-  while @cells.last() is some(last) and last.is_empty() { _ = @cells.pop() }
-  @cells.shrink_to_fit()
+  prove every entry: Entry<T> {
+    (old self).needs(entry) == kept.any(version => entry.is_seen_by(version))
+  }
+
+  prove kept.has(latest + 1)
+  prove every version, _ in @commits { kept.has(version) }
+  prune_cells(edit @cells, kept)
+}
+
+// Removes the entries that none of these versions sees, and then the empty cells at the end.
+fn prune_cells<T: Owned + Equal>(edit cells: List<Cell<T>>, versions: [Int]) -> Int {
+  proved require versions.is_sorted()
+  claim cells.size <= old cells.size
+  claim every position, before in old cells {
+    if position < cells.size {
+      cells[position].is_pruned_from(before, versions)
+    } else {
+      before.entries.all(entry => not versions.any(version => entry.is_seen_by(version)))
+    }
+  }
+
+  claim every version in versions {
+    every size: Size {
+      if has_size(old cells, version, size) { has_size(cells, version, size) }
+    }
+  }
+
+  claim result == entry_count(old cells) - entry_count(cells)
+
+  var removed = 0
+  for position in 0..cells.size {
+    invariant cells.size == old cells.size
+    invariant every done in 0..position { cells[done].is_pruned_from((old cells)[done], versions) }
+    invariant every rest in position..cells.size { identical(cells[rest], (old cells)[rest]) }
+    invariant removed == entry_count(old cells) - entry_count(cells)
+
+    removed += cells[position].prune(versions)
+  }
+
+  spec pruned = cells
+  while cells.last() is some(last) and last.is_empty() {
+    invariant cells.size <= pruned.size and identical(cells, pruned[..cells.size])
+    invariant every dropped in cells.size..pruned.size { pruned[dropped].entries.size == 0 }
+    invariant entry_count(cells) == entry_count(pruned)
+
+    _ = cells.pop()
+  }
+
+  cells.shrink_to_fit()
+  prove if cells.size < pruned.size {
+    pruned[cells.size].is_pruned_from((old cells)[cells.size], versions)
+  }
+
   removed
 }
 
@@ -268,8 +369,42 @@ pub spec fn VersionedArray.changes_only(self, before: VersionedArray<T>, positio
   }
 }
 
+pub spec fn VersionedArray.pin_count(self, version: Int) -> Int {
+  @commits.get(version)?.pins else 0
+}
+
+// One version's count of pins has changed by this much. The other counts and the present haven't.
+pub spec fn VersionedArray.repins(
+  self,
+  before: VersionedArray<T>,
+  version: Int,
+  change: Int,
+) -> Bool {
+  identical(self, VersionedArray { ..before, commits: @commits }) and every other: Int {
+    @pin_count(other) == before.pin_count(other) + if other == version { change } else { 0 }
+  }
+}
+
+pub spec fn VersionedArray.keeps(self, version: Int) -> Bool {
+  @pin_count(version) > 0 or version == @latest
+}
+
+// A pinned version, the latest commit or the uncommitted present can see this entry.
+pub spec fn VersionedArray.needs(self, entry: Entry<T>) -> Bool {
+  entry.is_seen_by(@latest + 1)
+    or any version, _ in @commits { @keeps(version) and entry.is_seen_by(version) }
+}
+
+pub spec fn VersionedArray.entries_at(self, position: Int) -> [Entry<T>] {
+  if @cells.get(position) is some(found) { found.entries } else { [] }
+}
+
 spec fn has_size<T: Owned + Equal>(cells: [Cell<T>], version: Int, size: Int) -> Bool {
   size <= cells.size and every position, each_cell in cells {
     (each_cell.value_at(version) is not none) == (position < size)
   }
+}
+
+spec fn entry_count<T: Owned + Equal>(cells: [Cell<T>]) -> Int {
+  cells.sum(each_cell => each_cell.entries.size)
 }

@@ -67,6 +67,8 @@ fn Cell.find(self, version: Version) -> Size? {
 // Returns the entries as they stood before anything was written in version `draft`.
 pub fn Cell.history<T: Owned + Equal + Copy>(self, draft: Version) -> List<Entry<T>> {
   proved require @has_nothing_after(draft)
+  claim every version in 0..draft { value_in(result, version) == @value_at(version) }
+  claim every entry in result { entry.since < draft }
 
   var committed = copy self
   committed.revert(draft)
@@ -131,9 +133,11 @@ spec fn Entry.can_follow<T: Owned + Equal>(self, earlier: Entry<T>) -> Bool {
   earlier.until is some(end) and (end < @since or (end == @since and earlier.value != @value))
 }
 
-pub spec fn Cell.value_at(self, version: Int) -> T? {
-  @entries.first_where(entry => entry.is_seen_by(version))?.value
+pub spec fn value_in<T: Owned>(entries: [Entry<T>], version: Int) -> T? {
+  entries.first_where(entry => entry.is_seen_by(version))?.value
 }
+
+pub spec fn Cell.value_at(self, version: Int) -> T? { value_in(@entries, version) }
 
 // No entry starts or ends later than this version.
 pub spec fn Cell.has_nothing_after(self, version: Int) -> Bool {

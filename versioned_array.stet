@@ -5,6 +5,8 @@
 
 pub module
 
+must only panic explicitly
+
 import ./cell { Cell }
 
 pub type Version = cell.Version
@@ -94,7 +96,9 @@ pub fn VersionedArray.new() -> VersionedArray<T> {
 
 // The version that the next commit will create. Writes go straight into the cells under this
 // number, where no committed version can see them.
-fn VersionedArray.draft(self) -> Version { @latest + 1 }
+fn VersionedArray.draft(self) -> Version {
+  @latest.checked_add(1) else panic("there are fewer than 2^63 commits")
+}
 
 // Returns the present value at a position, or none if that's out of range.
 pub fn VersionedArray.get(self, position: Int) -> read T? {
@@ -209,6 +213,12 @@ pub fn VersionedArray.diff(self, first: Int, second: Int) -> List<Int> fails Ver
 // Returns the committed values of one position, oldest first. If an entry ends and none starts at
 // that version, the position was popped, or the entry that came next has been pruned.
 pub fn VersionedArray.history(self, position: Int) -> List<Entry<T>> {
+  claim every version, _ in @commits {
+    cell.value_in(result, version) == @value_at(version, position)
+  }
+
+  claim every entry in result { entry.since <= @latest }
+
   if @cells.get(position) is some(found) { found.history(@draft()) } else { [] }
 }
 
@@ -304,7 +314,8 @@ fn prune_cells<T: Owned + Equal>(edit cells: List<Cell<T>>, versions: [Int]) -> 
     invariant every rest in position..cells.size { identical(cells[rest], (old cells)[rest]) }
     invariant removed == entry_count(old cells) - entry_count(cells)
 
-    removed += cells[position].prune(versions)
+    count = cells[position].prune(versions)
+    removed = removed.checked_add(count) else panic("fewer than 2^63 entries fit in memory")
   }
 
   spec pruned = cells

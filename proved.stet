@@ -1,0 +1,55 @@
+// Laws about several calls. This file is only here for its proofs, and users can't import it.
+import ./versioned_array { VersionedArray }
+
+pub type Change = set(Int, Text) | push(Text) | pop | commit | pin(Int) | unpin(Int) | prune
+
+// A report pins a version, and reads it again after others have done anything but unpin it. It
+// finds the same length and the same value.
+pub fn read_again_later(
+  edit array: VersionedArray<Text>,
+  version: Int,
+  position: Int,
+  changes: [Change],
+) -> Bool {
+  claim if (old array).size_at(version) is not none { succeeds and result }
+
+  array.pin(version)
+  size = array.at(version).size
+  value = copy array.at(version).get(position)
+
+  for change in changes {
+    invariant array.pin_count(version) > 0
+    invariant array.size_at(version) == size and array.value_at(version, position) == value
+
+    match change {
+      :set(target, written) => array.set(target, written) catch _ {}
+      :push(written) => array.push(written)
+      :pop => _ = array.pop()
+      :commit => _ = array.commit()
+      :pin(other) => array.pin(other) catch _ {}
+      :unpin(other) => if other != version {
+        array.unpin(other) catch _ {}
+      }
+      :prune => _ = array.prune()
+    }
+  }
+
+  array.at(version).size == size and array.at(version).get(position) == value
+}
+
+// A cell is changed in one version and changed back in the next, and the diff across them is empty.
+pub fn change_and_change_back(
+  edit array: VersionedArray<Text>,
+  position: Int,
+  detour: Str,
+) -> Bool {
+  claim if 0 <= position < old array.size { succeeds and result }
+
+  original = copy array.get(position) else return false
+  first = array.commit()
+  array.set(position, detour)
+  _ = array.commit()
+  array.set(position, original)
+  second = array.commit()
+  array.diff(first, second).is_empty()
+}

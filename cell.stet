@@ -36,6 +36,13 @@ pub fn Cell.new() -> Cell<T> {
 
 pub fn Cell.is_empty(self) -> Bool { @entries.is_empty() }
 
+// Returns the last version at which an entry starts or ends, or 0 if there are no entries.
+fn Cell.last_change(self) -> Version {
+  claim every version: Version { @has_nothing_after(version) == (result <= version) }
+
+  if @entries.last() is some(last) { last.until else last.since } else { 0 }
+}
+
 // Returns what the cell held at a version, or none if it was past the end of the array.
 pub fn Cell.get(self, version: Version) -> read T? {
   claim result == @value_at(version)
@@ -66,7 +73,8 @@ fn Cell.find(self, version: Version) -> Size? {
 
 // Returns the entries as they stood before anything was written in version `draft`.
 pub fn Cell.history<T: Owned + Equal + Copy>(self, draft: Version) -> List<Entry<T>> {
-  proved require @has_nothing_after(draft)
+  require @last_change() <= draft
+
   claim every version in 0..draft { value_in(result, version) == @value_at(version) }
   claim every entry in result { entry.since < draft }
 
@@ -78,7 +86,8 @@ pub fn Cell.history<T: Owned + Equal + Copy>(self, draft: Version) -> List<Entry
 // Makes the cell hold a value, or nothing, from version `draft` on. That's the version that will be
 // committed next, so no entry is newer.
 pub fn Cell.write(edit self, draft: Version, take value: T?) {
-  proved require @has_nothing_after(draft)
+  require @last_change() <= draft
+
   claim @has_nothing_after(draft)
   claim @value_at(draft) == old value
   claim every version: Version {
@@ -99,7 +108,8 @@ pub fn Cell.write(edit self, draft: Version, take value: T?) {
 
 // Undoes whatever has been written in version `draft`.
 fn Cell.revert(edit self, draft: Version) {
-  proved require @has_nothing_after(draft)
+  require @last_change() <= draft
+
   claim @has_nothing_after(draft - 1)
   claim every version: Version {
     if version < draft { @value_at(version) == (old self).value_at(version) }
@@ -112,8 +122,7 @@ fn Cell.revert(edit self, draft: Version) {
 // Removes the entries that none of these versions sees, and returns how many there were. The
 // versions have to be sorted.
 pub fn Cell.prune(edit self, versions: [Int]) -> Size {
-  proved require versions.is_sorted()
-  claim @is_pruned_from(old self, versions)
+  claim if versions.is_sorted() { @is_pruned_from(old self, versions) }
   claim result == old @entries.size - @entries.size
 
   size_before = @entries.size

@@ -5,7 +5,8 @@
 
 pub module
 
-must only panic explicitly
+// Don't add a `must` line or a `proved require` to this package. Either would have each user's
+// release prove the claims for its own T, and those that use `==` don't hold for a NaN.
 
 import ./cell { Cell }
 
@@ -96,9 +97,7 @@ pub fn VersionedArray.new() -> VersionedArray<T> {
 
 // The version that the next commit will create. Writes go straight into the cells under this
 // number, where no committed version can see them.
-fn VersionedArray.draft(self) -> Version {
-  @latest.checked_add(1) else panic("there are fewer than 2^63 commits")
-}
+fn VersionedArray.draft(self) -> Version { @latest + 1 }
 
 // Returns the present value at a position, or none if that's out of range.
 pub fn VersionedArray.get(self, position: Int) -> read T? {
@@ -289,7 +288,8 @@ pub fn VersionedArray.prune(edit self) -> ignorable Int {
 
 // Removes the entries that none of these versions sees, and then the empty cells at the end.
 fn prune_cells<T: Owned + Equal>(edit cells: List<Cell<T>>, versions: [Int]) -> Int {
-  proved require versions.is_sorted()
+  require versions.is_sorted()
+
   claim cells.size <= old cells.size
   claim every position, before in old cells {
     if position < cells.size {
@@ -314,8 +314,7 @@ fn prune_cells<T: Owned + Equal>(edit cells: List<Cell<T>>, versions: [Int]) -> 
     invariant every rest in position..cells.size { identical(cells[rest], (old cells)[rest]) }
     invariant removed == entry_count(old cells) - entry_count(cells)
 
-    count = cells[position].prune(versions)
-    removed = removed.checked_add(count) else panic("fewer than 2^63 entries fit in memory")
+    removed += cells[position].prune(versions)
   }
 
   spec pruned = cells

@@ -93,6 +93,18 @@ test "a NaN that was left alone isn't listed as different" {
   expect array.diff(first, second).is_empty()
 }
 
+test "== decides what counts as a change" {
+  var array = VersionedArray<F64>.new()
+  array.push(0.0)
+  array.push(0.0 / 0.0)
+  _ = array.commit()
+  array.set(0, -0.0)
+  array.set(1, 0.0 / 0.0)
+  _ = array.commit()
+  expect array.to_list()[0].bits() == 0
+  expect array.diff(1, 2) == [1]
+}
+
 test "a history shows each change, and has a gap where the cell was popped" {
   var array = committed(["a"])
   _ = array.commit()

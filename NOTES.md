@@ -18,3 +18,9 @@
    back isn't listed.
 6. A cell stores only the versions at which it changed.
 7. A write changes only the cell that I wrote to, and a call that's refused changes nothing.
+
+## Other rules
+- A commit with no changes still creates a version.
+- The history of a position that has no entries, even a negative one, is empty and isn't an error.
+- A prune doesn't alter or merge the entries that it keeps, so their `since` and `until` may name
+  versions that can no longer be read.

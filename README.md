@@ -55,3 +55,24 @@ always a change.
 value. `get` searches one cell, `diff` searches every cell, and `prune` visits every entry. With a
 million Ints, a read of the past takes well under a microsecond, and a diff or a prune takes tens of
 milliseconds.
+
+## What's proved
+- A new version reads as the present did when it was committed, including its length, and no call
+  but `prune` can affect it.
+- A pinned version reads the same after any call, and only `unpin` takes a pin off.
+- A version can be read from when it's committed until a prune drops it, and at no other time.
+- `prune` removes exactly the entries that no pinned version, the latest commit or the uncommitted
+  present can see. It counts them correctly, and leaves the present as it was.
+- `diff` lists exactly the positions that read differently, once each and in order. So a cell that
+  was changed and changed back isn't listed.
+- A cell's entries never overlap, and one that starts just as another ends has a different value.
+- `set`, `push` and `pop` change only their own position, and a call that fails changes nothing.
+- A history agrees with every readable version, and has no entry that's uncommitted.
+
+Each proof is checked for an array of Int or of Text, and covers the calls that return. The internal
+indexes and counters that aren't proved safe are checked at run time.
+
+## What's only tested
+Other types of value, which of the two errors a missing version gives, the rest of what `history`
+returns, and the running times. Every call is compared with a model that keeps a full copy of each
+version (tests/model.tests), and test/large.stet runs a million cells and a million versions.

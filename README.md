@@ -53,8 +53,8 @@ always a change.
 
 `set`, `push`, `pop` and `commit` take amortized constant time, apart from comparing or copying the
 value. `get` searches one cell, `diff` searches every cell, and `prune` visits every entry. With a
-million Ints, a read of the past takes well under a microsecond, and a diff or a prune takes tens of
-milliseconds.
+million Ints, a read of the past takes from 0.1 to 1 microseconds, depending on the length of the
+cell's history, and a diff or a prune takes tens of milliseconds.
 
 ## What's proved
 - A new version reads as the present did when it was committed, including its length, and no call

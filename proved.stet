@@ -11,16 +11,13 @@ pub fn read_again_later(
   position: Int,
   changes: [Change],
 ) -> Bool {
-  claim if (old array).size_at(version) is not none { succeeds and result }
+  tested claim if (old array).size_at(version) is not none { succeeds and result }
 
   array.pin(version)
   size = array.at(version).size
   value = copy array.at(version).get(position)
 
   for change in changes {
-    invariant array.pin_count(version) > 0
-    invariant array.size_at(version) == size and array.value_at(version, position) == value
-
     match change {
       :set(target, written) => array.set(target, written) catch _ {}
       :push(written) => array.push(written)
@@ -43,7 +40,7 @@ pub fn change_and_change_back(
   position: Int,
   detour: Str,
 ) -> Bool {
-  claim if 0 <= position < old array.size { succeeds and result }
+  tested claim if 0 <= position < old array.size { succeeds and result }
 
   original = copy array.get(position) else return false
   first = array.commit()

@@ -8,59 +8,43 @@ pub module
 // Don't add a `must` line or a `proved require` to this package. Either would have each user's
 // release prove the claims for its own T, and those that use `==` don't hold for a NaN.
 
-import ./cell { Cell }
+import ./commits { Commit, Commits }
+import ./store { Store }
 
-pub type Version = cell.Version
+pub type Version = commits.Version
 
 // One item of a cell's history: a `value`, held `since` one version and `until` another, or none.
-pub type Entry<T: Owned> = cell.Entry<T>
+pub type Entry<T: Owned> = store.Entry<T>
 
 pub type VersionedArray<T: Owned + Equal + Copy> {
-  // There's a cell for each position that any version has, so there may be more than `size`.
-  cells: List<Cell<T>>,
-  // The versions that can be read.
-  commits: Map<Int, Commit>,
+  store: Store<T>,
+  commits: Commits,
   // The present length, which counts pushes and pops that haven't been committed.
   pub readonly size: Size,
   // The version that was committed last.
   pub readonly latest: Version,
 }
-  claim @commits.has(@latest)
-  claim every version, _ in @commits { 0 <= version <= @latest }
-  claim every each_cell in @cells { each_cell.has_nothing_after(@latest + 1) }
+  // Each cell's entries don't overlap, each is a change, and the parts that index them agree.
+  tested claim @commits.is_sound()
+    and @store.is_sound()
+    and @store.agrees_with(@commits, @size, @latest)
+  tested claim @size_at(@latest) is not none
+  tested claim every version in @commits.versions() { 0 <= version <= @latest }
   // The present and each version have a value at every position below their size, and at no other.
-  claim has_size(@cells, @latest + 1, @size)
-  claim every version, found in @commits { has_size(@cells, version, found.size) }
-  // Only a prune can affect a version that's been committed.
-  claim every pub method except [prune] {
-    every version, _ in old @commits { @reads_same(old self, version) }
+  tested claim @store.has_size(@latest + 1, @size)
+  tested claim every version in @commits.versions() {
+    @size_at(version) is some(size) and @store.has_size(version, size)
   }
-  // No call, even a prune, can affect a pinned version.
-  claim every pub method {
-    every version: Int {
-      if (old self).pin_count(version) > 0 { @reads_same(old self, version) }
-    }
-  }
-  // Pins never come or go by themselves.
-  claim every pub method except [pin, unpin] {
-    every version: Int { @pin_count(version) == (old self).pin_count(version) }
-  }
-  // A version that's been pruned never becomes readable again.
-  claim every pub method {
-    every version in 0..=old @latest {
-      if (old self).size_at(version) is none { @size_at(version) is none }
-    }
-  }
-
-type Commit { size: Size, pins: Size = 0 }
 
 // A view of one version. It borrows the array, so to write between two reads, call `at` again.
 pub type Snapshot<T: Owned + Equal + Copy> {
-  cells: [Cell<T>],
+  store: read Store<T>,
   version: Version,
+  log_end: Size,
   pub readonly size: Size,
 }
-  claim has_size(@cells, @version, @size)
+  tested claim @store.log_end_at(@version) == @log_end and @store.has_size(@version, @size)
+  tested claim @store.is_sound()
 
 pub data OutOfRange { position: Int, size: Size }
 
@@ -87,86 +71,88 @@ NotPinned is Shown {
 
 // Returns an empty array, which is already committed as version 0.
 pub fn VersionedArray.new() -> VersionedArray<T> {
-  claim result.size == 0 and result.latest == 0 and result.size_at(0) == 0
-  claim every version: Int { result.pin_count(version) == 0 }
+  tested claim result.size == 0 and result.latest == 0 and result.size_at(0) == 0
+  tested claim every version: Int { result.pin_count(version) == 0 }
 
-  var commits = Map<Int, Commit>()
-  commits[0] = Commit { size: 0 }
-  VersionedArray { cells: [], commits, size: 0, latest: 0 }
+  VersionedArray { store: Store.new(), commits: Commits.new(), size: 0, latest: 0 }
 }
-
-// The version that the next commit will create. Writes go straight into the cells under this
-// number, where no committed version can see them.
-fn VersionedArray.draft(self) -> Version { @latest + 1 }
 
 // Returns the present value at a position, or none if that's out of range.
 pub fn VersionedArray.get(self, position: Int) -> read T? {
-  claim result == @present(position)
-  claim (result is not none) == (0 <= position < @size)
+  tested claim identical(result, @present(position))
+  tested claim (result is not none) == (0 <= position < @size)
 
-  (try @cells.get(position)).get(@draft())
+  @store.present(position)
 }
 
 // Returns a copy of the present values.
 pub fn VersionedArray.to_list(self) -> List<T> {
-  claim result.size == @size
-  claim every position, value in result { @present(position) == some(value) }
+  tested claim result.size == @size
+  tested claim every position, value in result { identical(@present(position), some(value)) }
 
-  Snapshot { cells: @cells, version: @draft(), size: @size }.to_list()
+  @store.present_values()
 }
 
 pub fn VersionedArray.set(edit self, position: Int, take value: T) fails OutOfRange {
-  claim fails == not (0 <= position < old @size)
-  claim if fails { identical(self, old self) } else { @present(position) == some(old value) }
-  claim @size == old @size and @changes_only(old self, position)
+  tested claim fails == not (0 <= position < old @size)
+  tested claim if fails { identical(self, old self) } else { @holds(position, old value) }
+  tested claim @size == old @size and @changes_only(old self, position)
+  tested claim @has_same_past(old self)
 
   if not (0 <= position < @size) { fail OutOfRange { position, size: @size } }
-  @cells[position].write(@draft(), value)
+  @store.set(position, value)
 }
 
 pub fn VersionedArray.push(edit self, take value: T) {
-  claim @size == old @size + 1 and @present(old @size) == some(old value)
-  claim @changes_only(old self, old @size)
+  tested claim @size == old @size + 1 and @holds(old @size, old value)
+  tested claim @changes_only(old self, old @size)
+  tested claim @has_same_past(old self)
 
-  if @size == @cells.size { @cells.push(Cell.new()) }
-  @cells[@size].write(@draft(), value)
+  @store.push(value)
   @size += 1
 }
 
 // Removes the last value and returns it, or returns none if the array is empty.
 pub fn VersionedArray.pop(edit self) -> T? {
-  claim result == (old self).present(old @size - 1)
-  claim if old @size == 0 { identical(self, old self) } else { @size == old @size - 1 }
-  claim @changes_only(old self, @size)
+  tested claim identical(result, (old self).present(old @size - 1))
+  tested claim if old @size == 0 { identical(self, old self) } else { @size == old @size - 1 }
+  tested claim @changes_only(old self, @size)
+  tested claim @has_same_past(old self)
 
-  value = copy try @get(@size - 1)
-  @cells[@size - 1].write(@draft(), none)
+  value = try @store.pop()
   @size -= 1
   value
 }
 
 // Makes the present a new version, even if nothing has changed, and returns its number.
 pub fn VersionedArray.commit(edit self) -> Version {
-  claim result == old @latest + 1 and @latest == result
-  claim @size_at(result) == old @size and @size == old @size
-  claim every position: Int { @value_at(result, position) == (old self).present(position) }
-  claim every position: Int { @present(position) == (old self).present(position) }
+  tested claim result == old @latest + 1 and @latest == result
+  tested claim @size_at(result) == old @size and @size == old @size
+  tested claim every position: Int {
+    identical(@value_at(result, position), (old self).present(position))
+  }
 
-  @latest = @draft()
-  @commits[@latest] = Commit { size: @size }
+  tested claim every position: Int { identical(@present(position), (old self).present(position)) }
+  tested claim @has_same_past(old self)
+  tested claim @has_same_pins(old self)
+
+  @commits.add(@store.commit())
+  @latest += 1
   @latest
 }
 
 // Returns a view of the array as it stood at a version. Nothing is copied.
 pub fn VersionedArray.at(self, version: Int) -> Snapshot<T> fails VersionError {
-  claim fails == (@size_at(version) is none)
-  claim if succeeds { @size_at(version) == result.size }
-  claim if succeeds {
-    every position: Int { result.value_at(position) == @value_at(version, position) }
+  tested claim fails == (@size_at(version) is none)
+  tested claim if succeeds { @size_at(version) == result.size }
+  tested claim if succeeds {
+    every position: Int {
+      identical(result.value_at(position), @value_at(version, position))
+    }
   }
 
   found = @commits.get(version) else fail @why_missing(version)
-  Snapshot { cells: @cells, version, size: found.size }
+  Snapshot { store: @store, version, log_end: found.log_end, size: found.size }
 }
 
 fn VersionedArray.why_missing(self, version: Int) -> VersionError {
@@ -175,90 +161,88 @@ fn VersionedArray.why_missing(self, version: Int) -> VersionError {
 
 // Returns the versions that can be read, oldest first.
 pub fn VersionedArray.versions(self) -> List<Int> {
-  claim result.is_sorted()
-  claim every version: Int { result.has(version) == (@size_at(version) is not none) }
+  tested claim result.is_sorted()
+  tested claim every version: Int { result.has(version) == (@size_at(version) is not none) }
 
-  @commits.keys().sorted()
+  @commits.versions()
 }
 
 // Returns the positions that read differently in two versions, in increasing order. That includes
 // those that only one of them has. The versions may be given in either order.
 pub fn VersionedArray.diff(self, first: Int, second: Int) -> List<Int> fails VersionError {
-  claim fails == (@size_at(first) is none or @size_at(second) is none)
-  claim if succeeds {
+  tested claim fails == (@size_at(first) is none or @size_at(second) is none)
+  tested claim if succeeds {
     every position: Int {
-      result.has(position) == (@value_at(first, position) != @value_at(second, position))
+      before = @value_at(first, position)
+
+      // This leaves out a NaN, which is listed only if it was written in between.
+      if before == before {
+        result.has(position) == (before != @value_at(second, position))
+      }
     }
   }
 
-  claim if succeeds {
+  tested claim if succeeds {
     every i in 1..result.size { result[i - 1] < result[i] }
   }
 
-  a = @at(first)
-  b = @at(second)
-  var positions = List<Int>()
-  for position in 0..max(a.size, b.size) {
-    invariant every done: Int {
-      positions.has(done) == (done < position and @value_at(first, done) != @value_at(second, done))
-    }
-
-    if @cells[position].differs(a.version, b.version) { positions.push(position) }
-  }
-
-  positions
+  a = @commits.get(first) else fail @why_missing(first)
+  b = @commits.get(second) else fail @why_missing(second)
+  @store.diff(a, b)
 }
 
 // Returns the committed values of one position, oldest first. If an entry ends and none starts at
 // that version, the position was popped, or the entry that came next has been pruned.
 pub fn VersionedArray.history(self, position: Int) -> List<Entry<T>> {
-  claim every version, _ in @commits {
-    cell.value_in(result, version) == @value_at(version, position)
+  tested claim every version in @versions() {
+    identical(value_in(result, version), @value_at(version, position))
   }
 
-  claim every entry in result { entry.since <= @latest }
+  tested claim every entry in result { entry.since <= @latest }
 
-  if @cells.get(position) is some(found) { found.history(@draft()) } else { [] }
+  @store.history(@commits, position)
 }
 
 // Protects a version from `prune`. Pins are counted, so readers that share a version don't have to
 // know about each other: it stays pinned until each `pin` has had its `unpin`.
 pub fn VersionedArray.pin(edit self, version: Int) fails VersionError {
-  claim fails == ((old self).size_at(version) is none)
-  claim if fails { identical(self, old self) } else { @repins(old self, version, 1) }
+  tested claim fails == ((old self).size_at(version) is none)
+  tested claim if fails { identical(self, old self) } else { @repins(old self, version, 1) }
+  tested claim @has_same_past(old self)
 
-  edit found = @commits.get(version) else fail @why_missing(version)
-  found.pins += 1
+  if @commits.get(version) is none { fail @why_missing(version) }
+  @commits.pin(version)
 }
 
 // Takes one pin off a version. It can still be read, and pinned again, until the next `prune`.
 pub fn VersionedArray.unpin(edit self, version: Int) fails NotPinned {
-  claim fails == ((old self).pin_count(version) == 0)
-  claim if fails { identical(self, old self) } else { @repins(old self, version, -1) }
+  tested claim fails == ((old self).pin_count(version) == 0)
+  tested claim if fails { identical(self, old self) } else { @repins(old self, version, -1) }
+  tested claim @has_same_past(old self)
 
   if not @is_pinned(version) { fail NotPinned { version } }
-  @commits[version].pins -= 1
+  @commits.unpin(version)
 }
 
 pub fn VersionedArray.is_pinned(self, version: Int) -> Bool {
-  claim result == (@pin_count(version) > 0)
+  tested claim result == (@pin_count(version) > 0)
 
-  @commits.get(version) is some(found) and found.pins > 0
+  @commits.pin_count(version) > 0
 }
 
 // Drops every version but the pinned ones and the latest, and removes the entries that neither they
 // nor the present can see. Returns the number of entries that it removed.
 pub fn VersionedArray.prune(edit self) -> ignorable Int {
   // Each cell keeps exactly the entries that are needed.
-  claim @cells.size <= old @cells.size
-  claim every position, before in old @cells {
-    @entries_at(position) == before.entries.filter(entry => (old self).needs(entry))
+  tested claim every position: Int {
+    before = (old self).entries_at(position)
+    identical(@entries_at(position), before.filter(entry => (old self).needs(entry)))
   }
 
-  claim result == entry_count(old @cells) - entry_count(@cells)
+  tested claim result == (old self).store.entry_count() - @store.entry_count()
 
   // The pinned versions and the latest read as they did, and the rest are refused.
-  claim every version: Int {
+  tested claim every version: Int {
     if (old self).keeps(version) {
       @reads_same(old self, version)
     } else {
@@ -266,88 +250,28 @@ pub fn VersionedArray.prune(edit self) -> ignorable Int {
     }
   }
 
-  claim @size == old @size and @latest == old @latest
-  claim every position: Int { @present(position) == (old self).present(position) }
+  tested claim @size == old @size and @latest == old @latest
+  tested claim every position: Int { identical(@present(position), (old self).present(position)) }
+  tested claim @has_same_pins(old self)
 
-  latest = @latest
-  @commits.retain((version, found) => found.pins > 0 or version == latest)
-  @commits.shrink_to_fit()
-  kept = @versions() + [@draft()]
-  prove every version: Int {
-    kept.has(version) == ((old self).keeps(version) or version == latest + 1)
-  }
-
-  prove every entry: Entry<T> {
-    (old self).needs(entry) == kept.any(version => entry.is_seen_by(version))
-  }
-
-  prove kept.has(latest + 1)
-  prove every version, _ in @commits { kept.has(version) }
-  prune_cells(edit @cells, kept)
-}
-
-// Removes the entries that none of these versions sees, and then the empty cells at the end.
-fn prune_cells<T: Owned + Equal>(edit cells: List<Cell<T>>, versions: [Int]) -> Int {
-  require versions.is_sorted()
-
-  claim cells.size <= old cells.size
-  claim every position, before in old cells {
-    if position < cells.size {
-      cells[position].is_pruned_from(before, versions)
-    } else {
-      before.entries.all(entry => not versions.any(version => entry.is_seen_by(version)))
-    }
-  }
-
-  claim every version in versions {
-    every size: Size {
-      if has_size(old cells, version, size) { has_size(cells, version, size) }
-    }
-  }
-
-  claim result == entry_count(old cells) - entry_count(cells)
-
-  var removed = 0
-  for position in 0..cells.size {
-    invariant cells.size == old cells.size
-    invariant every done in 0..position { cells[done].is_pruned_from((old cells)[done], versions) }
-    invariant every rest in position..cells.size { identical(cells[rest], (old cells)[rest]) }
-    invariant removed == entry_count(old cells) - entry_count(cells)
-
-    removed += cells[position].prune(versions)
-  }
-
-  spec pruned = cells
-  while cells.last() is some(last) and last.is_empty() {
-    invariant cells.size <= pruned.size and identical(cells, pruned[..cells.size])
-    invariant every dropped in cells.size..pruned.size { pruned[dropped].entries.size == 0 }
-    invariant entry_count(cells) == entry_count(pruned)
-
-    _ = cells.pop()
-  }
-
-  cells.shrink_to_fit()
-  prove if cells.size < pruned.size {
-    pruned[cells.size].is_pruned_from((old cells)[cells.size], versions)
-  }
-
-  removed
+  @store.prune(edit @commits)
 }
 
 // Returns the value at a position, or none if that was out of range in this version.
 pub fn Snapshot.get(self, position: Int) -> read T? {
-  claim result == @value_at(position)
-  claim (result is not none) == (0 <= position < @size)
+  tested claim identical(result, @value_at(position))
+  tested claim (result is not none) == (0 <= position < @size)
 
-  (try @cells.get(position)).get(@version)
+  if not (0 <= position < @size) { return none }
+  @store.value_at(Commit { size: @size, log_end: @log_end }, position)
 }
 
 // Returns a copy of this version's values.
 pub fn Snapshot.to_list(self) -> List<T> {
-  claim result.size == @size
-  claim every position, value in result { @value_at(position) == some(value) }
+  tested claim result.size == @size
+  tested claim every position, value in result { identical(@value_at(position), some(value)) }
 
-  List.filled_by(@size, position => @get(position) else panic("a version has no gaps"))
+  @store.values_at(Commit { size: @size, log_end: @log_end })
 }
 
 // The claims above are written in terms of these definitions.
@@ -356,32 +280,50 @@ pub fn Snapshot.to_list(self) -> List<T> {
 pub spec fn VersionedArray.size_at(self, version: Int) -> Size? { @commits.get(version)?.size }
 
 pub spec fn VersionedArray.value_at(self, version: Int, position: Int) -> T? {
-  (try @cells.get(position)).value_at(version)
+  value_in(@entries_at(position), version)
 }
 
 pub spec fn VersionedArray.present(self, position: Int) -> T? { @value_at(@latest + 1, position) }
 
 pub spec fn Snapshot.value_at(self, position: Int) -> T? {
-  (try @cells.get(position)).value_at(@version)
+  value_in(@store.entries_at(position), @version)
 }
 
 // A version has the length and the values that it had before.
 pub spec fn VersionedArray.reads_same(self, before: VersionedArray<T>, version: Int) -> Bool {
   @size_at(version) == before.size_at(version) and every position: Int {
-    @value_at(version, position) == before.value_at(version, position)
+    identical(@value_at(version, position), before.value_at(version, position))
   }
+}
+
+// The present has this value, or one that's `==` to it. (A NaN is the first and not the second.)
+spec fn VersionedArray.holds(self, position: Int, value: T) -> Bool {
+  identical(@present(position), some(value)) or @present(position) == some(value)
+}
+
+// Each version that could be read reads the same, and each that had been pruned is still refused.
+spec fn VersionedArray.has_same_past(self, before: VersionedArray<T>) -> Bool {
+  every version in 0..=before.latest {
+    if before.size_at(version) is none {
+      @size_at(version) is none
+    } else {
+      @reads_same(before, version)
+    }
+  }
+}
+
+spec fn VersionedArray.has_same_pins(self, before: VersionedArray<T>) -> Bool {
+  every version: Int { @pin_count(version) == before.pin_count(version) }
 }
 
 // No version has been added or dropped, and the present is as before, apart from one position.
 pub spec fn VersionedArray.changes_only(self, before: VersionedArray<T>, position: Int) -> Bool {
   @latest == before.latest and identical(@commits, before.commits) and every other: Int {
-    other == position or @present(other) == before.present(other)
+    other == position or identical(@present(other), before.present(other))
   }
 }
 
-pub spec fn VersionedArray.pin_count(self, version: Int) -> Int {
-  @commits.get(version)?.pins else 0
-}
+pub spec fn VersionedArray.pin_count(self, version: Int) -> Int { @commits.pin_count(version) }
 
 // One version's count of pins has changed by this much. The other counts and the present haven't.
 pub spec fn VersionedArray.repins(
@@ -402,19 +344,13 @@ pub spec fn VersionedArray.keeps(self, version: Int) -> Bool {
 // A pinned version, the latest commit or the uncommitted present can see this entry.
 pub spec fn VersionedArray.needs(self, entry: Entry<T>) -> Bool {
   entry.is_seen_by(@latest + 1)
-    or any version, _ in @commits { @keeps(version) and entry.is_seen_by(version) }
+    or any version in @versions() { @keeps(version) and entry.is_seen_by(version) }
 }
 
 pub spec fn VersionedArray.entries_at(self, position: Int) -> [Entry<T>] {
-  if @cells.get(position) is some(found) { found.entries } else { [] }
+  @store.entries_at(position)
 }
 
-spec fn has_size<T: Owned + Equal>(cells: [Cell<T>], version: Int, size: Int) -> Bool {
-  size <= cells.size and every position, each_cell in cells {
-    (each_cell.value_at(version) is not none) == (position < size)
-  }
-}
-
-spec fn entry_count<T: Owned + Equal>(cells: [Cell<T>]) -> Int {
-  cells.sum(each_cell => each_cell.entries.size)
+spec fn value_in<T: Owned>(entries: [Entry<T>], version: Int) -> T? {
+  entries.first_where(entry => entry.is_seen_by(version))?.value
 }

@@ -172,7 +172,7 @@ test "a pinned version keeps its length when the array is emptied" {
 
   array.unpin(1)
   expect array.prune() == 2
-  expect array.cells.is_empty() and array.commits.size == 1
+  expect array.store.room() == 0 and array.commits.rows.size == 1
 }
 
 test "a prune keeps both the latest commit and what's been written since" {
@@ -181,6 +181,32 @@ test "a prune keeps both the latest commit and what's been written since" {
   array.push("d")
   expect array.prune() == 1
   expect array.at(2).to_list() == ["b"] and array.to_list() == ["c", "d"]
+}
+
+test "writes that cancel out take no room" {
+  var array = committed(["a", "b"])
+  room = array.store.room()
+  for _ in 0..10 {
+    array.set(0, "x")
+    _ = array.pop()
+    array.set(0, "a")
+    array.push("b")
+  }
+
+  expect array.store.room() == room
+}
+
+test "an array that's pruned as it's written doesn't keep growing" {
+  var array = committed(["a", "b", "c"])
+  array.pin(1)
+  for round in 0..50 {
+    array.set(0, "{round}")
+    _ = array.commit()
+    array.prune()
+    expect array.store.room() <= 10
+  }
+
+  expect array.at(1).to_list() == ["a", "b", "c"]
 }
 
 test "one reader's unpin doesn't release a version that another has pinned" {

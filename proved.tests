@@ -1,0 +1,21 @@
+// The laws' claims are checked on these calls.
+
+fn after(changes: [Change]) -> VersionedArray<Text> {
+  var array = VersionedArray<Text>.new()
+  array.push("a")
+  _ = array.commit()
+  expect read_again_later(edit array, 1, 0, changes)
+  array
+}
+
+test "a pinned version reads the same later" (first: List<Change>, later: List<Change>, pick: u8) {
+  var array = after(first)
+  version = array.versions()[Int(pick) % array.versions().size]
+  expect read_again_later(edit array, version, Int(pick) % 3, later)
+}
+
+test "a change that's undone isn't a difference" (first: List<Change>, detour: Text) {
+  var array = after(first)
+  array.push("b")
+  expect change_and_change_back(edit array, each(0, array.size - 1), detour)
+}

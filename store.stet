@@ -1,0 +1,283 @@
+// The cells and their histories.
+//
+// A cell holds its present entry, and a trail that says where its past ones are in the log. The
+// entry that a version sees is the first to have ended after it, or else the present one.
+import ./commits { Commit, Commits, Version }
+import ./log { Log, PastEntry }
+import ./trail { Spills, Trail }
+
+// A value that a cell held, from version `since` up to but not including version `until`. If
+// `until` is none, the cell still holds it.
+pub data Entry<T: Owned> { value: T, since: Version, until: Version? }
+
+type Cell<T: Owned> { value: T, since: Version, trail: Trail }
+
+pub type Store<T: Owned + Equal + Copy> {
+  cells: List<Cell<T>> = [],
+  // The trails of the positions past the end, as a stack, so the last is for `cells.size`.
+  popped: List<Trail> = [],
+  // A draft adds at most one index to a trail, and each trail has room for that.
+  spills: Spills = [],
+  log: Log<T>,
+  // The version that the next commit will create. Writes go straight into the cells under this
+  // number, where no committed version can see them.
+  draft: Version = 1,
+  // The most cells that there have been since their spare room was last freed.
+  peak_size: Size = 0,
+}
+
+pub fn Store.new() -> Store<T> { Store { log: Log.new() } }
+
+fn Store.position_count(self) -> Int { @cells.size + @popped.size }
+
+// How many cells, entries and holes there are.
+pub fn Store.room(self) -> Int { @position_count() + @log.size() }
+
+fn Store.trail(self, position: Int) -> edit Trail {
+  if position < @cells.size {
+    @cells[position].trail
+  } else {
+    @popped[@cells.size + @popped.size - 1 - position]
+  }
+}
+
+pub fn Store.present(self, position: Int) -> read T? { (try @cells.get(position)).value }
+
+pub fn Store.present_values(self) -> List<T> { @cells.map(cell => cell.value) }
+
+pub fn Store.set(edit self, position: Int, take value: T) {
+  edit cell = @cells[position]
+  if cell.since == @draft {
+    cell.value = value
+    @restore_if_unchanged(position)
+  } else if value != cell.value {
+    cell.trail.add(@log.size())
+    since = replace(edit cell.since, @draft)
+    @log.add(PastEntry { value: replace(edit cell.value, value), position, since })
+  }
+}
+
+pub fn Store.push(edit self, take value: T) {
+  @cells.push(Cell { value, since: @draft, trail: @popped.pop() else Trail.new() })
+  @peak_size = max(@peak_size, @cells.size)
+  @restore_if_unchanged(@cells.size - 1)
+}
+
+pub fn Store.pop(edit self) -> T? {
+  var cell = try @cells.pop()
+  if cell.since < @draft {
+    cell.trail.add(@log.size())
+    @log.add(PastEntry { value: cell.value, position: @cells.size, since: cell.since })
+  }
+
+  if not (cell.trail.is_empty() and @popped.is_empty()) { @popped.push(cell.trail) }
+  cell.value
+}
+
+// If a cell is back at its committed value, this makes that entry its present one again. So writes
+// which cancel out leave no entry.
+fn Store.restore_if_unchanged(edit self, position: Int) {
+  edit cell = @cells[position]
+  index = cell.trail.newest()
+  if index < @log.draft_start or cell.value != @log.get(index).value { return }
+
+  PastEntry { value, since, .. } = take @log.take_back(index)
+  (cell.value, cell.since) = (value, since)
+  cell.trail.remove_newest()
+  if index < @log.size() {
+    moved = @log.get(index).position
+    @trail(moved).set_newest(index)
+  }
+}
+
+pub fn Store.commit(edit self) -> Commit {
+  for index in @log.draft_start..@log.size() { @make_room(@log.get(index).position) }
+  @log.commit(@draft)
+  @draft += 1
+  Commit { size: @cells.size, log_end: @log.size() }
+}
+
+fn Store.make_room(edit self, position: Int) {
+  if position < @cells.size {
+    if @cells[position].trail.is_full() { @cells[position].trail.spill(edit @spills) }
+  } else {
+    edit found = @popped[@position_count() - 1 - position]
+    if found.is_full() { found.spill(edit @spills) }
+  }
+}
+
+// Returns the index of the past entry that a version sees, or a negative number if it sees the
+// present one. Here and below, the version has to have that position.
+fn Store.find(self, commit: Commit, position: Int) -> Int {
+  @trail(position).first_from(@spills, commit.log_end)
+}
+
+fn Store.value_of(self, position: Int, index: Int) -> read T {
+  if index < 0 { @cells[position].value } else { @log.get(index).value }
+}
+
+pub fn Store.value_at(self, commit: Commit, position: Int) -> read T {
+  @value_of(position, @find(commit, position))
+}
+
+pub fn Store.values_at(self, commit: Commit) -> List<T> {
+  List.filled_by(commit.size, position => @value_at(commit, position))
+}
+
+fn Store.differs(self, first: Commit, second: Commit, position: Int) -> Bool {
+  (a, b) = (@find(first, position), @find(second, position))
+
+  // An entry isn't compared with itself, which could be slow, and would be unequal for a NaN.
+  a != b and @value_of(position, a) != @value_of(position, b)
+}
+
+pub fn Store.diff(self, first: Commit, second: Commit) -> List<Int> {
+  shared = min(first.size, second.size)
+  var positions = List<Int>()
+  for position in 0..max(first.size, second.size) {
+    if position >= shared or @differs(first, second, position) { positions.push(position) }
+  }
+
+  positions
+}
+
+pub fn Store.history(self, readable: Commits, position: Int) -> List<Entry<T>> {
+  var entries = List<Entry<T>>()
+  if not (0 <= position < @position_count()) { return entries }
+
+  @add_entries(edit entries, readable, @trail(position).spilled(@spills))
+  @add_entries(edit entries, readable, @trail(position).recent())
+  if @cells.get(position) is some(cell) and cell.since < @draft {
+    entries.push(Entry { value: cell.value, since: cell.since, until: none })
+  }
+
+  entries
+}
+
+fn Store.add_entries(self, edit entries: List<Entry<T>>, readable: Commits, indexes: [Int]) {
+  var at = 0
+  while indexes.get(at) is some(index) {
+    if @log.entries[index] is some(past) {
+      entries.push(Entry { value: past.value, since: past.since, until: @log.until(index) })
+      at += 1
+    } else {
+      // Holes may far outnumber entries, so this skips to what the next readable version sees.
+      start = readable.next_log_end(index)
+      at += indexes[at..].partition_point(later => later < start)
+    }
+  }
+}
+
+// Drops the versions that aren't needed, and the entries that only they saw. Returns how many
+// entries that was.
+pub fn Store.prune(edit self, edit readable: Commits) -> Int {
+  var removed = 0
+  for gap in readable.prune() { removed += @log.prune(gap) }
+
+  // Packing visits every cell and entry, so it waits until there are enough holes to pay for that.
+  if @log.hole_count > 3 * (@log.size() - @log.hole_count) + @cells.size {
+    @pack()
+    readable.move_log_ends(version => @log.end_at(version))
+  }
+
+  if @cells.size < @peak_size / 2 {
+    @cells.shrink_to_fit()
+    @peak_size = @cells.size
+  }
+
+  removed
+}
+
+// Closes the log's holes, and builds the trails again.
+fn Store.pack(edit self) {
+  @spills = []
+  for edit cell in @cells { cell.trail = Trail.new() }
+  @popped.fill(Trail.new())
+
+  @log.pack()
+  for index in 0..@log.size() {
+    position = @log.get(index).position
+    @trail(position).add(index)
+    if index < @log.draft_start { @make_room(position) }
+  }
+
+  @popped.remove_range(0, @popped.find_where(found => not found.is_empty()) else @popped.size)
+  @popped.shrink_to_fit()
+}
+
+// The package's claims are written in terms of these definitions.
+
+pub spec fn Entry.is_seen_by(self, version: Int) -> Bool {
+  @since <= version and if @until is some(end) { version < end } else { true }
+}
+
+// All of a position's entries, with the uncommitted ones. This doesn't use the trails.
+pub spec fn Store.entries_at(self, position: Int) -> List<Entry<T>> {
+  var entries = List<Entry<T>>()
+  for index, slot in @log.entries {
+    if slot is some(past) and past.position == position {
+      until = @log.until(index) else @draft
+      entries.push(Entry { value: past.value, since: past.since, until })
+    }
+  }
+
+  if @cells.get(position) is some(cell) {
+    entries.push(Entry { value: cell.value, since: cell.since, until: none })
+  }
+
+  entries
+}
+
+pub spec fn Store.entry_count(self) -> Int {
+  @cells.size + @log.entries.count(slot => slot is not none)
+}
+
+pub spec fn Store.log_end_at(self, version: Version) -> Size { @log.end_at(version) }
+
+// A version has a value at every position below this size, and at no other.
+pub spec fn Store.has_size(self, version: Int, size: Int) -> Bool {
+  size <= @position_count() and every position in 0..@position_count() {
+    @entries_at(position).any(entry => entry.is_seen_by(version)) == (position < size)
+  }
+}
+
+pub spec fn Store.agrees_with(self, readable: Commits, size: Int, latest: Int) -> Bool {
+  @cells.size == size and @draft == latest + 1 and every version in readable.versions() {
+    readable.get(version)?.log_end == @log.end_at(version)
+  }
+}
+
+pub spec fn Store.is_sound(self) -> Bool {
+  @log.is_sound()
+    and @log.entries.all(slot => (slot?.position else -1) < @position_count())
+    and every position in 0..@position_count() {
+      @has_sound_trail(position) and is_history(@entries_at(position), @draft)
+    }
+}
+
+// Of the entries in the log, the trail has just this position's, in order.
+spec fn Store.has_sound_trail(self, position: Int) -> Bool {
+  found = @trail(position)
+  if not found.is_sound(@spills) { return false }
+  if found.is_full() and found.newest() < @log.draft_start { return false }
+
+  indexes = found.spilled(@spills) + found.recent()
+  indexes.is_sorted()
+    and indexes.all(index => 0 <= index < @log.size())
+    and every index, slot in @log.entries {
+      if slot is some(past) {
+        indexes.count(other => other == index) == Int(past.position == position)
+      }
+    }
+}
+
+// Some version can see each entry, they're oldest first and don't overlap, and each is a change.
+spec fn is_history<T: Owned + Equal>(entries: [Entry<T>], draft: Int) -> Bool {
+  entries.all(entry => entry.is_seen_by(entry.since) and (entry.until else entry.since) <= draft)
+    and every i in 1..entries.size { entries[i].can_follow(entries[i - 1]) }
+}
+
+// The earlier entry has ended, and if this one starts just then, it has another value.
+spec fn Entry.can_follow<T: Owned + Equal>(self, earlier: Entry<T>) -> Bool {
+  earlier.until is some(end) and (end < @since or (end == @since and earlier.value != @value))
+}

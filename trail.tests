@@ -1,0 +1,32 @@
+// Returns a trail of 0, 10, 20 and so on.
+fn tens(count: Int, edit spills: Spills) -> Trail {
+  var found = Trail.new()
+  for n in 0..count {
+    found.add(10 * n)
+    if found.is_full() { found.spill(edit spills) }
+  }
+
+  found
+}
+
+test "a trail finds the first index from any start, whether or not it has spilled" {
+  count = each(0..15)
+  var spills: Spills = [[7]]
+  found = tens(count, edit spills)
+  expect found.spilled(spills) + found.recent() == List.filled_by(count, n => 10 * n)
+  expect found.is_empty() == (count == 0)
+  for start in 0..=10 * count {
+    expect found.first_from(spills, start)
+      == if start.round_up(10) < 10 * count { start.round_up(10) } else { -1 }
+  }
+}
+
+test "removing the newest index undoes adding it" {
+  var spills = Spills()
+  before = tens(each(0..15), edit spills)
+  var after = copy before
+  after.add(1000)
+  expect after.newest() == 1000
+  after.remove_newest()
+  expect after == before
+}

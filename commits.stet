@@ -21,6 +21,13 @@ pub type Commits {
 // only those that the earlier version sees are still needed. Before the first version, that's -1.
 pub data Gap { earlier: Int, start: Size, end: Size }
 
+// Two readable versions.
+pub data Span { earlier_version: Version, later_version: Version, earlier: Commit, later: Commit }
+
+pub fn Span.steps(self) -> Int { @later_version - @earlier_version }
+
+pub fn Span.shared_size(self) -> Size { min(@earlier.size, @later.size) }
+
 pub fn Commits.new() -> Commits {
   Commits { rows: [Commit { size: 0, log_end: 0 }], survivors: [], first_recent: 0, pins: Map() }
 }
@@ -45,6 +52,19 @@ pub fn Commits.versions(self) -> List<Int> {
 // Returns where the log ended at the first readable version that was committed after this index.
 pub fn Commits.next_log_end(self, index: Int) -> Size {
   @rows[@rows.partition_point(commit => commit.log_end <= index)].log_end
+}
+
+// Returns a size that no version of the span was below. That's 0 if some may have been pruned.
+pub fn Commits.lowest_size(self, span: Span) -> Size {
+  if span.earlier_version < @first_recent { return 0 }
+
+  var lowest = span.earlier.size
+  recent = @rows[@survivors.size..]
+  for commit in recent[span.earlier_version - @first_recent..=span.later_version - @first_recent] {
+    lowest = min(lowest, commit.size)
+  }
+
+  lowest
 }
 
 pub fn Commits.pin_count(self, version: Int) -> Size { @pins.get(version) else 0 }

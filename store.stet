@@ -2,7 +2,9 @@
 //
 // A cell holds its present entry, and a trail that says where its past ones are in the log. The
 // entry that a version sees is the first to have ended after it, or else the present one.
-import ./commits { Commit, Commits, Version }
+part diff
+
+import ./commits { Commit, Commits, Span, Version }
 import ./log { Log, PastEntry }
 import ./trail { Spills, Trail }
 
@@ -122,23 +124,6 @@ pub fn Store.value_at(self, commit: Commit, position: Int) -> read T {
 
 pub fn Store.values_at(self, commit: Commit) -> List<T> {
   List.filled_by(commit.size, position => @value_at(commit, position))
-}
-
-fn Store.differs(self, first: Commit, second: Commit, position: Int) -> Bool {
-  (a, b) = (@find(first, position), @find(second, position))
-
-  // An entry isn't compared with itself, which could be slow, and would be unequal for a NaN.
-  a != b and @value_of(position, a) != @value_of(position, b)
-}
-
-pub fn Store.diff(self, first: Commit, second: Commit) -> List<Int> {
-  shared = min(first.size, second.size)
-  var positions = List<Int>()
-  for position in 0..max(first.size, second.size) {
-    if position >= shared or @differs(first, second, position) { positions.push(position) }
-  }
-
-  positions
 }
 
 pub fn Store.history(self, readable: Commits, position: Int) -> List<Entry<T>> {

@@ -8,7 +8,7 @@ pub module
 // Don't add a `must` line or a `proved require` to this package. Either would have each user's
 // release prove the claims for its own T, and those that use `==` don't hold for a NaN.
 
-import ./commits { Commit, Commits }
+import ./commits { Commit, Commits, Span }
 import ./store { Store }
 
 pub type Version = commits.Version
@@ -188,7 +188,15 @@ pub fn VersionedArray.diff(self, first: Int, second: Int) -> List<Int> fails Ver
 
   a = @commits.get(first) else fail @why_missing(first)
   b = @commits.get(second) else fail @why_missing(second)
-  @store.diff(a, b)
+  (earlier, later) = if first <= second { (a, b) } else { (b, a) }
+  span = Span {
+    earlier_version: min(first, second),
+    later_version: max(first, second),
+    earlier,
+    later,
+  }
+
+  @store.diff(@commits, span)
 }
 
 // Returns the committed values of one position, oldest first. If an entry ends and none starts at

@@ -2,34 +2,52 @@
 //
 // So an index says when an entry ended: a version can only see those from its `log_end` on.
 import ./commits { Gap, Version }
+import ./word { Wide, Word }
 
-pub data PastEntry<T: Owned> { value: T, position: Size, since: Version }
+pub data PastEntry<T: Owned, W: Word + Plain> { value: T, position: W, since: W }
+
+fn PastEntry.widened(take self) -> PastEntry<T, Wide> {
+  PastEntry {
+    position: Wide.from_int(@position.int()),
+    since: Wide.from_int(@since.int()),
+    value: @value,
+  }
+}
 
 // The entries from the end of the batch before, up to `end`, were held until this version.
 type Batch { version: Version, end: Size }
 
-pub type Log<T: Owned> {
+pub type Log<T: Owned, W: Word + Plain> {
   // A prune drops an entry and leaves a hole, so that the others keep their indexes until `pack`.
-  pub readonly entries: List<PastEntry<T>?> = [],
+  pub readonly entries: List<PastEntry<T, W>?> = [],
   pub readonly hole_count: Size = 0,
   // The entries from here on were ended by writes that haven't been committed.
   pub readonly draft_start: Size = 0,
   batches: List<Batch> = [],
 }
 
-pub fn Log.new() -> Log<T> { Log {} }
+pub fn Log.new() -> Log<T, W> { Log {} }
+
+pub fn Log.widened(take self) -> Log<T, Wide> {
+  var entries = List<PastEntry<T, Wide>?>()
+  for slot in take @entries {
+    entries.push(if take slot is some(entry) { entry.widened() } else { none })
+  }
+
+  Log { entries, hole_count: @hole_count, draft_start: @draft_start, batches: @batches }
+}
 
 pub fn Log.size(self) -> Size { @entries.size }
 
 // Returns an entry that's known not to have been pruned.
-pub fn Log.get(self, index: Int) -> read PastEntry<T> {
+pub fn Log.get(self, index: Int) -> read PastEntry<T, W> {
   @entries[index] else panic("a pruned entry")
 }
 
-pub fn Log.add(edit self, take entry: PastEntry<T>) { @entries.push(entry) }
+pub fn Log.add(edit self, take entry: PastEntry<T, W>) { @entries.push(entry) }
 
 // Takes back an entry that ended in the draft. The last one moves into its place.
-pub fn Log.take_back(edit self, index: Int) -> PastEntry<T> {
+pub fn Log.take_back(edit self, index: Int) -> PastEntry<T, W> {
   require index >= @draft_start
 
   @entries.swap_remove(index) else panic("a pruned entry")
@@ -54,7 +72,7 @@ pub fn Log.end_at(self, version: Version) -> Size {
 pub fn Log.prune(edit self, gap: Gap) -> Size {
   var removed = 0
   for edit slot in @entries[gap.start..gap.end] {
-    if slot is some(entry) and entry.since > gap.earlier {
+    if slot is some(entry) and entry.since.int() > gap.earlier {
       slot = none
       removed += 1
     }

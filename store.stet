@@ -7,20 +7,21 @@ part diff
 import ./commits { Commit, Commits, Span, Version }
 import ./log { Log, PastEntry }
 import ./trail { Spills, Trail }
+import ./word { Wide, Word }
 
 // A value that a cell held, from version `since` up to but not including version `until`. If
 // `until` is none, the cell still holds it.
 pub data Entry<T: Owned> { value: T, since: Version, until: Version? }
 
-type Cell<T: Owned> { value: T, since: Version, trail: Trail }
+type Cell<T: Owned, W: Word + Plain> { value: T, since: W, trail: Trail<W> }
 
-pub type Store<T: Owned + Equal + Copy> {
-  cells: List<Cell<T>> = [],
+pub type Store<T: Owned + Equal + Copy, W: Word + Plain> {
+  cells: List<Cell<T, W>> = [],
   // The trails of the positions past the end, as a stack, so the last is for `cells.size`.
-  popped: List<Trail> = [],
+  popped: List<Trail<W>> = [],
   // A draft adds at most one index to a trail, and each trail has room for that.
-  spills: Spills = [],
-  log: Log<T>,
+  spills: Spills<W> = [],
+  log: Log<T, W>,
   // The version that the next commit will create. Writes go straight into the cells under this
   // number, where no committed version can see them.
   draft: Version = 1,
@@ -28,14 +29,39 @@ pub type Store<T: Owned + Equal + Copy> {
   peak_size: Size = 0,
 }
 
-pub fn Store.new() -> Store<T> { Store { log: Log.new() } }
+pub fn Store.new() -> Store<T, W> { Store { log: Log.new() } }
+
+pub fn Store.widened(take self) -> Store<T, Wide> {
+  var cells = List<Cell<T, Wide>>()
+  for cell in take @cells {
+    cells.push(Cell {
+      since: Wide.from_int(cell.since.int()),
+      trail: cell.trail.widened(),
+      value: cell.value,
+    })
+  }
+
+  Store {
+    cells,
+    popped: @popped.map(found => found.widened()),
+    spills: @spills.map(indexes => indexes.map(index => Wide.from_int(index.int()))),
+    log: @log.widened(),
+    draft: @draft,
+    peak_size: @peak_size,
+  }
+}
+
+pub fn Store.size(self) -> Size { @cells.size }
+
+// The highest version or log index that a new draft could store. It may end an entry in each cell.
+pub fn Store.highest_in_draft(self) -> Int { max(@draft, @log.size() + @cells.size) }
 
 fn Store.position_count(self) -> Int { @cells.size + @popped.size }
 
 // How many cells, entries and holes there are.
 pub fn Store.room(self) -> Int { @position_count() + @log.size() }
 
-fn Store.trail(self, position: Int) -> edit Trail {
+fn Store.trail(self, position: Int) -> edit Trail<W> {
   if position < @cells.size {
     @cells[position].trail
   } else {
@@ -49,27 +75,31 @@ pub fn Store.present_values(self) -> List<T> { @cells.map(cell => cell.value) }
 
 pub fn Store.set(edit self, position: Int, take value: T) {
   edit cell = @cells[position]
-  if cell.since == @draft {
+  if cell.since.int() == @draft {
     cell.value = value
     @restore_if_unchanged(position)
   } else if value != cell.value {
     cell.trail.add(@log.size())
-    since = replace(edit cell.since, @draft)
-    @log.add(PastEntry { value: replace(edit cell.value, value), position, since })
+    since = replace(edit cell.since, W.from_int(@draft))
+    @log.add(PastEntry {
+      value: replace(edit cell.value, value),
+      position: W.from_int(position),
+      since,
+    })
   }
 }
 
 pub fn Store.push(edit self, take value: T) {
-  @cells.push(Cell { value, since: @draft, trail: @popped.pop() else Trail.new() })
+  @cells.push(Cell { value, since: W.from_int(@draft), trail: @popped.pop() else Trail.new() })
   @peak_size = max(@peak_size, @cells.size)
   @restore_if_unchanged(@cells.size - 1)
 }
 
 pub fn Store.pop(edit self) -> T? {
   var cell = try @cells.pop()
-  if cell.since < @draft {
+  if cell.since.int() < @draft {
     cell.trail.add(@log.size())
-    @log.add(PastEntry { value: cell.value, position: @cells.size, since: cell.since })
+    @log.add(PastEntry { value: cell.value, position: W.from_int(@cells.size), since: cell.since })
   }
 
   if not (cell.trail.is_empty() and @popped.is_empty()) { @popped.push(cell.trail) }
@@ -87,13 +117,13 @@ fn Store.restore_if_unchanged(edit self, position: Int) {
   (cell.value, cell.since) = (value, since)
   cell.trail.remove_newest()
   if index < @log.size() {
-    moved = @log.get(index).position
+    moved = @log.get(index).position.int()
     @trail(moved).set_newest(index)
   }
 }
 
 pub fn Store.commit(edit self) -> Commit {
-  for index in @log.draft_start..@log.size() { @make_room(@log.get(index).position) }
+  for index in @log.draft_start..@log.size() { @make_room(@log.get(index).position.int()) }
   @log.commit(@draft)
   @draft += 1
   Commit { size: @cells.size, log_end: @log.size() }
@@ -132,23 +162,24 @@ pub fn Store.history(self, readable: Commits, position: Int) -> List<Entry<T>> {
 
   @add_entries(edit entries, readable, @trail(position).spilled(@spills))
   @add_entries(edit entries, readable, @trail(position).recent())
-  if @cells.get(position) is some(cell) and cell.since < @draft {
-    entries.push(Entry { value: cell.value, since: cell.since, until: none })
+  if @cells.get(position) is some(cell) and cell.since.int() < @draft {
+    entries.push(Entry { value: cell.value, since: cell.since.int(), until: none })
   }
 
   entries
 }
 
-fn Store.add_entries(self, edit entries: List<Entry<T>>, readable: Commits, indexes: [Int]) {
+fn Store.add_entries(self, edit entries: List<Entry<T>>, readable: Commits, indexes: [W]) {
   var at = 0
-  while indexes.get(at) is some(index) {
+  while at < indexes.size {
+    index = indexes[at].int()
     if @log.entries[index] is some(past) {
-      entries.push(Entry { value: past.value, since: past.since, until: @log.until(index) })
+      entries.push(Entry { value: past.value, since: past.since.int(), until: @log.until(index) })
       at += 1
     } else {
       // Holes may far outnumber entries, so this skips to what the next readable version sees.
       start = readable.next_log_end(index)
-      at += indexes[at..].partition_point(later => later < start)
+      at += indexes[at..].partition_point(later => later.int() < start)
     }
   }
 }
@@ -181,7 +212,7 @@ fn Store.pack(edit self) {
 
   @log.pack()
   for index in 0..@log.size() {
-    position = @log.get(index).position
+    position = @log.get(index).position.int()
     @trail(position).add(index)
     if index < @log.draft_start { @make_room(position) }
   }
@@ -200,14 +231,14 @@ pub spec fn Entry.is_seen_by(self, version: Int) -> Bool {
 pub spec fn Store.entries_at(self, position: Int) -> List<Entry<T>> {
   var entries = List<Entry<T>>()
   for index, slot in @log.entries {
-    if slot is some(past) and past.position == position {
+    if slot is some(past) and past.position.int() == position {
       until = @log.until(index) else @draft
-      entries.push(Entry { value: past.value, since: past.since, until })
+      entries.push(Entry { value: past.value, since: past.since.int(), until })
     }
   }
 
   if @cells.get(position) is some(cell) {
-    entries.push(Entry { value: cell.value, since: cell.since, until: none })
+    entries.push(Entry { value: cell.value, since: cell.since.int(), until: none })
   }
 
   entries
@@ -234,7 +265,7 @@ pub spec fn Store.agrees_with(self, readable: Commits, size: Int, latest: Int) -
 
 pub spec fn Store.is_sound(self) -> Bool {
   @log.is_sound()
-    and @log.entries.all(slot => (slot?.position else -1) < @position_count())
+    and @log.entries.all(slot => (slot?.position.int() else -1) < @position_count())
     and every position in 0..@position_count() {
       @has_sound_trail(position) and is_history(@entries_at(position), @draft)
     }
@@ -246,12 +277,12 @@ spec fn Store.has_sound_trail(self, position: Int) -> Bool {
   if not found.is_sound(@spills) { return false }
   if found.is_full() and found.newest() < @log.draft_start { return false }
 
-  indexes = found.spilled(@spills) + found.recent()
+  indexes = (found.spilled(@spills) + found.recent()).map(index => index.int())
   indexes.is_sorted()
     and indexes.all(index => 0 <= index < @log.size())
     and every index, slot in @log.entries {
       if slot is some(past) {
-        indexes.count(other => other == index) == Int(past.position == position)
+        indexes.count(other => other == index) == Int(past.position.int() == position)
       }
     }
 }

@@ -2,29 +2,35 @@
 //
 // Most cells have only a few, and those fit in the cell itself, so a read finds the right one in
 // the same cache line. A busy cell spills its older ones into a list of their own.
+import arrays
+import ./word { Wide, Word }
 
 const slot_count = 5
 const unused = -1
 
 // The indexes are at the end of the slots, with the newest last. If the trail has spilled into list
 // n, the first slot holds `-2 - n`, and so is below every index, as an unused slot is.
-pub type Trail { slots: [Int; slot_count] }
+pub type Trail<W: Word + Plain> { slots: [W; slot_count] }
 
-pub type Spills = List<List<Int>>
+pub type Spills<W: Word + Plain> = List<List<W>>
 
-pub fn Trail.new() -> Trail { Trail { slots: [unused; slot_count] } }
+pub fn Trail.new() -> Trail<W> { Trail { slots: [W.from_int(unused); slot_count] } }
 
-fn Trail.has_spilled(self) -> Bool { @slots[0] < unused }
+pub fn Trail.widened(self) -> Trail<Wide> {
+  Trail { slots: arrays.map(@slots, slot => Wide.from_int(slot.int())) }
+}
 
-fn Trail.spill_number(self) -> Int { -2 - @slots[0] }
+fn Trail.has_spilled(self) -> Bool { @slots[0].int() < unused }
+
+fn Trail.spill_number(self) -> Int { -2 - @slots[0].int() }
 
 pub fn Trail.is_empty(self) -> Bool { @newest() == unused and not @has_spilled() }
 
 // A full trail has to be spilled before anything is added to it.
-pub fn Trail.is_full(self) -> Bool { (@slots[0] != unused) & (@slots[1] != unused) }
+pub fn Trail.is_full(self) -> Bool { (@slots[0].int() != unused) & (@slots[1].int() != unused) }
 
 // Returns the last index that was added since the trail was spilled, or a negative number.
-pub fn Trail.newest(self) -> Int { @slots[slot_count - 1] }
+pub fn Trail.newest(self) -> Int { @slots[slot_count - 1].int() }
 
 pub fn Trail.add(edit self, index: Size) {
   require not @is_full()
@@ -34,49 +40,54 @@ pub fn Trail.add(edit self, index: Size) {
   @set_newest(index)
 }
 
-pub fn Trail.set_newest(edit self, index: Size) { @slots[slot_count - 1] = index }
+pub fn Trail.set_newest(edit self, index: Size) { @slots[slot_count - 1] = W.from_int(index) }
 
 // Undoes the last `add`, which has to have come after the last `spill`.
 pub fn Trail.remove_newest(edit self) {
   for slot in reverse 2..slot_count { @slots[slot] = @slots[slot - 1] }
-  @slots[1] = if @has_spilled() { unused } else { replace(edit @slots[0], unused) }
+  @slots[1] = W.from_int(unused)
+  if not @has_spilled() { @slots.swap(0, 1) }
 }
 
-pub fn Trail.spill(edit self, edit spills: Spills) {
+pub fn Trail.spill(edit self, edit spills: Spills<W>) {
   require @is_full()
 
   if not @has_spilled() {
     spills.push([@slots[0]])
-    @slots[0] = -1 - spills.size
+    @slots[0] = W.from_int(-1 - spills.size)
   }
 
   spills[@spill_number()].extend(@slots[1..])
-  @slots[1..].fill(unused)
+  @slots[1..].fill(W.from_int(unused))
 }
 
 // The whole trail is the spilled indexes followed by the recent ones.
-pub fn Trail.spilled(self, spills: Spills) -> [Int] {
+pub fn Trail.spilled(self, spills: Spills<W>) -> [W] {
   if @has_spilled() { spills[@spill_number()] } else { [] }
 }
 
-pub fn Trail.recent(self) -> [Int] { @slots[@slots.count(slot => slot < 0)..] }
+pub fn Trail.recent(self) -> [W] { @slots[@slots.count(slot => slot.int() < 0)..] }
 
 // Returns the first index that's at least `start`, or a negative number if there's none.
-pub fn Trail.first_from(self, spills: Spills, start: Size) -> Int {
+pub fn Trail.first_from(self, spills: Spills<W>, start: Size) -> Int {
   if @has_spilled() {
     older = spills[@spill_number()]
-    if older.get(older.partition_point(index => index < start)) is some(index) { return index }
+    if older.get(older.partition_point(index => index.int() < start)) is some(index) {
+      return index.int()
+    }
   }
 
   var found = unused
   for index in reverse @slots {
-    found = if index >= start { index } else { found }
+    found = if index.int() >= start { index.int() } else { found }
   }
 
   found
 }
 
 // Its spill exists, and the slots before its indexes are unused.
-pub spec fn Trail.is_sound(self, spills: Spills) -> Bool {
-  @spill_number() < spills.size and @slots.is_sorted() and @slots[1] >= unused
+pub spec fn Trail.is_sound(self, spills: Spills<W>) -> Bool {
+  @spill_number() < spills.size
+    and @slots.is_sorted_by(slot => slot.int())
+    and @slots[1].int() >= unused
 }

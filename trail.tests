@@ -1,6 +1,8 @@
+import ./word { Narrow }
+
 // Returns a trail of 0, 10, 20 and so on.
-fn tens(count: Int, edit spills: Spills) -> Trail {
-  var found = Trail.new()
+fn tens(count: Int, edit spills: Spills<Narrow>) -> Trail<Narrow> {
+  var found = Trail<Narrow>.new()
   for n in 0..count {
     found.add(10 * n)
     if found.is_full() { found.spill(edit spills) }
@@ -11,9 +13,10 @@ fn tens(count: Int, edit spills: Spills) -> Trail {
 
 test "a trail finds the first index from any start, whether or not it has spilled" {
   count = each(0..15)
-  var spills: Spills = [[7]]
+  var spills: Spills<Narrow> = [[Narrow.from_int(7)]]
   found = tens(count, edit spills)
-  expect found.spilled(spills) + found.recent() == List.filled_by(count, n => 10 * n)
+  indexes = found.spilled(spills) + found.recent()
+  expect indexes.map(index => index.int()) == List.filled_by(count, n => 10 * n)
   expect found.is_empty() == (count == 0)
   for start in 0..=10 * count {
     expect found.first_from(spills, start)
@@ -22,11 +25,11 @@ test "a trail finds the first index from any start, whether or not it has spille
 }
 
 test "removing the newest index undoes adding it" {
-  var spills = Spills()
+  var spills = Spills<Narrow>()
   before = tens(each(0..15), edit spills)
   var after = copy before
   after.add(1000)
   expect after.newest() == 1000
   after.remove_newest()
-  expect after == before
+  expect after.slots.map(slot => slot.int()) == before.slots.map(slot => slot.int())
 }

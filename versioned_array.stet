@@ -8,8 +8,9 @@ pub module
 // Don't add a `must` line or a `proved require` to this package. Either would have each user's
 // release prove the claims for its own T, and those that use `==` don't hold for a NaN.
 
+import ./any_store { AnyStore }
 import ./commits { Commit, Commits, Span }
-import ./store { Store }
+import ./store
 
 pub type Version = commits.Version
 
@@ -17,7 +18,7 @@ pub type Version = commits.Version
 pub type Entry<T: Owned> = store.Entry<T>
 
 pub type VersionedArray<T: Owned + Equal + Copy> {
-  store: Store<T>,
+  store: AnyStore<T>,
   commits: Commits,
   // The present length, which counts pushes and pops that haven't been committed.
   pub readonly size: Size,
@@ -38,7 +39,7 @@ pub type VersionedArray<T: Owned + Equal + Copy> {
 
 // A view of one version. It borrows the array, so to write between two reads, call `at` again.
 pub type Snapshot<T: Owned + Equal + Copy> {
-  store: read Store<T>,
+  store: read AnyStore<T>,
   version: Version,
   log_end: Size,
   pub readonly size: Size,
@@ -74,7 +75,7 @@ pub fn VersionedArray.new() -> VersionedArray<T> {
   tested claim result.size == 0 and result.latest == 0 and result.size_at(0) == 0
   tested claim every version: Int { result.pin_count(version) == 0 }
 
-  VersionedArray { store: Store.new(), commits: Commits.new(), size: 0, latest: 0 }
+  VersionedArray { store: AnyStore.new(), commits: Commits.new(), size: 0, latest: 0 }
 }
 
 // Returns the present value at a position, or none if that's out of range.

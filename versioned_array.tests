@@ -1,3 +1,5 @@
+import ./tests/against_plain { any_small_shape, expect_same_as_plain }
+
 fn committed(values: [Text]) -> VersionedArray<Text> {
   var array = VersionedArray<Text>.new()
   for value in values { array.push(value) }
@@ -249,6 +251,13 @@ test "one reader's unpin doesn't release a version that another has pinned" {
   expect array.at(1).get(0) == "a"
   array.prune()
   expect array.at(1) fails :pruned(1)
+}
+
+test "widening an array changes none of its answers" (seed: Int, when: u8) {
+  set_time_limit(120s)
+  expect_same_as_plain(any_small_shape(seed), seed, (edit array) => {
+    if array.latest == when % 50 { array.store.widen() }
+  })
 }
 
 expect "{OutOfRange { position: 3, size: 2 }}" == "position 3 is outside an array of size 2"

@@ -101,15 +101,21 @@ fn Pair.expect_same_versions(edit self) {
   }
 }
 
-// The array has to be new.
-pub fn expect_same_as_plain(take array: VersionedArray<Value>, shape: Shape, seed: Int) {
-  var pair = Pair { fast: array, slow: plain.VersionedArray<Value>.new(), rng: random.new(seed) }
+// `meddle` is called after each batch of writes, and mustn't change any answer.
+pub fn expect_same_as_plain(shape: Shape, seed: Int, meddle: fn(edit VersionedArray<Value>)) {
+  var pair = Pair {
+    fast: VersionedArray<Value>.new(),
+    slow: plain.VersionedArray<Value>.new(),
+    rng: random.new(seed),
+  }
+
   for _ in 0..shape.cells { pair.push() }
 
   for _ in 0..shape.commits {
     // Prunes and reads come both before and after the commit, so some see uncommitted writes.
     is_commit_first = pair.rng.chance(0.5)
     for _ in 0..pair.rng.below(shape.writes_per_commit + 1) { pair.write(shape.longest_run) }
+    meddle(edit pair.fast)
     if is_commit_first { expect pair.fast.commit() == pair.slow.commit() }
 
     pair.change_pins(shape.pin_chance)
@@ -141,7 +147,7 @@ pub fn any_small_shape(seed: Int) -> Shape {
 
 test "it agrees with the plain version on small arrays" (seed: Int) {
   set_time_limit(120s)
-  expect_same_as_plain(VersionedArray<Value>.new(), any_small_shape(seed), seed)
+  expect_same_as_plain(any_small_shape(seed), seed, (edit _) => {})
 }
 
 test "it agrees with the plain version on a large array" {
@@ -155,5 +161,5 @@ test "it agrees with the plain version on a large array" {
     prune_chance: 25,
   }
 
-  expect_same_as_plain(VersionedArray<Value>.new(), shape, 1)
+  expect_same_as_plain(shape, 1, (edit _) => {})
 }

@@ -1,0 +1,29 @@
+const limit = 10
+
+test "a store is widened before a position reaches the limit" {
+  var found = AnyStore<Int>.new()
+  for position in 0..=limit {
+    found.push(position, limit)
+    expect (found is :wide(_)) == (position == limit)
+  }
+
+  expect found.present_values() == List.filled_by(limit + 1, position => position)
+}
+
+test "a store is widened before a write's version reaches the limit" {
+  var found = AnyStore<Int>.new()
+  for version in 1..limit {
+    _ = found.commit(limit)
+    expect (found is :wide(_)) == (version + 1 == limit)
+  }
+}
+
+test "a store is widened before a draft could take the log to the limit" {
+  var found = AnyStore<Int>.new()
+  for _ in 0..3 { found.push(0, limit) }
+  for round in 1..=4 {
+    log_end = found.commit(limit).log_end
+    expect log_end == 3 * (round - 1) and (found is :wide(_)) == (round == 4)
+    for position in 0..3 { found.set(position, round) }
+  }
+}

@@ -52,7 +52,7 @@ pub fn AnyStore.present_values(self) -> List<T> {
   }
 }
 
-pub fn AnyStore.set(edit self, position: Int, take value: T) {
+pub fn AnyStore.set(edit self, position: Size, take value: T) {
   match edit self {
     :narrow(found) => found.set(position, value)
     :wide(found) => found.set(position, value)

@@ -4,6 +4,7 @@
 // entry that a version sees is the first to have ended after it, or else the present one.
 part diff
 
+import hint
 import ./commits { Commit, Commits, Span, Version }
 import ./log { Log, PastEntry }
 import ./trail { Spills, Trail }
@@ -15,13 +16,19 @@ pub data Entry<T: Owned> { value: T, since: Version, until: Version? }
 
 type Cell<T: Owned, W: Word + Plain> { value: T, since: W, trail: Trail<W> }
 
+// A set waits in a queue while its cell is fetched from memory, so that many are fetched at once.
+type QueuedSet<T: Owned> { position: Size, value: T }
+
+const queue_size = 32
+
 pub type Store<T: Owned + Equal + Copy, W: Word + Plain> {
   cells: List<Cell<T, W>> = [],
   // The trails of the positions past the end, as a stack, so the last is for `cells.size`.
   popped: List<Trail<W>> = [],
-  // A draft adds at most one index to a trail, and each trail has room for that.
   spills: Spills<W> = [],
   log: Log<T, W>,
+  // These are part of the present, oldest first. No committed version depends on them.
+  queue: List<QueuedSet<T>> = [],
   // The version that the next commit will create. Writes go straight into the cells under this
   // number, where no committed version can see them.
   draft: Version = 1,
@@ -46,6 +53,7 @@ pub fn Store.widened(take self) -> Store<T, Wide> {
     popped: @popped.map(found => found.widened()),
     spills: @spills.map(indexes => indexes.map(index => Wide.from_int(index.int()))),
     log: @log.widened(),
+    queue: @queue,
     draft: @draft,
     peak_size: @peak_size,
   }
@@ -69,17 +77,57 @@ fn Store.trail(self, position: Int) -> edit Trail<W> {
   }
 }
 
-pub fn Store.present(self, position: Int) -> read T? { (try @cells.get(position)).value }
+pub fn Store.present(self, position: Int) -> read T? {
+  cell = try @cells.get(position)
+  queued = @queue.last_where(set => set.position == position) else return cell.value
 
-pub fn Store.present_values(self) -> List<T> { @cells.map(cell => cell.value) }
+  // Writing a value that's == to the committed one isn't a change, so it leaves that one.
+  if cell.since.int() < @draft {
+    if queued.value == cell.value { return cell.value }
+  } else if @ended_in_draft(cell.trail) is some(past) and queued.value == past.value {
+    return past.value
+  }
 
-pub fn Store.set(edit self, position: Int, take value: T) {
+  queued.value
+}
+
+fn Store.ended_in_draft(self, found: Trail<W>) -> read PastEntry<T, W>? {
+  from self
+
+  if found.newest() >= @log.draft_start { @log.get(found.newest()) } else { none }
+}
+
+pub fn Store.present_values(self) -> List<T> {
+  var values = @cells.map(cell => cell.value)
+  for set in @queue {
+    values[set.position] = @present(set.position) else panic("a queued set's cell")
+  }
+
+  values
+}
+
+pub fn Store.set(edit self, position: Size, take value: T) {
+  @cells.prefetch(position)
+  @queue.push(QueuedSet { position, value })
+  if @queue.size == queue_size { @apply_queue() }
+}
+
+fn Store.apply_queue(edit self) {
+  hint.no_inline()
+  for set in @queue { @cells[set.position].trail.prefetch_spill(@spills) }
+
+  // Popping keeps the queue's memory for next time.
+  @queue.reverse()
+  while take @queue.pop() is some(set) { @apply(set.position, set.value) }
+}
+
+inline fn Store.apply(edit self, position: Size, take value: T) {
   edit cell = @cells[position]
   if cell.since.int() == @draft {
     cell.value = value
     @restore_if_unchanged(position)
   } else if value != cell.value {
-    cell.trail.add(@log.size())
+    cell.trail.add(edit @spills, @log.size())
     since = replace(edit cell.since, W.from_int(@draft))
     @log.add(PastEntry {
       value: replace(edit cell.value, value),
@@ -96,9 +144,10 @@ pub fn Store.push(edit self, take value: T) {
 }
 
 pub fn Store.pop(edit self) -> T? {
+  if not @queue.is_empty() { @apply_queue() }
   var cell = try @cells.pop()
   if cell.since.int() < @draft {
-    cell.trail.add(@log.size())
+    cell.trail.add(edit @spills, @log.size())
     @log.add(PastEntry { value: cell.value, position: W.from_int(@cells.size), since: cell.since })
   }
 
@@ -123,19 +172,10 @@ fn Store.restore_if_unchanged(edit self, position: Int) {
 }
 
 pub fn Store.commit(edit self) -> Commit {
-  for index in @log.draft_start..@log.size() { @make_room(@log.get(index).position.int()) }
+  if not @queue.is_empty() { @apply_queue() }
   @log.commit(@draft)
   @draft += 1
   Commit { size: @cells.size, log_end: @log.size() }
-}
-
-fn Store.make_room(edit self, position: Int) {
-  if position < @cells.size {
-    if @cells[position].trail.is_full() { @cells[position].trail.spill(edit @spills) }
-  } else {
-    edit found = @popped[@position_count() - 1 - position]
-    if found.is_full() { found.spill(edit @spills) }
-  }
 }
 
 // Returns the index of the past entry that a version sees, or a negative number if it sees the
@@ -207,15 +247,17 @@ pub fn Store.prune(edit self, edit readable: Commits) -> Int {
 // Closes the log's holes, and builds the trails again.
 fn Store.pack(edit self) {
   @spills = []
+  var spills = Spills<W>()
   for edit cell in @cells { cell.trail = Trail.new() }
   @popped.fill(Trail.new())
 
   @log.pack()
   for index in 0..@log.size() {
     position = @log.get(index).position.int()
-    @trail(position).add(index)
-    if index < @log.draft_start { @make_room(position) }
+    @trail(position).add(edit spills, index)
   }
+
+  @spills = spills
 
   @popped.remove_range(0, @popped.find_where(found => not found.is_empty()) else @popped.size)
   @popped.shrink_to_fit()
@@ -229,6 +271,17 @@ pub spec fn Entry.is_seen_by(self, version: Int) -> Bool {
 
 // All of a position's entries, with the uncommitted ones. This doesn't use the trails.
 pub spec fn Store.entries_at(self, position: Int) -> List<Entry<T>> {
+  if not @queue.any(set => set.position == position) { return @stored_at(position) }
+  @applied().stored_at(position)
+}
+
+spec fn Store.applied(self) -> Store<T, W> {
+  var after = copy self
+  after.apply_queue()
+  after
+}
+
+spec fn Store.stored_at(self, position: Int) -> List<Entry<T>> {
   var entries = List<Entry<T>>()
   for index, slot in @log.entries {
     if slot is some(past) and past.position.int() == position {
@@ -253,7 +306,7 @@ pub spec fn Store.log_end_at(self, version: Version) -> Size { @log.end_at(versi
 // A version has a value at every position below this size, and at no other.
 pub spec fn Store.has_size(self, version: Int, size: Int) -> Bool {
   size <= @position_count() and every position in 0..@position_count() {
-    @entries_at(position).any(entry => entry.is_seen_by(version)) == (position < size)
+    @stored_at(position).any(entry => entry.is_seen_by(version)) == (position < size)
   }
 }
 
@@ -266,8 +319,10 @@ pub spec fn Store.agrees_with(self, readable: Commits, size: Int, latest: Int) -
 pub spec fn Store.is_sound(self) -> Bool {
   @log.is_sound()
     and @log.entries.all(slot => (slot?.position.int() else -1) < @position_count())
+    and @queue.size < queue_size
+    and @queue.all(set => set.position < @cells.size)
     and every position in 0..@position_count() {
-      @has_sound_trail(position) and is_history(@entries_at(position), @draft)
+      @has_sound_trail(position) and is_history(@stored_at(position), @draft)
     }
 }
 
@@ -275,7 +330,9 @@ pub spec fn Store.is_sound(self) -> Bool {
 spec fn Store.has_sound_trail(self, position: Int) -> Bool {
   found = @trail(position)
   if not found.is_sound(@spills) { return false }
-  if found.is_full() and found.newest() < @log.draft_start { return false }
+  if found.newest() < 0 and found.spilled(@spills).any(index => index.int() >= @log.draft_start) {
+    return false
+  }
 
   indexes = (found.spilled(@spills) + found.recent()).map(index => index.int())
   indexes.is_sorted()

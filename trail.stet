@@ -3,6 +3,7 @@
 // Most cells have only a few, and those fit in the cell itself, so a read finds the right one in
 // the same cache line. A busy cell spills its older ones into a list of their own.
 import arrays
+import hint
 import ./word { Wide, Word }
 
 const slot_count = 5
@@ -26,15 +27,13 @@ fn Trail.spill_number(self) -> Int { -2 - @slots[0].int() }
 
 pub fn Trail.is_empty(self) -> Bool { @newest() == unused and not @has_spilled() }
 
-// A full trail has to be spilled before anything is added to it.
-pub fn Trail.is_full(self) -> Bool { (@slots[0].int() != unused) & (@slots[1].int() != unused) }
+fn Trail.is_full(self) -> Bool { (@slots[0].int() != unused) & (@slots[1].int() != unused) }
 
 // Returns the last index that was added since the trail was spilled, or a negative number.
 pub fn Trail.newest(self) -> Int { @slots[slot_count - 1].int() }
 
-pub fn Trail.add(edit self, index: Size) {
-  require not @is_full()
-
+pub inline fn Trail.add(edit self, edit spills: Spills<W>, index: Size) {
+  if @is_full() { @spill(edit spills) }
   @slots[0] = if @has_spilled() { @slots[0] } else { @slots[1] }
   for slot in 1..slot_count - 1 { @slots[slot] = @slots[slot + 1] }
   @set_newest(index)
@@ -42,16 +41,15 @@ pub fn Trail.add(edit self, index: Size) {
 
 pub fn Trail.set_newest(edit self, index: Size) { @slots[slot_count - 1] = W.from_int(index) }
 
-// Undoes the last `add`, which has to have come after the last `spill`.
+// Undoes the last `add`, but not the one before it, whose index may have been spilled.
 pub fn Trail.remove_newest(edit self) {
   for slot in reverse 2..slot_count { @slots[slot] = @slots[slot - 1] }
   @slots[1] = W.from_int(unused)
   if not @has_spilled() { @slots.swap(0, 1) }
 }
 
-pub fn Trail.spill(edit self, edit spills: Spills<W>) {
-  require @is_full()
-
+fn Trail.spill(edit self, edit spills: Spills<W>) {
+  hint.no_inline()
   if not @has_spilled() {
     spills.push([@slots[0]])
     @slots[0] = W.from_int(-1 - spills.size)
@@ -59,6 +57,13 @@ pub fn Trail.spill(edit self, edit spills: Spills<W>) {
 
   spills[@spill_number()].extend(@slots[1..])
   @slots[1..].fill(W.from_int(unused))
+}
+
+// Fetches the place that the next `add` would spill to. It has no branch, since that would be hard
+// to predict.
+pub inline fn Trail.prefetch_spill(self, spills: Spills<W>) {
+  number = if @is_full() { max(@spill_number(), 0) } else { 0 }
+  if spills.get(number) is some(older) { older.prefetch(older.size + 3) }
 }
 
 // The whole trail is the spilled indexes followed by the recent ones.

@@ -3,11 +3,7 @@ import ./word { Narrow }
 // Returns a trail of 0, 10, 20 and so on.
 fn tens(count: Int, edit spills: Spills<Narrow>) -> Trail<Narrow> {
   var found = Trail<Narrow>.new()
-  for n in 0..count {
-    found.add(10 * n)
-    if found.is_full() { found.spill(edit spills) }
-  }
-
+  for n in 0..count { found.add(edit spills, 10 * n) }
   found
 }
 
@@ -26,10 +22,11 @@ test "a trail finds the first index from any start, whether or not it has spille
 
 test "removing the newest index undoes adding it" {
   var spills = Spills<Narrow>()
-  before = tens(each(0..15), edit spills)
-  var after = copy before
-  after.add(1000)
-  expect after.newest() == 1000
-  after.remove_newest()
-  expect after.slots.map(slot => slot.int()) == before.slots.map(slot => slot.int())
+  count = each(0..15)
+  var found = tens(count, edit spills)
+  found.add(edit spills, 1000)
+  expect found.newest() == 1000
+  found.remove_newest()
+  indexes = found.spilled(spills) + found.recent()
+  expect indexes.map(index => index.int()) == List.filled_by(count, n => 10 * n)
 }

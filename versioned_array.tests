@@ -222,6 +222,7 @@ test "writes that cancel out take no room" {
     array.push("b")
   }
 
+  _ = array.commit()
   expect array.store.room() == room
 }
 

@@ -66,10 +66,10 @@ pub fn AnyStore.pop(edit self) -> T? {
   }
 }
 
-pub fn AnyStore.value_at(self, commit: Commit, position: Int) -> read T {
+pub inline fn AnyStore.value_at(self, commit: Commit, position: Int) -> read T {
   match self {
     :narrow(found) => found.value_at(commit, position)
-    :wide(found) => found.value_at(commit, position)
+    :wide(found) => found.search(commit, position)
   }
 }
 

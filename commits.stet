@@ -1,5 +1,7 @@
 // The versions that can be read, and their pins.
 
+import hint
+
 // Versions are numbered from 0, in the order that they were committed.
 pub type Version = Int where it >= 0
 
@@ -34,9 +36,13 @@ pub fn Commits.new() -> Commits {
 
 pub fn Commits.add(edit self, commit: Commit) { @rows.push(commit) }
 
-pub fn Commits.get(self, version: Int) -> Commit? {
+pub inline fn Commits.get(self, version: Int) -> Commit? {
   if version >= @first_recent { return @rows[@survivors.size..].get(version - @first_recent) }
+  @survivor(version)
+}
 
+fn Commits.survivor(self, version: Int) -> Commit? {
+  hint.no_inline()
   row = @survivors.partition_point(survivor => survivor < version)
   if @survivors.get(row) is some(found) and found == version { @rows[row] } else { none }
 }

@@ -188,7 +188,22 @@ fn Store.value_of(self, position: Int, index: Int) -> read T {
   if index < 0 { @cells[position].value } else { @log.get(index).value }
 }
 
-pub fn Store.value_at(self, commit: Commit, position: Int) -> read T {
+// Whether a cell has changed since a version is hard to predict, and a wrong guess would stop the
+// next reads from starting. So this loads an entry of the log either way, and then picks a value.
+pub inline fn Store.value_at(self, commit: Commit, position: Int) -> read T {
+  if @cells.get(position) is some(cell) and not cell.trail.has_spilled() {
+    index = cell.trail.first_recent_from(commit.log_end)
+    if @log.entries.get(if index < 0 { @log.size() - 1 } else { index }) is some(some(past)) {
+      return if index < 0 { cell.value } else { past.value }
+    }
+  }
+
+  @search(commit, position)
+}
+
+// The same as `value_at`, for any cell.
+pub fn Store.search(self, commit: Commit, position: Int) -> read T {
+  hint.no_inline()
   @value_of(position, @find(commit, position))
 }
 

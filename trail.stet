@@ -21,7 +21,7 @@ pub fn Trail.widened(self) -> Trail<Wide> {
   Trail { slots: arrays.map(@slots, slot => Wide.from_int(slot.int())) }
 }
 
-fn Trail.has_spilled(self) -> Bool { @slots[0].int() < unused }
+pub fn Trail.has_spilled(self) -> Bool { @slots[0].int() < unused }
 
 fn Trail.spill_number(self) -> Int { -2 - @slots[0].int() }
 
@@ -82,6 +82,11 @@ pub fn Trail.first_from(self, spills: Spills<W>, start: Size) -> Int {
     }
   }
 
+  @first_recent_from(start)
+}
+
+// The same, for a trail that hasn't spilled. It has no branches.
+pub inline fn Trail.first_recent_from(self, start: Size) -> Int {
   var found = unused
   for index in reverse @slots {
     found = if index.int() >= start { index.int() } else { found }

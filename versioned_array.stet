@@ -143,7 +143,7 @@ pub fn VersionedArray.commit(edit self) -> Version {
 }
 
 // Returns a view of the array as it stood at a version. Nothing is copied.
-pub fn VersionedArray.at(self, version: Int) -> Snapshot<T> fails VersionError {
+pub inline fn VersionedArray.at(self, version: Int) -> Snapshot<T> fails VersionError {
   tested claim fails == (@size_at(version) is none)
   tested claim if succeeds { @size_at(version) == result.size }
   tested claim if succeeds {
@@ -267,7 +267,7 @@ pub fn VersionedArray.prune(edit self) -> ignorable Int {
 }
 
 // Returns the value at a position, or none if that was out of range in this version.
-pub fn Snapshot.get(self, position: Int) -> read T? {
+pub inline fn Snapshot.get(self, position: Int) -> read T? {
   tested claim identical(result, @value_at(position))
   tested claim (result is not none) == (0 <= position < @size)
 

@@ -27,8 +27,8 @@ fn Store.differs(self, span: Span, position: Int) -> Bool {
   a != b and @value_of(position, a) != @value_of(position, b)
 }
 
-fn Store.ended_in(self, span: Span) -> [PastEntry<T, W>?] {
-  @log.entries[span.earlier.log_end..span.later.log_end]
+fn Store.ended_in(self, span: Span) -> [Slot<T, W>] {
+  @log.slots[span.earlier.log_end..span.later.log_end]
 }
 
 // For when few entries ended. Only a position's first can have begun by the earlier version.
@@ -36,10 +36,8 @@ fn Store.diff_by_sorting(self, span: Span) -> List<Int> {
   var positions = List<Int>()
   positions.reserve(@ended_in(span).size)
   for slot in @ended_in(span) {
-    if slot is some(past)
-        and past.since.int() <= span.earlier_version
-        and past.position.int() < span.shared_size() {
-      positions.push(past.position.int())
+    if slot.since() <= span.earlier_version and slot.position() < span.shared_size() {
+      positions.push(slot.position())
     }
   }
 
@@ -59,9 +57,9 @@ fn Store.diff_by_marking(self, span: Span, never_popped: Int) -> List<Int> {
   shared = span.shared_size()
   var marks = List.filled(shared.ceil_div(64), Marks {})
   for slot in @ended_in(span) {
-    if slot is some(past) and past.position.int() < shared {
-      edit word = marks[past.position.int() >> 6]
-      bit = u64(1) << (past.position.int() & 63)
+    if slot.position() < shared {
+      edit word = marks[slot.position() >> 6]
+      bit = u64(1) << (slot.position() & 63)
       word.twice |= word.once & bit
       word.once |= bit
     }

@@ -4,22 +4,22 @@
 import ./commits { Gap, Version }
 import ./word { Wide, Word }
 
-pub data PastEntry<T: Owned, W: Word + Plain> { value: T, position: W, since: W }
+// A prune drops an entry's value and leaves its slot as a hole, so that the others keep their
+// indexes until `pack`. A hole keeps its label, and no readable version is in the range that it was
+// held for.
+pub type Slot<T: Owned, W: Word + Plain> { pub readonly value: T?, label: W.Label }
 
-fn PastEntry.widened(take self) -> PastEntry<T, Wide> {
-  PastEntry {
-    position: Wide.from_int(@position.int()),
-    since: Wide.from_int(@since.int()),
-    value: @value,
-  }
-}
+pub fn Slot.position(self) -> Int { W.position_in(@label) }
+
+pub fn Slot.since(self) -> Int { W.since_in(@label) }
+
+pub fn Slot.is_hole(self) -> Bool { @value is none }
 
 // The entries from the end of the batch before, up to `end`, were held until this version.
 type Batch { version: Version, end: Size }
 
 pub type Log<T: Owned, W: Word + Plain> {
-  // A prune drops an entry and leaves a hole, so that the others keep their indexes until `pack`.
-  pub readonly entries: List<PastEntry<T, W>?> = [],
+  pub readonly slots: List<Slot<T, W>> = [],
   pub readonly hole_count: Size = 0,
   // The entries from here on were ended by writes that haven't been committed.
   pub readonly draft_start: Size = 0,
@@ -29,33 +29,34 @@ pub type Log<T: Owned, W: Word + Plain> {
 pub fn Log.new() -> Log<T, W> { Log {} }
 
 pub fn Log.widened(take self) -> Log<T, Wide> {
-  var entries = List<PastEntry<T, Wide>?>()
-  for slot in take @entries {
-    entries.push(if take slot is some(entry) { entry.widened() } else { none })
+  var slots = List<Slot<T, Wide>>()
+  for slot in take @slots {
+    slots.push(Slot { label: Wide.label(slot.position(), slot.since()), value: slot.value })
   }
 
-  Log { entries, hole_count: @hole_count, draft_start: @draft_start, batches: @batches }
+  Log { slots, hole_count: @hole_count, draft_start: @draft_start, batches: @batches }
 }
 
-pub fn Log.size(self) -> Size { @entries.size }
+pub fn Log.size(self) -> Size { @slots.size }
 
-// Returns an entry that's known not to have been pruned.
-pub fn Log.get(self, index: Int) -> read PastEntry<T, W> {
-  @entries[index] else panic("a pruned entry")
+// Returns the value of an entry that's known not to have been pruned.
+pub fn Log.value(self, index: Int) -> read T { @slots[index].value else panic("a pruned entry") }
+
+pub inline fn Log.add(edit self, position: Size, since: Int, take value: T) {
+  @slots.push(Slot { value, label: W.label(position, since) })
 }
 
-pub fn Log.add(edit self, take entry: PastEntry<T, W>) { @entries.push(entry) }
-
-// Takes back an entry that ended in the draft. The last one moves into its place.
-pub fn Log.take_back(edit self, index: Int) -> PastEntry<T, W> {
+// Takes back an entry that ended in the draft, and returns its value. The last one moves into its
+// place.
+pub fn Log.take_back(edit self, index: Int) -> T {
   require index >= @draft_start
 
-  @entries.swap_remove(index) else panic("a pruned entry")
+  @slots.swap_remove(index).value else panic("a pruned entry")
 }
 
 pub fn Log.commit(edit self, version: Version) {
-  if @draft_start < @entries.size { @batches.push(Batch { version, end: @entries.size }) }
-  @draft_start = @entries.size
+  if @draft_start < @slots.size { @batches.push(Batch { version, end: @slots.size }) }
+  @draft_start = @slots.size
 }
 
 // Returns the version that ended the entry at an index, or none if that isn't committed.
@@ -71,9 +72,9 @@ pub fn Log.end_at(self, version: Version) -> Size {
 // Drops the entries of a gap that began after its earlier version, and returns how many there were.
 pub fn Log.prune(edit self, gap: Gap) -> Size {
   var removed = 0
-  for edit slot in @entries[gap.start..gap.end] {
-    if slot is some(entry) and entry.since.int() > gap.earlier {
-      slot = none
+  for edit slot in @slots[gap.start..gap.end] {
+    if slot.since() > gap.earlier and not slot.is_hole() {
+      slot.value = none
       removed += 1
     }
   }
@@ -86,22 +87,22 @@ pub fn Log.prune(edit self, gap: Gap) -> Size {
 pub fn Log.pack(edit self) {
   var start = 0, end = 0
   for edit batch in @batches {
-    end += @entries[start..batch.end].count(slot => slot is not none)
+    end += @slots[start..batch.end].count(slot => not slot.is_hole())
     start = replace(edit batch.end, end)
   }
 
   @batches.dedup_by(batch => batch.end)
   @batches.shrink_to_fit()
-  @entries.retain(slot => slot is not none)
-  @entries.shrink_to_fit()
+  @slots.retain(slot => not slot.is_hole())
+  @slots.shrink_to_fit()
   (@draft_start, @hole_count) = (end, 0)
 }
 
 pub spec fn Log.is_sound(self) -> Bool {
   @draft_start == (@batches.last()?.end else 0)
-    and @draft_start <= @entries.size
-    and @entries[@draft_start..].all(slot => slot is not none)
-    and @hole_count == @entries.count(slot => slot is none)
+    and @draft_start <= @slots.size
+    and not @slots[@draft_start..].any(slot => slot.is_hole())
+    and @hole_count == @slots.count(slot => slot.is_hole())
     and every i in 1..@batches.size {
       @batches[i - 1].version < @batches[i].version and @batches[i - 1].end < @batches[i].end
     }

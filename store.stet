@@ -6,7 +6,7 @@ part diff
 
 import hint
 import ./commits { Commit, Commits, Span, Version }
-import ./log { Log, PastEntry }
+import ./log { Log, Slot }
 import ./trail { Spills, Trail }
 import ./word { Wide, Word }
 
@@ -84,17 +84,12 @@ pub fn Store.present(self, position: Int) -> read T? {
   // Writing a value that's == to the committed one isn't a change, so it leaves that one.
   if cell.since.int() < @draft {
     if queued.value == cell.value { return cell.value }
-  } else if @ended_in_draft(cell.trail) is some(past) and queued.value == past.value {
-    return past.value
+  } else if cell.trail.newest() >= @log.draft_start {
+    committed = @log.value(cell.trail.newest())
+    if queued.value == committed { return committed }
   }
 
   queued.value
-}
-
-fn Store.ended_in_draft(self, found: Trail<W>) -> read PastEntry<T, W>? {
-  from self
-
-  if found.newest() >= @log.draft_start { @log.get(found.newest()) } else { none }
 }
 
 pub fn Store.present_values(self) -> List<T> {
@@ -128,12 +123,8 @@ inline fn Store.apply(edit self, position: Size, take value: T) {
     @restore_if_unchanged(position)
   } else if value != cell.value {
     cell.trail.add(edit @spills, @log.size())
-    since = replace(edit cell.since, W.from_int(@draft))
-    @log.add(PastEntry {
-      value: replace(edit cell.value, value),
-      position: W.from_int(position),
-      since,
-    })
+    @log.add(position, cell.since.int(), replace(edit cell.value, value))
+    cell.since = W.from_int(@draft)
   }
 }
 
@@ -148,7 +139,7 @@ pub fn Store.pop(edit self) -> T? {
   var cell = try @cells.pop()
   if cell.since.int() < @draft {
     cell.trail.add(edit @spills, @log.size())
-    @log.add(PastEntry { value: cell.value, position: W.from_int(@cells.size), since: cell.since })
+    @log.add(@cells.size, cell.since.int(), cell.value)
   }
 
   if not (cell.trail.is_empty() and @popped.is_empty()) { @popped.push(cell.trail) }
@@ -160,13 +151,13 @@ pub fn Store.pop(edit self) -> T? {
 fn Store.restore_if_unchanged(edit self, position: Int) {
   edit cell = @cells[position]
   index = cell.trail.newest()
-  if index < @log.draft_start or cell.value != @log.get(index).value { return }
+  if index < @log.draft_start or cell.value != @log.value(index) { return }
 
-  PastEntry { value, since, .. } = take @log.take_back(index)
-  (cell.value, cell.since) = (value, since)
+  cell.since = W.from_int(@log.slots[index].since())
+  cell.value = @log.take_back(index)
   cell.trail.remove_newest()
   if index < @log.size() {
-    moved = @log.get(index).position.int()
+    moved = @log.slots[index].position()
     @trail(moved).set_newest(index)
   }
 }
@@ -185,7 +176,7 @@ fn Store.find(self, commit: Commit, position: Int) -> Int {
 }
 
 fn Store.value_of(self, position: Int, index: Int) -> read T {
-  if index < 0 { @cells[position].value } else { @log.get(index).value }
+  if index < 0 { @cells[position].value } else { @log.value(index) }
 }
 
 // Whether a cell has changed since a version is hard to predict, and a wrong guess would stop the
@@ -193,8 +184,9 @@ fn Store.value_of(self, position: Int, index: Int) -> read T {
 pub inline fn Store.value_at(self, commit: Commit, position: Int) -> read T {
   if @cells.get(position) is some(cell) and not cell.trail.has_spilled() {
     index = cell.trail.first_recent_from(commit.log_end)
-    if @log.entries.get(if index < 0 { @log.size() - 1 } else { index }) is some(some(past)) {
-      return if index < 0 { cell.value } else { past.value }
+    if @log.slots.get(if index < 0 { @log.size() - 1 } else { index }) is some(slot)
+        and slot.value is some(past) {
+      return if index < 0 { cell.value } else { past }
     }
   }
 
@@ -228,8 +220,9 @@ fn Store.add_entries(self, edit entries: List<Entry<T>>, readable: Commits, inde
   var at = 0
   while at < indexes.size {
     index = indexes[at].int()
-    if @log.entries[index] is some(past) {
-      entries.push(Entry { value: past.value, since: past.since.int(), until: @log.until(index) })
+    slot = @log.slots[index]
+    if slot.value is some(value) {
+      entries.push(Entry { value, since: slot.since(), until: @log.until(index) })
       at += 1
     } else {
       // Holes may far outnumber entries, so this skips to what the next readable version sees.
@@ -268,7 +261,7 @@ fn Store.pack(edit self) {
 
   @log.pack()
   for index in 0..@log.size() {
-    position = @log.get(index).position.int()
+    position = @log.slots[index].position()
     @trail(position).add(edit spills, index)
   }
 
@@ -298,10 +291,10 @@ spec fn Store.applied(self) -> Store<T, W> {
 
 spec fn Store.stored_at(self, position: Int) -> List<Entry<T>> {
   var entries = List<Entry<T>>()
-  for index, slot in @log.entries {
-    if slot is some(past) and past.position.int() == position {
+  for index, slot in @log.slots {
+    if slot.value is some(value) and slot.position() == position {
       until = @log.until(index) else @draft
-      entries.push(Entry { value: past.value, since: past.since.int(), until })
+      entries.push(Entry { value, since: slot.since(), until })
     }
   }
 
@@ -313,7 +306,7 @@ spec fn Store.stored_at(self, position: Int) -> List<Entry<T>> {
 }
 
 pub spec fn Store.entry_count(self) -> Int {
-  @cells.size + @log.entries.count(slot => slot is not none)
+  @cells.size + @log.slots.count(slot => not slot.is_hole())
 }
 
 pub spec fn Store.log_end_at(self, version: Version) -> Size { @log.end_at(version) }
@@ -333,7 +326,7 @@ pub spec fn Store.agrees_with(self, readable: Commits, size: Int, latest: Int) -
 
 pub spec fn Store.is_sound(self) -> Bool {
   @log.is_sound()
-    and @log.entries.all(slot => (slot?.position.int() else -1) < @position_count())
+    and @log.slots.all(slot => slot.position() < @position_count())
     and @queue.size < queue_size
     and @queue.all(set => set.position < @cells.size)
     and every position in 0..@position_count() {
@@ -341,7 +334,7 @@ pub spec fn Store.is_sound(self) -> Bool {
     }
 }
 
-// Of the entries in the log, the trail has just this position's, in order.
+// The trail has just this position's slots of the log, in order.
 spec fn Store.has_sound_trail(self, position: Int) -> Bool {
   found = @trail(position)
   if not found.is_sound(@spills) { return false }
@@ -352,10 +345,8 @@ spec fn Store.has_sound_trail(self, position: Int) -> Bool {
   indexes = (found.spilled(@spills) + found.recent()).map(index => index.int())
   indexes.is_sorted()
     and indexes.all(index => 0 <= index < @log.size())
-    and every index, slot in @log.entries {
-      if slot is some(past) {
-        indexes.count(other => other == index) == Int(past.position.int() == position)
-      }
+    and every index, slot in @log.slots {
+      indexes.count(other => other == index) == Int(slot.position() == position)
     }
 }
 

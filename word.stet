@@ -3,17 +3,43 @@
 pub trait Word {
   from_int(number: Int) -> Self
   int(self) -> Int
+
+  // A position and a version together, which say whose a past entry is and when it began.
+  type Label: Plain
+  label(position: Size, since: Int) -> Self.Label
+  position_in(label: Self.Label) -> Int
+  since_in(label: Self.Label) -> Int
 }
 
-// With these, a cell of Ints is half a cache line.
+// With these, a cell of Ints is half a cache line, and a slot of the log is a quarter.
 pub type Narrow { number: i32 }
 
-// Every number that a narrow store holds is below this, and above minus this.
-pub const narrow_limit = (1 << 31) - 2
+// A narrow label is two numbers of 28 bits, which leaves a byte to say that a slot is empty.
+const label_bits = 28
+
+// Every number that a narrow store holds is below this.
+pub const narrow_limit = 1 << label_bits
 
 pub Narrow is Word {
   fn from_int(number: Int) -> Narrow { Narrow { number: i32(number) } }
   fn int(self) -> Int { @number }
+
+  fn label(position: Size, since: Int) -> [u8; 7] {
+    if not (position < narrow_limit and 0 <= since < narrow_limit) {
+      panic("a store that's too narrow")
+    }
+
+    // These are the pieces that the array is then copied in. Any others would stall the processor.
+    both = position + since * narrow_limit
+    var bytes = [u8(0); 7]
+    bytes.store_le32(0, u32.wrap(both))
+    bytes.store_le16(4, u16.wrap(both >> 32))
+    bytes[6] = u8(both >> 48)
+    bytes
+  }
+
+  fn position_in(label: [u8; 7]) -> Int { Int(label.load_le32(0)) % narrow_limit }
+  fn since_in(label: [u8; 7]) -> Int { Int(label.load_le32(3)) >> (32 - label_bits) }
 }
 
 pub type Wide { number: Int }
@@ -21,4 +47,7 @@ pub type Wide { number: Int }
 pub Wide is Word {
   fn from_int(number: Int) -> Wide { Wide { number } }
   fn int(self) -> Int { @number }
+  fn label(position: Size, since: Int) -> (Int, Int) { (position, since) }
+  fn position_in(label: (Int, Int)) -> Int { label.0 }
+  fn since_in(label: (Int, Int)) -> Int { label.1 }
 }

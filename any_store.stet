@@ -73,10 +73,10 @@ pub inline fn AnyStore.value_at(self, commit: Commit, position: Int) -> read T {
   }
 }
 
-pub fn AnyStore.values_at(self, commit: Commit) -> List<T> {
+pub fn AnyStore.values_at(self, version: Version, commit: Commit) -> List<T> {
   match self {
-    :narrow(found) => found.values_at(commit)
-    :wide(found) => found.values_at(commit)
+    :narrow(found) => found.values_at(version, commit)
+    :wide(found) => found.values_at(version, commit)
   }
 }
 

@@ -79,14 +79,6 @@ fn Store.diff_by_marking(self, span: Span, never_popped: Int) -> List<Int> {
   positions
 }
 
-inline fn each_bit(bits: u64, visit: fn(Int)) {
-  var rest = bits
-  while rest != 0 {
-    visit(rest.trailing_zeros())
-    rest &= rest - 1
-  }
-}
-
 // For when the entries that ended outnumber the cells.
 fn Store.diff_by_reading(self, span: Span) -> List<Int> {
   var positions = List<Int>()

@@ -1,7 +1,8 @@
 // The entries that have been replaced or popped, from all cells, in the order that they ended.
 //
 // So an index says when an entry ended: a version can only see those from its `log_end` on.
-import ./commits { Gap, Version }
+import ./bits { each_bit }
+import ./commits { Commit, Gap, Version }
 import ./word { Wide, Word }
 
 // A prune drops an entry's value and leaves its slot as a hole, so that the others keep their
@@ -14,6 +15,25 @@ pub fn Slot.position(self) -> Int { W.position_in(@label) }
 pub fn Slot.since(self) -> Int { W.since_in(@label) }
 
 pub fn Slot.is_hole(self) -> Bool { @value is none }
+
+// A scan of the log picks out slots a block at a time, with no branch on whether each is wanted,
+// since that's hard to predict.
+const block_size = 64
+
+// Returns a bit for each slot of the block at `start` that passes a test.
+inline fn pick<T: Owned, W: Word + Plain>(
+  slots: [Slot<T, W>],
+  start: Size,
+  is_wanted: fn(Slot<T, W>) -> Bool,
+) -> u64 {
+  var picked: u64 = 0
+  for offset, slot in reverse slots[start..].first_items(block_size) {
+    slots.prefetch(start + offset + 4 * block_size)
+    picked = picked <<% 1 | u64(is_wanted(slot))
+  }
+
+  picked
+}
 
 // The entries from the end of the batch before, up to `end`, were held until this version.
 type Batch { version: Version, end: Size }
@@ -67,6 +87,15 @@ pub fn Log.until(self, index: Int) -> Version? {
 // Returns how many entries had ended by a version.
 pub fn Log.end_at(self, version: Version) -> Size {
   @batches.get(@batches.partition_point(batch => batch.version <= version) - 1)?.end else 0
+}
+
+// Visits the position and value of each past entry that a readable version sees.
+pub inline fn Log.each_seen(self, version: Version, commit: Commit, visit: fn(Int, T)) {
+  for start in commit.log_end..@slots.size by block_size {
+    each_bit(pick(@slots, start, slot => slot.since() <= version), offset => {
+      visit(@slots[start + offset].position(), @value(start + offset))
+    })
+  }
 }
 
 // Drops the entries of a gap that began after its earlier version, and returns how many there were.

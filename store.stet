@@ -5,6 +5,7 @@
 part diff
 
 import hint
+import ./bits { each_bit }
 import ./commits { Commit, Commits, Span, Version }
 import ./log { Log, Slot }
 import ./trail { Spills, Trail }
@@ -199,8 +200,22 @@ pub fn Store.search(self, commit: Commit, position: Int) -> read T {
   @value_of(position, @find(commit, position))
 }
 
-pub fn Store.values_at(self, commit: Commit) -> List<T> {
-  List.filled_by(commit.size, position => @value_at(commit, position))
+// Starts from the cells, and then puts back the past entries that the version sees. Reading those
+// in the log's order is several times as fast as following each cell's trail.
+pub fn Store.values_at(self, version: Version, commit: Commit) -> List<T> {
+  if @log.size() - commit.log_end > 8 * commit.size {
+    return List.filled_by(commit.size, position => @value_at(commit, position))
+  }
+
+  cells = @cells.first_items(commit.size)
+  var values: List<T> = List.filled_by(cells.size, position => {
+    cells.prefetch(position + 128)
+    cells[position].value
+  })
+
+  for position in cells.size..commit.size { values.push(@search(commit, position)) }
+  @log.each_seen(version, commit, (position, value) => { values[position] = value })
+  values
 }
 
 pub fn Store.history(self, readable: Commits, position: Int) -> List<Entry<T>> {

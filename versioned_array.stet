@@ -280,7 +280,7 @@ pub fn Snapshot.to_list(self) -> List<T> {
   tested claim result.size == @size
   tested claim every position, value in result { identical(@value_at(position), some(value)) }
 
-  @store.values_at(Commit { size: @size, log_end: @log_end })
+  @store.values_at(@version, Commit { size: @size, log_end: @log_end })
 }
 
 // The claims above are written in terms of these definitions.

@@ -30,6 +30,8 @@ pub fn Span.steps(self) -> Int { @later_version - @earlier_version }
 
 pub fn Span.shared_size(self) -> Size { min(@earlier.size, @later.size) }
 
+pub fn Span.larger_size(self) -> Size { max(@earlier.size, @later.size) }
+
 pub fn Commits.new() -> Commits {
   Commits { rows: [Commit { size: 0, log_end: 0 }], survivors: [], first_recent: 0, pins: Map() }
 }

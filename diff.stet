@@ -6,25 +6,18 @@ part of store
 
 pub fn Store.diff(self, readable: Commits, span: Span) -> List<Int> {
   shared = span.shared_size()
-  ended = span.later.log_end - span.earlier.log_end
-  var positions = if ended < shared / 128 {
+  ended = @ended_in(span).size
+  var positions = if ended <= shared / 128 {
     @diff_by_sorting(span)
-  } else if ended < 4 * shared {
+  } else if ended < 8 * shared {
     // Finding the lowest size would be the slow part if most of the commits were empty.
     @diff_by_marking(span, if span.steps() <= ended { readable.lowest_size(span) } else { 0 })
   } else {
-    @diff_by_reading(span)
+    @differing(span, List.filled_by(shared, position => position))
   }
 
-  for position in shared..max(span.earlier.size, span.later.size) { positions.push(position) }
+  for position in shared..span.larger_size() { positions.push(position) }
   positions
-}
-
-fn Store.differs(self, span: Span, position: Int) -> Bool {
-  (a, b) = (@find(span.earlier, position), @find(span.later, position))
-
-  // An entry isn't compared with itself, which could be slow, and would be unequal for a NaN.
-  a != b and @value_of(position, a) != @value_of(position, b)
 }
 
 fn Store.ended_in(self, span: Span) -> [Slot<T, W>] {
@@ -44,8 +37,7 @@ fn Store.diff_by_sorting(self, span: Span) -> List<Int> {
   positions.sort()
 
   // Each entry is a change, so one step needs no comparing.
-  if span.steps() > 1 { positions.retain(position => @differs(span, position)) }
-  positions
+  if span.steps() > 1 { @differing(span, positions) } else { positions }
 }
 
 // For each of 64 positions, whether at least one of its entries ended, and at least two.
@@ -53,38 +45,67 @@ type Marks { once: u64 = 0, twice: u64 = 0 }
 
 // For when many entries ended. A position below `never_popped` that had just one was set to another
 // value and then left alone, so only the others have to be read.
-fn Store.diff_by_marking(self, span: Span, never_popped: Int) -> List<Int> {
+fn Store.diff_by_marking(self, span: Span, never_popped: Size) -> List<Int> {
   shared = span.shared_size()
+  ended = @ended_in(span)
   var marks = List.filled(shared.ceil_div(64), Marks {})
-  for slot in @ended_in(span) {
-    if slot.position() < shared {
-      edit word = marks[slot.position() >> 6]
-      bit = u64(1) << (slot.position() & 63)
-      word.twice |= word.once & bit
-      word.once |= bit
+  for index, slot in ended {
+    ended.prefetch(index + log.scan_lead)
+    position = slot.position()
+    if position < shared {
+      edit word = marks[position >> 6]
+      word.twice |= word.once & bit_for(position)
+      word.once |= bit_for(position)
     }
   }
 
-  var positions = List<Int>()
-  for number, word in marks {
-    start = 64 * number
-    var differing = word.once
-    each_bit(if start + 64 <= never_popped { word.twice } else { word.once }, bit => {
-      if not @differs(span, start + bit) { differing &= ~(u64(1) << bit) }
-    })
+  var doubtful = List<Int>(), count = 0
+  for number, edit word in marks {
+    count += word.once.count_ones()
+    doubts = if number < never_popped >> 6 { word.twice } else { word.once }
+    each_bit(doubts, bit => doubtful.push(64 * number + bit))
+    word.once ^= doubts
+  }
 
-    each_bit(differing, bit => positions.push(start + bit))
+  for position in @differing(span, doubtful) { marks[position >> 6].once |= bit_for(position) }
+
+  var positions = List<Int>()
+  positions.reserve_exact(count + span.larger_size() - shared)
+  for number, word in marks {
+    each_bit(word.once, bit => positions.push(64 * number + bit))
   }
 
   positions
 }
 
-// For when the entries that ended outnumber the cells.
-fn Store.diff_by_reading(self, span: Span) -> List<Int> {
-  var positions = List<Int>()
-  for position in 0..span.shared_size() {
-    if @differs(span, position) { positions.push(position) }
+fn bit_for(position: Int) -> u64 { u64(1) << (position & 63) }
+
+const batch_size = 32
+
+// Returns those of the positions that read differently. A read goes from a cell to its spill and on
+// to the log, so each step is fetched for a whole batch before any of it is waited for.
+fn Store.differing(self, span: Span, positions: [Int]) -> List<Int> {
+  var kept = List<Int>(), seen = [(0, 0); batch_size]
+  for start in 0..positions.size by batch_size {
+    for position in positions[start..].first_items(2 * batch_size).last_items(batch_size) {
+      @cells.prefetch(position)
+    }
+
+    batch = positions[start..].first_items(batch_size)
+    for position in batch { @trail(position).prefetch_search(@spills) }
+    for at, position in batch {
+      seen[at] = (@find(span.earlier, position), @find(span.later, position))
+      @log.slots.prefetch(seen[at].0)
+      @log.slots.prefetch(seen[at].1)
+    }
+
+    for at, position in batch {
+      (a, b) = seen[at]
+
+      // An entry isn't compared with itself, which could be slow, and would be unequal for a NaN.
+      if a != b and @value_of(position, a) != @value_of(position, b) { kept.push(position) }
+    }
   }
 
-  positions
+  kept
 }

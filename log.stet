@@ -20,6 +20,9 @@ pub fn Slot.is_hole(self) -> Bool { @value is none }
 // since that's hard to predict.
 const block_size = 64
 
+// How many slots ahead a scan fetches. The processor's own prefetching is too timid.
+pub const scan_lead = 256
+
 // Returns a bit for each slot of the block at `start` that passes a test.
 inline fn pick<T: Owned, W: Word + Plain>(
   slots: [Slot<T, W>],
@@ -28,7 +31,7 @@ inline fn pick<T: Owned, W: Word + Plain>(
 ) -> u64 {
   var picked: u64 = 0
   for offset, slot in reverse slots[start..].first_items(block_size) {
-    slots.prefetch(start + offset + 4 * block_size)
+    slots.prefetch(start + offset + scan_lead)
     picked = picked <<% 1 | u64(is_wanted(slot))
   }
 

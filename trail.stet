@@ -66,6 +66,12 @@ pub inline fn Trail.prefetch_spill(self, spills: Spills<W>) {
   if spills.get(number) is some(older) { older.prefetch(older.size + 3) }
 }
 
+// Fetches what `first_from` would search, or for a long spill, what its first steps would.
+pub inline fn Trail.prefetch_search(self, spills: Spills<W>) {
+  older = @spilled(spills)
+  for at in 0..older.size by max(16, older.size / 16) { older.prefetch(at) }
+}
+
 // The whole trail is the spilled indexes followed by the recent ones.
 pub fn Trail.spilled(self, spills: Spills<W>) -> [W] {
   if @has_spilled() { spills[@spill_number()] } else { [] }

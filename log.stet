@@ -104,11 +104,11 @@ pub inline fn Log.each_seen(self, version: Version, commit: Commit, visit: fn(In
 // Drops the entries of a gap that began after its earlier version, and returns how many there were.
 pub fn Log.prune(edit self, gap: Gap) -> Size {
   var removed = 0
-  for edit slot in @slots[gap.start..gap.end] {
-    if slot.since() > gap.earlier and not slot.is_hole() {
-      slot.value = none
-      removed += 1
-    }
+  edit slots = @slots[gap.start..gap.end]
+  for start in 0..slots.size by block_size {
+    dead = pick(slots, start, slot => (slot.since() > gap.earlier) & (not slot.is_hole()))
+    each_bit(dead, offset => { slots[start + offset].value = none })
+    removed += dead.count_ones()
   }
 
   @hole_count += removed
@@ -119,13 +119,19 @@ pub fn Log.prune(edit self, gap: Gap) -> Size {
 pub fn Log.pack(edit self) {
   var start = 0, end = 0
   for edit batch in @batches {
-    end += @slots[start..batch.end].count(slot => not slot.is_hole())
+    for first in start..batch.end by block_size {
+      each_bit(pick(@slots[..batch.end], first, slot => not slot.is_hole()), offset => {
+        @slots.swap(end, first + offset)
+        end += 1
+      })
+    }
+
     start = replace(edit batch.end, end)
   }
 
   @batches.dedup_by(batch => batch.end)
   @batches.shrink_to_fit()
-  @slots.retain(slot => not slot.is_hole())
+  @slots.remove_range(end, start)
   @slots.shrink_to_fit()
   (@draft_start, @hole_count) = (end, 0)
 }

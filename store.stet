@@ -222,29 +222,56 @@ pub fn Store.history(self, readable: Commits, position: Int) -> List<Entry<T>> {
   var entries = List<Entry<T>>()
   if not (0 <= position < @position_count()) { return entries }
 
-  @add_entries(edit entries, readable, @trail(position).spilled(@spills))
-  @add_entries(edit entries, readable, @trail(position).recent())
-  if @cells.get(position) is some(cell) and cell.since.int() < @draft {
-    entries.push(Entry { value: cell.value, since: cell.since.int(), until: none })
+  (older, recent) = (@trail(position).spilled(@spills), @trail(position).recent())
+  for index in recent { @log.slots.prefetch(index.int()) }
+  if @log.hole_count == 0 { entries.reserve_exact(older.size + recent.size + 1) }
+
+  present_since = @cells.get(position)?.since.int() else @draft
+  @add_entries(edit entries, readable, older, @since_first(recent) else present_since)
+  @add_entries(edit entries, readable, recent, present_since)
+  if present_since < @draft {
+    entries.push(Entry { value: @cells[position].value, since: present_since, until: none })
   }
 
   entries
 }
 
-fn Store.add_entries(self, edit entries: List<Entry<T>>, readable: Commits, indexes: [W]) {
+inline fn Store.since_first(self, indexes: [W]) -> Int? {
+  @log.slots[(try indexes.first()).int()].since()
+}
+
+// `next_since` is when the cell's entry after these began.
+inline fn Store.add_entries(
+  self,
+  edit entries: List<Entry<T>>,
+  readable: Commits,
+  indexes: [W],
+  next_since: Int,
+) {
   var at = 0
   while at < indexes.size {
+    if indexes.get(at + 8) is some(coming) { @log.slots.prefetch(coming.int()) }
     index = indexes[at].int()
     slot = @log.slots[index]
     if slot.value is some(value) {
-      entries.push(Entry { value, since: slot.since(), until: @log.until(index) })
       at += 1
+      until = @until(readable, index, @since_first(indexes[at..]) else next_since)
+      entries.push(Entry { value, since: slot.since(), until })
     } else {
       // Holes may far outnumber entries, so this skips to what the next readable version sees.
       start = readable.next_log_end(index)
       at += indexes[at..].partition_point(later => later.int() < start)
     }
   }
+}
+
+// Most entries end just as the next begins, and checking that is quicker than a search.
+inline fn Store.until(self, readable: Commits, index: Int, next_since: Int) -> Version? {
+  if readable.get(next_since - 1) is some(before) and before.log_end <= index < @log.draft_start {
+    return next_since
+  }
+
+  @log.until(index)
 }
 
 // Drops the versions that aren't needed, and the entries that only they saw. Returns how many
@@ -276,6 +303,7 @@ fn Store.pack(edit self) {
 
   @log.pack()
   for index in 0..@log.size() {
+    @cells.prefetch(@log.slots.get(index + 16)?.position() else -1)
     position = @log.slots[index].position()
     @trail(position).add(edit spills, index)
   }

@@ -66,6 +66,7 @@ pub fn Log.size(self) -> Size { @slots.size }
 pub fn Log.value(self, index: Int) -> read T { @slots[index].value else panic("a pruned entry") }
 
 pub inline fn Log.add(edit self, position: Size, since: Int, take value: T) {
+  @slots.prefetch(@slots.size + block_size)
   @slots.push(Slot { value, label: W.label(position, since) })
 }
 

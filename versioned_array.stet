@@ -36,6 +36,10 @@ pub type VersionedArray<T: Owned + Equal + Copy> {
   tested claim every version in @commits.versions() {
     @size_at(version) is some(size) and @store.has_size(version, size)
   }
+  // Pins never come or go by themselves.
+  claim every pub method except [pin, unpin] {
+    every version: Int { @pin_count(version) == (old self).pin_count(version) }
+  }
 
 // A view of one version. It borrows the array, so to write between two reads, call `at` again.
 pub type Snapshot<T: Owned + Equal + Copy> {
@@ -72,8 +76,8 @@ NotPinned is Shown {
 
 // Returns an empty array, which is already committed as version 0.
 pub fn VersionedArray.new() -> VersionedArray<T> {
-  tested claim result.size == 0 and result.latest == 0 and result.size_at(0) == 0
-  tested claim every version: Int { result.pin_count(version) == 0 }
+  claim result.size == 0 and result.latest == 0 and result.size_at(0) == 0
+  claim every version: Int { result.pin_count(version) == 0 }
 
   VersionedArray { store: AnyStore.new(), commits: Commits.new(), size: 0, latest: 0 }
 }
@@ -95,9 +99,11 @@ pub fn VersionedArray.to_list(self) -> List<T> {
 }
 
 pub fn VersionedArray.set(edit self, position: Int, take value: T) fails OutOfRange {
-  tested claim fails == not (0 <= position < old @size)
-  tested claim if fails { identical(self, old self) } else { @holds(position, old value) }
-  tested claim @size == old @size and @changes_only(old self, position)
+  claim fails == not (0 <= position < old @size)
+  claim if fails { identical(self, old self) }
+  claim @size == old @size
+  tested claim if succeeds { @holds(position, old value) }
+  tested claim @changes_only(old self, position)
   tested claim @has_same_past(old self)
 
   if not (0 <= position < @size) { fail OutOfRange { position, size: @size } }
@@ -105,7 +111,8 @@ pub fn VersionedArray.set(edit self, position: Int, take value: T) fails OutOfRa
 }
 
 pub fn VersionedArray.push(edit self, take value: T) {
-  tested claim @size == old @size + 1 and @holds(old @size, old value)
+  claim @size == old @size + 1
+  tested claim @holds(old @size, old value)
   tested claim @changes_only(old self, old @size)
   tested claim @has_same_past(old self)
 
@@ -127,15 +134,15 @@ pub fn VersionedArray.pop(edit self) -> T? {
 
 // Makes the present a new version, even if nothing has changed, and returns its number.
 pub fn VersionedArray.commit(edit self) -> Version {
-  tested claim result == old @latest + 1 and @latest == result
-  tested claim @size_at(result) == old @size and @size == old @size
+  claim result == old @latest + 1 and @latest == result
+  claim @size == old @size
+  tested claim @size_at(result) == old @size
   tested claim every position: Int {
     identical(@value_at(result, position), (old self).present(position))
   }
 
   tested claim every position: Int { identical(@present(position), (old self).present(position)) }
   tested claim @has_same_past(old self)
-  tested claim @has_same_pins(old self)
 
   @commits.add(@store.commit())
   @latest += 1
@@ -144,8 +151,8 @@ pub fn VersionedArray.commit(edit self) -> Version {
 
 // Returns a view of the array as it stood at a version. Nothing is copied.
 pub inline fn VersionedArray.at(self, version: Int) -> Snapshot<T> fails VersionError {
-  tested claim fails == (@size_at(version) is none)
-  tested claim if succeeds { @size_at(version) == result.size }
+  claim fails == (@size_at(version) is none)
+  claim if succeeds { @size_at(version) == result.size }
   tested claim if succeeds {
     every position: Int {
       identical(result.value_at(position), @value_at(version, position))
@@ -171,7 +178,7 @@ pub fn VersionedArray.versions(self) -> List<Int> {
 // Returns the positions that read differently in two versions, in increasing order. That includes
 // those that only one of them has. The versions may be given in either order.
 pub fn VersionedArray.diff(self, first: Int, second: Int) -> List<Int> fails VersionError {
-  tested claim fails == (@size_at(first) is none or @size_at(second) is none)
+  claim fails == (@size_at(first) is none or @size_at(second) is none)
   tested claim if succeeds {
     every position: Int {
       before = @value_at(first, position)
@@ -215,8 +222,8 @@ pub fn VersionedArray.history(self, position: Int) -> List<Entry<T>> {
 // Protects a version from `prune`. Pins are counted, so readers that share a version don't have to
 // know about each other: it stays pinned until each `pin` has had its `unpin`.
 pub fn VersionedArray.pin(edit self, version: Int) fails VersionError {
-  tested claim fails == ((old self).size_at(version) is none)
-  tested claim if fails { identical(self, old self) } else { @repins(old self, version, 1) }
+  claim fails == ((old self).size_at(version) is none)
+  claim if fails { identical(self, old self) } else { @repins(old self, version, 1) }
   tested claim @has_same_past(old self)
 
   if @commits.get(version) is none { fail @why_missing(version) }
@@ -225,8 +232,8 @@ pub fn VersionedArray.pin(edit self, version: Int) fails VersionError {
 
 // Takes one pin off a version. It can still be read, and pinned again, until the next `prune`.
 pub fn VersionedArray.unpin(edit self, version: Int) fails NotPinned {
-  tested claim fails == ((old self).pin_count(version) == 0)
-  tested claim if fails { identical(self, old self) } else { @repins(old self, version, -1) }
+  claim fails == ((old self).pin_count(version) == 0)
+  claim if fails { identical(self, old self) } else { @repins(old self, version, -1) }
   tested claim @has_same_past(old self)
 
   if not @is_pinned(version) { fail NotPinned { version } }
@@ -234,7 +241,7 @@ pub fn VersionedArray.unpin(edit self, version: Int) fails NotPinned {
 }
 
 pub fn VersionedArray.is_pinned(self, version: Int) -> Bool {
-  tested claim result == (@pin_count(version) > 0)
+  claim result == (@pin_count(version) > 0)
 
   @commits.pin_count(version) > 0
 }
@@ -259,9 +266,8 @@ pub fn VersionedArray.prune(edit self) -> ignorable Int {
     }
   }
 
-  tested claim @size == old @size and @latest == old @latest
+  claim @size == old @size and @latest == old @latest
   tested claim every position: Int { identical(@present(position), (old self).present(position)) }
-  tested claim @has_same_pins(old self)
 
   @store.prune(edit @commits)
 }
@@ -269,7 +275,7 @@ pub fn VersionedArray.prune(edit self) -> ignorable Int {
 // Returns the value at a position, or none if that was out of range in this version.
 pub inline fn Snapshot.get(self, position: Int) -> read T? {
   tested claim identical(result, @value_at(position))
-  tested claim (result is not none) == (0 <= position < @size)
+  claim (result is not none) == (0 <= position < @size)
 
   if not (0 <= position < @size) { return none }
   @store.value_at(Commit { size: @size, log_end: @log_end }, position)
@@ -277,7 +283,7 @@ pub inline fn Snapshot.get(self, position: Int) -> read T? {
 
 // Returns a copy of this version's values.
 pub fn Snapshot.to_list(self) -> List<T> {
-  tested claim result.size == @size
+  claim result.size == @size
   tested claim every position, value in result { identical(@value_at(position), some(value)) }
 
   @store.values_at(@version, Commit { size: @size, log_end: @log_end })
@@ -319,10 +325,6 @@ spec fn VersionedArray.has_same_past(self, before: VersionedArray<T>) -> Bool {
       @reads_same(before, version)
     }
   }
-}
-
-spec fn VersionedArray.has_same_pins(self, before: VersionedArray<T>) -> Bool {
-  every version: Int { @pin_count(version) == before.pin_count(version) }
 }
 
 // No version has been added or dropped, and the present is as before, apart from one position.

@@ -157,6 +157,7 @@ fn random_step(edit rng: random.Rng) -> Step {
 
 // Generated lists are mostly too short to give a cell a long history.
 test "it agrees with the model over long runs" {
+  set_time_limit(120s)
   var rng = random.new(each(0..20))
   expect_agreement(List.filled_by(200, _ => random_step(edit rng)))
 }

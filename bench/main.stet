@@ -146,7 +146,7 @@ fn Simulation.wind_down(edit self, commits: Int) {
   }
 }
 
-fn simulate_with<T: Owned + Equal + Copy + Sample>(name: Str, cells: Int, commits: Int) {
+fn simulate_with<T: Owned + Equal + Copy + Sample>(name: Str, cells: Int, commits: Int) -> Int {
   start = Clock.monotonic()
   var simulation = Simulation<T> {
     array: VersionedArray<T>.new(),
@@ -161,12 +161,17 @@ fn simulate_with<T: Owned + Equal + Copy + Sample>(name: Str, cells: Int, commit
   Console.print("{name}: {simulation.digest}")
   times = Phase.all.map(phase => "{phase.name} {simulation.times[Int(phase)].ms()}")
   Console.print("  took {(Clock.monotonic() - start).ms()} ms: {times.join(", ")}")
+  simulation.digest
 }
+
+pub fn simulate_ints() -> Int { simulate_with<Int>("Ints", 1_000_000, 20_000) }
+
+pub fn simulate_texts() -> Int { simulate_with<Text>("Texts", 100_000, 2_000) }
 
 fn main() {
   repeats = Env.args().first()?.to_int() else 1
   for _ in 0..repeats {
-    simulate_with<Int>("Ints", 1_000_000, 20_000)
-    simulate_with<Text>("Texts", 100_000, 2_000)
+    _ = simulate_ints()
+    _ = simulate_texts()
   }
 }

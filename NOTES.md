@@ -24,3 +24,5 @@
 - The history of a position that has no entries, even a negative one, is empty and isn't an error.
 - A prune doesn't alter or merge the entries that it keeps, so their `since` and `until` may name
   versions that can no longer be read.
+- A prune drops a removed entry's value at once, but the slot that held it (16 bytes for an Int) is
+  only freed once such slots outnumber the cells plus three times the remaining past entries.

@@ -1,4 +1,4 @@
-// Laws about several calls. This file is only here for its proofs, and users can't import it.
+// Laws about several calls. This file is only here for its claims, and users can't import it.
 import ./versioned_array { VersionedArray }
 
 pub type Change = set(Int, Text) | push(Text) | pop | commit | pin(Int) | unpin(Int) | prune

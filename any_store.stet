@@ -1,6 +1,5 @@
 // A store that starts out narrow, and is widened for good just before a number could outgrow that.
 // So an array has no limit on its size, its entries or its versions.
-import hint
 import ./commits { Commit, Commits, Span, Version }
 import ./store { Entry, Store }
 import ./word { Narrow, Wide }
@@ -10,7 +9,6 @@ pub type AnyStore<T: Owned + Equal + Copy> = narrow(Store<T, Narrow>) | wide(Sto
 pub fn AnyStore.new() -> AnyStore<T> { :narrow(Store.new()) }
 
 pub fn AnyStore.widen(edit self) {
-  hint.no_inline()
   self = match replace(edit self, AnyStore.new()) {
     :narrow(found) => :wide(found.widened())
     :wide(found) => :wide(found)

@@ -1,7 +1,5 @@
 // The versions that can be read, and their pins.
 
-import hint
-
 // Versions are numbered from 0, in the order that they were committed.
 pub type Version = Int where it >= 0
 
@@ -44,7 +42,6 @@ pub inline fn Commits.get(self, version: Int) -> Commit? {
 }
 
 fn Commits.survivor(self, version: Int) -> Commit? {
-  hint.no_inline()
   row = @survivors.partition_point(survivor => survivor < version)
   if @survivors.get(row) is some(found) and found == version { @rows[row] } else { none }
 }

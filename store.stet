@@ -4,7 +4,6 @@
 // entry that a version sees is the first to have ended after it, or else the present one.
 part diff
 
-import hint
 import ./bits { each_bit }
 import ./commits { Commit, Commits, Span, Version }
 import ./log { Log, Slot }
@@ -109,7 +108,6 @@ pub fn Store.set(edit self, position: Size, take value: T) {
 }
 
 fn Store.apply_queue(edit self) {
-  hint.no_inline()
   for set in @queue { @cells[set.position].trail.prefetch_spill(@spills) }
 
   // Popping keeps the queue's memory for next time.
@@ -196,7 +194,6 @@ pub inline fn Store.value_at(self, commit: Commit, position: Int) -> read T {
 
 // The same as `value_at`, for any cell.
 pub fn Store.search(self, commit: Commit, position: Int) -> read T {
-  hint.no_inline()
   @value_of(position, @find(commit, position))
 }
 

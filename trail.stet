@@ -2,8 +2,6 @@
 //
 // Most cells have only a few, and those fit in the cell itself, so a read finds the right one in
 // the same cache line. A busy cell spills its older ones into a list of their own.
-import arrays
-import hint
 import ./word { Wide, Word }
 
 const slot_count = 5
@@ -18,7 +16,9 @@ pub type Spills<W: Word + Plain> = List<List<W>>
 pub fn Trail.new() -> Trail<W> { Trail { slots: [W.from_int(unused); slot_count] } }
 
 pub fn Trail.widened(self) -> Trail<Wide> {
-  Trail { slots: arrays.map(@slots, slot => Wide.from_int(slot.int())) }
+  var wide = Trail<Wide>.new()
+  for at, slot in @slots { wide.slots[at] = Wide.from_int(slot.int()) }
+  wide
 }
 
 pub fn Trail.has_spilled(self) -> Bool { @slots[0].int() < unused }
@@ -49,7 +49,6 @@ pub fn Trail.remove_newest(edit self) {
 }
 
 fn Trail.spill(edit self, edit spills: Spills<W>) {
-  hint.no_inline()
   if not @has_spilled() {
     spills.push([@slots[0]])
     @slots[0] = W.from_int(-1 - spills.size)

@@ -55,14 +55,14 @@ always a change.
 A cell holds its present value, and a short sorted list of where its past entries are in one log,
 which is in the order that they ended.
 
-- `set`, `push`, `pop` and `commit` take amortized constant time, apart from comparing or copying the
-  value. A read of the past searches one cell.
+- `set`, `push`, `pop` and `commit` take amortized constant time, apart from comparing or copying
+  the value. A read of the past searches one cell.
 - `diff` looks at the entries that ended between its two versions, and not at every cell.
-- `prune` looks at the readable versions, and at the entries that ended between a dropped one and the
-  next that's kept. Once in a while it also packs the log, which visits every cell and entry.
+- `prune` looks at the readable versions, and at the entries that ended between a dropped one and
+  the next that's kept. Once in a while it also packs the log, which visits every cell and entry.
 - A view's `to_list` goes through the cells and the log, and may copy a changed cell's value twice.
-- With Ints, a cell takes 32 bytes and a past entry about 20. At 2^28 cells, entries or versions, the
-  array moves to a wider layout, once, which takes nearly twice the room.
+- With Ints, a cell takes 32 bytes and a past entry about 20. At 2^28 cells, entries or versions,
+  the array moves to a wider layout, once, which takes nearly twice the room.
 
 bench/main.stet is a load of four million sets on a million Ints, in 21,000 commits, with reads and
 reports in between, and then a tenth of that with Texts. It takes about 0.9 s and 128 MB on one core
@@ -71,7 +71,7 @@ of a Xeon server. These times for Ints include the caller's own work:
 | Call | Time |
 |-|-|
 | `set`, with its share of the commit | 45 ns |
-| A read of the past, at a scattered position or a neighboring one | 75 ns or 25 ns |
+| A read of the past, at a scattered position or a neighboring one | 80 ns or 25 ns |
 | `diff` of consecutive versions, or of ones thousands apart | 3 µs or 5 ms |
 | A view's `to_list` | 7 ms |
 | `history` | 0.2 µs |
@@ -80,15 +80,15 @@ of a Xeon server. These times for Ints include the caller's own work:
 bench/unusual.stet times other uses, such as tiny arrays and long texts.
 
 ## What's proved
-- `pin` adds one to a version's count of pins, `unpin` takes one off or fails if there's none, and no
-  other call changes a count.
-- `set` fails exactly when its position is out of range. A `set`, `pin` or `unpin` that fails changes
-  nothing.
-- `commit` numbers the versions 1, 2, 3 and so on. `push` adds one to `size`, and `set`, `commit` and
-  `prune` leave it alone.
+- `pin` adds one to a version's count of pins, `unpin` takes one off or fails if there's none, and
+  no other call changes a count.
+- `set` fails exactly when its position is out of range. A `set`, `pin` or `unpin` that fails
+  changes nothing.
+- `commit` numbers the versions 1, 2, 3 and so on. `push` adds one to `size`, and `set`, `commit`
+  and `prune` leave it alone.
 - `at`, `diff` and `pin` all refuse the same versions. Which those are is only tested.
-- A view's `get` returns a value exactly for the positions below the view's `size`, and its `to_list`
-  is that long. That the size and the values are the right ones is only tested.
+- A view's `get` returns a value exactly for the positions below the view's `size`, and its
+  `to_list` is that long. That the size and the values are the right ones is only tested.
 
 Each proof is checked for an array of Int or of Text, and covers the calls that return. The internal
 indexes and counters that aren't proved safe are checked at run time.
@@ -99,6 +99,7 @@ long as it's pinned, that `prune` removes exactly the entries that nothing can s
 lists exactly the positions that read differently. Each is a `tested claim` in versioned_array.stet.
 
 Those rules are proved for tests/plain, which is the package as it was before it was tuned, and
-tests/against_plain.tests compares the two on generated runs. Every call is also compared with a model
-that keeps a full copy of each version (tests/model.tests). The scripts in test/ run the benchmark's
-load, a million cells and a million versions, and enough versions to need the wider layout.
+tests/against_plain.tests compares the two on generated runs. Every call is also compared with a
+model that keeps a full copy of each version (tests/model.tests). The scripts in test/ run the
+benchmark's load, a million cells and a million versions, and enough versions to need the wider
+layout.

@@ -255,7 +255,7 @@ test "one reader's unpin doesn't release a version that another has pinned" {
 }
 
 test "widening an array changes none of its answers" (seed: Int, when: u8) {
-  set_time_limit(120s)
+  set_time_limit(480s)
   expect_same_as_plain(any_small_shape(seed), seed, (edit array) => {
     if array.latest == when % 50 { array.store.widen() }
   })

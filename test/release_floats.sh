@@ -1,0 +1,48 @@
+#!/bin/sh
+# Releases a program that stores floats, as a user would, and runs it.
+#
+# A `must` line in one of the package's modules, or a `proved require` on a `pub` function, has each
+# user's release prove the package's claims again. That's slow, and a NaN may make them false.
+set -eu
+
+package=$PWD
+project=$(mktemp -d)
+trap 'rm -rf "$project"' EXIT
+cd "$project"
+
+fail() {
+  cat log
+  echo "$1"
+  exit 1
+}
+
+stet new . tool empty > log 2>&1 || fail "couldn't create a project"
+stet add "$package" local/versioned_array > log 2>&1 || fail "couldn't add the package"
+cat > src/main.stet <<'END'
+import local/versioned_array { VersionedArray }
+
+fn main() {
+  var array = VersionedArray<F64>.new()
+  array.push(1.5)
+  array.push(0.0 / 0.0)
+  array.push(3.5)
+  first = array.commit()
+  array.pin(first)
+  array.set(0, 2.5)
+  _ = array.pop()
+  second = array.commit()
+  array.prune()
+
+  Console.print("{array.at(first).to_list()} {array.at(second).get(0) else 0.0}")
+  Console.print("{array.to_list()} {array.get(0) else 0.0}")
+  Console.print("{array.diff(first, second)} {array.history(0).size} {array.versions()}")
+  array.unpin(first)
+}
+END
+
+stet release -v > log 2>&1 || fail "a program that stores floats can't be released"
+grep -q 'not proved here' log || fail "a user's release has to prove the package's claims"
+
+out/main > log
+printf '%s\n' '[1.5, NaN, 3.5] 2.5' '[2.5, NaN] 2.5' '[0, 2] 2 [1, 2]' | cmp -s - log \
+  || fail "the program's answers are wrong"

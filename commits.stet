@@ -15,7 +15,24 @@ pub type Commits {
   first_recent: Version,
   // Only versions that have a pin are here.
   pins: Map<Int, Size>,
+  // For proofs, an item for every version that was ever committed, which is none once it's dropped.
+  pub readonly by_version: ProofOnly<List<Commit?>>,
 }
+  claim @survivors.size < @rows.size
+  claim @by_version.size == @first_recent + @rows.size - @survivors.size
+  claim every version in @survivors { version < @first_recent }
+  claim every j in 0..@survivors.size {
+    every i in 0..j { @survivors[i] < @survivors[j] }
+  }
+  // The rows are those of the versions that haven't been dropped.
+  claim every row, version in @survivors { @by_version[version] == some(@rows[row]) }
+  claim every version in @first_recent..@by_version.size {
+    @by_version[version] == some(@rows[version - @first_recent + @survivors.size])
+  }
+  claim every version in 0..@first_recent {
+    @by_version[version] is none or @survivors.has(version)
+  }
+  claim every version, count in @pins { count > 0 and commit_at(@by_version, version) is not none }
 
 // The stretch of the log that ended in between two versions that a prune keeps. Of its entries,
 // only those that the earlier version sees are still needed. Before the first version, that's -1.
@@ -31,17 +48,37 @@ pub fn Span.shared_size(self) -> Size { min(@earlier.size, @later.size) }
 pub fn Span.larger_size(self) -> Size { max(@earlier.size, @later.size) }
 
 pub fn Commits.new() -> Commits {
-  Commits { rows: [Commit { size: 0, log_end: 0 }], survivors: [], first_recent: 0, pins: Map() }
+  claim result.by_version == [some(Commit { size: 0, log_end: 0 })]
+  claim every version: Int { result.pin_count(version) == 0 }
+
+  first = Commit { size: 0, log_end: 0 }
+  Commits {
+    rows: [first],
+    survivors: [],
+    first_recent: 0,
+    pins: Map(),
+    by_version: proof_only([some(first)]),
+  }
 }
 
-pub fn Commits.add(edit self, commit: Commit) { @rows.push(commit) }
+pub fn Commits.add(edit self, commit: Commit) {
+  claim @by_version == old @by_version + [some(commit)]
+  claim @has_same_pins(old self)
+
+  @rows.push(commit)
+  @by_version = proof_only(@by_version + [some(commit)])
+}
 
 pub inline fn Commits.get(self, version: Int) -> Commit? {
+  claim result == @at(version)
+
   if version >= @first_recent { return @rows[@survivors.size..].get(version - @first_recent) }
   @survivor(version)
 }
 
 fn Commits.survivor(self, version: Int) -> Commit? {
+  claim if version < @first_recent { result == @at(version) }
+
   row = @survivors.partition_point(survivor => survivor < version)
   if @survivors.get(row) is some(found) and found == version { @rows[row] } else { none }
 }
@@ -51,21 +88,53 @@ fn Commits.version_of(self, row: Size) -> Version {
 }
 
 pub fn Commits.versions(self) -> List<Int> {
-  List.filled_by(@rows.size, row => Int(@version_of(row)))
+  claim every i in 1..result.size { result[i - 1] < result[i] }
+  claim every version: Int { result.has(version) == (@at(version) is not none) }
+
+  versions = List.filled_by(@rows.size, row => Int(@version_of(row)))
+  prove every version: Int {
+    if @at(version) is not none { versions.has(version) }
+  } by {
+    prove versions[@row_of(version)] == version
+  }
+
+  versions
 }
 
 // Returns where the log ended at the first readable version that was committed after this index.
-pub fn Commits.next_log_end(self, index: Int) -> Size {
+internal fn Commits.next_log_end(self, index: Int) -> Size {
+  proved require are_in_order(@by_version)
+  proved require @at(@latest()) is some(last) and index < last.log_end
+  claim index < result
+  claim every version in 0..@by_version.size {
+    if @at(version) is some(commit) { commit.log_end <= index or result <= commit.log_end }
+  }
+
+  proof rows_are_in_order(self)
+  prove every version in 0..@by_version.size {
+    if @at(version) is some(commit) { commit == @rows[@row_of(version)] }
+  }
+
   @rows[@rows.partition_point(commit => commit.log_end <= index)].log_end
 }
 
 // Returns a size that no version of the span was below. That's 0 if some may have been pruned.
-pub fn Commits.lowest_size(self, span: Span) -> Size {
+internal fn Commits.lowest_size(self, span: Span) -> Size {
+  proved require span.earlier_version <= span.later_version <= @latest()
+  claim result == 0 or every version in span.earlier_version..span.later_version + 1 {
+    @at(version) is some(commit) and result <= commit.size
+  }
+
   if span.earlier_version < @first_recent { return 0 }
 
   var lowest = span.earlier.size
   recent = @rows[@survivors.size..]
-  for commit in recent[span.earlier_version - @first_recent..=span.later_version - @first_recent] {
+  commits = recent[span.earlier_version - @first_recent..=span.later_version - @first_recent]
+  for done, commit in commits {
+    invariant every version in span.earlier_version..span.earlier_version + done {
+      @at(version) is some(found) and lowest <= found.size
+    }
+
     lowest = min(lowest, commit.size)
   }
 
@@ -74,20 +143,74 @@ pub fn Commits.lowest_size(self, span: Span) -> Size {
 
 pub fn Commits.pin_count(self, version: Int) -> Size { @pins.get(version) else 0 }
 
-pub fn Commits.pin(edit self, version: Int) { @pins.get_or_insert(version, 0) += 1 }
+internal fn Commits.pin(edit self, version: Int) {
+  proved require @at(version) is not none
+  claim @repins(old self, version, 1)
 
-pub fn Commits.unpin(edit self, version: Int) {
+  @pins.get_or_insert(version, 0) += 1
+}
+
+internal fn Commits.unpin(edit self, version: Int) {
+  proved require @pin_count(version) > 0
+  claim @repins(old self, version, -1)
+
   if @pins[version] == 1 { _ = @pins.swap_remove(version) } else { @pins[version] -= 1 }
 }
 
 // Drops every version but the pinned ones and the latest. Returns the parts of the log that may
 // have an entry which only the dropped ones saw, in order.
-pub fn Commits.prune(edit self) -> List<Gap> {
+internal fn Commits.prune(edit self) -> List<Gap> {
+  proved require are_in_order(@by_version)
+  claim @by_version == (old self).kept() and @has_same_pins(old self)
+  claim every gap in result { gap.is_between(@by_version) }
+  claim every version in 0..@by_version.size {
+    if (old self).at(version) is some(dropped) and @at(version) is none {
+      leave_nothing_out(result, @by_version, version, dropped.log_end)
+    }
+  }
+
+  spec kept = @kept()
   latest = @version_of(@rows.size - 1)
   var rows = List<Commit>(), survivors = List<Version>(), gaps = List<Gap>()
   var gap_start: Size? = none
   for row, commit in @rows {
+    spec next = @version_at(row)
+    spec is_done = row == @rows.size
+
+    invariant rows.size == survivors.size + Int(is_done)
+    invariant if is_done {
+      gap_start is none and kept[latest] == some(rows[survivors.size])
+    }
+
+    invariant every found in survivors { found < next and found < latest }
+    invariant every j in 0..survivors.size {
+      every i in 0..j { survivors[i] < survivors[j] }
+    }
+
+    invariant every i, found in survivors { kept[found] == some(rows[i]) }
+    invariant every v in 0..min(next, latest) { kept[v] is none or survivors.has(v) }
+    invariant every v in 0..min(next, latest) { kept[v] is none or v <= (survivors.last() else -1) }
+    invariant if gap_start is some(start) and survivors.size > 0 {
+      rows[survivors.size - 1].log_end <= start
+    }
+
+    invariant every gap in gaps { gap.is_between(kept) }
+    invariant every v in 0..next {
+      if @at(v) is some(dropped) and kept[v] is none {
+        (gap_start is some(start) and start <= dropped.log_end)
+          or leave_nothing_out(gaps, kept, v, dropped.log_end)
+      }
+    }
+
+    invariant if gap_start is some(start) {
+      every v in next..kept.size {
+        if @at(v) is some(later) { start <= later.log_end }
+      }
+    }
+
     version = @version_of(row)
+    prove @at(version) == some(commit)
+    prove every v in version + 1..@version_at(row + 1) { @at(v) is none }
     if version < latest and not @pins.has(version) {
       gap_start = gap_start else commit.log_end
       continue
@@ -102,16 +225,119 @@ pub fn Commits.prune(edit self) -> List<Gap> {
   }
 
   (@rows, @survivors, @first_recent) = (rows, survivors, latest)
+  @by_version = proof_only(kept)
   gaps
 }
 
 // Moves each version's end, once the log has been packed.
 pub fn Commits.move_log_ends(edit self, log_end_of: fn(Version) -> Size) {
-  for row in 0..@rows.size { @rows[row].log_end = log_end_of(@version_of(row)) }
+  claim @by_version.size == old @by_version.size and @has_same_pins(old self)
+  claim every version, before in old @by_version {
+    @by_version[version] == before.map(commit => Commit { ..commit, log_end: log_end_of(version) })
+  }
+
+  for row in 0..@rows.size {
+    invariant @rows.size == old @rows.size and @by_version.size == old @by_version.size
+    invariant every version, before in old @by_version {
+      @by_version[version]
+        == if version < @version_at(row) {
+          before.map(commit => Commit { ..commit, log_end: log_end_of(version) })
+        } else {
+          before
+        }
+    }
+
+    version = @version_of(row)
+    prove every v in version + 1..@version_at(row + 1) { @at(v) is none }
+    @rows[row].log_end = log_end_of(version)
+    @by_version = proof_only(@by_version.with_item_at(version, some(@rows[row])))
+  }
 }
 
-pub spec fn Commits.is_sound(self) -> Bool {
-  @survivors.size < @rows.size
-    and every i, version in @survivors { version < (@survivors.get(i + 1) else @first_recent) }
-    and every version, count in @pins { count > 0 and @get(version) is not none }
+// The claims above are written in terms of these definitions.
+
+pub spec fn commit_at(commits: [Commit?], version: Int) -> Commit? {
+  if 0 <= version < commits.size { commits[version] } else { none }
+}
+
+pub spec fn Commits.at(self, version: Int) -> Commit? { commit_at(@by_version, version) }
+
+pub spec fn Commits.latest(self) -> Int { @by_version.size - 1 }
+
+pub spec fn Commits.keeps(self, version: Int) -> Bool { @pins.has(version) or version == @latest() }
+
+// What's left of `by_version` after a prune.
+pub spec fn Commits.kept(self) -> List<Commit?> {
+  opaque
+
+  claim result.size == @by_version.size
+  claim every v in 0..result.size {
+    result[v] == if @keeps(v) { @by_version[v] } else { none }
+  }
+
+  range_list(0, @by_version.size).map(v => if @keeps(v) { @at(v) } else { none })
+}
+
+pub spec fn Commits.has_same_pins(self, before: Commits) -> Bool { identical(@pins, before.pins) }
+
+// One version's count of pins has changed by this much, and nothing else has.
+pub spec fn Commits.repins(self, before: Commits, version: Int, change: Int) -> Bool {
+  identical(self, Commits { ..before, pins: @pins }) and every other: Int {
+    @pin_count(other) == before.pin_count(other) + if other == version { change } else { 0 }
+  }
+}
+
+// The log was at least as long at each version as at those before it.
+pub spec fn are_in_order(commits: [Commit?]) -> Bool {
+  every j in 0..commits.size {
+    every i in 0..j {
+      if commits[i] is some(a) and commits[j] is some(b) { a.log_end <= b.log_end }
+    }
+  }
+}
+
+// The gap's earlier version is one of these, and was committed by its start. Each later one was
+// committed at or after its end.
+pub spec fn Gap.is_between(self, commits: [Commit?]) -> Bool {
+  -1 <= @earlier < commits.size - 1
+    and @start <= @end
+    and (@earlier == -1 or (commits[@earlier] is some(commit) and commit.log_end <= @start))
+    and every v in @earlier + 1..commits.size {
+      if commits[v] is some(later) { @end <= later.log_end }
+    }
+}
+
+// From a dropped version's end to that of a later one that's kept, the log is all in one gap.
+pub spec fn leave_nothing_out(gaps: [Gap], kept: [Commit?], version: Int, log_end: Int) -> Bool {
+  any v in version + 1..kept.size {
+    commit_at(kept, v) is some(later) and is_in_a_gap(gaps, log_end, later.log_end)
+  }
+}
+
+pub spec fn is_in_a_gap(gaps: [Gap], start: Int, end: Int) -> Bool {
+  end <= start or any gap in gaps { gap.start <= start and end <= gap.end }
+}
+
+// The version of a row, or for the row after the last, the next to be committed.
+spec fn Commits.version_at(self, row: Int) -> Int {
+  if 0 <= row < @survivors.size { @survivors[row] } else { @first_recent + row - @survivors.size }
+}
+
+spec fn Commits.row_of(self, version: Int) -> Int {
+  opaque
+
+  claim if @at(version) is not none {
+    0 <= result < @rows.size and @version_at(result) == version and @at(version) == @rows[result]
+  }
+
+  @survivors.find_where(found => found == version) else (version - @first_recent + @survivors.size)
+}
+
+proof fn rows_are_in_order(commits: Commits) {
+  require are_in_order(commits.by_version)
+  claim every j in 0..commits.rows.size {
+    every i in 0..j { commits.rows[i].log_end <= commits.rows[j].log_end }
+  } by {
+    prove every row, commit in commits.rows { commits.at(commits.version_at(row)) == commit }
+  }
 }

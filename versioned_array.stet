@@ -26,9 +26,7 @@ pub type VersionedArray<T: Owned + Equal + Copy> {
   pub readonly latest: Version,
 }
   // Each cell's entries don't overlap, each is a change, and the parts that index them agree.
-  tested claim @commits.is_sound()
-    and @store.is_sound()
-    and @store.agrees_with(@commits, @size, @latest)
+  tested claim @store.is_sound() and @store.agrees_with(@commits, @size, @latest)
   tested claim @size_at(@latest) is not none
   tested claim every version in @commits.versions() { 0 <= version <= @latest }
   // The present and each version have a value at every position below their size, and at no other.

@@ -2,11 +2,16 @@
 
 pub trait Word {
   from_int(number: Int) -> Self
+    claim result.int() == number
+
   int(self) -> Int
 
   // A position and a version together, which say whose a past entry is and when it began.
   type Label: Plain
+
   label(position: Size, since: Int) -> Self.Label
+    claim Self.position_in(result) == position and Self.since_in(result) == since
+
   position_in(label: Self.Label) -> Int
   since_in(label: Self.Label) -> Int
 }

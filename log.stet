@@ -1,7 +1,7 @@
 // The entries that have been replaced or popped, from all cells, in the order that they ended.
 //
 // So an index says when an entry ended: a version can only see those from its `log_end` on.
-import ./bits { each_bit }
+import ./bits { each_bit, shift_in }
 import ./commits { Commit, Gap, Version }
 import ./word { Wide, Word }
 
@@ -10,9 +10,9 @@ import ./word { Wide, Word }
 // held for.
 pub type Slot<T: Owned, W: Word + Plain> { pub readonly value: T?, label: W.Label }
 
-pub fn Slot.position(self) -> Int { W.position_in(@label) }
+pub fn Slot.position(self) -> Size { W.position_in(@label) }
 
-pub fn Slot.since(self) -> Int { W.since_in(@label) }
+pub fn Slot.since(self) -> Version { W.since_in(@label) }
 
 pub fn Slot.is_hole(self) -> Bool { @value is none }
 
@@ -29,8 +29,19 @@ inline fn pick<T: Owned, W: Word + Plain>(
   start: Size,
   is_wanted: fn(Slot<T, W>) -> Bool,
 ) -> u64 {
+  proved require start <= slots.size
+  claim every offset in 0..block_size {
+    has_bit(result, offset) == (start + offset < slots.size and is_wanted(slots[start + offset]))
+  }
+
   var picked: u64 = 0
   for offset, slot in reverse slots[start..].first_items(block_size) {
+    invariant every bit in 0..block_size {
+      at = start + offset + bit
+      has_bit(picked, bit) == (at < min(slots.size, start + block_size) and is_wanted(slots[at]))
+    }
+
+    proof shift_in(picked, is_wanted(slot))
     slots.prefetch(start + offset + scan_lead)
     picked = picked <<% 1 | u64(is_wanted(slot))
   }
@@ -47,17 +58,41 @@ pub type Log<T: Owned, W: Word + Plain> {
   // The entries from here on were ended by writes that haven't been committed.
   pub readonly draft_start: Size = 0,
   batches: List<Batch> = [],
+  // For proofs, the slots before the draft's, each with the version that ended it.
+  pub readonly ended: ProofOnly<List<Ended<T>>> = proof_only([]),
+}
+  claim @draft_start <= @slots.size and stand_for(@slots[..@draft_start], @ended)
+  claim every index in @draft_start..@slots.size { not @slots[index].is_hole() }
+  claim @hole_count == @slots.count(slot => slot.is_hole())
+  claim are_dated(@ended, @batches)
+
+pub fn Log.new() -> Log<T, W> {
+  claim result.size() == 0
+
+  Log {}
 }
 
-pub fn Log.new() -> Log<T, W> { Log {} }
-
 pub fn Log.widened(take self) -> Log<T, Wide> {
+  claim identical(result.ended, @ended) and result.size() == @size()
+  claim result.hole_count == @hole_count
+  claim every index, slot in @slots { slot.is_widened_as(result.slots[index]) }
+
+  spec narrow = @slots
   var slots = List<Slot<T, Wide>>()
-  for slot in take @slots {
+  for index, slot in take @slots {
+    invariant slots.size == index and every i in 0..index { narrow[i].is_widened_as(slots[i]) }
+    invariant slots.count(each => each.is_hole()) == narrow[..index].count(each => each.is_hole())
+
     slots.push(Slot { label: Wide.label(slot.position(), slot.since()), value: slot.value })
   }
 
-  Log { slots, hole_count: @hole_count, draft_start: @draft_start, batches: @batches }
+  Log {
+    slots,
+    hole_count: @hole_count,
+    draft_start: @draft_start,
+    batches: @batches,
+    ended: @ended,
+  }
 }
 
 pub fn Log.size(self) -> Size { @slots.size }
@@ -65,31 +100,51 @@ pub fn Log.size(self) -> Size { @slots.size }
 // Returns the value of an entry that's known not to have been pruned.
 pub fn Log.value(self, index: Int) -> read T { @slots[index].value else panic("a pruned entry") }
 
-pub inline fn Log.add(edit self, position: Size, since: Int, take value: T) {
+pub inline fn Log.add(edit self, position: Size, since: Version, take value: T) {
+  claim @has_same_past(old self) and @size() == old @size() + 1
+  claim every index, slot in old @slots { identical(@slots[index], slot) }
+  claim @slots[old @size()].holds(position, since, some(old value))
+
   @slots.prefetch(@slots.size + block_size)
   @slots.push(Slot { value, label: W.label(position, since) })
 }
 
 // Takes back an entry that ended in the draft, and returns its value. The last one moves into its
 // place.
-pub fn Log.take_back(edit self, index: Int) -> T {
-  require index >= @draft_start
+internal fn Log.take_back(edit self, index: Int) -> T {
+  proved require @draft_start <= index < @size()
+  claim identical(some(result), (old @slots)[index].value)
+  claim @has_same_past(old self) and @size() == old @size() - 1
+  claim every i, slot in @slots {
+    identical(slot, (old @slots)[if i == index { @size() } else { i }])
+  }
 
   @slots.swap_remove(index).value else panic("a pruned entry")
 }
 
-pub fn Log.commit(edit self, version: Version) {
+internal fn Log.commit(edit self, version: Version) {
+  proved require every entry in @ended { entry.until < version }
+  claim identical(@slots, old @slots) and @draft_start == @size()
+  claim every index, entry in old @ended { identical(@ended[index], entry) }
+  claim every index in old @draft_start..@size() { @ended[index].until == version }
+
   if @draft_start < @slots.size { @batches.push(Batch { version, end: @slots.size }) }
+  @ended = proof_only(@ended + @slots[@draft_start..].map(slot => slot.ended_by(version)))
   @draft_start = @slots.size
 }
 
 // Returns the version that ended the entry at an index, or none if that isn't committed.
 pub fn Log.until(self, index: Int) -> Version? {
+  claim if 0 <= index < @draft_start { result == @ended[index].until }
+  claim if index >= @draft_start { result is none }
+
   @batches.get(@batches.partition_point(batch => batch.end <= index))?.version
 }
 
 // Returns how many entries had ended by a version.
 pub fn Log.end_at(self, version: Version) -> Size {
+  claim is_end_at(@ended, version, result)
+
   @batches.get(@batches.partition_point(batch => batch.version <= version) - 1)?.end else 0
 }
 
@@ -103,46 +158,227 @@ pub inline fn Log.each_seen(self, version: Version, commit: Commit, visit: fn(In
 }
 
 // Drops the entries of a gap that began after its earlier version, and returns how many there were.
-pub fn Log.prune(edit self, gap: Gap) -> Size {
+internal fn Log.prune(edit self, gap: Gap) -> Size {
+  proved require gap.start <= gap.end <= @draft_start
+  claim @has_same_draft(old self) and @size() == old @size()
+  claim identical(@ended, without(old @ended, gap))
+  claim @hole_count == old @hole_count + result
+
+  removed = drop_later(edit @slots, gap)
+  @hole_count += removed
+  @ended = proof_only(without(@ended, gap))
+  removed
+}
+
+inline fn drop_later<T: Owned, W: Word + Plain>(edit slots: [Slot<T, W>], gap: Gap) -> Size {
+  proved require gap.start <= gap.end <= slots.size
+  claim has_dropped(slots, old slots, gap, gap.end, result)
+
   var removed = 0
-  edit slots = @slots[gap.start..gap.end]
-  for start in 0..slots.size by block_size {
-    dead = pick(slots, start, slot => (slot.since() > gap.earlier) & (not slot.is_hole()))
-    each_bit(dead, offset => { slots[start + offset].value = none })
-    removed += dead.count_ones()
+  for first in gap.start..gap.end by block_size {
+    invariant has_dropped(slots, old slots, gap, first, removed)
+
+    dead =
+      pick(slots[..gap.end], first, slot => (slot.since() > gap.earlier) & (not slot.is_hole()))
+    each_bit(dead, offset => {
+      invariant has_dropped(slots, old slots, gap, first + offset, removed)
+
+      slots[first + offset].value = none
+      removed += 1
+    })
   }
 
-  @hole_count += removed
   removed
 }
 
 // Closes the holes, which changes the indexes.
 pub fn Log.pack(edit self) {
-  var start = 0, end = 0
-  for edit batch in @batches {
-    for first in start..batch.end by block_size {
-      each_bit(pick(@slots[..batch.end], first, slot => not slot.is_hole()), offset => {
-        @slots.swap(end, first + offset)
-        end += 1
-      })
-    }
+  claim identical(@ended, (old @ended).filter(entry => entry.value is not none))
+  claim @has_same_draft(old self)
+  claim @hole_count == 0 and @size() == old @size() - old @hole_count
 
-    start = replace(edit batch.end, end)
+  var batches = List<Batch>(), start: Size = 0, end: Size = 0
+  for number, batch in @batches {
+    spec kept = @ended[..start].filter(entry => entry.value is not none)
+
+    invariant start == start_of(@batches, number) and start <= @draft_start
+    invariant has_packed(@slots, old @slots, start, end)
+    invariant kept.size == end and are_dated(kept, batches)
+    invariant every entry in kept { number > 0 and entry.until <= @batches[number - 1].version }
+
+    spec more = @ended[start..batch.end].filter(entry => entry.value is not none)
+    proof filter_join(@ended[..start], @ended[start..batch.end], entry => entry.value is not none)
+    prove identical(@ended[..batch.end], @ended[..start] + @ended[start..batch.end])
+    prove every entry in more { entry.until == batch.version }
+    proof filters_agree((old @slots)[..batch.end], @ended[..batch.end])
+
+    new_end = close_holes(edit @slots, start, batch.end, end, proof_only(old @slots))
+    if end < new_end { batches.push(Batch { version: batch.version, end: new_end }) }
+    (start, end) = (batch.end, new_end)
   }
 
-  @batches.dedup_by(batch => batch.end)
-  @batches.shrink_to_fit()
+  proof filters_agree((old @slots)[..@draft_start], @ended)
+  proof count_join((old @slots)[..start], (old @slots)[start..], slot => slot.is_hole())
+  batches.shrink_to_fit()
   @slots.remove_range(end, start)
   @slots.shrink_to_fit()
-  (@draft_start, @hole_count) = (end, 0)
+  (@batches, @draft_start, @hole_count) = (batches, end, 0)
+  @ended = proof_only(@ended.filter(entry => entry.value is not none))
 }
 
-pub spec fn Log.is_sound(self) -> Bool {
-  @draft_start == (@batches.last()?.end else 0)
-    and @draft_start <= @slots.size
-    and not @slots[@draft_start..].any(slot => slot.is_hole())
-    and @hole_count == @slots.count(slot => slot.is_hole())
-    and every i in 1..@batches.size {
-      @batches[i - 1].version < @batches[i].version and @batches[i - 1].end < @batches[i].end
+// Moves the entries from `start` to `stop` down to `first_free`, and returns where they then end.
+inline fn close_holes<T: Owned, W: Word + Plain>(
+  edit slots: [Slot<T, W>],
+  start: Size,
+  stop: Size,
+  first_free: Size,
+  before: ProofOnly<List<Slot<T, W>>>,
+) -> Size {
+  proved require start <= stop <= slots.size and has_packed(slots, before, start, first_free)
+  claim has_packed(slots, before, stop, result)
+
+  var end = first_free
+  for first in start..stop by block_size {
+    invariant has_packed(slots, before, min(first, stop), end)
+
+    spec var done = first
+    each_bit(pick(slots[..stop], first, slot => not slot.is_hole()), offset => {
+      invariant first <= done <= min(first + offset, stop) and has_packed(slots, before, done, end)
+      invariant every index in done..min(first + offset, stop) { before[index].is_hole() }
+
+      proof skip_holes(before, done, first + offset)
+      slots.swap(end, first + offset)
+      end += 1
+      spec done = first + offset + 1
+    })
+
+    proof skip_holes(before, done, min(first + block_size, stop))
+  }
+
+  end
+}
+
+// The claims above are written in terms of these definitions.
+
+// An entry that a committed version ended. Its value is none once it's been pruned.
+pub data Ended<T: Owned> { position: Size, since: Version, until: Version, value: T? }
+
+spec fn Slot.ended_by(self, until: Version) -> Ended<T> {
+  Ended { position: @position(), since: @since(), until, value: @value }
+}
+
+pub spec fn Slot.holds(self, position: Int, since: Int, value: T?) -> Bool {
+  @position() == position and @since() == since and identical(@value, value)
+}
+
+pub spec fn Slot.is_widened_as(self, wide: Slot<T, Wide>) -> Bool {
+  wide.holds(@position(), @since(), @value)
+}
+
+pub spec fn stand_for<T: Owned, W: Word + Plain>(slots: [Slot<T, W>], ended: [Ended<T>]) -> Bool {
+  slots.size == ended.size
+    and every index, entry in ended { slots[index].holds(entry.position, entry.since, entry.value) }
+}
+
+// The batches give the version that ended each entry, and none of them is empty.
+spec fn are_dated<T: Owned>(ended: [Ended<T>], batches: [Batch]) -> Bool {
+  start_of(batches, batches.size) == ended.size and every number, batch in batches {
+    start = start_of(batches, number)
+    start < batch.end <= ended.size and every index, entry in ended {
+      (index >= batch.end or entry.until <= batch.version)
+        and (index < start or entry.until >= batch.version)
     }
+  }
+}
+
+spec fn start_of(batches: [Batch], number: Int) -> Int {
+  if 0 < number <= batches.size { batches[number - 1].end } else { 0 }
+}
+
+// Just the entries before `end` had ended by this version.
+pub spec fn is_end_at<T: Owned>(ended: [Ended<T>], version: Int, end: Int) -> Bool {
+  0 <= end <= ended.size
+    and every index, entry in ended { (index < end) == (entry.until <= version) }
+}
+
+pub spec fn Log.has_same_past(self, before: Log<T, W>) -> Bool {
+  identical(@ended, before.ended) and @hole_count == before.hole_count
+}
+
+pub spec fn Log.has_same_draft(self, before: Log<T, W>) -> Bool {
+  identical(@slots[@draft_start..], before.slots[before.draft_start..])
+}
+
+pub spec fn drops(gap: Gap, index: Int, since: Int) -> Bool {
+  gap.start <= index < gap.end and since > gap.earlier
+}
+
+pub spec fn without<T: Owned>(ended: [Ended<T>], gap: Gap) -> List<Ended<T>> {
+  opaque
+
+  claim result.size == ended.size
+  claim every index, entry in ended {
+    identical(
+      result[index],
+      if drops(gap, index, entry.since) { Ended { ..entry, value: none } } else { entry },
+    )
+  }
+
+  range_list(0, ended.size).map(index => {
+    entry = ended[index]
+    if drops(gap, index, entry.since) { Ended { ..entry, value: none } } else { entry }
+  })
+}
+
+// The gap has been pruned as far as `stop`, which made this many holes.
+spec fn has_dropped<T: Owned, W: Word + Plain>(
+  slots: [Slot<T, W>],
+  before: [Slot<T, W>],
+  gap: Gap,
+  stop: Int,
+  count: Int,
+) -> Bool {
+  slots.size == before.size
+    and count >= 0
+    and slots.count(slot => slot.is_hole()) == before.count(slot => slot.is_hole()) + count
+    and every index, slot in before {
+      is_dropped = index < stop and drops(gap, index, slot.since())
+      identical(slots[index], if is_dropped { Slot { ..slot, value: none } } else { slot })
+    }
+}
+
+// The entries that were before `stop` are now before `end`, and the later slots haven't moved.
+spec fn has_packed<T: Owned, W: Word + Plain>(
+  slots: [Slot<T, W>],
+  before: [Slot<T, W>],
+  stop: Int,
+  end: Int,
+) -> Bool {
+  0 <= end <= stop <= slots.size
+    and slots.size == before.size
+    and identical(slots[..end], before[..stop].filter(slot => not slot.is_hole()))
+    and every index in stop..slots.size { identical(slots[index], before[index]) }
+}
+
+proof fn skip_holes<T: Owned, W: Word + Plain>(slots: [Slot<T, W>], start: Int, stop: Int) {
+  require 0 <= start <= stop <= slots.size
+  require every index in start..stop { slots[index].is_hole() }
+  claim identical(
+    slots[..stop].filter(slot => not slot.is_hole()),
+    slots[..start].filter(slot => not slot.is_hole()),
+  )
+
+  if start < stop { skip_holes(slots, start, stop - 1) }
+}
+
+proof fn filters_agree<T: Owned, W: Word + Plain>(slots: [Slot<T, W>], ended: [Ended<T>]) {
+  require stand_for(slots, ended)
+  claim stand_for(
+    slots.filter(slot => not slot.is_hole()),
+    ended.filter(entry => entry.value is not none),
+  )
+
+  if slots.size > 0 {
+    filters_agree(slots[..slots.size - 1], ended[..ended.size - 1])
+  }
 }

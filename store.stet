@@ -365,8 +365,7 @@ pub spec fn Store.agrees_with(self, readable: Commits, size: Int, latest: Int) -
 }
 
 pub spec fn Store.is_sound(self) -> Bool {
-  @log.is_sound()
-    and @log.slots.all(slot => slot.position() < @position_count())
+  @log.slots.all(slot => slot.position() < @position_count())
     and @queue.size < queue_size
     and @queue.all(set => set.position < @cells.size)
     and every position in 0..@position_count() {

@@ -1,4 +1,5 @@
 // The type in which a store keeps its positions, versions and log indexes.
+import ./commits { Version }
 
 pub trait Word {
   from_int(number: Int) -> Self
@@ -9,11 +10,11 @@ pub trait Word {
   // A position and a version together, which say whose a past entry is and when it began.
   type Label: Plain
 
-  label(position: Size, since: Int) -> Self.Label
+  label(position: Size, since: Version) -> Self.Label
     claim Self.position_in(result) == position and Self.since_in(result) == since
 
-  position_in(label: Self.Label) -> Int
-  since_in(label: Self.Label) -> Int
+  position_in(label: Self.Label) -> Size
+  since_in(label: Self.Label) -> Version
 }
 
 // With these, a cell of Ints is half a cache line, and a slot of the log is a quarter.
@@ -29,10 +30,8 @@ pub Narrow is Word {
   fn from_int(number: Int) -> Narrow { Narrow { number: i32(number) } }
   fn int(self) -> Int { @number }
 
-  fn label(position: Size, since: Int) -> [u8; 7] {
-    if not (position < narrow_limit and 0 <= since < narrow_limit) {
-      panic("a store that's too narrow")
-    }
+  fn label(position: Size, since: Version) -> [u8; 7] {
+    if not (position < narrow_limit and since < narrow_limit) { panic("a store that's too narrow") }
 
     // These are the pieces that the array is then copied in. Any others would stall the processor.
     both = position + since * narrow_limit
@@ -43,8 +42,8 @@ pub Narrow is Word {
     bytes
   }
 
-  fn position_in(label: [u8; 7]) -> Int { Int(label.load_le32(0)) % narrow_limit }
-  fn since_in(label: [u8; 7]) -> Int { Int(label.load_le32(3)) >> (32 - label_bits) }
+  fn position_in(label: [u8; 7]) -> Size { Int(label.load_le32(0)) % narrow_limit }
+  fn since_in(label: [u8; 7]) -> Version { Int(label.load_le32(3)) >> (32 - label_bits) }
 }
 
 pub type Wide { number: Int }
@@ -52,7 +51,7 @@ pub type Wide { number: Int }
 pub Wide is Word {
   fn from_int(number: Int) -> Wide { Wide { number } }
   fn int(self) -> Int { @number }
-  fn label(position: Size, since: Int) -> (Int, Int) { (position, since) }
-  fn position_in(label: (Int, Int)) -> Int { label.0 }
-  fn since_in(label: (Int, Int)) -> Int { label.1 }
+  fn label(position: Size, since: Version) -> (Size, Version) { (position, since) }
+  fn position_in(label: (Size, Version)) -> Size { label.0 }
+  fn since_in(label: (Size, Version)) -> Version { label.1 }
 }

@@ -5,7 +5,7 @@ test "a narrow label holds any position and version below the limit" {
   expect Narrow.position_in(label) == position and Narrow.since_in(label) == since
 }
 
-test "a wide label holds any position and version" (position: Size, since: Int) {
+test "a wide label holds any position and version" (position: Size, since: Version) {
   label = Wide.label(position, since)
   expect Wide.position_in(label) == position and Wide.since_in(label) == since
 }

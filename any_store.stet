@@ -1,7 +1,8 @@
 // A store that starts out narrow, and is widened for good just before a number could outgrow that.
 // So an array has no limit on its size, its entries or its versions.
 import ./commits { Commit, Commits, Span, Version }
-import ./store { Entry, Store }
+import ./entry { Entry }
+import ./store { Store }
 import ./word { Narrow, Wide }
 
 pub type AnyStore<T: Owned + Equal + Copy> = narrow(Store<T, Narrow>) | wide(Store<T, Wide>)

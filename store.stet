@@ -6,13 +6,10 @@ part diff
 
 import ./bits { each_bit }
 import ./commits { Commit, Commits, Span, Version }
+import ./entry { Entry }
 import ./log { Log, Slot }
 import ./trail { Spills, Trail }
 import ./word { Wide, Word }
-
-// A value that a cell held, from version `since` up to but not including version `until`. If
-// `until` is none, the cell still holds it.
-pub data Entry<T: Owned> { value: T, since: Version, until: Version? }
 
 type Cell<T: Owned, W: Word + Plain> { value: T, since: W, trail: Trail<W> }
 
@@ -313,10 +310,6 @@ fn Store.pack(edit self) {
 
 // The package's claims are written in terms of these definitions.
 
-pub spec fn Entry.is_seen_by(self, version: Int) -> Bool {
-  @since <= version and if @until is some(end) { version < end } else { true }
-}
-
 // All of a position's entries, with the uncommitted ones. This doesn't use the trails.
 pub spec fn Store.entries_at(self, position: Int) -> List<Entry<T>> {
   if not @queue.any(set => set.position == position) { return @stored_at(position) }
@@ -393,9 +386,4 @@ spec fn Store.has_sound_trail(self, position: Int) -> Bool {
 spec fn is_history<T: Owned + Equal>(entries: [Entry<T>], draft: Int) -> Bool {
   entries.all(entry => entry.is_seen_by(entry.since) and (entry.until else entry.since) <= draft)
     and every i in 1..entries.size { entries[i].can_follow(entries[i - 1]) }
-}
-
-// The earlier entry has ended, and if this one starts just then, it has another value.
-spec fn Entry.can_follow<T: Owned + Equal>(self, earlier: Entry<T>) -> Bool {
-  earlier.until is some(end) and (end < @since or (end == @since and earlier.value != @value))
 }

@@ -10,12 +10,12 @@ pub module
 
 import ./any_store { AnyStore }
 import ./commits { Commit, Commits, Span }
-import ./store
+import ./entry as entries
 
 pub type Version = commits.Version
 
 // One item of a cell's history: a `value`, held `since` one version and `until` another, or none.
-pub type Entry<T: Owned> = store.Entry<T>
+pub type Entry<T: Owned> = entries.Entry<T>
 
 pub type VersionedArray<T: Owned + Equal + Copy> {
   store: AnyStore<T>,

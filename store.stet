@@ -2,12 +2,13 @@
 //
 // A cell holds its present entry, and a trail that says where its past ones are in the log. The
 // entry that a version sees is the first to have ended after it, or else the present one.
-part diff
+part diff, validity
 
 import ./bits { each_bit }
 import ./commits { Commit, Commits, Span, Version }
 import ./entry { Entry }
 import ./log { Log, Slot }
+import ./timeline { Timeline }
 import ./trail { Spills, Trail }
 import ./word { Wide, Word }
 
@@ -31,9 +32,14 @@ pub type Store<T: Owned + Equal + Copy, W: Word + Plain> {
   draft: Version = 1,
   // The most cells that there have been since their spare room was last freed.
   peak_size: Size = 0,
+  pub readonly timeline: ProofOnly<Timeline<T>>,
 }
 
-pub fn Store.new() -> Store<T, W> { Store { log: Log.new() } }
+pub fn Store.new() -> Store<T, W> {
+  claim result.is_valid() and result.size() == 0 and identical(result.timeline, Timeline<T>.new())
+
+  Store { log: Log.new(), timeline: proof_only(Timeline<T>.new()) }
+}
 
 pub fn Store.widened(take self) -> Store<T, Wide> {
   var cells = List<Cell<T, Wide>>()
@@ -53,6 +59,7 @@ pub fn Store.widened(take self) -> Store<T, Wide> {
     queue: @queue,
     draft: @draft,
     peak_size: @peak_size,
+    timeline: @timeline,
   }
 }
 
@@ -74,8 +81,12 @@ fn Store.trail(self, position: Int) -> edit Trail<W> {
   }
 }
 
-pub fn Store.present(self, position: Int) -> read T? {
+internal fn Store.present(self, position: Int) -> read T? {
+  proved require @is_valid()
+  claim identical(result, @present_at(position))
+
   cell = try @cells.get(position)
+  proof last_set_is_last(@queue, position)
   queued = @queue.last_where(set => set.position == position) else return cell.value
 
   // Writing a value that's == to the committed one isn't a change, so it leaves that one.
@@ -89,30 +100,66 @@ pub fn Store.present(self, position: Int) -> read T? {
   queued.value
 }
 
-pub fn Store.present_values(self) -> List<T> {
+internal fn Store.present_values(self) -> List<T> {
+  proved require @is_valid()
+  claim result.size == @size()
+  claim every position, value in result { identical(@present_at(position), some(value)) }
+
   var values = @cells.map(cell => cell.value)
-  for set in @queue {
+  for done, set in @queue {
+    invariant values.size == @size()
+    invariant every position, value in values {
+      if every later in done..@queue.size { @queue[later].position != position } {
+        identical(@present_at(position), some(value))
+      }
+    }
+
     values[set.position] = @present(set.position) else panic("a queued set's cell")
   }
 
   values
 }
 
-pub fn Store.set(edit self, position: Size, take value: T) {
+internal fn Store.set(edit self, position: Size, take value: T) {
+  proved require @is_valid() and position < @size()
+  claim @is_valid() and identical(@timeline, old @timeline) and @size() == old @size()
+  claim identical(@present_at(position), some(@timeline.settle(position, old value)))
+  claim @has_same_present_but(old self, position)
+
   @cells.prefetch(position)
   @queue.push(QueuedSet { position, value })
   if @queue.size == queue_size { @apply_queue() }
 }
 
 fn Store.apply_queue(edit self) {
+  proved require @has_valid_cells() and @has_valid_past()
+  proved require every set in @queue { set.position < @cells.size }
+  claim @is_valid() and identical(@timeline, old @timeline) and @size() == old @size()
+  claim @queue.is_empty() and @has_same_present(old self)
+
   for set in @queue { @cells[set.position].trail.prefetch_spill(@spills) }
 
   // Popping keeps the queue's memory for next time.
+  spec sets = @queue
   @queue.reverse()
-  while take @queue.pop() is some(set) { @apply(set.position, set.value) }
+  while take @queue.pop() is some(set) {
+    invariant @has_valid_cells() and @has_same_past(old self) and @size() == old @size()
+    invariant @queue.size <= sets.size
+    invariant every at, waiting in @queue { identical(waiting, sets[sets.size - 1 - at]) }
+    invariant every position, cell in @cells {
+      identical(some(cell.value), (old self).value_after(sets[..sets.size - @queue.size], position))
+    }
+
+    @apply(set.position, set.value)
+  }
 }
 
 inline fn Store.apply(edit self, position: Size, take value: T) {
+  proved require @has_valid_cells() and position < @size()
+  claim @has_valid_cells() and @has_same_past(old self) and identical(@queue, old @queue)
+  claim @has_same_values_but(old self, position)
+  claim identical(@cells[position].value, @timeline.settle(position, old value))
+
   edit cell = @cells[position]
   if cell.since.int() == @draft {
     cell.value = value
@@ -124,13 +171,28 @@ inline fn Store.apply(edit self, position: Size, take value: T) {
   }
 }
 
-pub fn Store.push(edit self, take value: T) {
+internal fn Store.push(edit self, take value: T) {
+  proved require @is_valid()
+  claim @is_valid() and identical(@timeline, old @timeline) and @size() == old @size() + 1
+  claim identical(@present_at(old @size()), some(@timeline.settle(old @size(), old value)))
+  claim @has_same_present_but(old self, old @size())
+
   @cells.push(Cell { value, since: W.from_int(@draft), trail: @popped.pop() else Trail.new() })
   @peak_size = max(@peak_size, @cells.size)
+  prove every position: Int {
+    identical(@trail_at(position), (old self).trail_at(position))
+  }
+
   @restore_if_unchanged(@cells.size - 1)
 }
 
-pub fn Store.pop(edit self) -> T? {
+internal fn Store.pop(edit self) -> T? {
+  proved require @is_valid()
+  claim @is_valid() and identical(@timeline, old @timeline) and @size() == max(old @size() - 1, 0)
+  claim identical(result, (old self).present_at(old @size() - 1))
+  claim @has_same_present_but(old self, @size())
+  claim if old @size() == 0 { identical(self, old self) }
+
   if not @queue.is_empty() { @apply_queue() }
   var cell = try @cells.pop()
   if cell.since.int() < @draft {
@@ -144,7 +206,13 @@ pub fn Store.pop(edit self) -> T? {
 
 // If a cell is back at its committed value, this makes that entry its present one again. So writes
 // which cancel out leave no entry.
-fn Store.restore_if_unchanged(edit self, position: Int) {
+fn Store.restore_if_unchanged(edit self, position: Size) {
+  proved require @has_valid_cells_but(position)
+  proved require position < @size() and not @is_unchanged(position)
+  claim @has_valid_cells() and @has_same_past(old self) and identical(@queue, old @queue)
+  claim @has_same_values_but(old self, position)
+  claim identical(@cells[position].value, @timeline.settle(position, (old @cells)[position].value))
+
   edit cell = @cells[position]
   index = cell.trail.newest()
   if index < @log.draft_start or cell.value != @log.value(index) { return }
@@ -158,11 +226,35 @@ fn Store.restore_if_unchanged(edit self, position: Int) {
   }
 }
 
-pub fn Store.commit(edit self) -> Commit {
+internal fn Store.commit(edit self) -> Commit {
+  proved require @is_valid()
+  claim @is_valid() and @size() == old @size() == result.size and @has_same_present(old self)
+  claim @timeline.extends(old @timeline, result)
+  claim every position: Int {
+    identical(@timeline.value_at(old @draft, position), (old self).present_at(position))
+  }
+
   if not @queue.is_empty() { @apply_queue() }
+  spec before = self
   @log.commit(@draft)
   @draft += 1
-  Commit { size: @cells.size, log_end: @log.size() }
+  commit = Commit { size: @cells.size, log_end: @log.size() }
+  @timeline = proof_only(@timeline.next(commit, @cells.map(cell => cell.entry()), @log.ended))
+  prove every index in before.log.draft_start..@log.size() {
+    position = @log.ended[index].position
+    before.log.slots[index].position() == position and before.trail_at(position).newest() == index
+  }
+
+  prove every position in 0..before.timeline.current.size {
+    index = before.trail_at(position).newest()
+    before.is_unchanged(position)
+      or (before.log.draft_start <= index < @log.ended.size
+        and @log.ended[index].position == position)
+  }
+
+  prove @timeline.follows(before.timeline)
+  proof timeline.commit_is_sound(before.timeline, @timeline)
+  commit
 }
 
 // Returns the index of the past entry that a version sees, or a negative number if it sees the

@@ -19,12 +19,24 @@ pub spec data Timeline<T: Owned + Equal> {
   ended: List<Ended<T>>,
 }
 
+pub spec fn Timeline.new() -> Timeline<T> {
+  claim result.is_sound()
+
+  Timeline { copies: [[]], commits: [some(Commit { size: 0, log_end: 0 })], current: [], ended: [] }
+}
+
 pub spec fn Timeline.latest(self) -> Int { @copies.size - 1 }
 
 pub spec fn Timeline.at(self, version: Int) -> Commit? { commit_at(@commits, version) }
 
 pub spec fn Timeline.value_at(self, version: Int, position: Int) -> T? {
   if 0 <= version < @copies.size { @copies[version].get(position) } else { none }
+}
+
+// What a position holds once a value is written there. One that's `==` to the latest version's
+// isn't a change, so it leaves that one.
+pub spec fn Timeline.settle(self, position: Int, value: T) -> T {
+  if @current.get(position) is some(last) and value == last.value { last.value } else { value }
 }
 
 // The position reads differently from the version before.
@@ -77,6 +89,9 @@ pub spec fn Timeline.is_sound(self) -> Bool {
   opaque
 
   claim if result { @has_shape() }
+  claim if result {
+    every past in @ended { past.until <= @latest() }
+  }
 
   @has_shape()
     and @has_right_commits()
@@ -143,6 +158,27 @@ pub spec fn Timeline.covers(self, version: Int, position: Int) -> Bool {
 // An entry has its value for just as long as a readable version sees it.
 pub spec fn Timeline.has_no_more(self) -> Bool {
   every past in @ended { (past.value is not none) == @is_seen(past.since, past.until) }
+}
+
+pub spec fn Timeline.next(
+  self,
+  commit: Commit,
+  current: [Entry<T>],
+  ended: [Ended<T>],
+) -> Timeline<T> {
+  Timeline {
+    copies: @copies + [current.map(last => last.value)],
+    commits: @commits + [some(commit)],
+    current,
+    ended,
+  }
+}
+
+// It has the other timeline's versions, and then one more.
+pub spec fn Timeline.extends(self, before: Timeline<T>, commit: Commit) -> Bool {
+  @commits == before.commits + [some(commit)]
+    and @copies.size == before.copies.size + 1
+    and every version, values in before.copies { identical(@copies[version], values) }
 }
 
 // It's the other timeline with one more version. Each position keeps its entry, or else that has

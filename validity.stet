@@ -1,0 +1,135 @@
+// What's true of a store between calls, and the other terms that its claims use.
+part of store
+
+pub spec fn Store.is_valid(self) -> Bool {
+  @has_valid_cells()
+    and @has_valid_past()
+    and @queue.size < queue_size
+    and every set in @queue { set.position < @cells.size }
+}
+
+spec fn Store.has_valid_past(self) -> Bool {
+  @timeline.is_sound() and identical(@timeline.ended, @log.ended)
+}
+
+spec fn Store.has_valid_cells(self) -> Bool { @has_valid_cells_but(-1) }
+
+// The cell at `unchecked` has just been written, and may be back at its committed value.
+spec fn Store.has_valid_cells_but(self, unchecked: Int) -> Bool {
+  @has_valid_trails(@spills, @log.size()) and @has_valid_draft(unchecked) and @can_undo_draft()
+}
+
+// Each trail has just its own position's slots before `end`, and a spill of its own.
+spec fn Store.has_valid_trails(self, spills: Spills<W>, end: Int) -> Bool {
+  0 <= end <= @log.size()
+    and (every position in 0..@position_count() {
+      found = @trail_at(position)
+      found.is_sound(spills) and every index in found.indexes {
+        0 <= index < end
+          and @log.slots[index].position() == position
+          and (index < @log.draft_start or index == found.newest())
+      }
+    })
+    and (every index in 0..end { @trail_at(@log.slots[index].position()).indexes.has(index) })
+    and every position in 0..@position_count() {
+      every other in 0..@position_count() {
+        other == position or not @trail_at(other).shares_spill(@trail_at(position))
+      }
+    }
+}
+
+// A cell has the latest version's entry, or else a new one with another value. An entry that the
+// draft has ended is the latest version's too.
+spec fn Store.has_valid_draft(self, unchecked: Int) -> Bool {
+  current = @timeline.current
+  @draft == @timeline.copies.size
+    and (every position, cell in @cells {
+      if cell.since.int() == @draft {
+        position == unchecked or position >= current.size or cell.value != current[position].value
+      } else {
+        current.get(position) is some(last)
+          and cell.since.int() == last.since < @draft
+          and identical(cell.value, last.value)
+      }
+    })
+    and every index in @log.draft_start..@log.size() {
+      slot = @log.slots[index]
+      current.get(slot.position()) is some(last)
+        and slot.since() == last.since < @draft
+        and identical(slot.value, some(last.value))
+        and not @is_unchanged(slot.position())
+    }
+}
+
+// Each of the latest version's entries is still in its cell, or else is the newest of its trail.
+spec fn Store.can_undo_draft(self) -> Bool {
+  every position in 0..@timeline.current.size {
+    @is_unchanged(position) or @trail_at(position).newest() >= @log.draft_start
+  }
+}
+
+spec fn Store.is_unchanged(self, position: Int) -> Bool {
+  0 <= position < @cells.size and @cells[position].since.int() != @draft
+}
+
+spec fn Store.trail_at(self, position: Int) -> Trail<W> {
+  if 0 <= position < @cells.size {
+    @cells[position].trail
+  } else if @cells.size <= position < @position_count() {
+    @popped[@position_count() - 1 - position]
+  } else {
+    Trail.new()
+  }
+}
+
+// The present value at a position, once the queue has been applied.
+pub spec fn Store.present_at(self, position: Int) -> T? { @value_after(@queue, position) }
+
+spec fn Store.value_after(self, sets: [QueuedSet<T>], position: Int) -> T? {
+  cell = try @cells.get(position)
+  if last_set(sets, position) is some(value) {
+    @timeline.settle(position, value)
+  } else {
+    cell.value
+  }
+}
+
+spec fn last_set<T: Owned>(sets: [QueuedSet<T>], position: Int) -> T? {
+  claim (result is none) == every set in sets { set.position != position }
+
+  last = try sets.last()
+  if last.position == position { last.value } else { last_set(sets[..sets.size - 1], position) }
+}
+
+proof fn last_set_is_last<T: Owned>(sets: [QueuedSet<T>], position: Int) {
+  claim identical(last_set(sets, position), sets.last_where(set => set.position == position)?.value)
+
+  if sets.size > 0 { last_set_is_last(sets[..sets.size - 1], position) }
+}
+
+spec fn Cell.entry(self) -> Entry<T> {
+  Entry { value: @value, since: max(@since.int(), 0), until: none }
+}
+
+spec fn Store.has_same_past(self, before: Store<T, W>) -> Bool {
+  identical(@timeline, before.timeline) and identical(@log.ended, before.log.ended)
+}
+
+// The cells' values are as they were, apart from the one at this position.
+spec fn Store.has_same_values_but(self, before: Store<T, W>, position: Int) -> Bool {
+  @cells.size == before.cells.size and every other, cell in @cells {
+    other == position or identical(cell.value, before.cells[other].value)
+  }
+}
+
+pub spec fn Store.has_same_present(self, before: Store<T, W>) -> Bool {
+  every position: Int {
+    identical(@present_at(position), before.present_at(position))
+  }
+}
+
+pub spec fn Store.has_same_present_but(self, before: Store<T, W>, position: Int) -> Bool {
+  every other: Int {
+    other == position or identical(@present_at(other), before.present_at(other))
+  }
+}

@@ -287,6 +287,12 @@ pub spec fn Commits.repins(self, before: Commits, version: Int, change: Int) -> 
   }
 }
 
+// The same versions can be read, and have the same lengths.
+pub spec fn have_same_sizes(commits: [Commit?], others: [Commit?]) -> Bool {
+  commits.size == others.size
+    and every version, commit in commits { commit?.size == others[version]?.size }
+}
+
 // The log was at least as long at each version as at those before it.
 pub spec fn are_in_order(commits: [Commit?]) -> Bool {
   every j in 0..commits.size {

@@ -157,17 +157,13 @@ pub inline fn Log.each_seen(self, version: Version, commit: Commit, visit: fn(In
   }
 }
 
-// Drops the entries of a gap that began after its earlier version, and returns how many there were.
-internal fn Log.prune(edit self, gap: Gap) -> Size {
+// Drops the entries of a gap that began after its earlier version.
+internal fn Log.prune(edit self, gap: Gap) {
   proved require gap.start <= gap.end <= @draft_start
-  claim @has_same_draft(old self) and @size() == old @size()
-  claim identical(@ended, without(old @ended, gap))
-  claim @hole_count == old @hole_count + result
+  claim @has_same_labels(old self) and identical(@ended, without(old @ended, gap))
 
-  removed = drop_later(edit @slots, gap)
-  @hole_count += removed
+  @hole_count += drop_later(edit @slots, gap)
   @ended = proof_only(without(@ended, gap))
-  removed
 }
 
 inline fn drop_later<T: Owned, W: Word + Plain>(edit slots: [Slot<T, W>], gap: Gap) -> Size {
@@ -303,6 +299,14 @@ pub spec fn is_end_at<T: Owned>(ended: [Ended<T>], version: Int, end: Int) -> Bo
 
 pub spec fn Log.has_same_past(self, before: Log<T, W>) -> Bool {
   identical(@ended, before.ended) and @hole_count == before.hole_count
+}
+
+// At most, some of the entries before the draft's have become holes.
+pub spec fn Log.has_same_labels(self, before: Log<T, W>) -> Bool {
+  @draft_start == before.draft_start and @size() == before.size() and every index, slot in @slots {
+    identical(slot.label, before.slots[index].label)
+      and (index < @draft_start or identical(slot, before.slots[index]))
+  }
 }
 
 pub spec fn Log.has_same_draft(self, before: Log<T, W>) -> Bool {

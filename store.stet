@@ -5,7 +5,7 @@
 part diff, validity
 
 import ./bits { each_bit }
-import ./commits { Commit, Commits, Span, Version }
+import ./commits { Commit, Commits, Span, Version, have_same_sizes }
 import ./entry { Entry }
 import ./log { Log, Slot }
 import ./timeline { Timeline }
@@ -41,9 +41,21 @@ pub fn Store.new() -> Store<T, W> {
   Store { log: Log.new(), timeline: proof_only(Timeline<T>.new()) }
 }
 
-pub fn Store.widened(take self) -> Store<T, Wide> {
+internal fn Store.widened(take self) -> Store<T, Wide> {
+  proved require @is_valid()
+  claim result.is_valid() and identical(result.timeline, @timeline) and result.size() == @size()
+  claim every position: Int {
+    identical(result.present_at(position), @present_at(position))
+  }
+
+  claim result.entry_count() == @entry_count()
+
+  spec narrow = self
   var cells = List<Cell<T, Wide>>()
-  for cell in take @cells {
+  for position, cell in take @cells {
+    invariant cells.size == position
+    invariant every done in 0..position { narrow.cells[done].is_widened_as(cells[done]) }
+
     cells.push(Cell {
       since: Wide.from_int(cell.since.int()),
       trail: cell.trail.widened(),
@@ -51,16 +63,34 @@ pub fn Store.widened(take self) -> Store<T, Wide> {
     })
   }
 
-  Store {
+  wide = Store {
     cells,
     popped: @popped.map(found => found.widened()),
-    spills: @spills.map(indexes => indexes.map(index => Wide.from_int(index.int()))),
+    spills: trail.widen_spills(@spills),
     log: @log.widened(),
     queue: @queue,
     draft: @draft,
     peak_size: @peak_size,
     timeline: @timeline,
   }
+
+  prove every position: Int {
+    narrow.trail_at(position).is_widened_as(wide.trail_at(position))
+  }
+
+  prove every position in 0..narrow.position_count() {
+    wide.trail_at(position).is_sound(wide.spills)
+  } by {
+    trail.widening_is_sound(
+      narrow.trail_at(position),
+      narrow.spills,
+      wide.trail_at(position),
+      wide.spills,
+    )
+  }
+
+  prove wide.has_valid_trails(wide.spills, wide.log.size())
+  wide
 }
 
 pub fn Store.size(self) -> Size { @cells.size }
@@ -362,14 +392,22 @@ inline fn Store.until(self, readable: Commits, index: Int, next_since: Int) -> V
 
 // Drops the versions that aren't needed, and the entries that only they saw. Returns how many
 // entries that was.
-pub fn Store.prune(edit self, edit readable: Commits) -> Int {
-  var removed = 0
-  for gap in readable.prune() { removed += @log.prune(gap) }
+internal fn Store.prune(edit self, edit readable: Commits) -> Int {
+  proved require @is_valid() and readable.by_version == @timeline.commits
+  claim @is_valid() and readable.by_version == @timeline.commits
+  claim @size() == old @size() and @has_same_present(old self)
+  claim readable.has_same_pins(old readable)
+    and have_same_sizes(@timeline.commits, (old readable).kept())
+  claim @timeline.is_pruned_from(old @timeline)
+  claim result == (old self).entry_count() - @entry_count()
+
+  removed = @drop_unseen(edit readable)
 
   // Packing visits every cell and entry, so it waits until there are enough holes to pay for that.
   if @log.hole_count > 3 * (@log.size() - @log.hole_count) + @cells.size {
-    @pack()
-    readable.move_log_ends(version => @log.end_at(version))
+    spec unpacked = @timeline
+    @pack(edit readable)
+    proof timeline.still_pruned(old @timeline, unpacked, @timeline)
   }
 
   if @cells.size < @peak_size / 2 {
@@ -380,24 +418,100 @@ pub fn Store.prune(edit self, edit readable: Commits) -> Int {
   removed
 }
 
-// Closes the log's holes, and builds the trails again.
-fn Store.pack(edit self) {
+inline fn Store.drop_unseen(edit self, edit readable: Commits) -> Int {
+  proved require @is_valid() and readable.by_version == @timeline.commits
+  claim @is_valid() and identical(self, Store { ..old self, log: @log, timeline: @timeline })
+  claim readable.by_version == @timeline.commits and @timeline.commits == (old readable).kept()
+  claim readable.has_same_pins(old readable) and @timeline.is_pruned_from(old @timeline)
+  claim result == (old self).entry_count() - @entry_count()
+
+  proof timeline.commits_are_in_order(@timeline)
+  gaps = readable.prune()
+  holes_before = @log.hole_count
+  for done, gap in gaps {
+    invariant @log.has_same_labels(old @log)
+    invariant timeline.are_pruned(@log.ended, old @log.ended, gaps[..done])
+
+    @log.prune(gap)
+  }
+
+  @timeline = proof_only(Timeline { ..@timeline, commits: readable.by_version, ended: @log.ended })
+  proof timeline.prune_is_sound(old @timeline, @timeline, gaps)
+  prove every position: Int {
+    identical(@trail_at(position), (old self).trail_at(position))
+  }
+
+  @log.hole_count - holes_before
+}
+
+// Closes the log's holes, which moves each version's end, and builds the trails again.
+fn Store.pack(edit self, edit readable: Commits) {
+  proved require @is_valid() and readable.by_version == @timeline.commits
+  claim @is_valid() and readable.by_version == @timeline.commits
+  claim @size() == old @size() and @has_same_present(old self)
+  claim readable.has_same_pins(old readable) and @timeline.is_packed_from(old @timeline)
+  claim @entry_count() == (old self).entry_count()
+
   @spills = []
-  var spills = Spills<W>()
-  for edit cell in @cells { cell.trail = Trail.new() }
+  @log.pack()
+  readable.move_log_ends(version => @log.end_at(version))
+  @timeline = proof_only(Timeline { ..@timeline, commits: readable.by_version, ended: @log.ended })
+  proof timeline.pack_is_sound(old @timeline, @timeline)
+  proof draft_survives_packing(old self, self)
+
+  @rebuild_trails()
+  prove every position in 0..@timeline.current.size {
+    index = (old self).trail_at(position).newest() - old @log.draft_start + @log.draft_start
+    @is_unchanged(position)
+      or (@log.draft_start <= index < @log.size() and @log.slots[index].position() == position)
+  }
+
+  prove @has_valid_cells()
+  @drop_empty_trails()
+}
+
+inline fn Store.rebuild_trails(edit self) {
+  proved require @has_traceable_log()
+  claim @has_valid_trails(@spills, @log.size()) and @differs_only_in_trails(old self)
+
+  for position, edit cell in @cells {
+    invariant @differs_only_in_trails(old self)
+    invariant every done in 0..position { @cells[done].trail.is_blank() }
+
+    cell.trail = Trail.new()
+  }
+
   @popped.fill(Trail.new())
 
-  @log.pack()
+  var spills = Spills<W>()
   for index in 0..@log.size() {
+    invariant @has_valid_trails(spills, index) and @differs_only_in_trails(old self)
+
     @cells.prefetch(@log.slots.get(index + 16)?.position() else -1)
     position = @log.slots[index].position()
+    spec before = self
     @trail(position).add(edit spills, index)
+    prove every other: Int {
+      other == position or identical(@trail_at(other), before.trail_at(other))
+    }
   }
 
   @spills = spills
+}
+
+inline fn Store.drop_empty_trails(edit self) {
+  proved require @has_valid_cells()
+  claim @has_valid_cells() and identical(self, Store { ..old self, popped: @popped })
 
   @popped.remove_range(0, @popped.find_where(found => not found.is_empty()) else @popped.size)
   @popped.shrink_to_fit()
+  prove every position in 0..@position_count() {
+    identical(@trail_at(position), (old self).trail_at(position))
+  }
+
+  prove every position in @position_count()..(old self).position_count() {
+    (old self).trail_at(position).is_empty()
+  }
 }
 
 // The package's claims are written in terms of these definitions.
@@ -428,10 +542,6 @@ spec fn Store.stored_at(self, position: Int) -> List<Entry<T>> {
   }
 
   entries
-}
-
-pub spec fn Store.entry_count(self) -> Int {
-  @cells.size + @log.slots.count(slot => not slot.is_hole())
 }
 
 pub spec fn Store.log_end_at(self, version: Version) -> Size { @log.end_at(version) }

@@ -4,7 +4,7 @@
 // entries that the store keeps in their place. Only a commit or a prune changes it.
 part proofs/timeline
 
-import ./commits { Commit, Gap, are_in_order, commit_at, leave_nothing_out }
+import ./commits { Commit, Gap, are_in_order, commit_at, have_same_sizes, leave_nothing_out }
 import ./entry { Entry }
 import ./log { Ended, drops, is_end_at }
 
@@ -219,6 +219,16 @@ pub spec fn Timeline.is_pruned_from(self, before: Timeline<T>) -> Bool {
     and identical(@current, before.current)
     and every position: Int {
       identical(@entries_at(position), before.entries_at(position).filter(found => @sees(found)))
+    }
+}
+
+// Only the log's indexes have changed.
+pub spec fn Timeline.is_packed_from(self, before: Timeline<T>) -> Bool {
+  identical(@copies, before.copies)
+    and identical(@current, before.current)
+    and have_same_sizes(@commits, before.commits)
+    and every position: Int {
+      identical(@entries_at(position), before.entries_at(position))
     }
 }
 

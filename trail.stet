@@ -31,6 +31,12 @@ pub fn Trail.widened(self) -> Trail<Wide> {
   wide
 }
 
+pub fn widen_spills<W: Word + Plain>(spills: Spills<W>) -> Spills<Wide> {
+  claim are_widened_as(spills, result)
+
+  spills.map(indexes => indexes.map(index => Wide.from_int(index.int())))
+}
+
 pub fn Trail.has_spilled(self) -> Bool { @slots[0].int() < unused }
 
 // That's -1 if it hasn't spilled.
@@ -219,6 +225,23 @@ pub spec fn Trail.is_first_from(self, start: Int, found: Int) -> Bool {
 pub spec fn Trail.is_widened_as(self, wide: Trail<Wide>) -> Bool {
   wide.indexes == @indexes
     and every at in 0..slot_count { wide.slots[at].int() == @slots[at].int() }
+}
+
+pub spec fn are_widened_as<W: Word + Plain>(spills: Spills<W>, wide: Spills<Wide>) -> Bool {
+  wide.size == spills.size and every number, older in spills {
+    wide[number].size == older.size
+      and every at, index in older { wide[number][at].int() == index.int() }
+  }
+}
+
+pub proof fn widening_is_sound<W: Word + Plain>(
+  narrow: Trail<W>,
+  spills: Spills<W>,
+  wide: Trail<Wide>,
+  wide_spills: Spills<Wide>,
+) {
+  require narrow.is_sound(spills), narrow.is_widened_as(wide), are_widened_as(spills, wide_spills)
+  claim wide.is_sound(wide_spills)
 }
 
 pub spec fn are_numbers<W: Word + Plain>(words: [W], numbers: [Int]) -> Bool {

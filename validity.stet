@@ -133,3 +133,59 @@ pub spec fn Store.has_same_present_but(self, before: Store<T, W>, position: Int)
     other == position or identical(@present_at(other), before.present_at(other))
   }
 }
+
+// How many entries hold a value: one in each cell, and one in each slot that isn't a hole.
+pub spec fn Store.entry_count(self) -> Int {
+  @cells.size + @log.size() - @log.slots.count(slot => slot.is_hole())
+}
+
+spec fn Cell.is_widened_as(self, wide: Cell<T, Wide>) -> Bool {
+  identical(wide.value, @value)
+    and wide.since.int() == @since.int()
+    and @trail.is_widened_as(wide.trail)
+}
+
+spec fn Store.differs_only_in_trails(self, before: Store<T, W>) -> Bool {
+  identical(self, Store { ..before, cells: @cells, popped: @popped, spills: @spills })
+    and @cells.size == before.cells.size
+    and @popped.size == before.popped.size
+    and every position, cell in @cells {
+      identical(cell, Cell { ..before.cells[position], trail: cell.trail })
+    }
+}
+
+// Each slot's position has a trail, and a slot of the draft is the last for its position.
+spec fn Store.has_traceable_log(self) -> Bool {
+  every j, slot in @log.slots {
+    slot.position() < @position_count()
+      and every i in @log.draft_start..j { @log.slots[i].position() != slot.position() }
+  }
+}
+
+proof fn draft_survives_packing<T: Owned + Equal + Copy, W: Word + Plain>(
+  before: Store<T, W>,
+  after: Store<T, W>,
+) {
+  require before.has_valid_cells(), after.log.has_same_draft(before.log)
+  require identical(after, Store {
+    ..before,
+    spills: after.spills,
+    log: after.log,
+    timeline: after.timeline,
+  })
+
+  require identical(after.log.ended, before.log.ended.filter(past => past.value is not none))
+  require identical(after.timeline.copies, before.timeline.copies)
+  require identical(after.timeline.current, before.timeline.current)
+  claim after.has_valid_draft(-1) and after.has_traceable_log()
+
+  shift = before.log.draft_start - after.log.draft_start
+  prove every index in after.log.draft_start..after.log.size() {
+    identical(after.log.slots[index], before.log.slots[index + shift])
+  }
+
+  prove every index, slot in before.log.slots { slot.position() < before.position_count() }
+  prove every past in before.log.ended { past.position < before.position_count() }
+  prove every past in after.log.ended { past.position < before.position_count() }
+  prove before.has_traceable_log()
+}

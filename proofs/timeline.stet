@@ -109,19 +109,16 @@ proof fn unseen_are_left_out<T: Owned + Equal>(
 }
 
 pub proof fn pack_is_sound<T: Owned + Equal>(before: Timeline<T>, after: Timeline<T>) {
-  require before.is_sound(), after.commits.size == before.commits.size
+  require before.is_sound(), have_same_sizes(after.commits, before.commits)
   require identical(after.copies, before.copies), identical(after.current, before.current)
   require identical(after.ended, before.ended.filter(past => past.value is not none))
-  require every version in 0..before.commits.size {
-    after.at(version)?.size == before.at(version)?.size
-  }
-
   require every version in 0..before.commits.size {
     if after.at(version) is some(commit) { is_end_at(after.ended, version, commit.log_end) }
   }
 
-  claim after.is_sound()
-  claim every position: Int {
+  claim after.is_sound() and after.is_packed_from(before)
+
+  prove every position: Int {
     identical(after.entries_at(position), before.entries_at(position))
   } by {
     holes_are_left_out(before.ended, position)
@@ -140,6 +137,29 @@ pub proof fn pack_is_sound<T: Owned + Equal>(before: Timeline<T>, after: Timelin
   prove after.has_enough()
   prove after.has_no_more()
   unfold after.is_sound()
+}
+
+pub proof fn still_pruned<T: Owned + Equal>(
+  before: Timeline<T>,
+  pruned: Timeline<T>,
+  packed: Timeline<T>,
+) {
+  require pruned.is_pruned_from(before), packed.is_packed_from(pruned)
+  claim packed.is_pruned_from(before)
+
+  prove every version: Int { (packed.at(version) is none) == (pruned.at(version) is none) }
+  prove every position: Int {
+    identical(
+      packed.entries_at(position),
+      before.entries_at(position).filter(found => packed.sees(found)),
+    )
+  } by {
+    filter_same(
+      before.entries_at(position),
+      found => packed.sees(found),
+      found => pruned.sees(found),
+    )
+  }
 }
 
 proof fn holes_are_left_out<T: Owned>(ended: [Ended<T>], position: Int) {

@@ -65,10 +65,15 @@ pub fn AnyStore.pop(edit self) -> T? {
   }
 }
 
-pub inline fn AnyStore.value_at(self, commit: Commit, position: Int) -> read T {
+pub inline fn AnyStore.value_at(
+  self,
+  version: ProofOnly<Int>,
+  commit: Commit,
+  position: Int,
+) -> read T {
   match self {
-    :narrow(found) => found.value_at(commit, position)
-    :wide(found) => found.search(commit, position)
+    :narrow(found) => found.value_at(version, commit, position)
+    :wide(found) => found.search(version, commit, position)
   }
 }
 

@@ -94,7 +94,10 @@ fn Store.differing(self, span: Span, positions: [Int]) -> List<Int> {
     batch = positions[start..].first_items(batch_size)
     for position in batch { @trail(position).prefetch_search(@spills) }
     for at, position in batch {
-      seen[at] = (@find(span.earlier, position), @find(span.later, position))
+      seen[at] = (
+        @find(proof_only(span.earlier_version), span.earlier, position),
+        @find(proof_only(span.later_version), span.later, position),
+      )
       @log.slots.prefetch(seen[at].0)
       @log.slots.prefetch(seen[at].1)
     }

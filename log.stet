@@ -2,7 +2,7 @@
 //
 // So an index says when an entry ended: a version can only see those from its `log_end` on.
 import ./bits { each_bit, shift_in }
-import ./commits { Commit, Gap, Version }
+import ./commits { Gap, Version }
 import ./word { Wide, Word }
 
 // A prune drops an entry's value and leaves its slot as a hole, so that the others keep their
@@ -148,11 +148,34 @@ pub fn Log.end_at(self, version: Version) -> Size {
   @batches.get(@batches.partition_point(batch => batch.version <= version) - 1)?.end else 0
 }
 
-// Visits the position and value of each past entry that a readable version sees.
-pub inline fn Log.each_seen(self, version: Version, commit: Commit, visit: fn(Int, T)) {
-  for start in commit.log_end..@slots.size by block_size {
-    each_bit(pick(@slots, start, slot => slot.since() <= version), offset => {
-      visit(@slots[start + offset].position(), @value(start + offset))
+// Puts each past entry that a readable version sees in its place among that version's values.
+internal inline fn Log.restore<T: Owned + Copy, W: Word + Plain>(
+  self,
+  edit values: [T],
+  version: Version,
+  start: Size,
+  right: ProofOnly<List<T>>,
+) {
+  proved require values.size == right.size
+  proved require every index in start..@size() {
+    slot = @slots[index]
+    if slot.since() <= version {
+      0 <= slot.position() < right.size and identical(slot.value, some(right[slot.position()]))
+    }
+  }
+
+  claim values.size == right.size
+  claim @has_restored(values, old values, right, version, start, @size())
+
+  for first in start..@slots.size by block_size {
+    invariant values.size == right.size
+    invariant @has_restored(values, old values, right, version, start, first)
+
+    each_bit(pick(@slots, first, slot => slot.since() <= version), offset => {
+      invariant values.size == right.size
+      invariant @has_restored(values, old values, right, version, start, first + offset)
+
+      values[@slots[first + offset].position()] = @value(first + offset)
     })
   }
 }
@@ -311,6 +334,25 @@ pub spec fn Log.has_same_labels(self, before: Log<T, W>) -> Bool {
 
 pub spec fn Log.has_same_draft(self, before: Log<T, W>) -> Bool {
   identical(@slots[@draft_start..], before.slots[before.draft_start..])
+}
+
+// The values that were right still are, as are those that a slot from `start` to `stop` is for.
+pub spec fn Log.has_restored(
+  self,
+  values: [T],
+  before: [T],
+  right: [T],
+  version: Int,
+  start: Int,
+  stop: Int,
+) -> Bool {
+  (every at in 0..right.size {
+    if identical(before.get(at), right.get(at)) { identical(values.get(at), right.get(at)) }
+  })
+    and every index in max(start, 0)..min(stop, @size()) {
+      at = @slots[index].position()
+      if @slots[index].since() <= version { identical(values.get(at), right.get(at)) }
+    }
 }
 
 pub spec fn drops(gap: Gap, index: Int, since: Int) -> Bool {

@@ -2,7 +2,7 @@
 //
 // A cell holds its present entry, and a trail that says where its past ones are in the log. The
 // entry that a version sees is the first to have ended after it, or else the present one.
-part diff, validity
+part diff, validity, proofs/store
 
 import ./bits { each_bit }
 import ./commits { Commit, Commits, Span, Version, have_same_sizes }
@@ -288,9 +288,15 @@ internal fn Store.commit(edit self) -> Commit {
 }
 
 // Returns the index of the past entry that a version sees, or a negative number if it sees the
-// present one. Here and below, the version has to have that position.
-fn Store.find(self, commit: Commit, position: Int) -> Int {
-  @trail(position).first_from(@spills, commit.log_end)
+// present one.
+fn Store.find(self, version: ProofOnly<Int>, commit: Commit, position: Int) -> Int {
+  proved require @can_read(version, commit, position)
+  claim @is_seen_at(version, position, result)
+
+  proof version_has_trail(self, version, commit, position)
+  index = @trail(position).first_from(@spills, commit.log_end)
+  proof first_is_seen(self, version, commit, position, index)
+  index
 }
 
 fn Store.value_of(self, position: Int, index: Int) -> read T {
@@ -299,28 +305,48 @@ fn Store.value_of(self, position: Int, index: Int) -> read T {
 
 // Whether a cell has changed since a version is hard to predict, and a wrong guess would stop the
 // next reads from starting. So this loads an entry of the log either way, and then picks a value.
-pub inline fn Store.value_at(self, commit: Commit, position: Int) -> read T {
+internal inline fn Store.value_at(
+  self,
+  version: ProofOnly<Int>,
+  commit: Commit,
+  position: Int,
+) -> read T {
+  proved require @can_read(version, commit, position)
+  claim identical(some(result), @timeline.value_at(version, position))
+
   if @cells.get(position) is some(cell) and not cell.trail.has_spilled() {
+    prove @trail_at(position).is_sound(@spills)
     index = cell.trail.first_recent_from(commit.log_end)
+    proof first_is_seen(self, version, commit, position, index)
     if @log.slots.get(if index < 0 { @log.size() - 1 } else { index }) is some(slot)
         and slot.value is some(past) {
       return if index < 0 { cell.value } else { past }
     }
   }
 
-  @search(commit, position)
+  @search(version, commit, position)
 }
 
 // The same as `value_at`, for any cell.
-pub fn Store.search(self, commit: Commit, position: Int) -> read T {
-  @value_of(position, @find(commit, position))
+internal fn Store.search(self, version: ProofOnly<Int>, commit: Commit, position: Int) -> read T {
+  proved require @can_read(version, commit, position)
+  claim identical(some(result), @timeline.value_at(version, position))
+
+  @value_of(position, @find(version, commit, position))
 }
 
 // Starts from the cells, and then puts back the past entries that the version sees. Reading those
 // in the log's order is several times as fast as following each cell's trail.
-pub fn Store.values_at(self, version: Version, commit: Commit) -> List<T> {
+internal fn Store.values_at(self, version: Version, commit: Commit) -> List<T> {
+  proved require @is_valid() and @timeline.at(version) == commit
+  claim result.size == commit.size
+  claim every position, value in result {
+    identical(@timeline.value_at(version, position), some(value))
+  }
+
+  wanted: ProofOnly<Int> = proof_only(version)
   if @log.size() - commit.log_end > 8 * commit.size {
-    return List.filled_by(commit.size, position => @value_at(commit, position))
+    return List.filled_by(commit.size, position => @value_at(wanted, commit, position))
   }
 
   cells = @cells.first_items(commit.size)
@@ -329,8 +355,18 @@ pub fn Store.values_at(self, version: Version, commit: Commit) -> List<T> {
     cells[position].value
   })
 
-  for position in cells.size..commit.size { values.push(@search(commit, position)) }
-  @log.each_seen(version, commit, (position, value) => { values[position] = value })
+  spec right = @timeline.copies[version]
+  for position in cells.size..commit.size {
+    invariant values.size == position
+    invariant every at, value in values {
+      identical(some(value), if at < cells.size { some(cells[at].value) } else { right.get(at) })
+    }
+
+    values.push(@search(wanted, commit, position))
+  }
+
+  proof log_has_what_changed(self, version, commit)
+  @log.restore(edit values, version, commit.log_end, proof_only(right))
   values
 }
 

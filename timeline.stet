@@ -90,6 +90,14 @@ pub spec fn Timeline.is_sound(self) -> Bool {
 
   claim if result { @has_shape() }
   claim if result {
+    every version in 0..@copies.size {
+      if @at(version) is some(commit) {
+        commit.size == @copies[version].size and commit.log_end <= @ended.size
+      }
+    }
+  }
+
+  claim if result {
     every past in @ended { past.until <= @latest() }
   }
 

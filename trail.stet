@@ -150,6 +150,10 @@ pub inline fn Trail.first_recent_from(self, start: Size) -> Int {
     }
   }
 
+  claim every spills: Spills<W> {
+    if @is_sound(spills) and not @has_spilled() { @is_first_from(start, result) }
+  }
+
   var found = unused
   for index in reverse @slots {
     found = if index.int() >= start { index.int() } else { found }

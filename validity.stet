@@ -101,12 +101,6 @@ spec fn last_set<T: Owned>(sets: [QueuedSet<T>], position: Int) -> T? {
   if last.position == position { last.value } else { last_set(sets[..sets.size - 1], position) }
 }
 
-proof fn last_set_is_last<T: Owned>(sets: [QueuedSet<T>], position: Int) {
-  claim identical(last_set(sets, position), sets.last_where(set => set.position == position)?.value)
-
-  if sets.size > 0 { last_set_is_last(sets[..sets.size - 1], position) }
-}
-
 spec fn Cell.entry(self) -> Entry<T> {
   Entry { value: @value, since: max(@since.int(), 0), until: none }
 }
@@ -162,30 +156,17 @@ spec fn Store.has_traceable_log(self) -> Bool {
   }
 }
 
-proof fn draft_survives_packing<T: Owned + Equal + Copy, W: Word + Plain>(
-  before: Store<T, W>,
-  after: Store<T, W>,
-) {
-  require before.has_valid_cells(), after.log.has_same_draft(before.log)
-  require identical(after, Store {
-    ..before,
-    spills: after.spills,
-    log: after.log,
-    timeline: after.timeline,
-  })
+// The version is readable, and has this position.
+pub spec fn Store.can_read(self, version: Int, commit: Commit, position: Int) -> Bool {
+  @is_valid() and @timeline.at(version) == commit and 0 <= position < commit.size
+}
 
-  require identical(after.log.ended, before.log.ended.filter(past => past.value is not none))
-  require identical(after.timeline.copies, before.timeline.copies)
-  require identical(after.timeline.current, before.timeline.current)
-  claim after.has_valid_draft(-1) and after.has_traceable_log()
+// The version's value at a position is in this slot, or if that's negative, in the cell.
+spec fn Store.is_seen_at(self, version: Int, position: Int, index: Int) -> Bool {
+  identical(@value_in(position, index), @timeline.value_at(version, position))
+    and @value_in(position, index) is not none
+}
 
-  shift = before.log.draft_start - after.log.draft_start
-  prove every index in after.log.draft_start..after.log.size() {
-    identical(after.log.slots[index], before.log.slots[index + shift])
-  }
-
-  prove every index, slot in before.log.slots { slot.position() < before.position_count() }
-  prove every past in before.log.ended { past.position < before.position_count() }
-  prove every past in after.log.ended { past.position < before.position_count() }
-  prove before.has_traceable_log()
+spec fn Store.value_in(self, position: Int, index: Int) -> T? {
+  if index < 0 { @cells.get(position)?.value } else { (try @log.slots.get(index)).value }
 }

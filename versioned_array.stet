@@ -276,7 +276,7 @@ pub inline fn Snapshot.get(self, position: Int) -> read T? {
   claim (result is not none) == (0 <= position < @size)
 
   if not (0 <= position < @size) { return none }
-  @store.value_at(Commit { size: @size, log_end: @log_end }, position)
+  @store.value_at(proof_only(@version), Commit { size: @size, log_end: @log_end }, position)
 }
 
 // Returns a copy of this version's values.

@@ -370,11 +370,17 @@ internal fn Store.values_at(self, version: Version, commit: Commit) -> List<T> {
   values
 }
 
-pub fn Store.history(self, readable: Commits, position: Int) -> List<Entry<T>> {
+internal fn Store.history(self, readable: Commits, position: Int) -> List<Entry<T>> {
+  proved require @is_valid() and readable.by_version == @timeline.commits
+  claim identical(result, @timeline.entries_at(position))
+
   var entries = List<Entry<T>>()
+  proof untrailed_has_no_entries(self, position)
   if not (0 <= position < @position_count()) { return entries }
 
   (older, recent) = (@trail(position).spilled(@spills), @trail(position).recent())
+  prove trail.are_numbers(older + recent, @trail_at(position).indexes)
+  proof trail_leads_to_entries(self, position, older, recent)
   for index in recent { @log.slots.prefetch(index.int()) }
   if @log.hole_count == 0 { entries.reserve_exact(older.size + recent.size + 1) }
 
@@ -400,25 +406,43 @@ inline fn Store.add_entries(
   indexes: [W],
   next_since: Int,
 ) {
-  var at = 0
+  proved require @is_valid() and readable.by_version == @timeline.commits
+  proved require @is_stretch(indexes, next_since)
+  claim identical(entries, old entries + @entries_in(indexes))
+
+  var at: Size = 0
   while at < indexes.size {
+    invariant at <= indexes.size and identical(entries, old entries + @entries_in(indexes[..at]))
+
     if indexes.get(at + 8) is some(coming) { @log.slots.prefetch(coming.int()) }
     index = indexes[at].int()
     slot = @log.slots[index]
+    at += 1
     if slot.value is some(value) {
-      at += 1
       until = @until(readable, index, @since_first(indexes[at..]) else next_since)
       entries.push(Entry { value, since: slot.since(), until })
     } else {
       // Holes may far outnumber entries, so this skips to what the next readable version sees.
+      proof timeline.commits_are_in_order(@timeline)
       start = readable.next_log_end(index)
-      at += indexes[at..].partition_point(later => later.int() < start)
+      skipped = indexes[at..].partition_point(later => later.int() < start)
+      prove every later in at..at + skipped { @log.slots[indexes[later].int()].is_hole() } by {
+        hole_follows_hole(self, index, indexes[later].int(), start)
+      }
+
+      proof holes_add_nothing(self, indexes, at - 1, at + skipped)
+      at += skipped
     }
   }
 }
 
 // Most entries end just as the next begins, and checking that is quicker than a search.
 inline fn Store.until(self, readable: Commits, index: Int, next_since: Int) -> Version? {
+  proved require @is_valid() and readable.by_version == @timeline.commits
+  proved require 0 <= index and @ends_by(index, next_since)
+  claim result == @log.ended.get(index)?.until
+
+  proof unfold @timeline.is_sound()
   if readable.get(next_since - 1) is some(before) and before.log_end <= index < @log.draft_start {
     return next_since
   }

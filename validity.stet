@@ -170,3 +170,35 @@ spec fn Store.is_seen_at(self, version: Int, position: Int, index: Int) -> Bool 
 spec fn Store.value_in(self, position: Int, index: Int) -> T? {
   if index < 0 { @cells.get(position)?.value } else { (try @log.slots.get(index)).value }
 }
+
+// The entries in these slots, leaving out the holes. One that the draft ended has no `until` yet.
+spec fn Store.entries_in(self, indexes: [W]) -> List<Entry<T>> {
+  last = indexes.last() else return []
+  @entries_in(indexes[..indexes.size - 1]) + @entry_in(last.int())
+}
+
+spec fn Store.entry_in(self, index: Int) -> List<Entry<T>> {
+  if @log.slots.get(index) is some(slot) and slot.value is some(value) {
+    [Entry { value, since: slot.since(), until: @log.ended.get(index)?.until }]
+  } else {
+    []
+  }
+}
+
+// These are some of one position's slots, in order, and they had all ended by `next_since`.
+spec fn Store.is_stretch(self, indexes: [W], next_since: Int) -> Bool {
+  (every index in indexes {
+    0 <= index.int() < @log.size() and @ends_by(index.int(), next_since)
+  })
+    and every j in 0..indexes.size {
+      every i in 0..j { @is_before(indexes[i].int(), indexes[j].int()) }
+    }
+}
+
+spec fn Store.is_before(self, index: Int, later: Int) -> Bool {
+  0 <= index < later < @log.size() and @ends_by(index, @log.slots[later].since())
+}
+
+spec fn Store.ends_by(self, index: Int, version: Int) -> Bool {
+  if @log.ended.get(index) is some(past) { past.until <= version } else { @draft <= version }
+}

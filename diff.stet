@@ -4,7 +4,10 @@
 // entries are one stretch of the log.
 part of store
 
-pub fn Store.diff(self, readable: Commits, span: Span) -> List<Int> {
+internal fn Store.diff(self, readable: Commits, span: Span) -> List<Int> {
+  proved require @can_compare(span) and readable.by_version == @timeline.commits
+  claim @timeline.is_diff(span, result, span.larger_size())
+
   shared = span.shared_size()
   ended = @ended_in(span).size
   var positions = if ended <= shared / 128 {
@@ -13,10 +16,20 @@ pub fn Store.diff(self, readable: Commits, span: Span) -> List<Int> {
     // Finding the lowest size would be the slow part if most of the commits were empty.
     @diff_by_marking(span, if span.steps() <= ended { readable.lowest_size(span) } else { 0 })
   } else {
-    @differing(span, List.filled_by(shared, position => position))
+    all_shared = List.filled_by(shared, position => position)
+    prove every position in 0..shared {
+      all_shared[position] == position and all_shared.has(position)
+    }
+
+    @differing(span, all_shared)
   }
 
-  for position in shared..span.larger_size() { positions.push(position) }
+  for position in shared..span.larger_size() {
+    invariant @timeline.is_diff(span, positions, position)
+
+    positions.push(position)
+  }
+
   positions
 }
 
@@ -26,18 +39,46 @@ fn Store.ended_in(self, span: Span) -> [Slot<T, W>] {
 
 // For when few entries ended. Only a position's first can have begun by the earlier version.
 fn Store.diff_by_sorting(self, span: Span) -> List<Int> {
+  proved require @can_compare(span)
+  claim @timeline.is_diff(span, result, span.shared_size())
+
+  ended = @ended_in(span)
   var positions = List<Int>()
-  positions.reserve(@ended_in(span).size)
-  for slot in @ended_in(span) {
+  positions.reserve(ended.size)
+  proof seen_once(self, span)
+  for done, slot in ended {
+    invariant every position in positions {
+      0 <= position < span.shared_size() and has_seen(ended[..done], span.earlier_version, position)
+    }
+
+    invariant every position in 0..span.shared_size() {
+      positions.has(position) or not has_seen(ended[..done], span.earlier_version, position)
+    }
+
+    invariant every j in 0..positions.size {
+      every i in 0..j { positions[i] != positions[j] }
+    }
+
     if slot.since() <= span.earlier_version and slot.position() < span.shared_size() {
       positions.push(slot.position())
     }
   }
 
   positions.sort()
+  prove increase(positions)
+  prove every position in 0..span.shared_size() {
+    positions.has(position) or @timeline.agrees(span, position)
+  } by {
+    unended_agrees(self, span, position)
+  }
 
   // Each entry is a change, so one step needs no comparing.
-  if span.steps() > 1 { @differing(span, positions) } else { positions }
+  if span.steps() > 1 { return @differing(span, positions) }
+  prove every position in positions { @timeline.differs(span, position) } by {
+    one_step_differs(self, span, position)
+  }
+
+  positions
 }
 
 // For each of 64 positions, whether at least one of its entries ended, and at least two.
@@ -46,36 +87,146 @@ type Marks { once: u64 = 0, twice: u64 = 0 }
 // For when many entries ended. A position below `never_popped` that had just one was set to another
 // value and then left alone, so only the others have to be read.
 fn Store.diff_by_marking(self, span: Span, never_popped: Size) -> List<Int> {
+  proved require @can_compare(span) and @timeline.is_never_below(span, never_popped)
+  claim @timeline.is_diff(span, result, span.shared_size())
+
   shared = span.shared_size()
-  ended = @ended_in(span)
+  var marks = mark(@ended_in(span), shared)
+  spec ended = marks
+  prove every position in 0..shared {
+    is_once(ended, position) or @timeline.agrees(span, position)
+  } by {
+    unended_agrees(self, span, position)
+  }
+
+  prove every position in 0..min(shared, never_popped) {
+    if is_once(ended, position) and not is_twice(ended, position) {
+      @timeline.differs(span, position)
+    }
+  } by {
+    ended_once_differs(self, span, never_popped, position)
+  }
+
+  // At most this many positions differ.
+  room = marks.sum(word => word.once.count_ones()) + span.larger_size() - shared
+  doubtful = take_doubtful(edit marks, never_popped)
+  mark_again(edit marks, @differing(span, doubtful))
+  marked(marks, room)
+}
+
+inline fn mark<T: Owned, W: Word + Plain>(ended: [Slot<T, W>], shared: Size) -> List<Marks> {
+  claim are_marks_of(result, ended, shared)
+
   var marks = List.filled(shared.ceil_div(64), Marks {})
   for index, slot in ended {
+    invariant are_marks_of(marks, ended[..index], shared)
+
     ended.prefetch(index + log.scan_lead)
     position = slot.position()
     if position < shared {
       edit word = marks[position >> 6]
+      proof set_bit(word.once, word.twice, position)
       word.twice |= word.once & bit_for(position)
       word.once |= bit_for(position)
     }
   }
 
-  var doubtful = List<Int>(), count = 0
+  marks
+}
+
+// Takes the marks off the positions that have to be read, and returns those.
+inline fn take_doubtful(edit marks: [Marks], never_popped: Size) -> List<Int> {
+  proved require every position in 0..64 * marks.size {
+    is_once(marks, position) or not is_twice(marks, position)
+  }
+
+  claim marks.size == old marks.size and increase(result)
+  claim every position: Int {
+    result.has(position) == is_doubtful(old marks, never_popped, position)
+  }
+
+  claim every position in 0..64 * marks.size {
+    is_once(marks, position) == (is_once(old marks, position) and not result.has(position))
+  }
+
+  var doubtful = List<Int>()
   for number, edit word in marks {
-    count += word.once.count_ones()
+    invariant marks.size == old marks.size and increase(doubtful)
+    invariant every later in number..marks.size { marks[later] == (old marks)[later] }
+    invariant every position: Int {
+      doubtful.has(position)
+        == (position < 64 * number and is_doubtful(old marks, never_popped, position))
+    }
+
+    invariant every position in 0..64 * number {
+      is_once(marks, position)
+        == (is_once(old marks, position) and not is_doubtful(old marks, never_popped, position))
+    }
+
     doubts = if number < never_popped >> 6 { word.twice } else { word.once }
-    each_bit(doubts, bit => doubtful.push(64 * number + bit))
+    push_bits(edit doubtful, number, doubts)
+    proof flip_bits(word.once, doubts)
     word.once ^= doubts
   }
 
-  for position in @differing(span, doubtful) { marks[position >> 6].once |= bit_for(position) }
+  doubtful
+}
+
+inline fn mark_again(edit marks: [Marks], positions: [Int]) {
+  proved require every position in positions { 0 <= position < 64 * marks.size }
+  claim marks.size == old marks.size
+  claim every position in 0..64 * marks.size {
+    is_once(marks, position) == (is_once(old marks, position) or positions.has(position))
+  }
+
+  for done, position in positions {
+    invariant marks.size == old marks.size
+    invariant every other in 0..64 * marks.size {
+      is_once(marks, other) == (is_once(old marks, other) or positions[..done].has(other))
+    }
+
+    proof set_bit(marks[position >> 6].once, 0, position)
+    marks[position >> 6].once |= bit_for(position)
+  }
+}
+
+inline fn marked(marks: [Marks], room: Int) -> List<Int> {
+  claim increase(result)
+    and every position: Int { result.has(position) == is_once(marks, position) }
 
   var positions = List<Int>()
-  positions.reserve_exact(count + span.larger_size() - shared)
+  positions.reserve_exact(room)
   for number, word in marks {
-    each_bit(word.once, bit => positions.push(64 * number + bit))
+    invariant increase(positions)
+    invariant every position: Int {
+      positions.has(position) == (position < 64 * number and is_once(marks, position))
+    }
+
+    push_bits(edit positions, number, word.once)
   }
 
   positions
+}
+
+// Adds the position of each bit that's set in a word of marks.
+inline fn push_bits(edit positions: List<Int>, number: Size, bits: u64) {
+  proved require increase(positions) and every position in positions { position < 64 * number }
+  claim increase(positions)
+  claim every position: Int {
+    positions.has(position)
+      == ((old positions).has(position) or has_bit(bits, position - 64 * number))
+  }
+
+  each_bit(bits, bit => {
+    invariant increase(positions) and every position in positions { position < 64 * number + bit }
+    invariant every position: Int {
+      offset = position - 64 * number
+      positions.has(position)
+        == ((old positions).has(position) or (offset < bit and has_bit(bits, offset)))
+    }
+
+    positions.push(64 * number + bit)
+  })
 }
 
 fn bit_for(position: Int) -> u64 { u64(1) << (position & 63) }
@@ -85,8 +236,14 @@ const batch_size = 32
 // Returns those of the positions that read differently. A read goes from a cell to its spill and on
 // to the log, so each step is fetched for a whole batch before any of it is waited for.
 fn Store.differing(self, span: Span, positions: [Int]) -> List<Int> {
+  proved require @can_compare(span) and increase(positions)
+  proved require every position in positions { position < span.shared_size() }
+  claim @timeline.are_differing(span, result, positions)
+
   var kept = List<Int>(), seen = [(0, 0); batch_size]
   for start in 0..positions.size by batch_size {
+    invariant @timeline.are_differing(span, kept, positions[..min(start, positions.size)])
+
     for position in positions[start..].first_items(2 * batch_size).last_items(batch_size) {
       @cells.prefetch(position)
     }
@@ -94,15 +251,23 @@ fn Store.differing(self, span: Span, positions: [Int]) -> List<Int> {
     batch = positions[start..].first_items(batch_size)
     for position in batch { @trail(position).prefetch_search(@spills) }
     for at, position in batch {
+      invariant every done in 0..at {
+        @is_seen_at(span.earlier_version, batch[done], seen[done].0)
+          and @is_seen_at(span.later_version, batch[done], seen[done].1)
+      }
+
       seen[at] = (
         @find(proof_only(span.earlier_version), span.earlier, position),
         @find(proof_only(span.later_version), span.later, position),
       )
+
       @log.slots.prefetch(seen[at].0)
       @log.slots.prefetch(seen[at].1)
     }
 
     for at, position in batch {
+      invariant @timeline.are_differing(span, kept, positions[..start + at])
+
       (a, b) = seen[at]
 
       // An entry isn't compared with itself, which could be slow, and would be unequal for a NaN.

@@ -2,14 +2,14 @@
 //
 // A cell holds its present entry, and a trail that says where its past ones are in the log. The
 // entry that a version sees is the first to have ended after it, or else the present one.
-part diff, validity, proofs/store
+part diff, validity, proofs/store, proofs/diff
 
 import ./bits { each_bit }
 import ./commits { Commit, Commits, Span, Version, have_same_sizes }
 import ./entry { Entry }
 import ./log { Log, Slot }
 import ./timeline { Timeline }
-import ./trail { Spills, Trail }
+import ./trail { Spills, Trail, increase }
 import ./word { Wide, Word }
 
 type Cell<T: Owned, W: Word + Plain> { value: T, since: W, trail: Trail<W> }

@@ -4,9 +4,10 @@
 // entries that the store keeps in their place. Only a commit or a prune changes it.
 part proofs/timeline
 
-import ./commits { Commit, Gap, are_in_order, commit_at, have_same_sizes, leave_nothing_out }
+import ./commits { Commit, Gap, Span, are_in_order, commit_at, have_same_sizes, leave_nothing_out }
 import ./entry { Entry }
 import ./log { Ended, drops, is_end_at }
+import ./trail { increase }
 
 pub spec data Timeline<T: Owned + Equal> {
   // The array as it stood at each version, even one that has been dropped.
@@ -82,6 +83,36 @@ pub spec fn entries_of<T: Owned>(past: Ended<T>, position: Int) -> List<Entry<T>
     [Entry { value, since: past.since, until: past.until }]
   } else {
     []
+  }
+}
+
+pub spec fn Timeline.differs(self, span: Span, position: Int) -> Bool {
+  @value_at(span.earlier_version, position) != @value_at(span.later_version, position)
+}
+
+// This is the opposite of `differs`, except that both are true of a NaN and itself.
+pub spec fn Timeline.agrees(self, span: Span, position: Int) -> Bool {
+  not @differs(span, position)
+    or identical(@value_at(span.earlier_version, position), @value_at(span.later_version, position))
+}
+
+// These are the positions below `end` that differ, in order.
+pub spec fn Timeline.is_diff(self, span: Span, positions: [Int], end: Int) -> Bool {
+  increase(positions)
+    and (every position in positions { position < end and @differs(span, position) })
+    and every position in 0..end { positions.has(position) or @agrees(span, position) }
+}
+
+// These are the candidates that differ, in order.
+pub spec fn Timeline.are_differing(self, span: Span, positions: [Int], candidates: [Int]) -> Bool {
+  increase(positions)
+    and (every position in positions { candidates.has(position) and @differs(span, position) })
+    and every position in candidates { positions.has(position) or @agrees(span, position) }
+}
+
+pub spec fn Timeline.is_never_below(self, span: Span, size: Int) -> Bool {
+  size == 0 or every version in span.earlier_version..span.later_version + 1 {
+    @at(version) is some(commit) and size <= commit.size
   }
 }
 

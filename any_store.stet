@@ -1,15 +1,24 @@
 // A store that starts out narrow, and is widened for good just before a number could outgrow that.
 // So an array has no limit on its size, its entries or its versions.
-import ./commits { Commit, Commits, Span, Version }
+import ./commits { Commit, Commits, Span, Version, have_same_sizes }
 import ./entry { Entry }
 import ./store { Store }
+import ./timeline { Timeline }
 import ./word { Narrow, Wide }
 
 pub type AnyStore<T: Owned + Equal + Copy> = narrow(Store<T, Narrow>) | wide(Store<T, Wide>)
 
 pub fn AnyStore.new() -> AnyStore<T> { :narrow(Store.new()) }
 
-pub fn AnyStore.widen(edit self) {
+internal fn AnyStore.widen(edit self) {
+  proved require @is_valid()
+  claim @is_valid()
+    and identical(@timeline(), (old self).timeline())
+    and @size() == (old self).size()
+  claim every position: Int {
+    identical(@present_at(position), (old self).present_at(position))
+  }
+
   self = match replace(edit self, AnyStore.new()) {
     :narrow(found) => :wide(found.widened())
     :wide(found) => :wide(found)
@@ -17,7 +26,9 @@ pub fn AnyStore.widen(edit self) {
 }
 
 // Only tests pass a `limit`, here and below.
-pub fn AnyStore.push(edit self, take value: T, limit: Int = word.narrow_limit) {
+internal fn AnyStore.push(edit self, take value: T, limit: Int = word.narrow_limit) {
+  proved require @is_valid()
+
   if self is :narrow(found) and found.size() >= limit { @widen() }
   match edit self {
     :narrow(found) => found.push(value)
@@ -25,7 +36,9 @@ pub fn AnyStore.push(edit self, take value: T, limit: Int = word.narrow_limit) {
   }
 }
 
-pub fn AnyStore.commit(edit self, limit: Int = word.narrow_limit) -> Commit {
+internal fn AnyStore.commit(edit self, limit: Int = word.narrow_limit) -> Commit {
+  proved require @is_valid()
+
   commit = match edit self {
     :narrow(found) => found.commit()
     :wide(found) => found.commit()
@@ -37,68 +50,97 @@ pub fn AnyStore.commit(edit self, limit: Int = word.narrow_limit) -> Commit {
 
 // The rest just pass the call on.
 
-pub fn AnyStore.present(self, position: Int) -> read T? {
+internal fn AnyStore.present(self, position: Int) -> read T? {
+  proved require @is_valid()
+
   match self {
     :narrow(found) => found.present(position)
     :wide(found) => found.present(position)
   }
 }
 
-pub fn AnyStore.present_values(self) -> List<T> {
+internal fn AnyStore.present_values(self) -> List<T> {
+  proved require @is_valid()
+
   match self {
     :narrow(found) => found.present_values()
     :wide(found) => found.present_values()
   }
 }
 
-pub fn AnyStore.set(edit self, position: Size, take value: T) {
+internal fn AnyStore.set(edit self, position: Size, take value: T) {
+  proved require @is_valid() and position < @size()
+
   match edit self {
     :narrow(found) => found.set(position, value)
     :wide(found) => found.set(position, value)
   }
 }
 
-pub fn AnyStore.pop(edit self) -> T? {
+internal fn AnyStore.pop(edit self) -> T? {
+  proved require @is_valid()
+
   match edit self {
     :narrow(found) => found.pop()
     :wide(found) => found.pop()
   }
 }
 
-pub inline fn AnyStore.value_at(
+internal inline fn AnyStore.value_at(
   self,
   version: ProofOnly<Int>,
   commit: Commit,
   position: Int,
 ) -> read T {
+  proved require @is_valid() and @timeline().at(version) == commit and 0 <= position < commit.size
+
   match self {
     :narrow(found) => found.value_at(version, commit, position)
     :wide(found) => found.search(version, commit, position)
   }
 }
 
-pub fn AnyStore.values_at(self, version: Version, commit: Commit) -> List<T> {
+internal fn AnyStore.values_at(self, version: Version, commit: Commit) -> List<T> {
+  proved require @is_valid() and @timeline().at(version) == commit
+
   match self {
     :narrow(found) => found.values_at(version, commit)
     :wide(found) => found.values_at(version, commit)
   }
 }
 
-pub fn AnyStore.diff(self, readable: Commits, span: Span) -> List<Int> {
+internal fn AnyStore.diff(self, readable: Commits, span: Span) -> List<Int> {
+  proved require @is_valid()
+    and readable.by_version == @timeline().commits
+    and @timeline().has_span(span)
+
   match self {
     :narrow(found) => found.diff(readable, span)
     :wide(found) => found.diff(readable, span)
   }
 }
 
-pub fn AnyStore.history(self, readable: Commits, position: Int) -> List<Entry<T>> {
+internal fn AnyStore.history(self, readable: Commits, position: Int) -> List<Entry<T>> {
+  proved require @is_valid() and readable.by_version == @timeline().commits
+
   match self {
     :narrow(found) => found.history(readable, position)
     :wide(found) => found.history(readable, position)
   }
 }
 
-pub fn AnyStore.prune(edit self, edit readable: Commits) -> Int {
+internal fn AnyStore.prune(edit self, edit readable: Commits) -> Int {
+  proved require @is_valid() and readable.by_version == @timeline().commits
+  claim @is_valid() and readable.by_version == @timeline().commits and @size() == (old self).size()
+  claim readable.has_same_pins(old readable)
+    and have_same_sizes(readable.by_version, (old readable).kept())
+  claim @timeline().is_pruned_from((old self).timeline())
+  claim every position: Int {
+    identical(@present_at(position), (old self).present_at(position))
+  }
+
+  claim result == (old self).entry_count() - @entry_count()
+
   match edit self {
     :narrow(found) => found.prune(edit readable)
     :wide(found) => found.prune(edit readable)
@@ -112,10 +154,31 @@ pub fn AnyStore.room(self) -> Int {
   }
 }
 
-pub spec fn AnyStore.entries_at(self, position: Int) -> List<Entry<T>> {
+pub spec fn AnyStore.is_valid(self) -> Bool {
   match self {
-    :narrow(found) => found.entries_at(position)
-    :wide(found) => found.entries_at(position)
+    :narrow(found) => found.is_valid()
+    :wide(found) => found.is_valid()
+  }
+}
+
+pub spec fn AnyStore.timeline(self) -> Timeline<T> {
+  match self {
+    :narrow(found) => found.timeline
+    :wide(found) => found.timeline
+  }
+}
+
+pub spec fn AnyStore.size(self) -> Int {
+  match self {
+    :narrow(found) => found.size()
+    :wide(found) => found.size()
+  }
+}
+
+pub spec fn AnyStore.present_at(self, position: Int) -> T? {
+  match self {
+    :narrow(found) => found.present_at(position)
+    :wide(found) => found.present_at(position)
   }
 }
 
@@ -123,33 +186,5 @@ pub spec fn AnyStore.entry_count(self) -> Int {
   match self {
     :narrow(found) => found.entry_count()
     :wide(found) => found.entry_count()
-  }
-}
-
-pub spec fn AnyStore.log_end_at(self, version: Version) -> Size {
-  match self {
-    :narrow(found) => found.log_end_at(version)
-    :wide(found) => found.log_end_at(version)
-  }
-}
-
-pub spec fn AnyStore.has_size(self, version: Int, size: Int) -> Bool {
-  match self {
-    :narrow(found) => found.has_size(version, size)
-    :wide(found) => found.has_size(version, size)
-  }
-}
-
-pub spec fn AnyStore.agrees_with(self, readable: Commits, size: Int, latest: Int) -> Bool {
-  match self {
-    :narrow(found) => found.agrees_with(readable, size, latest)
-    :wide(found) => found.agrees_with(readable, size, latest)
-  }
-}
-
-pub spec fn AnyStore.is_sound(self) -> Bool {
-  match self {
-    :narrow(found) => found.is_sound()
-    :wide(found) => found.is_sound()
   }
 }

@@ -154,26 +154,19 @@ internal inline fn Log.restore<T: Owned + Copy, W: Word + Plain>(
   edit values: [T],
   version: Version,
   start: Size,
-  right: ProofOnly<List<T>>,
 ) {
-  proved require values.size == right.size
   proved require every index in start..@size() {
     slot = @slots[index]
-    if slot.since() <= version {
-      0 <= slot.position() < right.size and identical(slot.value, some(right[slot.position()]))
-    }
+    if slot.since() <= version { slot.position() < values.size and not slot.is_hole() }
   }
 
-  claim values.size == right.size
-  claim @has_restored(values, old values, right, version, start, @size())
+  claim @has_restored(values, old values, version, start, @size())
 
   for first in start..@slots.size by block_size {
-    invariant values.size == right.size
-    invariant @has_restored(values, old values, right, version, start, first)
+    invariant @has_restored(values, old values, version, start, first)
 
     each_bit(pick(@slots, first, slot => slot.since() <= version), offset => {
-      invariant values.size == right.size
-      invariant @has_restored(values, old values, right, version, start, first + offset)
+      invariant @has_restored(values, old values, version, start, first + offset)
 
       values[@slots[first + offset].position()] = @value(first + offset)
     })
@@ -336,23 +329,29 @@ pub spec fn Log.has_same_draft(self, before: Log<T, W>) -> Bool {
   identical(@slots[@draft_start..], before.slots[before.draft_start..])
 }
 
-// The values that were right still are, as are those that a slot from `start` to `stop` is for.
+// Each value is from a slot in `start..stop` that began by the version, or else there's no such
+// slot for its position, and it's as it was.
 pub spec fn Log.has_restored(
   self,
   values: [T],
   before: [T],
-  right: [T],
   version: Int,
-  start: Int,
+  start: Size,
   stop: Int,
 ) -> Bool {
-  (every at in 0..right.size {
-    if identical(before.get(at), right.get(at)) { identical(values.get(at), right.get(at)) }
-  })
-    and every index in max(start, 0)..min(stop, @size()) {
-      at = @slots[index].position()
-      if @slots[index].since() <= version { identical(values.get(at), right.get(at)) }
-    }
+  values.size == before.size and every position, value in values {
+    (any index in start..min(stop, @size()) {
+      @slots[index].is_for(position, version) and identical(@slots[index].value, some(value))
+    })
+      or (identical(value, before[position]) and every index in start..min(stop, @size()) {
+        not @slots[index].is_for(position, version)
+      })
+  }
+}
+
+// It's for this position, and began by this version.
+pub spec fn Slot.is_for(self, position: Int, version: Int) -> Bool {
+  @position() == position and @since() <= version
 }
 
 pub spec fn drops(gap: Gap, index: Int, since: Int) -> Bool {

@@ -11,13 +11,16 @@ pub fn read_again_later(
   position: Int,
   changes: [Change],
 ) -> Bool {
-  tested claim if (old array).size_at(version) is not none { succeeds and result }
+  claim if (old array).size_at(version) is not none { succeeds and result }
 
   array.pin(version)
   size = array.at(version).size
   value = copy array.at(version).get(position)
 
+  spec pinned = array
   for change in changes {
+    invariant array.pin_count(version) > 0 and array.reads_same(pinned, version)
+
     match change {
       :set(target, written) => array.set(target, written) catch _ {}
       :push(written) => array.push(written)
@@ -40,13 +43,25 @@ pub fn change_and_change_back(
   position: Int,
   detour: Str,
 ) -> Bool {
-  tested claim if 0 <= position < old array.size { succeeds and result }
+  claim if 0 <= position < old array.size { succeeds and result }
 
   original = copy array.get(position) else return false
   first = array.commit()
+  spec start = array
   array.set(position, detour)
   _ = array.commit()
   array.set(position, original)
+  prove every other: Int { array.present(other) == start.present(other) }
   second = array.commit()
-  array.diff(first, second).is_empty()
+  prove array.reads_same(start, first)
+  prove every other: Int {
+    array.value_at(second, other) == array.value_at(first, other)
+  }
+
+  positions = array.diff(first, second)
+  prove if positions.first() is some(other) {
+    array.value_at(second, other) != array.value_at(first, other)
+  }
+
+  positions.is_empty()
 }

@@ -366,7 +366,7 @@ internal fn Store.values_at(self, version: Version, commit: Commit) -> List<T> {
   }
 
   proof log_has_what_changed(self, version, commit)
-  @log.restore(edit values, version, commit.log_end, proof_only(right))
+  @log.restore(edit values, version, commit.log_end)
   values
 }
 
@@ -572,80 +572,4 @@ inline fn Store.drop_empty_trails(edit self) {
   prove every position in @position_count()..(old self).position_count() {
     (old self).trail_at(position).is_empty()
   }
-}
-
-// The package's claims are written in terms of these definitions.
-
-// All of a position's entries, with the uncommitted ones. This doesn't use the trails.
-pub spec fn Store.entries_at(self, position: Int) -> List<Entry<T>> {
-  if not @queue.any(set => set.position == position) { return @stored_at(position) }
-  @applied().stored_at(position)
-}
-
-spec fn Store.applied(self) -> Store<T, W> {
-  var after = copy self
-  after.apply_queue()
-  after
-}
-
-spec fn Store.stored_at(self, position: Int) -> List<Entry<T>> {
-  var entries = List<Entry<T>>()
-  for index, slot in @log.slots {
-    if slot.value is some(value) and slot.position() == position {
-      until = @log.until(index) else @draft
-      entries.push(Entry { value, since: slot.since(), until })
-    }
-  }
-
-  if @cells.get(position) is some(cell) {
-    entries.push(Entry { value: cell.value, since: cell.since.int(), until: none })
-  }
-
-  entries
-}
-
-pub spec fn Store.log_end_at(self, version: Version) -> Size { @log.end_at(version) }
-
-// A version has a value at every position below this size, and at no other.
-pub spec fn Store.has_size(self, version: Int, size: Int) -> Bool {
-  size <= @position_count() and every position in 0..@position_count() {
-    @stored_at(position).any(entry => entry.is_seen_by(version)) == (position < size)
-  }
-}
-
-pub spec fn Store.agrees_with(self, readable: Commits, size: Int, latest: Int) -> Bool {
-  @cells.size == size and @draft == latest + 1 and every version in readable.versions() {
-    readable.get(version)?.log_end == @log.end_at(version)
-  }
-}
-
-pub spec fn Store.is_sound(self) -> Bool {
-  @log.slots.all(slot => slot.position() < @position_count())
-    and @queue.size < queue_size
-    and @queue.all(set => set.position < @cells.size)
-    and every position in 0..@position_count() {
-      @has_sound_trail(position) and is_history(@stored_at(position), @draft)
-    }
-}
-
-// The trail has just this position's slots of the log, in order.
-spec fn Store.has_sound_trail(self, position: Int) -> Bool {
-  found = @trail(position)
-  if not found.is_sound(@spills) { return false }
-  if found.newest() < 0 and found.spilled(@spills).any(index => index.int() >= @log.draft_start) {
-    return false
-  }
-
-  indexes = (found.spilled(@spills) + found.recent()).map(index => index.int())
-  indexes.is_sorted()
-    and indexes.all(index => 0 <= index < @log.size())
-    and every index, slot in @log.slots {
-      indexes.count(other => other == index) == Int(slot.position() == position)
-    }
-}
-
-// Some version can see each entry, they're oldest first and don't overlap, and each is a change.
-spec fn is_history<T: Owned + Equal>(entries: [Entry<T>], draft: Int) -> Bool {
-  entries.all(entry => entry.is_seen_by(entry.since) and (entry.until else entry.since) <= draft)
-    and every i in 1..entries.size { entries[i].can_follow(entries[i - 1]) }
 }

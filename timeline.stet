@@ -86,6 +86,13 @@ pub spec fn entries_of<T: Owned>(past: Ended<T>, position: Int) -> List<Entry<T>
   }
 }
 
+pub spec fn Timeline.has_span(self, span: Span) -> Bool {
+  span.earlier_version <= span.later_version
+    and @at(span.earlier_version) == span.earlier
+    and @at(span.later_version) == span.later
+    and span.earlier.log_end <= span.later.log_end
+}
+
 pub spec fn Timeline.differs(self, span: Span, position: Int) -> Bool {
   @value_at(span.earlier_version, position) != @value_at(span.later_version, position)
 }

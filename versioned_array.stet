@@ -5,12 +5,14 @@
 
 pub module
 
-// Don't add a `must` line or a `proved require` to this package. Either would have each user's
-// release prove the claims for its own T, and those that use `==` don't hold for a NaN.
+// Don't add a `must` line to this module or those it imports, or a `proved require` to a `pub`
+// function. Either would have each user's release prove the claims again, for its own T.
+// test/release_floats.sh checks that.
 
 import ./any_store { AnyStore }
 import ./commits { Commit, Commits, Span }
 import ./entry as entries
+import ./timeline { Timeline }
 
 pub type Version = commits.Version
 
@@ -25,14 +27,37 @@ pub type VersionedArray<T: Owned + Equal + Copy> {
   // The version that was committed last.
   pub readonly latest: Version,
 }
-  // Each cell's entries don't overlap, each is a change, and the parts that index them agree.
-  tested claim @store.is_sound() and @store.agrees_with(@commits, @size, @latest)
-  tested claim @size_at(@latest) is not none
-  tested claim every version in @commits.versions() { 0 <= version <= @latest }
+  claim @store.is_valid() and @store.size() == @size
+  claim @timeline().commits == @commits.by_version and @timeline().latest() == @latest
+  // The latest version can always be read, and so can each one that's pinned.
+  claim every version: Int {
+    if @keeps(version) { @size_at(version) is not none }
+  }
+  claim every version: Int {
+    if @size_at(version) is not none { 0 <= version <= @latest }
+  }
   // The present and each version have a value at every position below their size, and at no other.
-  tested claim @store.has_size(@latest + 1, @size)
-  tested claim every version in @commits.versions() {
-    @size_at(version) is some(size) and @store.has_size(version, size)
+  claim every position: Int { (@present(position) is not none) == (0 <= position < @size) }
+  claim every version: Int {
+    every position: Int {
+      if @size_at(version) is some(size) {
+        (@value_at(version, position) is not none) == (0 <= position < size)
+      }
+    }
+  }
+  // No call, even a prune, can affect a pinned version.
+  claim every pub method {
+    every version: Int {
+      if (old self).pin_count(version) > 0 { @reads_same(old self, version) }
+    }
+  }
+  // Only a prune can drop a version.
+  claim every pub method except [prune] { @has_same_past(old self) }
+  // A version that's been pruned never becomes readable again.
+  claim every pub method {
+    every version in 0..=old @latest {
+      if (old self).size_at(version) is none { @size_at(version) is none }
+    }
   }
   // Pins never come or go by themselves.
   claim every pub method except [pin, unpin] {
@@ -46,8 +71,8 @@ pub type Snapshot<T: Owned + Equal + Copy> {
   log_end: Size,
   pub readonly size: Size,
 }
-  tested claim @store.log_end_at(@version) == @log_end and @store.has_size(@version, @size)
-  tested claim @store.is_sound()
+  claim @store.is_valid()
+  claim @store.timeline().at(@version) == Commit { size: @size, log_end: @log_end }
 
 pub data OutOfRange { position: Int, size: Size }
 
@@ -82,16 +107,16 @@ pub fn VersionedArray.new() -> VersionedArray<T> {
 
 // Returns the present value at a position, or none if that's out of range.
 pub fn VersionedArray.get(self, position: Int) -> read T? {
-  tested claim identical(result, @present(position))
-  tested claim (result is not none) == (0 <= position < @size)
+  claim identical(result, @present(position))
+  claim (result is not none) == (0 <= position < @size)
 
   @store.present(position)
 }
 
 // Returns a copy of the present values.
 pub fn VersionedArray.to_list(self) -> List<T> {
-  tested claim result.size == @size
-  tested claim every position, value in result { identical(@present(position), some(value)) }
+  claim result.size == @size
+  claim every position, value in result { identical(@present(position), some(value)) }
 
   @store.present_values()
 }
@@ -100,9 +125,8 @@ pub fn VersionedArray.set(edit self, position: Int, take value: T) fails OutOfRa
   claim fails == not (0 <= position < old @size)
   claim if fails { identical(self, old self) }
   claim @size == old @size
-  tested claim if succeeds { @holds(position, old value) }
-  tested claim @changes_only(old self, position)
-  tested claim @has_same_past(old self)
+  claim if succeeds { @holds(position, old value) }
+  claim @changes_only(old self, position)
 
   if not (0 <= position < @size) { fail OutOfRange { position, size: @size } }
   @store.set(position, value)
@@ -110,9 +134,8 @@ pub fn VersionedArray.set(edit self, position: Int, take value: T) fails OutOfRa
 
 pub fn VersionedArray.push(edit self, take value: T) {
   claim @size == old @size + 1
-  tested claim @holds(old @size, old value)
-  tested claim @changes_only(old self, old @size)
-  tested claim @has_same_past(old self)
+  claim @holds(old @size, old value)
+  claim @changes_only(old self, old @size)
 
   @store.push(value)
   @size += 1
@@ -120,10 +143,9 @@ pub fn VersionedArray.push(edit self, take value: T) {
 
 // Removes the last value and returns it, or returns none if the array is empty.
 pub fn VersionedArray.pop(edit self) -> T? {
-  tested claim identical(result, (old self).present(old @size - 1))
-  tested claim if old @size == 0 { identical(self, old self) } else { @size == old @size - 1 }
-  tested claim @changes_only(old self, @size)
-  tested claim @has_same_past(old self)
+  claim identical(result, (old self).present(old @size - 1))
+  claim if old @size == 0 { identical(self, old self) } else { @size == old @size - 1 }
+  claim @changes_only(old self, @size)
 
   value = try @store.pop()
   @size -= 1
@@ -134,13 +156,12 @@ pub fn VersionedArray.pop(edit self) -> T? {
 pub fn VersionedArray.commit(edit self) -> Version {
   claim result == old @latest + 1 and @latest == result
   claim @size == old @size
-  tested claim @size_at(result) == old @size
-  tested claim every position: Int {
+  claim @size_at(result) == old @size
+  claim every position: Int {
     identical(@value_at(result, position), (old self).present(position))
   }
 
-  tested claim every position: Int { identical(@present(position), (old self).present(position)) }
-  tested claim @has_same_past(old self)
+  claim every position: Int { identical(@present(position), (old self).present(position)) }
 
   @commits.add(@store.commit())
   @latest += 1
@@ -151,7 +172,7 @@ pub fn VersionedArray.commit(edit self) -> Version {
 pub inline fn VersionedArray.at(self, version: Int) -> Snapshot<T> fails VersionError {
   claim fails == (@size_at(version) is none)
   claim if succeeds { @size_at(version) == result.size }
-  tested claim if succeeds {
+  claim if succeeds {
     every position: Int {
       identical(result.value_at(position), @value_at(version, position))
     }
@@ -167,8 +188,8 @@ fn VersionedArray.why_missing(self, version: Int) -> VersionError {
 
 // Returns the versions that can be read, oldest first.
 pub fn VersionedArray.versions(self) -> List<Int> {
-  tested claim result.is_sorted()
-  tested claim every version: Int { result.has(version) == (@size_at(version) is not none) }
+  claim result.is_sorted()
+  claim every version: Int { result.has(version) == (@size_at(version) is not none) }
 
   @commits.versions()
 }
@@ -177,7 +198,7 @@ pub fn VersionedArray.versions(self) -> List<Int> {
 // those that only one of them has. The versions may be given in either order.
 pub fn VersionedArray.diff(self, first: Int, second: Int) -> List<Int> fails VersionError {
   claim fails == (@size_at(first) is none or @size_at(second) is none)
-  tested claim if succeeds {
+  claim if succeeds {
     every position: Int {
       before = @value_at(first, position)
 
@@ -188,13 +209,14 @@ pub fn VersionedArray.diff(self, first: Int, second: Int) -> List<Int> fails Ver
     }
   }
 
-  tested claim if succeeds {
+  claim if succeeds {
     every i in 1..result.size { result[i - 1] < result[i] }
   }
 
   a = @commits.get(first) else fail @why_missing(first)
   b = @commits.get(second) else fail @why_missing(second)
   (earlier, later) = if first <= second { (a, b) } else { (b, a) }
+  proof timeline.commits_are_in_order(@timeline())
   span = Span {
     earlier_version: min(first, second),
     later_version: max(first, second),
@@ -208,12 +230,15 @@ pub fn VersionedArray.diff(self, first: Int, second: Int) -> List<Int> fails Ver
 // Returns the committed values of one position, oldest first. If an entry ends and none starts at
 // that version, the position was popped, or the entry that came next has been pruned.
 pub fn VersionedArray.history(self, position: Int) -> List<Entry<T>> {
-  tested claim every version in @versions() {
-    identical(value_in(result, version), @value_at(version, position))
+  claim every version in 0..=@latest {
+    if @size_at(version) is not none {
+      identical(value_in(result, version), @value_at(version, position))
+    }
   }
 
-  tested claim every entry in result { entry.since <= @latest }
+  claim every entry in result { entry.since <= @latest }
 
+  proof timeline.entries_are_right(@timeline(), position)
   @store.history(@commits, position)
 }
 
@@ -222,7 +247,6 @@ pub fn VersionedArray.history(self, position: Int) -> List<Entry<T>> {
 pub fn VersionedArray.pin(edit self, version: Int) fails VersionError {
   claim fails == ((old self).size_at(version) is none)
   claim if fails { identical(self, old self) } else { @repins(old self, version, 1) }
-  tested claim @has_same_past(old self)
 
   if @commits.get(version) is none { fail @why_missing(version) }
   @commits.pin(version)
@@ -232,7 +256,6 @@ pub fn VersionedArray.pin(edit self, version: Int) fails VersionError {
 pub fn VersionedArray.unpin(edit self, version: Int) fails NotPinned {
   claim fails == ((old self).pin_count(version) == 0)
   claim if fails { identical(self, old self) } else { @repins(old self, version, -1) }
-  tested claim @has_same_past(old self)
 
   if not @is_pinned(version) { fail NotPinned { version } }
   @commits.unpin(version)
@@ -248,15 +271,15 @@ pub fn VersionedArray.is_pinned(self, version: Int) -> Bool {
 // nor the present can see. Returns the number of entries that it removed.
 pub fn VersionedArray.prune(edit self) -> ignorable Int {
   // Each cell keeps exactly the entries that are needed.
-  tested claim every position: Int {
+  claim every position: Int {
     before = (old self).entries_at(position)
     identical(@entries_at(position), before.filter(entry => (old self).needs(entry)))
   }
 
-  tested claim result == (old self).store.entry_count() - @store.entry_count()
+  claim result == (old self).store.entry_count() - @store.entry_count()
 
   // The pinned versions and the latest read as they did, and the rest are refused.
-  tested claim every version: Int {
+  claim every version: Int {
     if (old self).keeps(version) {
       @reads_same(old self, version)
     } else {
@@ -265,14 +288,34 @@ pub fn VersionedArray.prune(edit self) -> ignorable Int {
   }
 
   claim @size == old @size and @latest == old @latest
-  tested claim every position: Int { identical(@present(position), (old self).present(position)) }
+  claim every position: Int { identical(@present(position), (old self).present(position)) }
 
-  @store.prune(edit @commits)
+  removed = @store.prune(edit @commits)
+  spec before = old self
+  spec after = @timeline()
+  prove every version: Int {
+    after.at(version)?.size == if before.keeps(version) { before.size_at(version) } else { none }
+  }
+
+  prove every position: Int {
+    found = before.entries_at(position)
+    identical(after.entries_at(position), found.filter(entry => before.needs(entry)))
+  } by {
+    timeline.entries_are_right(before.timeline(), position)
+    prove every entry in before.entries_at(position) { after.sees(entry) == before.needs(entry) }
+    filter_same(
+      before.entries_at(position),
+      entry => after.sees(entry),
+      entry => before.needs(entry),
+    )
+  }
+
+  removed
 }
 
 // Returns the value at a position, or none if that was out of range in this version.
 pub inline fn Snapshot.get(self, position: Int) -> read T? {
-  tested claim identical(result, @value_at(position))
+  claim identical(result, @value_at(position))
   claim (result is not none) == (0 <= position < @size)
 
   if not (0 <= position < @size) { return none }
@@ -282,7 +325,7 @@ pub inline fn Snapshot.get(self, position: Int) -> read T? {
 // Returns a copy of this version's values.
 pub fn Snapshot.to_list(self) -> List<T> {
   claim result.size == @size
-  tested claim every position, value in result { identical(@value_at(position), some(value)) }
+  claim every position, value in result { identical(@value_at(position), some(value)) }
 
   @store.values_at(@version, Commit { size: @size, log_end: @log_end })
 }
@@ -290,16 +333,18 @@ pub fn Snapshot.to_list(self) -> List<T> {
 // The claims above are written in terms of these definitions.
 
 // A version's length, or none if it can't be read.
-pub spec fn VersionedArray.size_at(self, version: Int) -> Size? { @commits.get(version)?.size }
+pub spec fn VersionedArray.size_at(self, version: Int) -> Size? { @commits.at(version)?.size }
 
+// What a position held when a version was committed. This is read from a full copy of that version,
+// which `commit` adds for proofs to use.
 pub spec fn VersionedArray.value_at(self, version: Int, position: Int) -> T? {
-  value_in(@entries_at(position), version)
+  @timeline().value_at(version, position)
 }
 
-pub spec fn VersionedArray.present(self, position: Int) -> T? { @value_at(@latest + 1, position) }
+pub spec fn VersionedArray.present(self, position: Int) -> T? { @store.present_at(position) }
 
 pub spec fn Snapshot.value_at(self, position: Int) -> T? {
-  value_in(@store.entries_at(position), @version)
+  @store.timeline().value_at(@version, position)
 }
 
 // A version has the length and the values that it had before.
@@ -350,15 +395,17 @@ pub spec fn VersionedArray.keeps(self, version: Int) -> Bool {
   @pin_count(version) > 0 or version == @latest
 }
 
-// A pinned version, the latest commit or the uncommitted present can see this entry.
+// A pinned version or the latest can see this entry. The present sees no other that's committed.
 pub spec fn VersionedArray.needs(self, entry: Entry<T>) -> Bool {
-  entry.is_seen_by(@latest + 1)
-    or any version in @versions() { @keeps(version) and entry.is_seen_by(version) }
+  any version in 0..@latest + 1 { @keeps(version) and entry.is_seen_by(version) }
 }
 
+// The committed entries that are stored for a position, oldest first.
 pub spec fn VersionedArray.entries_at(self, position: Int) -> [Entry<T>] {
-  @store.entries_at(position)
+  @timeline().entries_at(position)
 }
+
+spec fn VersionedArray.timeline(self) -> Timeline<T> { @store.timeline() }
 
 spec fn value_in<T: Owned>(entries: [Entry<T>], version: Int) -> T? {
   entries.first_where(entry => entry.is_seen_by(version))?.value

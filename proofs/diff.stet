@@ -1,13 +1,7 @@
 // The terms and lemmas for diff.stet.
 part of store
 
-pub spec fn Store.can_compare(self, span: Span) -> Bool {
-  @is_valid()
-    and span.earlier_version <= span.later_version
-    and @timeline.at(span.earlier_version) == span.earlier
-    and @timeline.at(span.later_version) == span.later
-    and span.earlier.log_end <= span.later.log_end
-}
+spec fn Store.can_compare(self, span: Span) -> Bool { @is_valid() and @timeline.has_span(span) }
 
 // One of these slots is for the position, and began by this version.
 spec fn has_seen<T: Owned, W: Word + Plain>(
@@ -15,7 +9,7 @@ spec fn has_seen<T: Owned, W: Word + Plain>(
   version: Int,
   position: Int,
 ) -> Bool {
-  any slot in slots { slot.position() == position and slot.since() <= version }
+  any slot in slots { slot.is_for(position, version) }
 }
 
 spec fn is_once(marks: [Marks], position: Int) -> Bool {

@@ -29,7 +29,7 @@ proof fn draft_survives_packing<T: Owned + Equal + Copy, W: Word + Plain>(
     identical(after.log.slots[index], before.log.slots[index + shift])
   }
 
-  prove every index, slot in before.log.slots { slot.position() < before.position_count() }
+  prove every slot in before.log.slots { slot.position() < before.position_count() }
   prove every past in before.log.ended { past.position < before.position_count() }
   prove every past in after.log.ended { past.position < before.position_count() }
   prove before.has_traceable_log()
@@ -46,7 +46,7 @@ proof fn version_has_trail<T: Owned + Equal + Copy, W: Word + Plain>(
 
   unfold found.timeline.is_sound()
   prove found.timeline.covers(version, position)
-  prove every index, slot in found.log.slots { slot.position() < found.position_count() }
+  prove every slot in found.log.slots { slot.position() < found.position_count() }
 }
 
 // The first of a position's entries to have ended after a version is the one that it sees.
@@ -116,7 +116,7 @@ proof fn log_has_what_changed<T: Owned + Equal + Copy, W: Word + Plain>(
 
   claim every position in 0..commit.size {
     found.is_seen_at(version, position, -1) or any index in commit.log_end..found.log.size() {
-      found.log.slots[index].position() == position and found.log.slots[index].since() <= version
+      found.log.slots[index].is_for(position, version)
     }
   } by {
     unfold found.timeline.is_sound()

@@ -59,6 +59,13 @@ pub type VersionedArray<T: Owned + Equal + Copy> {
       if (old self).size_at(version) is none { @size_at(version) is none }
     }
   }
+  // Only a commit adds a version, and only a commit or a prune changes a cell's history.
+  claim every pub method except [commit] { @latest == old @latest }
+  claim every pub method except [commit, prune] {
+    every position: Int {
+      identical(@entries_at(position), (old self).entries_at(position))
+    }
+  }
   // Pins never come or go by themselves.
   claim every pub method except [pin, unpin] {
     every version: Int { @pin_count(version) == (old self).pin_count(version) }
@@ -123,7 +130,10 @@ pub fn VersionedArray.to_list(self) -> List<T> {
 
 pub fn VersionedArray.set(edit self, position: Int, take value: T) fails OutOfRange {
   claim fails == not (0 <= position < old @size)
-  claim if fails { identical(self, old self) }
+  claim if fails error {
+    error == OutOfRange { position, size: @size } and identical(self, old self)
+  }
+
   claim @size == old @size
   claim if succeeds { @holds(position, old value) }
   claim @changes_only(old self, position)
@@ -171,6 +181,7 @@ pub fn VersionedArray.commit(edit self) -> Version {
 // Returns a view of the array as it stood at a version. Nothing is copied.
 pub inline fn VersionedArray.at(self, version: Int) -> Snapshot<T> fails VersionError {
   claim fails == (@size_at(version) is none)
+  claim if fails error { @refusal(version) == error }
   claim if succeeds { @size_at(version) == result.size }
   claim if succeeds {
     every position: Int {
@@ -198,6 +209,7 @@ pub fn VersionedArray.versions(self) -> List<Int> {
 // those that only one of them has. The versions may be given in either order.
 pub fn VersionedArray.diff(self, first: Int, second: Int) -> List<Int> fails VersionError {
   claim fails == (@size_at(first) is none or @size_at(second) is none)
+  claim if fails error { (@refusal(first) else @refusal(second)) == error }
   claim if succeeds {
     every position: Int {
       before = @value_at(first, position)
@@ -230,6 +242,17 @@ pub fn VersionedArray.diff(self, first: Int, second: Int) -> List<Int> fails Ver
 // Returns the committed values of one position, oldest first. If an entry ends and none starts at
 // that version, the position was popped, or the entry that came next has been pruned.
 pub fn VersionedArray.history(self, position: Int) -> List<Entry<T>> {
+  claim identical(result, @entries_at(position))
+
+  // Each entry says just what happened, and a readable version sees it. None is there twice.
+  claim every entry in result { @is_true(position, entry) }
+  claim every entry in result {
+    any version in 0..@latest + 1 { @size_at(version) is not none and entry.is_seen_by(version) }
+  }
+
+  claim every i in 1..result.size { result[i].can_follow(result[i - 1]) }
+
+  // None is left out.
   claim every version in 0..=@latest {
     if @size_at(version) is not none {
       identical(value_in(result, version), @value_at(version, position))
@@ -246,6 +269,7 @@ pub fn VersionedArray.history(self, position: Int) -> List<Entry<T>> {
 // know about each other: it stays pinned until each `pin` has had its `unpin`.
 pub fn VersionedArray.pin(edit self, version: Int) fails VersionError {
   claim fails == ((old self).size_at(version) is none)
+  claim if fails error { @refusal(version) == error }
   claim if fails { identical(self, old self) } else { @repins(old self, version, 1) }
 
   if @commits.get(version) is none { fail @why_missing(version) }
@@ -255,6 +279,7 @@ pub fn VersionedArray.pin(edit self, version: Int) fails VersionError {
 // Takes one pin off a version. It can still be read, and pinned again, until the next `prune`.
 pub fn VersionedArray.unpin(edit self, version: Int) fails NotPinned {
   claim fails == ((old self).pin_count(version) == 0)
+  claim if fails error { error.version == version }
   claim if fails { identical(self, old self) } else { @repins(old self, version, -1) }
 
   if not @is_pinned(version) { fail NotPinned { version } }
@@ -335,6 +360,12 @@ pub fn Snapshot.to_list(self) -> List<T> {
 // A version's length, or none if it can't be read.
 pub spec fn VersionedArray.size_at(self, version: Int) -> Size? { @commits.at(version)?.size }
 
+// Why a version can't be read, or none if it can.
+pub spec fn VersionedArray.refusal(self, version: Int) -> VersionError? {
+  if version < 0 or version >= @timeline().copies.size { return :not_committed(version) }
+  if @size_at(version) is none { :pruned(version) } else { none }
+}
+
 // What a position held when a version was committed. This is read from a full copy of that version,
 // which `commit` adds for proofs to use.
 pub spec fn VersionedArray.value_at(self, version: Int, position: Int) -> T? {
@@ -403,6 +434,22 @@ pub spec fn VersionedArray.needs(self, entry: Entry<T>) -> Bool {
 // The committed entries that are stored for a position, oldest first.
 pub spec fn VersionedArray.entries_at(self, position: Int) -> [Entry<T>] {
   @timeline().entries_at(position)
+}
+
+// The position changed to the entry's value at `since`, and held it until it changed at `until`, or
+// if that's none, still holds it in the latest version.
+pub spec fn VersionedArray.is_true(self, position: Int, entry: Entry<T>) -> Bool {
+  end = entry.until else (@latest + 1)
+  entry.since < end
+    and @changed_at(entry.since, position)
+    and (entry.until is none or (end <= @latest and @changed_at(end, position)))
+    and every version in entry.since..end {
+      identical(@value_at(version, position), some(entry.value))
+    }
+}
+
+pub spec fn VersionedArray.changed_at(self, version: Int, position: Int) -> Bool {
+  @value_at(version, position) != @value_at(version - 1, position)
 }
 
 spec fn VersionedArray.timeline(self) -> Timeline<T> { @store.timeline() }

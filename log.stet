@@ -226,6 +226,9 @@ pub fn Log.pack(edit self) {
 
     new_end = close_holes(edit @slots, start, batch.end, end, proof_only(old @slots))
     if end < new_end { batches.push(Batch { version: batch.version, end: new_end }) }
+    prove identical(@ended[..batch.end].filter(entry => entry.value is not none), kept + more)
+    prove every index in end..new_end { (kept + more)[index].until == batch.version }
+    prove are_dated(kept + more, batches)
     (start, end) = (batch.end, new_end)
   }
 

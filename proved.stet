@@ -65,3 +65,28 @@ pub fn change_and_change_back(
 
   positions.is_empty()
 }
+
+// A generic claim is only proved for the types that it's used with, so this makes every call.
+fn make_every_call<T: Owned + Equal + Copy>(value: T, position: Int, version: Int) {
+  var array = VersionedArray<T>.new()
+  array.push(value)
+  array.set(position, value)
+  _ = (array.pop(), array.commit(), array.prune())
+  array.pin(version)
+  array.unpin(version)
+  _ = (array.get(position), array.to_list(), array.versions(), array.is_pinned(version))
+  _ = (array.at(version).get(position), array.at(version).to_list())
+  _ = (array.diff(version, array.latest), array.history(position))
+}
+
+pub fn make_every_call_with_each_type(
+  number: Int,
+  text: Text,
+  float: F64,
+  position: Int,
+  version: Int,
+) {
+  make_every_call(number, position, version)
+  make_every_call(text, position, version)
+  make_every_call(float, position, version)
+}

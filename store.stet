@@ -224,6 +224,7 @@ internal fn Store.pop(edit self) -> T? {
   claim if old @size() == 0 { identical(self, old self) }
 
   if not @queue.is_empty() { @apply_queue() }
+  spec before = self
   var cell = try @cells.pop()
   if cell.since.int() < @draft {
     cell.trail.add(edit @spills, @log.size())
@@ -231,6 +232,12 @@ internal fn Store.pop(edit self) -> T? {
   }
 
   if not (cell.trail.is_empty() and @popped.is_empty()) { @popped.push(cell.trail) }
+  prove every other: Int {
+    other == @size() or identical(@trail_at(other), before.trail_at(other))
+  }
+
+  prove @position_count() == @size() or identical(@trail_at(@size()), cell.trail)
+  prove @has_valid_trails(@spills, @log.size())
   cell.value
 }
 
@@ -252,8 +259,22 @@ fn Store.restore_if_unchanged(edit self, position: Size) {
   cell.trail.remove_newest()
   if index < @log.size() {
     moved = @log.slots[index].position()
+    spec before = self
+    prove moved != position and (old self).trail_at(moved).newest() == @log.size()
+    prove identical(@trail_at(moved), (old self).trail_at(moved))
     @trail(moved).set_newest(index)
+    prove every other: Int {
+      other == moved or identical(@trail_at(other), before.trail_at(other))
+    }
   }
+
+  prove every other: Int {
+    @trail_at(other).spill_number() == (old self).trail_at(other).spill_number()
+  }
+
+  prove every other in 0..@position_count() { @trail_at(other).is_sound(@spills) }
+  prove every at, slot in @log.slots { @trail_at(slot.position()).indexes.has(at) }
+  prove @has_valid_trails(@spills, @log.size())
 }
 
 internal fn Store.commit(edit self) -> Commit {

@@ -327,6 +327,10 @@ pub fn VersionedArray.prune(edit self) -> ignorable Int {
     identical(after.entries_at(position), found.filter(entry => before.needs(entry)))
   } by {
     timeline.entries_are_right(before.timeline(), position)
+    prove every entry in before.entries_at(position) {
+      0 <= entry.since <= before.latest and (entry.until else 0) <= before.latest
+    }
+
     prove every entry in before.entries_at(position) { after.sees(entry) == before.needs(entry) }
     filter_same(
       before.entries_at(position),

@@ -135,6 +135,11 @@ pub proof fn pack_is_sound<T: Owned + Equal>(before: Timeline<T>, after: Timelin
   prove after.has_right_commits()
   prove after.is_in_order()
   prove after.has_enough()
+  prove every version: Int { (after.at(version) is none) == (before.at(version) is none) }
+  prove every past in after.ended {
+    past.value is not none and before.is_seen(past.since, past.until)
+  }
+
   prove after.has_no_more()
   unfold after.is_sound()
 }

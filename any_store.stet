@@ -11,7 +11,12 @@ pub type AnyStore<T: Owned + Equal + Copy> = narrow(Store<T, Narrow>) | wide(Sto
 pub fn AnyStore.new() -> AnyStore<T> { :narrow(Store.new()) }
 
 internal fn AnyStore.widen(edit self) {
-  proved require @is_valid()
+  proved require match self {
+    :narrow(found) => found.is_valid()
+    :wide(_) => @is_valid()
+  }
+
+  claim self is :wide(_)
   claim @is_valid()
     and identical(@timeline(), (old self).timeline())
     and @size() == (old self).size()
@@ -27,7 +32,7 @@ internal fn AnyStore.widen(edit self) {
 
 // Only tests pass a `limit`, here and below.
 internal fn AnyStore.push(edit self, take value: T, limit: Int = word.narrow_limit) {
-  proved require @is_valid()
+  proved require @is_valid() and limit <= word.narrow_limit
 
   if self is :narrow(found) and found.size() >= limit { @widen() }
   match edit self {
@@ -37,7 +42,7 @@ internal fn AnyStore.push(edit self, take value: T, limit: Int = word.narrow_lim
 }
 
 internal fn AnyStore.commit(edit self, limit: Int = word.narrow_limit) -> Commit {
-  proved require @is_valid()
+  proved require @is_valid() and limit <= word.narrow_limit
 
   commit = match edit self {
     :narrow(found) => found.commit()
@@ -156,8 +161,8 @@ pub fn AnyStore.room(self) -> Int {
 
 pub spec fn AnyStore.is_valid(self) -> Bool {
   match self {
-    :narrow(found) => found.is_valid()
-    :wide(found) => found.is_valid()
+    :narrow(found) => found.is_valid() and found.has_room()
+    :wide(found) => found.is_valid() and found.has_room()
   }
 }
 

@@ -3,6 +3,15 @@
 // Versions are numbered from 0, in the order that they were committed.
 pub type Version = Int where it >= 0
 
+pub type Count = Int where it > 0
+
+// Counts a commit or a pin. This is the one panic that a caller can cause.
+pub fn count_up(count: Int) -> Count {
+  require count >= 0
+
+  count.checked_add(1) else panic("2^63 commits, or as many pins on one version")
+}
+
 // How long the array and the log were when a version was committed.
 pub data Commit { size: Size, log_end: Size }
 
@@ -14,12 +23,12 @@ pub type Commits {
   // The remaining rows are for this version and each one after it, so they need no search.
   first_recent: Version,
   // Only versions that have a pin are here.
-  pins: Map<Int, Size>,
+  pins: Map<Int, Count>,
   // For proofs, an item for every version that was ever committed, which is none once it's dropped.
   pub readonly by_version: ProofOnly<List<Commit?>>,
-}
-  claim @survivors.size < @rows.size
+} where survivors.size < rows.size
   claim @by_version.size == @first_recent + @rows.size - @survivors.size
+  claim @by_version.size - 1 <= Int.max_value()
   claim every version in @survivors { version < @first_recent }
   claim every j in 0..@survivors.size {
     every i in 0..j { @survivors[i] < @survivors[j] }
@@ -32,7 +41,7 @@ pub type Commits {
   claim every version in 0..@first_recent {
     @by_version[version] is none or @survivors.has(version)
   }
-  claim every version, count in @pins { count > 0 and commit_at(@by_version, version) is not none }
+  claim every version, _ in @pins { commit_at(@by_version, version) is not none }
 
 // The stretch of the log that ended in between two versions that a prune keeps. Of its entries,
 // only those that the earlier version sees are still needed. Before the first version, that's -1.
@@ -61,7 +70,8 @@ pub fn Commits.new() -> Commits {
   }
 }
 
-pub fn Commits.add(edit self, commit: Commit) {
+internal fn Commits.add(edit self, commit: Commit) {
+  proved require @latest() < Int.max_value()
   claim @by_version == old @by_version + [some(commit)]
   claim @has_same_pins(old self)
 
@@ -84,6 +94,8 @@ fn Commits.survivor(self, version: Int) -> Commit? {
 }
 
 fn Commits.version_of(self, row: Size) -> Version {
+  proved require row < @rows.size
+
   @survivors.get(row) else (@first_recent + (row - @survivors.size))
 }
 
@@ -141,20 +153,21 @@ internal fn Commits.lowest_size(self, span: Span) -> Size {
   lowest
 }
 
-pub fn Commits.pin_count(self, version: Int) -> Size { @pins.get(version) else 0 }
+pub fn Commits.pin_count(self, version: Int) -> Int { @pins.get(version) else 0 }
 
 internal fn Commits.pin(edit self, version: Int) {
   proved require @at(version) is not none
   claim @repins(old self, version, 1)
 
-  @pins.get_or_insert(version, 0) += 1
+  @pins[version] = count_up(@pin_count(version))
 }
 
 internal fn Commits.unpin(edit self, version: Int) {
   proved require @pin_count(version) > 0
   claim @repins(old self, version, -1)
 
-  if @pins[version] == 1 { _ = @pins.swap_remove(version) } else { @pins[version] -= 1 }
+  count = @pin_count(version)
+  if count > 1 { @pins[version] = count - 1 } else { _ = @pins.swap_remove(version) }
 }
 
 // Drops every version but the pinned ones and the latest. Returns the parts of the log that may

@@ -34,6 +34,8 @@ internal fn Store.diff(self, readable: Commits, span: Span) -> List<Int> {
 }
 
 fn Store.ended_in(self, span: Span) -> [Slot<T, W>] {
+  proved require @can_compare(span)
+
   @log.slots[span.earlier.log_end..span.later.log_end]
 }
 
@@ -249,6 +251,10 @@ fn Store.differing(self, span: Span, positions: [Int]) -> List<Int> {
     }
 
     batch = positions[start..].first_items(batch_size)
+    prove every position in batch { position < @position_count() } by {
+      version_has_trail(self, span.earlier_version, span.earlier, position)
+    }
+
     for position in batch { @trail(position).prefetch_search(@spills) }
     for at, position in batch {
       invariant every done in 0..at {

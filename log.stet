@@ -98,9 +98,17 @@ pub fn Log.widened(take self) -> Log<T, Wide> {
 pub fn Log.size(self) -> Size { @slots.size }
 
 // Returns the value of an entry that's known not to have been pruned.
-pub fn Log.value(self, index: Int) -> read T { @slots[index].value else panic("a pruned entry") }
+internal fn Log.value(self, index: Int) -> read T {
+  proved require 0 <= index < @size() and not @slots[index].is_hole()
 
-pub inline fn Log.add(edit self, position: Size, since: Version, take value: T) {
+  slot = @slots.get(index) else no_such_entry()
+  slot.value else no_such_entry()
+}
+
+fn no_such_entry() -> never { panic("an entry that isn't in the log") }
+
+internal inline fn Log.add(edit self, position: Size, since: Version, take value: T) {
+  proved require position <= W.highest() and since <= W.highest()
   claim @has_same_past(old self) and @size() == old @size() + 1
   claim every index, slot in old @slots { identical(@slots[index], slot) }
   claim @slots[old @size()].holds(position, since, some(old value))
@@ -119,7 +127,7 @@ internal fn Log.take_back(edit self, index: Int) -> T {
     identical(slot, (old @slots)[if i == index { @size() } else { i }])
   }
 
-  @slots.swap_remove(index).value else panic("a pruned entry")
+  @slots.swap_remove(index).value else no_such_entry()
 }
 
 internal fn Log.commit(edit self, version: Version) {

@@ -1,4 +1,10 @@
 // Laws about several calls. This file is only here for its claims, and users can't import it.
+
+// This covers each module that's imported from here. It isn't in those, or users would have to
+// prove it too.
+must only panic explicitly
+
+import ./commits
 import ./versioned_array { VersionedArray }
 
 pub type Change = set(Int, Text) | push(Text) | pop | commit | pin(Int) | unpin(Int) | prune
@@ -66,27 +72,52 @@ pub fn change_and_change_back(
   positions.is_empty()
 }
 
-// A generic claim is only proved for the types that it's used with, so this makes every call.
-fn make_every_call<T: Owned + Equal + Copy>(value: T, position: Int, version: Int) {
-  var array = VersionedArray<T>.new()
-  array.push(value)
-  array.set(position, value)
-  _ = (array.pop(), array.commit(), array.prune())
-  array.pin(version)
-  array.unpin(version)
-  _ = (array.get(position), array.to_list(), array.versions(), array.is_pinned(version))
-  _ = (array.at(version).get(position), array.at(version).to_list())
-  _ = (array.diff(version, array.latest), array.history(position))
+pub type Call =
+  | set
+  | push
+  | pop
+  | commit
+  | pin
+  | unpin
+  | prune
+  | read_present
+  | read_past
+  | diff
+  | history
+
+// No call on any array can panic or run forever, short of 2^63 commits or pins.
+fn make_call<T: Owned + Equal + Copy>(
+  edit array: VersionedArray<T>,
+  call: Call,
+  a: Int,
+  b: Int,
+  value: T,
+) {
+  claim never panics except [commits.count_up]
+  claim terminates
+
+  match call {
+    :set => array.set(a, value)
+    :push => array.push(value)
+    :pop => _ = array.pop()
+    :commit => _ = array.commit()
+    :pin => array.pin(a)
+    :unpin => array.unpin(a)
+    :prune => _ = array.prune()
+    :read_present => _ = (array.get(a), array.to_list(), array.versions(), array.is_pinned(a))
+    :read_past => _ = (array.at(a).get(b), array.at(a).to_list())
+    :diff => _ = array.diff(a, b)
+    :history => _ = array.history(a)
+  }
 }
 
-pub fn make_every_call_with_each_type(
-  number: Int,
-  text: Text,
-  float: F64,
-  position: Int,
-  version: Int,
-) {
-  make_every_call(number, position, version)
-  make_every_call(text, position, version)
-  make_every_call(float, position, version)
+// A generic claim is only proved for the types that it's used with, so this uses every call with
+// three: one that's plain, one that owns memory, and one whose `==` is odd.
+pub fn use_each_type(call: Call, a: Int, b: Int, text: Text, float: F64) {
+  var ints = VersionedArray<Int>.new()
+  var texts = VersionedArray<Text>.new()
+  var floats = VersionedArray<F64>.new()
+  make_call(edit ints, call, a, b, a)
+  make_call(edit texts, call, a, b, text)
+  make_call(edit floats, call, a, b, float)
 }

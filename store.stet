@@ -5,7 +5,7 @@
 part diff, validity, proofs/store, proofs/diff
 
 import ./bits { each_bit }
-import ./commits { Commit, Commits, Span, Version, have_same_sizes }
+import ./commits { Commit, Commits, Count, Span, Version, count_up, have_same_sizes }
 import ./entry { Entry }
 import ./log { Log, Slot }
 import ./timeline { Timeline }
@@ -29,7 +29,7 @@ pub type Store<T: Owned + Equal + Copy, W: Word + Plain> {
   queue: List<QueuedSet<T>> = [],
   // The version that the next commit will create. Writes go straight into the cells under this
   // number, where no committed version can see them.
-  draft: Version = 1,
+  draft: Count = 1,
   // The most cells that there have been since their spare room was last freed.
   peak_size: Size = 0,
   pub readonly timeline: ProofOnly<Timeline<T>>,
@@ -48,7 +48,7 @@ internal fn Store.widened(take self) -> Store<T, Wide> {
     identical(result.present_at(position), @present_at(position))
   }
 
-  claim result.entry_count() == @entry_count()
+  claim result.entry_count() == @entry_count() and result.has_room()
 
   spec narrow = self
   var cells = List<Cell<T, Wide>>()
@@ -90,6 +90,17 @@ internal fn Store.widened(take self) -> Store<T, Wide> {
   }
 
   prove wide.has_valid_trails(wide.spills, wide.log.size())
+  prove wide.adds_up() by {
+    counts_agree(narrow.cells, a => a.trail.has_spilled(), wide.cells, b => b.trail.has_spilled())
+    counts_agree(narrow.popped, a => a.has_spilled(), wide.popped, b => b.has_spilled())
+    counts_agree(
+      narrow.cells,
+      a => a.since.int() != narrow.draft,
+      wide.cells,
+      b => b.since.int() != wide.draft,
+    )
+  }
+
   wide
 }
 
@@ -103,11 +114,11 @@ fn Store.position_count(self) -> Int { @cells.size + @popped.size }
 // How many cells, entries and holes there are.
 pub fn Store.room(self) -> Int { @position_count() + @log.size() }
 
-fn Store.trail(self, position: Int) -> edit Trail<W> {
+fn Store.trail(self, position: Size) -> edit Trail<W> {
   if position < @cells.size {
     @cells[position].trail
   } else {
-    @popped[@cells.size + @popped.size - 1 - position]
+    @popped.get(@position_count() - 1 - position) else panic("a position with no trail")
   }
 }
 
@@ -151,7 +162,8 @@ internal fn Store.present_values(self) -> List<T> {
 }
 
 internal fn Store.set(edit self, position: Size, take value: T) {
-  proved require @is_valid() and position < @size()
+  proved require @is_valid() and @has_room() and position < @size()
+  claim @has_room()
   claim @is_valid() and identical(@timeline, old @timeline) and @size() == old @size()
   claim identical(@present_at(position), some(@timeline.settle(position, old value)))
   claim @has_same_present_but(old self, position)
@@ -162,10 +174,10 @@ internal fn Store.set(edit self, position: Size, take value: T) {
 }
 
 fn Store.apply_queue(edit self) {
-  proved require @has_valid_cells() and @has_valid_past()
+  proved require @has_valid_cells() and @has_valid_past() and @has_room()
   proved require every set in @queue { set.position < @cells.size }
   claim @is_valid() and identical(@timeline, old @timeline) and @size() == old @size()
-  claim @queue.is_empty() and @has_same_present(old self)
+  claim @queue.is_empty() and @has_same_present(old self) and @has_room()
 
   for set in @queue { @cells[set.position].trail.prefetch_spill(@spills) }
 
@@ -174,7 +186,7 @@ fn Store.apply_queue(edit self) {
   @queue.reverse()
   while take @queue.pop() is some(set) {
     invariant @has_valid_cells() and @has_same_past(old self) and @size() == old @size()
-    invariant @queue.size <= sets.size
+    invariant @has_room() and @queue.size <= sets.size
     invariant every at, waiting in @queue { identical(waiting, sets[sets.size - 1 - at]) }
     invariant every position, cell in @cells {
       identical(some(cell.value), (old self).value_after(sets[..sets.size - @queue.size], position))
@@ -185,9 +197,9 @@ fn Store.apply_queue(edit self) {
 }
 
 inline fn Store.apply(edit self, position: Size, take value: T) {
-  proved require @has_valid_cells() and position < @size()
+  proved require @has_valid_cells() and @has_room() and position < @size()
   claim @has_valid_cells() and @has_same_past(old self) and identical(@queue, old @queue)
-  claim @has_same_values_but(old self, position)
+  claim @has_same_values_but(old self, position) and @has_room()
   claim identical(@cells[position].value, @timeline.settle(position, old value))
 
   edit cell = @cells[position]
@@ -202,7 +214,8 @@ inline fn Store.apply(edit self, position: Size, take value: T) {
 }
 
 internal fn Store.push(edit self, take value: T) {
-  proved require @is_valid()
+  proved require @is_valid() and @has_room() and @size() <= W.highest()
+  claim @has_room()
   claim @is_valid() and identical(@timeline, old @timeline) and @size() == old @size() + 1
   claim identical(@present_at(old @size()), some(@timeline.settle(old @size(), old value)))
   claim @has_same_present_but(old self, old @size())
@@ -217,7 +230,8 @@ internal fn Store.push(edit self, take value: T) {
 }
 
 internal fn Store.pop(edit self) -> T? {
-  proved require @is_valid()
+  proved require @is_valid() and @has_room()
+  claim @has_room()
   claim @is_valid() and identical(@timeline, old @timeline) and @size() == max(old @size() - 1, 0)
   claim identical(result, (old self).present_at(old @size() - 1))
   claim @has_same_present_but(old self, @size())
@@ -245,9 +259,9 @@ internal fn Store.pop(edit self) -> T? {
 // which cancel out leave no entry.
 fn Store.restore_if_unchanged(edit self, position: Size) {
   proved require @has_valid_cells_but(position)
-  proved require position < @size() and not @is_unchanged(position)
+  proved require @has_room() and position < @size() and not @is_unchanged(position)
   claim @has_valid_cells() and @has_same_past(old self) and identical(@queue, old @queue)
-  claim @has_same_values_but(old self, position)
+  claim @has_same_values_but(old self, position) and @has_room()
   claim identical(@cells[position].value, @timeline.settle(position, (old @cells)[position].value))
 
   edit cell = @cells[position]
@@ -278,7 +292,8 @@ fn Store.restore_if_unchanged(edit self, position: Size) {
 }
 
 internal fn Store.commit(edit self) -> Commit {
-  proved require @is_valid()
+  proved require @is_valid() and @has_room()
+  claim if @highest_in_draft() <= W.highest() { @has_room() }
   claim @is_valid() and @size() == old @size() == result.size and @has_same_present(old self)
   claim @timeline.extends(old @timeline, result)
   claim every position: Int {
@@ -288,7 +303,7 @@ internal fn Store.commit(edit self) -> Commit {
   if not @queue.is_empty() { @apply_queue() }
   spec before = self
   @log.commit(@draft)
-  @draft += 1
+  @draft = count_up(@draft)
   commit = Commit { size: @cells.size, log_end: @log.size() }
   @timeline = proof_only(@timeline.next(commit, @cells.map(cell => cell.entry()), @log.ended))
   prove every index in before.log.draft_start..@log.size() {
@@ -321,6 +336,8 @@ fn Store.find(self, version: ProofOnly<Int>, commit: Commit, position: Int) -> I
 }
 
 fn Store.value_of(self, position: Int, index: Int) -> read T {
+  proved require @value_in(position, index) is not none
+
   if index < 0 { @cells[position].value } else { @log.value(index) }
 }
 
@@ -474,8 +491,8 @@ inline fn Store.until(self, readable: Commits, index: Int, next_since: Int) -> V
 // Drops the versions that aren't needed, and the entries that only they saw. Returns how many
 // entries that was.
 internal fn Store.prune(edit self, edit readable: Commits) -> Int {
-  proved require @is_valid() and readable.by_version == @timeline.commits
-  claim @is_valid() and readable.by_version == @timeline.commits
+  proved require @is_valid() and @has_room() and readable.by_version == @timeline.commits
+  claim @is_valid() and @has_room() and readable.by_version == @timeline.commits
   claim @size() == old @size() and @has_same_present(old self)
   claim readable.has_same_pins(old readable)
     and have_same_sizes(@timeline.commits, (old readable).kept())
@@ -527,8 +544,8 @@ inline fn Store.drop_unseen(edit self, edit readable: Commits) -> Int {
 
 // Closes the log's holes, which moves each version's end, and builds the trails again.
 fn Store.pack(edit self, edit readable: Commits) {
-  proved require @is_valid() and readable.by_version == @timeline.commits
-  claim @is_valid() and readable.by_version == @timeline.commits
+  proved require @is_valid() and @has_room() and readable.by_version == @timeline.commits
+  claim @is_valid() and @has_room() and readable.by_version == @timeline.commits
   claim @size() == old @size() and @has_same_present(old self)
   claim readable.has_same_pins(old readable) and @timeline.is_packed_from(old @timeline)
   claim @entry_count() == (old self).entry_count()
@@ -553,7 +570,9 @@ fn Store.pack(edit self, edit readable: Commits) {
 
 inline fn Store.rebuild_trails(edit self) {
   proved require @has_traceable_log()
+  proved require @log.size() <= W.highest() and @position_count() <= W.highest() + 1
   claim @has_valid_trails(@spills, @log.size()) and @differs_only_in_trails(old self)
+  claim @spills.size == @spilled_count() and @unchanged_count() == (old self).unchanged_count()
 
   for position, edit cell in @cells {
     invariant @differs_only_in_trails(old self)
@@ -567,6 +586,7 @@ inline fn Store.rebuild_trails(edit self) {
   var spills = Spills<W>()
   for index in 0..@log.size() {
     invariant @has_valid_trails(spills, index) and @differs_only_in_trails(old self)
+    invariant spills.size == @spilled_count()
 
     @cells.prefetch(@log.slots.get(index + 16)?.position() else -1)
     position = @log.slots[index].position()
@@ -578,6 +598,7 @@ inline fn Store.rebuild_trails(edit self) {
   }
 
   @spills = spills
+  proof counts_agree(@cells, a => a.since.int() != @draft, old @cells, b => b.since.int() != @draft)
 }
 
 inline fn Store.drop_empty_trails(edit self) {

@@ -50,7 +50,7 @@ fn Trail.is_full(self) -> Bool { (@slots[0].int() != unused) & (@slots[1].int() 
 pub fn Trail.newest(self) -> Int { @slots[slot_count - 1].int() }
 
 internal inline fn Trail.add(edit self, edit spills: Spills<W>, index: Size) {
-  proved require @is_sound(spills)
+  proved require @is_sound(spills) and index <= W.highest() and @can_spill(spills)
   proved require every other in @indexes { other < index }
   claim @is_sound(spills) and @indexes == old @indexes + [Int(index)] and @newest() == index
   claim @spills_alone(old self, spills, old spills)
@@ -63,7 +63,7 @@ internal inline fn Trail.add(edit self, edit spills: Spills<W>, index: Size) {
 }
 
 internal fn Trail.set_newest(edit self, index: Size) {
-  proved require @newest() >= 0 and @indexes.size > 0
+  proved require @newest() >= 0 and @indexes.size > 0 and index <= W.highest()
   proved require every other in @indexes[..@indexes.size - 1] { other < index }
   claim @indexes == (old @indexes).with_item_at(old @indexes.size - 1, index)
   claim @newest() == index and @keeps_spill(old self)
@@ -84,7 +84,7 @@ internal fn Trail.remove_newest(edit self) {
 }
 
 fn Trail.spill(edit self, edit spills: Spills<W>) {
-  proved require @is_sound(spills) and @is_full()
+  proved require @is_sound(spills) and @is_full() and @can_spill(spills)
   claim @is_sound(spills) and @indexes == old @indexes and @has_spilled() and @newest() == unused
   claim @spills_alone(old self, spills, old spills)
 
@@ -105,13 +105,17 @@ pub inline fn Trail.prefetch_spill(self, spills: Spills<W>) {
 }
 
 // Fetches what `first_from` would search, or for a long spill, what its first steps would.
-pub inline fn Trail.prefetch_search(self, spills: Spills<W>) {
+internal inline fn Trail.prefetch_search(self, spills: Spills<W>) {
+  proved require @is_sound(spills)
+
   older = @spilled(spills)
   for at in 0..older.size by max(16, older.size / 16) { older.prefetch(at) }
 }
 
 // The whole trail is the spilled indexes followed by the recent ones.
-pub fn Trail.spilled(self, spills: Spills<W>) -> [W] {
+internal fn Trail.spilled(self, spills: Spills<W>) -> [W] {
+  proved require @spill_number() < spills.size
+
   if @has_spilled() { spills[@spill_number()] } else { [] }
 }
 
@@ -189,6 +193,11 @@ pub spec fn Trail.is_sound(self, spills: Spills<W>) -> Bool {
 
 pub spec fn Trail.spill_size(self, spills: Spills<W>) -> Int {
   if 0 <= @spill_number() < spills.size { spills[@spill_number()].size } else { 0 }
+}
+
+// It has a spill, or could hold the number of a new one.
+pub spec fn Trail.can_spill(self, spills: Spills<W>) -> Bool {
+  @has_spilled() or spills.size <= W.highest()
 }
 
 pub spec fn Trail.is_blank(self) -> Bool {

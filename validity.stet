@@ -8,6 +8,13 @@ pub spec fn Store.is_valid(self) -> Bool {
     and every set in @queue { set.position < @cells.size }
 }
 
+// W can hold each position, the draft's version, and each index that the draft could add.
+pub spec fn Store.has_room(self) -> Bool {
+  @draft <= W.highest()
+    and @position_count() <= W.highest() + 1
+    and @log.draft_start + @timeline.current.size <= W.highest()
+}
+
 spec fn Store.has_valid_past(self) -> Bool {
   @timeline.is_sound() and identical(@timeline.ended, @log.ended)
 }
@@ -16,7 +23,10 @@ spec fn Store.has_valid_cells(self) -> Bool { @has_valid_cells_but(-1) }
 
 // The cell at `unchecked` has just been written, and may be back at its committed value.
 spec fn Store.has_valid_cells_but(self, unchecked: Int) -> Bool {
-  @has_valid_trails(@spills, @log.size()) and @has_valid_draft(unchecked) and @can_undo_draft()
+  @has_valid_trails(@spills, @log.size())
+    and @has_valid_draft(unchecked)
+    and @can_undo_draft()
+    and @adds_up()
 }
 
 // Each trail has just its own position's slots before `end`, and a spill of its own.
@@ -71,6 +81,18 @@ spec fn Store.can_undo_draft(self) -> Bool {
 spec fn Store.is_unchanged(self, position: Int) -> Bool {
   0 <= position < @cells.size and @cells[position].since.int() != @draft
 }
+
+// These counts limit the numbers that a trail has to hold.
+spec fn Store.adds_up(self) -> Bool {
+  @spills.size == @spilled_count()
+    and @log.size() - @log.draft_start + @unchanged_count() == @timeline.current.size
+}
+
+spec fn Store.spilled_count(self) -> Int {
+  @cells.count(cell => cell.trail.has_spilled()) + @popped.count(found => found.has_spilled())
+}
+
+spec fn Store.unchanged_count(self) -> Int { @cells.count(cell => cell.since.int() != @draft) }
 
 spec fn Store.trail_at(self, position: Int) -> Trail<W> {
   if 0 <= position < @cells.size {

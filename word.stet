@@ -1,8 +1,12 @@
 // The type in which a store keeps its positions, versions and log indexes.
 import ./commits { Version }
 
-pub trait Word {
+internal trait Word {
+  // The highest position, version or index that it can hold.
+  highest() -> Int
+
   from_int(number: Int) -> Self
+    proved require -2 - Self.highest() <= number <= Self.highest()
     claim result.int() == number
 
   int(self) -> Int
@@ -11,6 +15,7 @@ pub trait Word {
   type Label: Plain
 
   label(position: Size, since: Version) -> Self.Label
+    proved require position <= Self.highest() and since <= Self.highest()
     claim Self.position_in(result) == position and Self.since_in(result) == since
 
   position_in(label: Self.Label) -> Size
@@ -27,6 +32,7 @@ const label_bits = 28
 pub const narrow_limit = 1 << label_bits
 
 pub Narrow is Word {
+  fn highest() -> Int { narrow_limit - 1 }
   fn from_int(number: Int) -> Narrow { Narrow { number: i32(number) } }
   fn int(self) -> Int { @number }
 
@@ -49,6 +55,7 @@ pub Narrow is Word {
 pub type Wide { number: Int }
 
 pub Wide is Word {
+  fn highest() -> Int { Int.max_value() }
   fn from_int(number: Int) -> Wide { Wide { number } }
   fn int(self) -> Int { @number }
   fn label(position: Size, since: Version) -> (Size, Version) { (position, since) }

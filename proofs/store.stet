@@ -284,3 +284,10 @@ proof fn holes_add_nothing<T: Owned + Equal + Copy, W: Word + Plain>(
 
   if start < stop { holes_add_nothing(found, indexes, start, stop - 1) }
 }
+
+proof fn counts_agree<A: Exact, B: Exact>(xs: [A], f: fn(A) -> Bool, ys: [B], g: fn(B) -> Bool) {
+  require xs.size == ys.size, every at, x in xs { f(x) == g(ys[at]) }
+  claim xs.count(f) == ys.count(g)
+
+  if xs.size > 0 { counts_agree(xs[..xs.size - 1], f, ys[..ys.size - 1], g) }
+}

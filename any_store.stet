@@ -55,6 +55,20 @@ internal fn AnyStore.commit(edit self, limit: Int = word.narrow_limit) -> Commit
 
 // The rest just pass the call on.
 
+pub fn AnyStore.size(self) -> Size {
+  match self {
+    :narrow(found) => found.size()
+    :wide(found) => found.size()
+  }
+}
+
+pub fn AnyStore.latest(self) -> Version {
+  match self {
+    :narrow(found) => found.latest()
+    :wide(found) => found.latest()
+  }
+}
+
 internal fn AnyStore.present(self, position: Int) -> read T? {
   proved require @is_valid()
 
@@ -95,7 +109,7 @@ internal inline fn AnyStore.value_at(
   self,
   version: ProofOnly<Int>,
   commit: Commit,
-  position: Int,
+  position: Size,
 ) -> read T {
   proved require @is_valid() and @timeline().at(version) == commit and 0 <= position < commit.size
 
@@ -170,13 +184,6 @@ pub spec fn AnyStore.timeline(self) -> Timeline<T> {
   match self {
     :narrow(found) => found.timeline
     :wide(found) => found.timeline
-  }
-}
-
-pub spec fn AnyStore.size(self) -> Int {
-  match self {
-    :narrow(found) => found.size()
-    :wide(found) => found.size()
   }
 }
 

@@ -130,23 +130,19 @@ internal fn Commits.next_log_end(self, index: Int) -> Size {
   @rows[@rows.partition_point(commit => commit.log_end <= index)].log_end
 }
 
-// Returns a size that no version of the span was below. That's 0 if some may have been pruned.
-internal fn Commits.lowest_size(self, span: Span) -> Size {
-  proved require span.earlier_version <= span.later_version <= @latest()
+// Returns a size that no version of the span was below. That's 0 if some have been pruned.
+pub fn Commits.lowest_size(self, span: Span) -> Size {
   claim result == 0 or every version in span.earlier_version..span.later_version + 1 {
     @at(version) is some(commit) and result <= commit.size
   }
 
-  if span.earlier_version < @first_recent { return 0 }
-
   var lowest = span.earlier.size
-  recent = @rows[@survivors.size..]
-  commits = recent[span.earlier_version - @first_recent..=span.later_version - @first_recent]
-  for done, commit in commits {
-    invariant every version in span.earlier_version..span.earlier_version + done {
-      @at(version) is some(found) and lowest <= found.size
+  for version in span.earlier_version..=span.later_version {
+    invariant every done in span.earlier_version..version {
+      @at(done) is some(found) and lowest <= found.size
     }
 
+    commit = @get(version) else return 0
     lowest = min(lowest, commit.size)
   }
 

@@ -194,7 +194,7 @@ inline fn drop_later<T: Owned, W: Word + Plain>(edit slots: [Slot<T, W>], gap: G
   proved require gap.start <= gap.end <= slots.size
   claim has_dropped(slots, old slots, gap, gap.end, result)
 
-  var removed = 0
+  var removed: Size = 0
   for first in gap.start..gap.end by block_size {
     invariant has_dropped(slots, old slots, gap, first, removed)
 

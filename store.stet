@@ -14,6 +14,12 @@ import ./word { Wide, Word }
 
 type Cell<T: Owned, W: Word + Plain> { value: T, since: W, trail: Trail<W> }
 
+fn Cell.start(self) -> Version {
+  proved require @since.int() >= 0
+
+  @since.int()
+}
+
 // A set waits in a queue while its cell is fetched from memory, so that many are fetched at once.
 type QueuedSet<T: Owned> { position: Size, value: T }
 
@@ -105,6 +111,8 @@ internal fn Store.widened(take self) -> Store<T, Wide> {
 }
 
 pub fn Store.size(self) -> Size { @cells.size }
+
+pub fn Store.latest(self) -> Version { @draft - 1 }
 
 // The highest version or log index that a new draft could store. It may end an entry in each cell.
 pub fn Store.highest_in_draft(self) -> Int { max(@draft, @log.size() + @cells.size) }
@@ -208,7 +216,7 @@ inline fn Store.apply(edit self, position: Size, take value: T) {
     @restore_if_unchanged(position)
   } else if value != cell.value {
     cell.trail.add(edit @spills, @log.size())
-    @log.add(position, cell.since.int(), replace(edit cell.value, value))
+    @log.add(position, cell.start(), replace(edit cell.value, value))
     cell.since = W.from_int(@draft)
   }
 }
@@ -242,7 +250,7 @@ internal fn Store.pop(edit self) -> T? {
   var cell = try @cells.pop()
   if cell.since.int() < @draft {
     cell.trail.add(edit @spills, @log.size())
-    @log.add(@cells.size, cell.since.int(), cell.value)
+    @log.add(@cells.size, cell.start(), cell.value)
   }
 
   if not (cell.trail.is_empty() and @popped.is_empty()) { @popped.push(cell.trail) }
@@ -325,7 +333,7 @@ internal fn Store.commit(edit self) -> Commit {
 
 // Returns the index of the past entry that a version sees, or a negative number if it sees the
 // present one.
-fn Store.find(self, version: ProofOnly<Int>, commit: Commit, position: Int) -> Int {
+fn Store.find(self, version: ProofOnly<Int>, commit: Commit, position: Size) -> Int {
   proved require @can_read(version, commit, position)
   claim @is_seen_at(version, position, result)
 
@@ -347,7 +355,7 @@ internal inline fn Store.value_at(
   self,
   version: ProofOnly<Int>,
   commit: Commit,
-  position: Int,
+  position: Size,
 ) -> read T {
   proved require @can_read(version, commit, position)
   claim identical(some(result), @timeline.value_at(version, position))
@@ -366,7 +374,7 @@ internal inline fn Store.value_at(
 }
 
 // The same as `value_at`, for any cell.
-internal fn Store.search(self, version: ProofOnly<Int>, commit: Commit, position: Int) -> read T {
+internal fn Store.search(self, version: ProofOnly<Int>, commit: Commit, position: Size) -> read T {
   proved require @can_read(version, commit, position)
   claim identical(some(result), @timeline.value_at(version, position))
 
@@ -422,7 +430,7 @@ internal fn Store.history(self, readable: Commits, position: Int) -> List<Entry<
   for index in recent { @log.slots.prefetch(index.int()) }
   if @log.hole_count == 0 { entries.reserve_exact(older.size + recent.size + 1) }
 
-  present_since = @cells.get(position)?.since.int() else @draft
+  present_since: Version = @cells.get(position)?.start() else @draft
   @add_entries(edit entries, readable, older, @since_first(recent) else present_since)
   @add_entries(edit entries, readable, recent, present_since)
   if present_since < @draft {
@@ -432,7 +440,7 @@ internal fn Store.history(self, readable: Commits, position: Int) -> List<Entry<
   entries
 }
 
-inline fn Store.since_first(self, indexes: [W]) -> Int? {
+inline fn Store.since_first(self, indexes: [W]) -> Version? {
   @log.slots[(try indexes.first()).int()].since()
 }
 
@@ -442,7 +450,7 @@ inline fn Store.add_entries(
   edit entries: List<Entry<T>>,
   readable: Commits,
   indexes: [W],
-  next_since: Int,
+  next_since: Version,
 ) {
   proved require @is_valid() and readable.by_version == @timeline.commits
   proved require @is_stretch(indexes, next_since)
@@ -475,7 +483,7 @@ inline fn Store.add_entries(
 }
 
 // Most entries end just as the next begins, and checking that is quicker than a search.
-inline fn Store.until(self, readable: Commits, index: Int, next_since: Int) -> Version? {
+inline fn Store.until(self, readable: Commits, index: Int, next_since: Version) -> Version? {
   proved require @is_valid() and readable.by_version == @timeline.commits
   proved require 0 <= index and @ends_by(index, next_since)
   claim result == @log.ended.get(index)?.until

@@ -133,7 +133,7 @@ internal fn Trail.first_from(self, spills: Spills<W>, start: Size) -> Int {
   claim @is_first_from(start, result)
 
   if @has_spilled() {
-    older = spills[@spill_number()]
+    older = @spilled(spills)
     if older.get(older.partition_point(index => index.int() < start)) is some(index) {
       return index.int()
     }

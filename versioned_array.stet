@@ -148,7 +148,7 @@ pub fn VersionedArray.push(edit self, take value: T) {
   claim @changes_only(old self, old @size)
 
   @store.push(value)
-  @size += 1
+  @size = @store.size()
 }
 
 // Removes the last value and returns it, or returns none if the array is empty.
@@ -158,7 +158,7 @@ pub fn VersionedArray.pop(edit self) -> T? {
   claim @changes_only(old self, @size)
 
   value = try @store.pop()
-  @size -= 1
+  @size = @store.size()
   value
 }
 
@@ -174,7 +174,7 @@ pub fn VersionedArray.commit(edit self) -> Version {
   claim every position: Int { identical(@present(position), (old self).present(position)) }
 
   @commits.add(@store.commit())
-  @latest += 1
+  @latest = @store.latest()
   @latest
 }
 

@@ -2,7 +2,7 @@
 # Releases a program that stores floats, as a user would, and runs it.
 #
 # A `must` line in one of the package's modules, or a `proved require` on a `pub` function, has each
-# user's release prove the package's claims again. That's slow, and a NaN may make them false.
+# user's release prove the package's claims again. That's slow, and may fail for their own type.
 set -eu
 
 package=$PWD
@@ -42,6 +42,11 @@ END
 
 stet release -v > log 2>&1 || fail "a program that stores floats can't be released"
 grep -q 'not proved here' log || fail "a user's release has to prove the package's claims"
+
+# proved.stet shows that these can't fail, but a user's release still reports them.
+places=$(sed -n 's/^Packages can panic in \([0-9]*\) places.*/\1/p' log)
+[ "$places" -le 33 ] || fail "a user is told of $places places that can panic, where it was 33"
+if grep -q 'may-not-terminate' log; then fail "a user is told that a loop may not end"; fi
 
 out/main > log
 printf '%s\n' '[1.5, NaN, 3.5] 2.5' '[2.5, NaN] 2.5' '[0, 2] 2 [1, 2]' | cmp -s - log \

@@ -4,6 +4,7 @@ import ./commits { Version }
 internal trait Word {
   // The highest position, version or index that it can hold.
   highest() -> Int
+    claim result >= 0
 
   from_int(number: Int) -> Self
     proved require -2 - Self.highest() <= number <= Self.highest()

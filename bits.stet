@@ -23,9 +23,3 @@ proof fn lowest_bit(bits: u64) {
     has_bit(bits & (bits - 1), k) == (has_bit(bits, k) and k != bits.trailing_zeros())
   }
 }
-
-pub proof fn shift_in(bits: u64, is_set: Bool) {
-  claim every k in 0..64 {
-    has_bit(bits <<% 1 | u64(is_set), k) == if k == 0 { is_set } else { has_bit(bits, k - 1) }
-  }
-}

@@ -122,11 +122,6 @@ internal fn Commits.next_log_end(self, index: Int) -> Size {
     if @at(version) is some(commit) { commit.log_end <= index or result <= commit.log_end }
   }
 
-  proof rows_are_in_order(self)
-  prove every version in 0..@by_version.size {
-    if @at(version) is some(commit) { commit == @rows[@row_of(version)] }
-  }
-
   @rows[@rows.partition_point(commit => commit.log_end <= index)].log_end
 }
 
@@ -138,10 +133,6 @@ pub fn Commits.lowest_size(self, span: Span) -> Size {
 
   var lowest = span.earlier.size
   for version in span.earlier_version..=span.later_version {
-    invariant every done in span.earlier_version..version {
-      @at(done) is some(found) and lowest <= found.size
-    }
-
     commit = @get(version) else return 0
     lowest = min(lowest, commit.size)
   }
@@ -192,17 +183,13 @@ internal fn Commits.prune(edit self) -> List<Gap> {
     }
 
     invariant every found in survivors { found < next and found < latest }
-    invariant every j in 0..survivors.size {
-      every i in 0..j { survivors[i] < survivors[j] }
-    }
-
     invariant every i, found in survivors { kept[found] == some(rows[i]) }
     invariant every v in 0..min(next, latest) { kept[v] is none or survivors.has(v) }
-    invariant every v in 0..min(next, latest) { kept[v] is none or v <= (survivors.last() else -1) }
     invariant if gap_start is some(start) and survivors.size > 0 {
       rows[survivors.size - 1].log_end <= start
     }
 
+    // No gap passes a version that's kept, and each dropped one is in a gap or in the open one.
     invariant every gap in gaps { gap.is_between(kept) }
     invariant every v in 0..next {
       if @at(v) is some(dropped) and kept[v] is none {
@@ -219,7 +206,6 @@ internal fn Commits.prune(edit self) -> List<Gap> {
 
     version = @version_of(row)
     prove @at(version) == some(commit)
-    prove every v in version + 1..@version_at(row + 1) { @at(v) is none }
     if version < latest and not @pins.has(version) {
       gap_start = gap_start else commit.log_end
       continue
@@ -247,17 +233,8 @@ pub fn Commits.move_log_ends(edit self, log_end_of: fn(Version) -> Size) {
 
   for row in 0..@rows.size {
     invariant @rows.size == old @rows.size and @by_version.size == old @by_version.size
-    invariant every version, before in old @by_version {
-      @by_version[version]
-        == if version < @version_at(row) {
-          before.map(commit => Commit { ..commit, log_end: log_end_of(version) })
-        } else {
-          before
-        }
-    }
 
     version = @version_of(row)
-    prove every v in version + 1..@version_at(row + 1) { @at(v) is none }
     @rows[row].log_end = log_end_of(version)
     @by_version = proof_only(@by_version.with_item_at(version, some(@rows[row])))
   }
@@ -346,13 +323,4 @@ spec fn Commits.row_of(self, version: Int) -> Int {
   }
 
   @survivors.find_where(found => found == version) else (version - @first_recent + @survivors.size)
-}
-
-proof fn rows_are_in_order(commits: Commits) {
-  require are_in_order(commits.by_version)
-  claim every j in 0..commits.rows.size {
-    every i in 0..j { commits.rows[i].log_end <= commits.rows[j].log_end }
-  } by {
-    prove every row, commit in commits.rows { commits.at(commits.version_at(row)) == commit }
-  }
 }

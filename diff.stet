@@ -16,12 +16,7 @@ internal fn Store.diff(self, readable: Commits, span: Span) -> List<Int> {
     // Finding the lowest size would be the slow part if most of the commits were empty.
     @diff_by_marking(span, if span.steps() <= ended { readable.lowest_size(span) } else { 0 })
   } else {
-    all_shared = List.filled_by(shared, position => position)
-    prove every position in 0..shared {
-      all_shared[position] == position and all_shared.has(position)
-    }
-
-    @differing(span, all_shared)
+    @differing(span, List.filled_by(shared, position => position))
   }
 
   for position in shared..span.larger_size() {
@@ -67,7 +62,6 @@ fn Store.diff_by_sorting(self, span: Span) -> List<Int> {
   }
 
   positions.sort()
-  prove increase(positions)
   prove every position in 0..span.shared_size() {
     positions.has(position) or @timeline.agrees(span, position)
   } by {
@@ -116,6 +110,7 @@ fn Store.diff_by_marking(self, span: Span, never_popped: Size) -> List<Int> {
   marked(marks, room)
 }
 
+// Marks the positions below `shared` whose entries these are.
 inline fn mark<T: Owned, W: Word + Plain>(ended: [Slot<T, W>], shared: Size) -> List<Marks> {
   claim are_marks_of(result, ended, shared)
 
@@ -127,7 +122,6 @@ inline fn mark<T: Owned, W: Word + Plain>(ended: [Slot<T, W>], shared: Size) -> 
     position = slot.position()
     if position < shared {
       edit word = marks[position >> 6]
-      proof set_bit(word.once, word.twice, position)
       word.twice |= word.once & bit_for(position)
       word.once |= bit_for(position)
     }
@@ -153,21 +147,8 @@ inline fn take_doubtful(edit marks: [Marks], never_popped: Size) -> List<Int> {
 
   var doubtful = List<Int>()
   for number, edit word in marks {
-    invariant marks.size == old marks.size and increase(doubtful)
-    invariant every later in number..marks.size { marks[later] == (old marks)[later] }
-    invariant every position: Int {
-      doubtful.has(position)
-        == (position < 64 * number and is_doubtful(old marks, never_popped, position))
-    }
-
-    invariant every position in 0..64 * number {
-      is_once(marks, position)
-        == (is_once(old marks, position) and not is_doubtful(old marks, never_popped, position))
-    }
-
     doubts = if number < never_popped >> 6 { word.twice } else { word.once }
     push_bits(edit doubtful, number, doubts)
-    proof flip_bits(word.once, doubts)
     word.once ^= doubts
   }
 
@@ -181,31 +162,17 @@ inline fn mark_again(edit marks: [Marks], positions: [Int]) {
     is_once(marks, position) == (is_once(old marks, position) or positions.has(position))
   }
 
-  for done, position in positions {
-    invariant marks.size == old marks.size
-    invariant every other in 0..64 * marks.size {
-      is_once(marks, other) == (is_once(old marks, other) or positions[..done].has(other))
-    }
-
-    proof set_bit(marks[position >> 6].once, 0, position)
-    marks[position >> 6].once |= bit_for(position)
-  }
+  for position in positions { marks[position >> 6].once |= bit_for(position) }
 }
 
+// Lists the positions that are marked, with room for this many.
 inline fn marked(marks: [Marks], room: Int) -> List<Int> {
   claim increase(result)
     and every position: Int { result.has(position) == is_once(marks, position) }
 
   var positions = List<Int>()
   positions.reserve_exact(room)
-  for number, word in marks {
-    invariant increase(positions)
-    invariant every position: Int {
-      positions.has(position) == (position < 64 * number and is_once(marks, position))
-    }
-
-    push_bits(edit positions, number, word.once)
-  }
+  for number, word in marks { push_bits(edit positions, number, word.once) }
 
   positions
 }

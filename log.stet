@@ -1,7 +1,7 @@
 // The entries that have been replaced or popped, from all cells, in the order that they ended.
 //
 // So an index says when an entry ended: a version can only see those from its `log_end` on.
-import ./bits { each_bit, shift_in }
+import ./bits { each_bit }
 import ./commits { Gap, Version }
 import ./word { Wide, Word }
 
@@ -41,7 +41,6 @@ inline fn pick<T: Owned, W: Word + Plain>(
       has_bit(picked, bit) == (at < min(slots.size, start + block_size) and is_wanted(slots[at]))
     }
 
-    proof shift_in(picked, is_wanted(slot))
     slots.prefetch(start + offset + scan_lead)
     picked = picked <<% 1 | u64(is_wanted(slot))
   }
@@ -81,7 +80,6 @@ pub fn Log.widened(take self) -> Log<T, Wide> {
   var slots = List<Slot<T, Wide>>()
   for index, slot in take @slots {
     invariant slots.size == index and every i in 0..index { narrow[i].is_widened_as(slots[i]) }
-    invariant slots.count(each => each.is_hole()) == narrow[..index].count(each => each.is_hole())
 
     slots.push(Slot { label: Wide.label(slot.position(), slot.since()), value: slot.value })
   }
@@ -224,7 +222,6 @@ pub fn Log.pack(edit self) {
     invariant start == start_of(@batches, number) and start <= @draft_start
     invariant has_packed(@slots, old @slots, start, end)
     invariant kept.size == end and are_dated(kept, batches)
-    invariant every entry in kept { number > 0 and entry.until <= @batches[number - 1].version }
 
     spec more = @ended[start..batch.end].filter(entry => entry.value is not none)
     proof filter_join(@ended[..start], @ended[start..batch.end], entry => entry.value is not none)
@@ -235,7 +232,6 @@ pub fn Log.pack(edit self) {
     new_end = close_holes(edit @slots, start, batch.end, end, proof_only(old @slots))
     if end < new_end { batches.push(Batch { version: batch.version, end: new_end }) }
     prove identical(@ended[..batch.end].filter(entry => entry.value is not none), kept + more)
-    prove every index in end..new_end { (kept + more)[index].until == batch.version }
     prove are_dated(kept + more, batches)
     (start, end) = (batch.end, new_end)
   }

@@ -53,16 +53,10 @@ pub fn change_and_change_back(
 
   original = copy array.get(position) else return false
   first = array.commit()
-  spec start = array
   array.set(position, detour)
   _ = array.commit()
   array.set(position, original)
-  prove every other: Int { array.present(other) == start.present(other) }
   second = array.commit()
-  prove array.reads_same(start, first)
-  prove every other: Int {
-    array.value_at(second, other) == array.value_at(first, other)
-  }
 
   positions = array.diff(first, second)
   prove if positions.first() is some(other) {

@@ -193,6 +193,7 @@ fn Store.apply_queue(edit self) {
   spec sets = @queue
   @queue.reverse()
   while take @queue.pop() is some(set) {
+    // The store is valid between two sets, though its queue is backward.
     invariant @has_valid_cells() and @has_same_past(old self) and @size() == old @size()
     invariant @has_room() and @queue.size <= sets.size
     invariant every at, waiting in @queue { identical(waiting, sets[sets.size - 1 - at]) }
@@ -230,10 +231,6 @@ internal fn Store.push(edit self, take value: T) {
 
   @cells.push(Cell { value, since: W.from_int(@draft), trail: @popped.pop() else Trail.new() })
   @peak_size = max(@peak_size, @cells.size)
-  prove every position: Int {
-    identical(@trail_at(position), (old self).trail_at(position))
-  }
-
   @restore_if_unchanged(@cells.size - 1)
 }
 
@@ -361,7 +358,6 @@ internal inline fn Store.value_at(
   claim identical(some(result), @timeline.value_at(version, position))
 
   if @cells.get(position) is some(cell) and not cell.trail.has_spilled() {
-    prove @trail_at(position).is_sound(@spills)
     index = cell.trail.first_recent_from(commit.log_end)
     proof first_is_seen(self, version, commit, position, index)
     if @log.slots.get(if index < 0 { @log.size() - 1 } else { index }) is some(slot)
@@ -425,7 +421,6 @@ internal fn Store.history(self, readable: Commits, position: Int) -> List<Entry<
   if not (0 <= position < @position_count()) { return entries }
 
   (older, recent) = (@trail(position).spilled(@spills), @trail(position).recent())
-  prove trail.are_numbers(older + recent, @trail_at(position).indexes)
   proof trail_leads_to_entries(self, position, older, recent)
   for index in recent { @log.slots.prefetch(index.int()) }
   if @log.hole_count == 0 { entries.reserve_exact(older.size + recent.size + 1) }
@@ -488,7 +483,6 @@ inline fn Store.until(self, readable: Commits, index: Int, next_since: Version) 
   proved require 0 <= index and @ends_by(index, next_since)
   claim result == @log.ended.get(index)?.until
 
-  proof unfold @timeline.is_sound()
   if readable.get(next_since - 1) is some(before) and before.log_end <= index < @log.draft_start {
     return next_since
   }

@@ -43,23 +43,6 @@ spec fn count_at<T: Owned, W: Word + Plain>(slots: [Slot<T, W>], position: Int) 
   slots.count(slot => slot.position() == position)
 }
 
-proof fn set_bit(once: u64, twice: u64, position: Size) {
-  claim every k in 0..64 {
-    has_bit(once | bit_for(position), k) == (has_bit(once, k) or k == position % 64)
-  }
-
-  claim every k in 0..64 {
-    has_bit(twice | (once & bit_for(position)), k)
-      == (has_bit(twice, k) or (has_bit(once, k) and k == position % 64))
-  }
-}
-
-proof fn flip_bits(bits: u64, flips: u64) {
-  claim every k in 0..64 {
-    has_bit(bits ^ flips, k) == (has_bit(bits, k) != has_bit(flips, k))
-  }
-}
-
 // The earlier version sees at most one entry for each position.
 proof fn seen_once<T: Owned + Equal + Copy, W: Word + Plain>(found: Store<T, W>, span: Span) {
   require found.can_compare(span)
@@ -92,10 +75,6 @@ proof fn unended_agrees<T: Owned + Equal + Copy, W: Word + Plain>(
 
   unfold found.timeline.is_sound()
   prove found.timeline.covers(span.earlier_version, position)
-  prove every index in span.earlier.log_end..span.later.log_end {
-    past = found.timeline.ended[index]
-    found.ended_in(span)[index - span.earlier.log_end].holds(past.position, past.since, past.value)
-  }
 }
 
 proof fn one_step_differs<T: Owned + Equal + Copy, W: Word + Plain>(
@@ -106,13 +85,6 @@ proof fn one_step_differs<T: Owned + Equal + Copy, W: Word + Plain>(
   require found.can_compare(span), span.steps() <= 1
   require has_seen(found.ended_in(span), span.earlier_version, position)
   claim found.timeline.differs(span, position)
-
-  unfold found.timeline.is_sound()
-  prove every at, slot in found.ended_in(span) {
-    past = found.timeline.ended[span.earlier.log_end + at]
-    slot.position() == past.position
-      and past.until == span.later_version == span.earlier_version + 1
-  }
 }
 
 // The one entry that ended is what the earlier version sees, and the later sees the next.
@@ -133,8 +105,6 @@ proof fn ended_once_differs<T: Owned + Equal + Copy, W: Word + Plain>(
   counted_once(slots, position, at)
   prove every other in span.earlier.log_end..span.later.log_end {
     (line.ended[other].position == position) == (other == index)
-  } by {
-    prove slots[other - span.earlier.log_end].position() == line.ended[other].position
   }
 
   unfold line.is_sound()
@@ -146,13 +116,9 @@ proof fn ended_once_differs<T: Owned + Equal + Copy, W: Word + Plain>(
     line.value_at(span.earlier_version, position),
     line.value_at(past.until - 1, position),
   )
-  prove identical(line.value_at(span.later_version, position), line.value_at(past.until, position))
 }
 
 proof fn counted_once<T: Owned, W: Word + Plain>(slots: [Slot<T, W>], position: Int, at: Int) {
   require count_at(slots, position) == 1, 0 <= at < slots.size, slots[at].position() == position
   claim every other, slot in slots { other == at or slot.position() != position }
-
-  count_join(slots[..at], slots[at..], slot => slot.position() == position)
-  count_join(slots[at..at + 1], slots[at + 1..], slot => slot.position() == position)
 }

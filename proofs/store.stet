@@ -24,14 +24,7 @@ proof fn draft_survives_packing<T: Owned + Equal + Copy, W: Word + Plain>(
   require identical(after.timeline.current, before.timeline.current)
   claim after.has_valid_draft(-1) and after.has_traceable_log()
 
-  shift = before.log.draft_start - after.log.draft_start
-  prove every index in after.log.draft_start..after.log.size() {
-    identical(after.log.slots[index], before.log.slots[index + shift])
-  }
-
   prove every slot in before.log.slots { slot.position() < before.position_count() }
-  prove every past in before.log.ended { past.position < before.position_count() }
-  prove every past in after.log.ended { past.position < before.position_count() }
   prove before.has_traceable_log()
 }
 
@@ -64,17 +57,9 @@ proof fn first_is_seen<T: Owned + Equal + Copy, W: Word + Plain>(
   version_has_trail(found, version, commit, position)
   unfold found.timeline.is_sound()
   prove found.timeline.covers(version, position)
-  prove every other in commit.log_end..found.log.size() {
-    if found.log.slots[other].position() == position { 0 <= index <= other }
-  }
 
   if index >= 0 {
     prove index < found.log.size() and found.log.slots[index].position() == position
-    prove found.log.slots[index].since() <= version
-    slot_is_seen(found, version, commit, index)
-  } else {
-    prove found.timeline.current.get(position) is some(last) and last.since <= version
-    prove found.is_unchanged(position)
   }
 }
 
@@ -120,7 +105,6 @@ proof fn log_has_what_changed<T: Owned + Equal + Copy, W: Word + Plain>(
     }
   } by {
     unfold found.timeline.is_sound()
-    prove found.timeline.covers(version, position)
     version_has_trail(found, version, commit, position)
     newest = found.trail_at(position).newest()
     prove if newest >= found.log.draft_start {
@@ -137,7 +121,6 @@ proof fn untrailed_has_no_entries<T: Owned + Equal + Copy, W: Word + Plain>(
   claim 0 <= position < found.position_count() or found.timeline.entries_at(position).size == 0
 
   if not (0 <= position < found.position_count()) {
-    prove every index, past in found.log.ended { found.log.slots[index].position() != position }
     slots_are_past_entries(found, position, [], found.log.draft_start)
   }
 }
@@ -239,9 +222,6 @@ proof fn slots_are_past_entries<T: Owned + Equal + Copy, W: Word + Plain>(
 
   if end > 0 {
     is_last = found.log.ended[end - 1].position == position
-    prove if is_last {
-      indexes.size > 0 and indexes[indexes.size - 1].int() == end - 1
-    }
 
     slots_are_past_entries(found, position, indexes[..indexes.size - Int(is_last)], end - 1)
   }
@@ -265,11 +245,6 @@ proof fn hole_follows_hole<T: Owned + Equal + Copy, W: Word + Plain>(
   }
 
   claim found.log.slots[later].is_hole()
-
-  unfold found.timeline.is_sound()
-  prove later < found.log.draft_start
-  past = found.timeline.ended[later]
-  prove not found.timeline.is_seen(past.since, past.until)
 }
 
 proof fn holes_add_nothing<T: Owned + Equal + Copy, W: Word + Plain>(

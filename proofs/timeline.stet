@@ -5,23 +5,14 @@ pub proof fn commit_is_sound<T: Owned + Equal>(before: Timeline<T>, after: Timel
   require before.is_sound(), after.follows(before)
   claim after.is_sound()
 
-  unfold before.is_sound()
-  draft = before.copies.size
-  prove every version in 0..draft { after.at(version) == before.at(version) }
-  prove after.has_right_commits()
   prove every position, last in after.current { after.is_true(position, last) }
   prove after.has_true_entries()
-  prove after.is_in_order()
-  prove after.has_enough()
-  prove after.has_no_more()
-  unfold after.is_sound()
 }
 
 pub proof fn commits_are_in_order<T: Owned + Equal>(line: Timeline<T>) {
   require line.is_sound()
   claim are_in_order(line.commits)
 
-  unfold line.is_sound()
   prove every j in 0..line.commits.size {
     every i in 0..j {
       if line.commits[i] is some(a) and line.commits[j] is some(b) { a.log_end <= b.log_end }
@@ -124,24 +115,12 @@ pub proof fn pack_is_sound<T: Owned + Equal>(before: Timeline<T>, after: Timelin
     holes_are_left_out(before.ended, position)
   }
 
-  unfold before.is_sound()
   prove after.has_true_entries()
-  prove after.has_shape() by {
-    prove if after.at(after.latest()) is some(last) and last.log_end < after.ended.size {
-      after.ended[last.log_end].until <= after.latest()
-    }
-  }
-
-  prove after.has_right_commits()
   prove after.is_in_order()
-  prove after.has_enough()
   prove every version: Int { (after.at(version) is none) == (before.at(version) is none) }
   prove every past in after.ended {
     past.value is not none and before.is_seen(past.since, past.until)
   }
-
-  prove after.has_no_more()
-  unfold after.is_sound()
 }
 
 pub proof fn still_pruned<T: Owned + Equal>(
@@ -197,10 +176,6 @@ pub proof fn entries_are_right<T: Owned + Equal>(line: Timeline<T>, position: In
 
   unfold line.is_sound()
   past_entries_are_ended(line.ended, position)
-  prove every found in entries { line.is_true(position, found) }
-  prove every i in 1..entries.size {
-    entries[i - 1].until is some(end) and end <= entries[i].since
-  }
 }
 
 proof fn past_entries_are_ended<T: Owned>(ended: [Ended<T>], position: Int) {

@@ -199,7 +199,7 @@ fn VersionedArray.why_missing(self, version: Int) -> VersionError {
 
 // Returns the versions that can be read, oldest first.
 pub fn VersionedArray.versions(self) -> List<Int> {
-  claim result.is_sorted()
+  claim every i in 1..result.size { result[i - 1] < result[i] }
   claim every version: Int { result.has(version) == (@size_at(version) is not none) }
 
   @commits.versions()
@@ -212,12 +212,11 @@ pub fn VersionedArray.diff(self, first: Int, second: Int) -> List<Int> fails Ver
   claim if fails error { (@refusal(first) else @refusal(second)) == error }
   claim if succeeds {
     every position: Int {
-      before = @value_at(first, position)
+      a = @value_at(first, position)
+      b = @value_at(second, position)
 
-      // This leaves out a NaN, which is listed only if it was written in between.
-      if before == before {
-        result.has(position) == (before != @value_at(second, position))
-      }
+      // This only leaves open a position that has a NaN in both.
+      if result.has(position) { a != b } else { a == b or identical(a, b) }
     }
   }
 

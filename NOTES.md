@@ -18,9 +18,13 @@
    back isn't listed.
 6. A cell stores only the versions at which it changed.
 7. A write changes only the cell that I wrote to, and a call that's refused changes nothing.
+8. A history is exactly the cell's committed entries that a readable version sees.
+9. No call stops my program, short of running out of memory, or counting 2^63 commits or pins.
+10. I can release a program that stores any type, even floats, without proving the package's claims.
 
 ## Other rules
 - A commit with no changes still creates a version.
+- If neither of a diff's versions can be read, the error is about the first.
 - The history of a position that has no entries, even a negative one, is empty and isn't an error.
 - A prune doesn't alter or merge the entries that it keeps, so their `since` and `until` may name
   versions that can no longer be read.

@@ -80,26 +80,55 @@ of a Xeon server. These times for Ints include the caller's own work:
 bench/unusual.stet times other uses, such as tiny arrays and long texts.
 
 ## What's proved
-- `pin` adds one to a version's count of pins, `unpin` takes one off or fails if there's none, and
-  no other call changes a count.
-- `set` fails exactly when its position is out of range. A `set`, `pin` or `unpin` that fails
-  changes nothing.
-- `commit` numbers the versions 1, 2, 3 and so on. `push` adds one to `size`, and `set`, `commit`
-  and `prune` leave it alone.
-- `at`, `diff` and `pin` all refuse the same versions. Which those are is only tested.
-- A view's `get` returns a value exactly for the positions below the view's `size`, and its
-  `to_list` is that long. That the size and the values are the right ones is only tested.
+These are proved of the code that you run, in both its layouts. The claims are in
+versioned_array.stet, and `stet prove versioned_array.stet --list-claims` lists them.
 
-Each proof is checked for an array of Int or of Text, and covers the calls that return. The internal
-indexes and counters that aren't proved safe are checked at run time.
+- **A version reads as the array stood when it was committed,** including its length.
+- **A pinned version reads the same after any call,** and only `prune` drops a version. Both are
+  claimed once, of every public method that changes the array, so they'll cover any that's added.
+- **`prune` removes exactly the committed entries that neither a pinned version nor the latest can
+  see,** leaves the present alone, and returns how many it removed. It drops the rest of the
+  versions, and a dropped one never comes back.
+- **`diff` lists exactly the positions that read differently,** once each and in order. So a cell
+  that was changed and changed back isn't listed.
+- `history` lists exactly a cell's committed entries that a readable version sees, oldest first.
+  The cell changed to each entry's value at its `since`, and held it until it changed at its
+  `until`. Those are all the committed entries that it stores, so it only stores changes.
+- `at`, `diff` and `pin` fail exactly when a version can't be read: with `:pruned` if it was once
+  committed, and otherwise with `:not_committed`. `versions` lists exactly those that can be read.
+- `get` and `to_list` give what was last written, or a value that's `==` to it. `set`, `push` and
+  `pop` change only their own position, and `set` fails exactly when that's out of range.
+- `commit` numbers the versions 1, 2, 3 and so on. `pin` adds one to a version's count of pins,
+  `unpin` takes one off or fails if there's none, and no other call changes a count.
+- A call that fails changes nothing, and its error names the position or the version.
+- No call runs forever or panics, short of about 2^63 commits, or as many pins on one version
+  (proved.stet). That includes moving to the wider layout in time.
+
+The proofs stop here:
+
+- They're checked for arrays of Int, Text and F64. Other types run the same code, but are only
+  tested. The proofs rely on `a == b` meaning the same as `b == a`.
+- If both versions have a NaN at a position, they don't say whether `diff` lists it. It does if the
+  position was written in between, which is only tested.
+- They assume the claims of Stet's standard library, and that memory doesn't run out.
+- The list of calls that can't panic or run forever is kept by hand, in proved.stet. A call that's
+  left off it still has its indexes and sums proved safe, for Int.
+
+timeline.stet and validity.stet say what's true between calls, and proofs/ has the lemmas. None of
+that is built into your program.
+
+## What's checked at run time
+Your release will say that this package can panic in up to 33 places. One is the count of 2^63. The
+others check the indexes and numbers that the array keeps for itself, and are proved never to fail
+for the three types above. They stay because your release doesn't repeat those proofs for your own
+type, which would take minutes.
 
 ## What's only tested
-Everything else, **including the three main rules**: that a version reads as it was committed for as
-long as it's pinned, that `prune` removes exactly the entries that nothing can see, and that `diff`
-lists exactly the positions that read differently. Each is a `tested claim` in versioned_array.stet.
+Speed, memory, when a prune frees its room, and the wording of the errors.
 
-Those rules are proved for tests/plain, which is the package as it was before it was tuned, and
-tests/against_plain.tests compares the two on generated runs. Every call is also compared with a
-model that keeps a full copy of each version (tests/model.tests). The scripts in test/ run the
+The tests also check the proved rules in other ways. Every call is compared with a model that keeps
+a full copy of each version (tests/model.tests), and with the package as it was before it was tuned
+(tests/against_plain.tests), on records that hold a float and a Text. The scripts in test/ run the
 benchmark's load, a million cells and a million versions, and enough versions to need the wider
-layout.
+layout. Another releases a program that stores floats, and fails if that would need a proof or
+reports more places that can panic.

@@ -1,4 +1,5 @@
-// Laws about several calls. This file is only here for its claims, and users can't import it.
+// Laws about several calls, and that no call can panic. This file is only here for its claims, and
+// users can't import it.
 
 // This covers each module that's imported from here. It isn't in those, or users would have to
 // prove it too.

@@ -1,4 +1,4 @@
-// The laws' claims are checked on these calls.
+// The laws are proved, and these run them too.
 
 fn after(changes: [Change]) -> VersionedArray<Text> {
   var array = VersionedArray<Text>.new()

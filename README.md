@@ -65,12 +65,12 @@ which is in the order that they ended.
   the array moves to a wider layout, once, which takes nearly twice the room.
 
 bench/main.stet is a load of four million sets on a million Ints, in 21,000 commits, with reads and
-reports in between, and then a tenth of that with Texts. It takes about 0.9 s and 128 MB on one core
+reports in between, and then a tenth of that with Texts. It takes about 1.4 s and 128 MB on one core
 of a Xeon server. These times for Ints include the caller's own work:
 
 | Call | Time |
 |-|-|
-| `set`, with its share of the commit | 45 ns |
+| `set`, with its share of the commit | 100 ns |
 | A read of the past, at a scattered position or a neighboring one | 80 ns or 25 ns |
 | `diff` of consecutive versions, or of ones thousands apart | 3 µs or 5 ms |
 | A view's `to_list` | 7 ms |
@@ -101,6 +101,8 @@ versioned_array.stet, and `stet prove versioned_array.stet --list-claims` lists 
 - `commit` numbers the versions 1, 2, 3 and so on. `pin` adds one to a version's count of pins,
   `unpin` takes one off or fails if there's none, and no other call changes a count.
 - A call that fails changes nothing, and its error names the position or the version.
+- Reading one cell, in the present or the past, takes a bounded number of steps, however large the
+  values are (proved.stet). That's proved for Text, in Stet's model of work.
 - No call runs forever or panics, short of about 2^63 commits, or as many pins on one version
   (proved.stet). That includes moving to the wider layout in time.
 
@@ -124,7 +126,7 @@ for the three types above. They stay because your release doesn't repeat those p
 type, which would take minutes.
 
 ## What's only tested
-Speed, memory, when a prune frees its room, and the wording of the errors.
+The rest of its speed, memory, when a prune frees its room, and the wording of the errors.
 
 The tests also check the proved rules in other ways. Every call is compared with a model that keeps
 a full copy of each version (tests/model.tests), and with the package as it was before it was tuned

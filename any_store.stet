@@ -69,18 +69,14 @@ pub fn AnyStore.latest(self) -> Version {
   }
 }
 
-internal fn AnyStore.present(self, position: Int) -> read T? {
-  proved require @is_valid()
-
+pub fn AnyStore.present(self, position: Int) -> read T? {
   match self {
     :narrow(found) => found.present(position)
     :wide(found) => found.present(position)
   }
 }
 
-internal fn AnyStore.present_values(self) -> List<T> {
-  proved require @is_valid()
-
+pub fn AnyStore.present_values(self) -> List<T> {
   match self {
     :narrow(found) => found.present_values()
     :wide(found) => found.present_values()

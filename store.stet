@@ -20,19 +20,12 @@ fn Cell.start(self) -> Version {
   @since.int()
 }
 
-// A set waits in a queue while its cell is fetched from memory, so that many are fetched at once.
-type QueuedSet<T: Owned> { position: Size, value: T }
-
-const queue_size = 32
-
 pub type Store<T: Owned + Equal + Copy, W: Word + Plain> {
   cells: List<Cell<T, W>> = [],
   // The trails of the positions past the end, as a stack, so the last is for `cells.size`.
   popped: List<Trail<W>> = [],
   spills: Spills<W> = [],
   log: Log<T, W>,
-  // These are part of the present, oldest first. No committed version depends on them.
-  queue: List<QueuedSet<T>> = [],
   // The version that the next commit will create. Writes go straight into the cells under this
   // number, where no committed version can see them.
   draft: Count = 1,
@@ -74,7 +67,6 @@ internal fn Store.widened(take self) -> Store<T, Wide> {
     popped: @popped.map(found => found.widened()),
     spills: trail.widen_spills(@spills),
     log: @log.widened(),
-    queue: @queue,
     draft: @draft,
     peak_size: @peak_size,
     timeline: @timeline,
@@ -130,86 +122,27 @@ fn Store.trail(self, position: Size) -> edit Trail<W> {
   }
 }
 
-internal fn Store.present(self, position: Int) -> read T? {
-  proved require @is_valid()
+pub fn Store.present(self, position: Int) -> read T? {
   claim identical(result, @present_at(position))
 
-  cell = try @cells.get(position)
-  proof last_set_is_last(@queue, position)
-  queued = @queue.last_where(set => set.position == position) else return cell.value
-
-  // Writing a value that's == to the committed one isn't a change, so it leaves that one.
-  if cell.since.int() < @draft {
-    if queued.value == cell.value { return cell.value }
-  } else if cell.trail.newest() >= @log.draft_start {
-    committed = @log.value(cell.trail.newest())
-    if queued.value == committed { return committed }
-  }
-
-  queued.value
+  (try @cells.get(position)).value
 }
 
-internal fn Store.present_values(self) -> List<T> {
-  proved require @is_valid()
+pub fn Store.present_values(self) -> List<T> {
   claim result.size == @size()
   claim every position, value in result { identical(@present_at(position), some(value)) }
 
-  var values = @cells.map(cell => cell.value)
-  for done, set in @queue {
-    invariant values.size == @size()
-    invariant every position, value in values {
-      if every later in done..@queue.size { @queue[later].position != position } {
-        identical(@present_at(position), some(value))
-      }
-    }
-
-    values[set.position] = @present(set.position) else panic("a queued set's cell")
-  }
-
-  values
+  @cells.map(cell => cell.value)
 }
 
+// Queuing sets would hide the wait for their cells, but then `present` would have to compare a
+// queued value with the committed one on every read.
 internal fn Store.set(edit self, position: Size, take value: T) {
   proved require @is_valid() and @has_room() and position < @size()
   claim @has_room()
   claim @is_valid() and identical(@timeline, old @timeline) and @size() == old @size()
   claim identical(@present_at(position), some(@timeline.settle(position, old value)))
   claim @has_same_present_but(old self, position)
-
-  @cells.prefetch(position)
-  @queue.push(QueuedSet { position, value })
-  if @queue.size == queue_size { @apply_queue() }
-}
-
-fn Store.apply_queue(edit self) {
-  proved require @has_valid_cells() and @has_valid_past() and @has_room()
-  proved require every set in @queue { set.position < @cells.size }
-  claim @is_valid() and identical(@timeline, old @timeline) and @size() == old @size()
-  claim @queue.is_empty() and @has_same_present(old self) and @has_room()
-
-  for set in @queue { @cells[set.position].trail.prefetch_spill(@spills) }
-
-  // Popping keeps the queue's memory for next time.
-  spec sets = @queue
-  @queue.reverse()
-  while take @queue.pop() is some(set) {
-    // The store is valid between two sets, though its queue is backward.
-    invariant @has_valid_cells() and @has_same_past(old self) and @size() == old @size()
-    invariant @has_room() and @queue.size <= sets.size
-    invariant every at, waiting in @queue { identical(waiting, sets[sets.size - 1 - at]) }
-    invariant every position, cell in @cells {
-      identical(some(cell.value), (old self).value_after(sets[..sets.size - @queue.size], position))
-    }
-
-    @apply(set.position, set.value)
-  }
-}
-
-inline fn Store.apply(edit self, position: Size, take value: T) {
-  proved require @has_valid_cells() and @has_room() and position < @size()
-  claim @has_valid_cells() and @has_same_past(old self) and identical(@queue, old @queue)
-  claim @has_same_values_but(old self, position) and @has_room()
-  claim identical(@cells[position].value, @timeline.settle(position, old value))
 
   edit cell = @cells[position]
   if cell.since.int() == @draft {
@@ -242,7 +175,6 @@ internal fn Store.pop(edit self) -> T? {
   claim @has_same_present_but(old self, @size())
   claim if old @size() == 0 { identical(self, old self) }
 
-  if not @queue.is_empty() { @apply_queue() }
   spec before = self
   var cell = try @cells.pop()
   if cell.since.int() < @draft {
@@ -265,7 +197,7 @@ internal fn Store.pop(edit self) -> T? {
 fn Store.restore_if_unchanged(edit self, position: Size) {
   proved require @has_valid_cells_but(position)
   proved require @has_room() and position < @size() and not @is_unchanged(position)
-  claim @has_valid_cells() and @has_same_past(old self) and identical(@queue, old @queue)
+  claim @has_valid_cells() and @has_same_past(old self)
   claim @has_same_values_but(old self, position) and @has_room()
   claim identical(@cells[position].value, @timeline.settle(position, (old @cells)[position].value))
 
@@ -305,7 +237,6 @@ internal fn Store.commit(edit self) -> Commit {
     identical(@timeline.value_at(old @draft, position), (old self).present_at(position))
   }
 
-  if not @queue.is_empty() { @apply_queue() }
   spec before = self
   @log.commit(@draft)
   @draft = count_up(@draft)

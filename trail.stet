@@ -97,13 +97,6 @@ fn Trail.spill(edit self, edit spills: Spills<W>) {
   @slots[1..].fill(W.from_int(unused))
 }
 
-// Fetches the place that the next `add` would spill to. It has no branch, since that would be hard
-// to predict.
-pub inline fn Trail.prefetch_spill(self, spills: Spills<W>) {
-  number = if @is_full() { max(@spill_number(), 0) } else { 0 }
-  if spills.get(number) is some(older) { older.prefetch(older.size + 3) }
-}
-
 // Fetches what `first_from` would search, or for a long spill, what its first steps would.
 internal inline fn Trail.prefetch_search(self, spills: Spills<W>) {
   proved require @is_sound(spills)

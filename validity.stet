@@ -1,12 +1,7 @@
 // What's true of a store between calls, and the other terms that its claims use.
 part of store
 
-pub spec fn Store.is_valid(self) -> Bool {
-  @has_valid_cells()
-    and @has_valid_past()
-    and @queue.size < queue_size
-    and every set in @queue { set.position < @cells.size }
-}
+pub spec fn Store.is_valid(self) -> Bool { @has_valid_cells() and @has_valid_past() }
 
 // W can hold each position, the draft's version, and each index that the draft could add.
 pub spec fn Store.has_room(self) -> Bool {
@@ -104,24 +99,7 @@ spec fn Store.trail_at(self, position: Int) -> Trail<W> {
   }
 }
 
-// The present value at a position, once the queue has been applied.
-pub spec fn Store.present_at(self, position: Int) -> T? { @value_after(@queue, position) }
-
-spec fn Store.value_after(self, sets: [QueuedSet<T>], position: Int) -> T? {
-  cell = try @cells.get(position)
-  if last_set(sets, position) is some(value) {
-    @timeline.settle(position, value)
-  } else {
-    cell.value
-  }
-}
-
-spec fn last_set<T: Owned>(sets: [QueuedSet<T>], position: Int) -> T? {
-  claim (result is none) == every set in sets { set.position != position }
-
-  last = try sets.last()
-  if last.position == position { last.value } else { last_set(sets[..sets.size - 1], position) }
-}
+pub spec fn Store.present_at(self, position: Int) -> T? { @cells.get(position)?.value }
 
 spec fn Cell.entry(self) -> Entry<T> {
   Entry { value: @value, since: max(@since.int(), 0), until: none }

@@ -1,11 +1,5 @@
-// Lemmas about a store's queue, trails and log.
+// Lemmas about a store's trails and log.
 part of store
-
-proof fn last_set_is_last<T: Owned>(sets: [QueuedSet<T>], position: Int) {
-  claim identical(last_set(sets, position), sets.last_where(set => set.position == position)?.value)
-
-  if sets.size > 0 { last_set_is_last(sets[..sets.size - 1], position) }
-}
 
 proof fn draft_survives_packing<T: Owned + Equal + Copy, W: Word + Plain>(
   before: Store<T, W>,

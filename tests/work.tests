@@ -28,3 +28,12 @@ test "reading a cell that was just set doesn't go through its value" {
   array.set(0, long_row(each(1, 2)))
   expect steps_of(() => expect array.get(0)?.size == long) < 1000
 }
+
+test "copying a version doesn't copy a value that was written later" {
+  var array = VersionedArray<Row>.new()
+  array.push([])
+  version = array.commit()
+  array.set(0, long_row(1))
+  _ = array.commit()
+  expect steps_of(() => expect array.at(version).to_list().size == 1) < 1000
+}

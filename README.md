@@ -60,7 +60,7 @@ which is in the order that they ended.
 - `diff` looks at the entries that ended between its two versions, and not at every cell.
 - `prune` looks at the readable versions, and at the entries that ended between a dropped one and
   the next that's kept. Once in a while it also packs the log, which visits every cell and entry.
-- A view's `to_list` goes through the cells and the log, and may copy a changed cell's value twice.
+- `to_list` and `history` copy each value that they return once, and no other.
 - With Ints, a cell takes 32 bytes and a past entry about 20. At 2^28 cells, entries or versions,
   the array moves to a wider layout, once, which takes nearly twice the room.
 
@@ -73,7 +73,7 @@ of a Xeon server. These times for Ints include the caller's own work:
 | `set`, with its share of the commit | 100 ns |
 | A read of the past, at a scattered position or a neighboring one | 80 ns or 25 ns |
 | `diff` of consecutive versions, or of ones thousands apart | 3 µs or 5 ms |
-| A view's `to_list` | 7 ms |
+| A view's `to_list` | 17 ms |
 | `history` | 0.2 µs |
 | `prune`, on average | 0.3 ms |
 

@@ -154,31 +154,6 @@ pub fn Log.end_at(self, version: Version) -> Size {
   @batches.get(@batches.partition_point(batch => batch.version <= version) - 1)?.end else 0
 }
 
-// Puts each past entry that a readable version sees in its place among that version's values.
-internal inline fn Log.restore<T: Owned + Copy, W: Word + Plain>(
-  self,
-  edit values: [T],
-  version: Version,
-  start: Size,
-) {
-  proved require every index in start..@size() {
-    slot = @slots[index]
-    if slot.since() <= version { slot.position() < values.size and not slot.is_hole() }
-  }
-
-  claim @has_restored(values, old values, version, start, @size())
-
-  for first in start..@slots.size by block_size {
-    invariant @has_restored(values, old values, version, start, first)
-
-    each_bit(pick(@slots, first, slot => slot.since() <= version), offset => {
-      invariant @has_restored(values, old values, version, start, first + offset)
-
-      values[@slots[first + offset].position()] = @value(first + offset)
-    })
-  }
-}
-
 // Drops the entries of a gap that began after its earlier version.
 internal fn Log.prune(edit self, gap: Gap) {
   proved require gap.start <= gap.end <= @draft_start
@@ -334,26 +309,6 @@ pub spec fn Log.has_same_labels(self, before: Log<T, W>) -> Bool {
 
 pub spec fn Log.has_same_draft(self, before: Log<T, W>) -> Bool {
   identical(@slots[@draft_start..], before.slots[before.draft_start..])
-}
-
-// Each value is from a slot in `start..stop` that began by the version, or else there's no such
-// slot for its position, and it's as it was.
-pub spec fn Log.has_restored(
-  self,
-  values: [T],
-  before: [T],
-  version: Int,
-  start: Size,
-  stop: Int,
-) -> Bool {
-  values.size == before.size and every position, value in values {
-    (any index in start..min(stop, @size()) {
-      @slots[index].is_for(position, version) and identical(@slots[index].value, some(value))
-    })
-      or (identical(value, before[position]) and every index in start..min(stop, @size()) {
-        not @slots[index].is_for(position, version)
-      })
-  }
 }
 
 // It's for this position, and began by this version.

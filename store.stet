@@ -308,8 +308,7 @@ internal fn Store.search(self, version: ProofOnly<Int>, commit: Commit, position
   @value_of(position, @find(version, commit, position))
 }
 
-// Starts from the cells, and then puts back the past entries that the version sees. Reading those
-// in the log's order is several times as fast as following each cell's trail.
+// Fetches a cell well ahead of its turn, and then the entry that its trail leads to.
 internal fn Store.values_at(self, version: Version, commit: Commit) -> List<T> {
   proved require @is_valid() and @timeline.at(version) == commit
   claim result.size == commit.size
@@ -318,29 +317,14 @@ internal fn Store.values_at(self, version: Version, commit: Commit) -> List<T> {
   }
 
   wanted: ProofOnly<Int> = proof_only(version)
-  if @log.size() - commit.log_end > 8 * commit.size {
-    return List.filled_by(commit.size, position => @value_at(wanted, commit, position))
-  }
-
-  cells = @cells.first_items(commit.size)
-  var values: List<T> = List.filled_by(cells.size, position => {
-    cells.prefetch(position + 128)
-    cells[position].value
-  })
-
-  spec right = @timeline.copies[version]
-  for position in cells.size..commit.size {
-    invariant values.size == position
-    invariant every at, value in values {
-      identical(some(value), if at < cells.size { some(cells[at].value) } else { right.get(at) })
+  List.filled_by(commit.size, position => {
+    @cells.prefetch(position + 128)
+    if @cells.get(position + 32) is some(coming) {
+      @log.slots.prefetch(coming.trail.first_recent_from(commit.log_end))
     }
 
-    values.push(@search(wanted, commit, position))
-  }
-
-  proof log_has_what_changed(self, version, commit)
-  @log.restore(edit values, version, commit.log_end)
-  values
+    @value_at(wanted, commit, position)
+  })
 }
 
 internal fn Store.history(self, readable: Commits, position: Int) -> List<Entry<T>> {

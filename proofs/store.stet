@@ -57,56 +57,6 @@ proof fn first_is_seen<T: Owned + Equal + Copy, W: Word + Plain>(
   }
 }
 
-// A version sees each entry that began by then, and ended later.
-proof fn slot_is_seen<T: Owned + Equal + Copy, W: Word + Plain>(
-  found: Store<T, W>,
-  version: Int,
-  commit: Commit,
-  index: Int,
-) {
-  require found.is_valid(), found.timeline.at(version) == commit
-  require commit.log_end <= index < found.log.size(), found.log.slots[index].since() <= version
-
-  spec slot = found.log.slots[index]
-  claim slot.position() < commit.size and found.is_seen_at(version, slot.position(), index)
-
-  unfold found.timeline.is_sound()
-  if index < found.log.draft_start {
-    past = found.timeline.ended[index]
-    prove past.since <= version < past.until and found.timeline.is_seen(past.since, past.until)
-  }
-}
-
-// Each of a version's values is still in its cell, or else in a slot that the version sees.
-proof fn log_has_what_changed<T: Owned + Equal + Copy, W: Word + Plain>(
-  found: Store<T, W>,
-  version: Int,
-  commit: Commit,
-) {
-  require found.is_valid(), found.timeline.at(version) == commit
-  claim every index in commit.log_end..found.log.size() {
-    slot = found.log.slots[index]
-    if slot.since() <= version {
-      slot.position() < commit.size and found.is_seen_at(version, slot.position(), index)
-    }
-  } by {
-    slot_is_seen(found, version, commit, index)
-  }
-
-  claim every position in 0..commit.size {
-    found.is_seen_at(version, position, -1) or any index in commit.log_end..found.log.size() {
-      found.log.slots[index].is_for(position, version)
-    }
-  } by {
-    unfold found.timeline.is_sound()
-    version_has_trail(found, version, commit, position)
-    newest = found.trail_at(position).newest()
-    prove if newest >= found.log.draft_start {
-      newest < found.log.size() and found.log.slots[newest].position() == position
-    }
-  }
-}
-
 proof fn untrailed_has_no_entries<T: Owned + Equal + Copy, W: Word + Plain>(
   found: Store<T, W>,
   position: Int,

@@ -113,8 +113,8 @@ The proofs stop here:
 - If both versions have a NaN at a position, they don't say whether `diff` lists it. It does if the
   position was written in between, which is only tested.
 - They assume the claims of Stet's standard library, and that memory doesn't run out.
-- The list of calls that can't panic or run forever is kept by hand, in proved.stet. A call that's
-  left off it still has its indexes and sums proved safe, for Int.
+- The list of calls that can't panic or run forever is kept by hand, in proved.stet. A script in
+  test/ fails if a public call is missing from it. Printing an error isn't on the list.
 
 timeline.stet and validity.stet say what's true between calls, and proofs/ has the lemmas. None of
 that is built into your program.

@@ -86,6 +86,7 @@ pub fn read_past(array: VersionedArray<Text>, version: Int, position: Int) -> St
 }
 
 pub type Call =
+  | new
   | set
   | push
   | pop
@@ -99,6 +100,7 @@ pub type Call =
   | history
 
 // No call on any array can panic or run forever, short of 2^63 commits or pins.
+// test/every_call_is_proved.sh checks that they're all here.
 fn make_call<T: Owned + Equal + Copy>(
   edit array: VersionedArray<T>,
   call: Call,
@@ -110,6 +112,7 @@ fn make_call<T: Owned + Equal + Copy>(
   claim terminates
 
   match call {
+    :new => array = VersionedArray<T>.new()
     :set => array.set(a, value)
     :push => array.push(value)
     :pop => _ = array.pop()

@@ -120,7 +120,7 @@ timeline.stet and validity.stet say what's true between calls, and proofs/ has t
 that is built into your program.
 
 ## What's checked at run time
-Your release will say that this package can panic in up to 33 places. One is the count of 2^63. The
+Your release will say that this package can panic in up to 28 places. One is the count of 2^63. The
 others check the indexes and numbers that the array keeps for itself, and are proved never to fail
 for the three types above. They stay because your release doesn't repeat those proofs for your own
 type, which would take minutes.

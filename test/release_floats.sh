@@ -45,7 +45,7 @@ grep -q 'not proved here' log || fail "a user's release has to prove the package
 
 # proved.stet shows that these can't fail, but a user's release still reports them.
 places=$(sed -n 's/^Packages can panic in \([0-9]*\) places.*/\1/p' log)
-[ "$places" -le 33 ] || fail "a user is told of $places places that can panic, where it was 33"
+[ "$places" -le 28 ] || fail "a user is told of $places places that can panic, where it was 28"
 if grep -q 'may-not-terminate' log; then fail "a user is told that a loop may not end"; fi
 
 out/main > log

@@ -48,8 +48,23 @@ demo/main.stet is a longer example, which replays a small game.
 be read.
 
 A value can be of any type that owns its contents, can be copied and has `==`. That decides what
-counts as a change, so writing `-0.0` over a committed `0.0` leaves `0.0`, and writing a NaN is
-always a change.
+counts as a change:
+
+- **Writing a value that's `==` to the committed one leaves the committed one.** So the array won't
+  record `-0.0` over `0.0`, a Map or a Set in another order, or a field that your own `equals`
+  ignores.
+- **Writing a NaN is always a change,** as is writing a value that holds one. So `diff` lists a NaN
+  that was changed and changed back.
+
+If that matters, store a type whose `==` tells apart just what you do:
+
+```stet
+type Reading { number: F64 }
+
+Reading is Equal {
+  fn equals(self, other: Reading) -> Bool { @number.bits() == other.number.bits() }
+}
+```
 
 ## Speed and memory
 A cell holds its present value, and a short sorted list of where its past entries are in one log,
@@ -90,7 +105,7 @@ versioned_array.stet, and `stet prove versioned_array.stet --list-claims` lists 
   see,** leaves the present alone, and returns how many it removed. It drops the rest of the
   versions, and a dropped one never comes back.
 - **`diff` lists exactly the positions that read differently,** once each and in order. So a cell
-  that was changed and changed back isn't listed.
+  that was changed and changed back isn't listed, unless it holds a NaN (see below).
 - `history` lists exactly a cell's committed entries that a readable version sees, oldest first.
   The cell changed to each entry's value at its `since`, and held it until it changed at its
   `until`. Those are all the committed entries that it stores, so it only stores changes.
@@ -110,8 +125,8 @@ The proofs stop here:
 
 - They're checked for arrays of Int, Text and F64. Other types run the same code, but are only
   tested. The proofs rely on `a == b` meaning the same as `b == a`.
-- If both versions have a NaN at a position, they don't say whether `diff` lists it. It does if the
-  position was written in between, which is only tested.
+- If both versions have a NaN at a position, they don't say whether `diff` lists it. It does just if
+  the position was written in between, which is only tested.
 - They assume the claims of Stet's standard library, and that memory doesn't run out.
 - The list of calls that can't panic or run forever is kept by hand, in proved.stet. A script in
   test/ fails if a public call is missing from it. Printing an error isn't on the list.

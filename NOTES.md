@@ -27,7 +27,7 @@
 8. A history is exactly the cell's committed entries that a readable version sees.
 9. No call stops my program, short of running out of memory, or counting 2^63 commits or pins.
 10. I can release a program that stores any type, even floats, without proving the package's claims.
-11. Reading a cell doesn't go through any value, and a call that returns copies makes no others.
+11. A `get`, `to_list` or `history` does no work on a value, except to copy one that it returns.
 
 ## Other rules
 - A commit with no changes still creates a version.

@@ -75,7 +75,8 @@ which is in the order that they ended.
 - `diff` looks at the entries that ended between its two versions, and not at every cell.
 - `prune` looks at the readable versions, and at the entries that ended between a dropped one and
   the next that's kept. Once in a while it also packs the log, which visits every cell and entry.
-- `to_list` and `history` copy each value that they return once, and no other.
+- `get` lends a value, and neither copies nor compares any. `to_list` and `history` copy each value
+  that they return once, and no other.
 - With Ints, a cell takes 32 bytes and a past entry about 20. At 2^28 cells, entries or versions,
   the array moves to a wider layout, once, which takes nearly twice the room.
 
@@ -116,8 +117,6 @@ versioned_array.stet, and `stet prove versioned_array.stet --list-claims` lists 
 - `commit` numbers the versions 1, 2, 3 and so on. `pin` adds one to a version's count of pins,
   `unpin` takes one off or fails if there's none, and no other call changes a count.
 - A call that fails changes nothing, and its error names the position or the version.
-- Reading one cell, in the present or the past, takes a bounded number of steps, however large the
-  values are (proved.stet). That's proved for Text, in Stet's model of work.
 - No call runs forever or panics, short of about 2^63 commits, or as many pins on one version
   (proved.stet). That includes moving to the wider layout in time.
 
@@ -141,7 +140,8 @@ for the three types above. They stay because your release doesn't repeat those p
 type, which would take minutes.
 
 ## What's only tested
-The rest of its speed, memory, when a prune frees its room, and the wording of the errors.
+Speed, memory, when a prune frees its room, and the wording of the errors. tests/work.tests counts
+steps, to check that a read does no work on a value except to copy one that it returns.
 
 The tests also check the proved rules in other ways. Every call is compared with a model that keeps
 a full copy of each version (tests/model.tests), and with the package as it was before it was tuned

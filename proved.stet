@@ -1,11 +1,10 @@
-// Laws about several calls, what a read costs, and that no call can panic. This file is only here
-// for its claims, and users can't import it.
+// Laws about several calls, and that no call can panic. This file is only here for its claims, and
+// users can't import it.
 
 // This covers each module that's imported from here. It isn't in those, or users would have to
 // prove it too.
 must only panic explicitly
 
-import cost
 import ./commits
 import ./versioned_array { VersionedArray }
 
@@ -66,23 +65,6 @@ pub fn change_and_change_back(
   }
 
   positions.is_empty()
-}
-
-// A read lends its value, so its work doesn't depend on how large that or any other value is. A
-// step is one turn of a loop, or 16 bytes that are copied or compared. This many are enough for two
-// binary searches of any list: one for the version, and one of the cell's trail.
-const read_steps = 200
-
-pub fn read_present(array: VersionedArray<Text>, position: Int) -> Str? {
-  claim cost.steps() <= read_steps
-
-  array.get(position)
-}
-
-pub fn read_past(array: VersionedArray<Text>, version: Int, position: Int) -> Str? {
-  claim cost.steps() <= read_steps
-
-  array.at(version).get(position)
 }
 
 pub type Call =

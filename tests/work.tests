@@ -38,59 +38,71 @@ test "copying a version doesn't copy a value that was written later" {
   expect steps_of(() => expect array.at(version).to_list().size == 1) < 1000
 }
 
-// Only a row of this color is ever long.
-type Color = long_one | red | blue
+// Only a large row is ever long.
+type Kind = large | small
 
-type Step = set(u8, Color) | push(Color) | pop | commit | commit_and_pin | prune
+type Step = set(u8, Kind) | push(Kind) | pop | commit | commit_and_pin | prune
 
-fn after(steps: [Step], long_size: Size) -> VersionedArray<Row> {
-  var array = VersionedArray<Row>.new()
-  for step in steps {
-    match step {
-      :set(pick, color) => if array.size > 0 {
-        array.set(Int(pick) % array.size, row_of(color, long_size))
-      }
-      :push(color) => array.push(row_of(color, long_size))
-      :pop => _ = array.pop()
-      :commit => _ = array.commit()
-      :commit_and_pin => array.pin(array.commit())
-      :prune => _ = array.prune()
+fn row_of(kind: Kind, large_size: Size) -> Row {
+  if kind is :large { List.filled(large_size, 0) } else { [1] }
+}
+
+fn take_step(edit array: VersionedArray<Row>, step: Step, large_size: Size) {
+  match step {
+    :set(pick, kind) => if array.size > 0 {
+      array.set(Int(pick) % array.size, row_of(kind, large_size))
     }
+    :push(kind) => array.push(row_of(kind, large_size))
+    :pop => _ = array.pop()
+    :commit => _ = array.commit()
+    :commit_and_pin => array.pin(array.commit())
+    :prune => _ = array.prune()
   }
-
-  array
 }
 
-fn row_of(color: Color, long_size: Size) -> Row {
-  List.filled(if color is :long_one { long_size } else { 1 }, Int(color))
+// Two arrays that only differ in the size of their large rows.
+type Twins {
+  light: VersionedArray<Row> = VersionedArray<Row>.new(),
+  heavy: VersionedArray<Row> = VersionedArray<Row>.new(),
 }
 
-// Makes a call on two arrays that only differ in the size of their long rows. The extra work has to
-// be one copy of each long row that it returns.
-fn expect_one_copy<E>(
-  small: VersionedArray<Row>,
-  large: VersionedArray<Row>,
-  call: fn(VersionedArray<Row>) -> Int fails E,
-) fails E {
-  extra = steps_of(() => _ = call(large)) - steps_of(() => _ = call(small))
-  expect (extra + long / 2) / long == call(large)
+// Returns how many times a call goes through a long row.
+fn Twins.passes<E>(self, call: fn(VersionedArray<Row>) fails E) -> Int fails E {
+  extra = steps_of(() => call(@heavy)) - steps_of(() => call(@light))
+  (extra + long / 2) / long
 }
 
 fn count_long(rows: [Row]) -> Int { rows.count(row => row.size == long) }
 
-test "a call copies each value that it returns once, and no other" (steps: List<Step>) {
+fn Twins.check_present(self) {
+  expect @passes(array => _ = array.to_list()) == count_long(@heavy.to_list())
+  for position in 0..@heavy.size {
+    expect @passes(array => expect array.get(position)?.size != 0) == 0
+  }
+}
+
+fn Twins.check_version(self, version: Int) {
+  rows = @heavy.at(version).to_list()
+  expect @passes(array => _ = array.at(version).to_list()) == count_long(rows)
+  for position in 0..rows.size {
+    expect @passes(array => expect array.at(version).get(position)?.size != 0) == 0
+  }
+}
+
+fn Twins.check_history(self, position: Int) {
+  rows = @heavy.history(position).map(entry => entry.value)
+  expect @passes(array => _ = array.history(position)) == count_long(rows)
+}
+
+test "a read does no work on a value except to copy one that it returns" (steps: List<Step>) {
   set_time_limit(120s)
-  (small, large) = (after(steps, 1), after(steps, long))
-  expect_one_copy(small, large, array => count_long(array.to_list()))
-  for version in large.versions() {
-    expect_one_copy(small, large, array => count_long(array.at(version).to_list()))
+  var twins = Twins {}
+  for step in steps {
+    take_step(edit twins.light, step, 1)
+    take_step(edit twins.heavy, step, long)
+    twins.check_present()
   }
 
-  for position in 0..steps.count(step => step is :push(_)) {
-    expect_one_copy(
-      small,
-      large,
-      array => array.history(position).count(entry => entry.value.size == long),
-    )
-  }
+  for version in twins.heavy.versions() { twins.check_version(version) }
+  for position in 0..steps.count(step => step is :push(_)) { twins.check_history(position) }
 }

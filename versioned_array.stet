@@ -53,6 +53,14 @@ pub type VersionedArray<T: Owned + Equal + Copy> {
   }
   // Only a prune can drop a version.
   claim every pub method except [prune] { @has_same_past(old self) }
+  // No call rewrites the copy of a version, even a pruned one. A history is judged by those too.
+  claim every pub method {
+    every version in 0..=old @latest {
+      every position: Int {
+        identical(@value_at(version, position), (old self).value_at(version, position))
+      }
+    }
+  }
   // A version that's been pruned never becomes readable again.
   claim every pub method {
     every version in 0..=old @latest {

@@ -81,17 +81,17 @@ which is in the order that they ended.
   the array moves to a wider layout, once, which takes nearly twice the room.
 
 bench/main.stet is a load of four million sets on a million Ints, in 21,000 commits, with reads and
-reports in between, and then a tenth of that with Texts. It takes about 1.4 s and 128 MB on one core
+reports in between, and then a tenth of that with Texts. It takes about 1.6 s and 130 MB on one core
 of a Xeon server. These times for Ints include the caller's own work:
 
 | Call | Time |
 |-|-|
 | `set`, with its share of the commit | 100 ns |
-| A read of the past, at a scattered position or a neighboring one | 80 ns or 25 ns |
-| `diff` of consecutive versions, or of ones thousands apart | 3 µs or 5 ms |
+| A read of the past, at a scattered position or a neighboring one | 100 ns or 30 ns |
+| `diff` of consecutive versions, or of ones thousands apart | 3 µs or 6 ms |
 | A view's `to_list` | 17 ms |
-| `history` | 0.2 µs |
-| `prune`, on average | 0.3 ms |
+| `history` | 0.3 µs |
+| `prune`, on average | 0.4 ms |
 
 bench/unusual.stet times other uses, such as tiny arrays and long texts.
 

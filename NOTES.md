@@ -1,18 +1,10 @@
 # Notes
 
 ## Open questions about the spec
-- **Should a NaN that's changed and changed back be listed as different?** The spec says that no
-  such cell is, but here it is, since a NaN isn't `==` to itself. Counting all such values as the
-  same would lose a write to any other field of a record that holds a NaN.
-- **May a write be dropped because it's `==` to the committed value?** Here it is, even if a user
-  can tell the two apart, as with `-0.0`, or a Map in another order. For both questions, the
-  alternative is for `new` to take a function that says when two values are the same.
-- **Does "the present" include the latest commit while there are uncommitted writes?** Here it does.
-  A prune keeps both the latest commit and what has been written since, so a report can pin the
-  latest version at any moment. Read more narrowly, a prune in the middle of a batch of writes would
-  destroy the latest version. The two readings agree when nothing is uncommitted.
-- **Can an unpinned version be read after a prune, if its entries happened to survive?** Here it
-  can't. Whether a version is readable depends only on the pins, and never on the data.
+- **Is a recording damaged if it counts over 2^62 commits, or as many pins on one version?** Here it
+  is. No program could make that many calls, and forged bytes that claimed nearly 2^63 would let the
+  next `commit` or `pin` stop my program. The price is that an array which was forged at just 2^62
+  can be taken past it, and what it then saves is refused.
 
 ## Rules that must always hold
 1. A version reads as the array stood when I committed it, including its length.
@@ -28,8 +20,21 @@
 9. No call stops my program, short of running out of memory, or counting 2^63 commits or pins.
 10. I can release a program that stores any type, even floats, without proving the package's claims.
 11. A `get`, `to_list` or `history` does no work on a value, except to copy one that it returns.
+12. A loaded array answers every call, now and after any further calls, just as the saved one would
+    have, if its values come back unchanged from their own saved form.
+13. No bytes stop my program, or give me an array that breaks one of these rules. Loading takes time
+    and memory roughly in proportion to their length.
+14. Saving changes nothing, and leaves no pruned value in the bytes. Their size follows the cells,
+    entries and readable versions that are kept.
+15. A recording that's cut short, has bytes added, or has any one byte changed is refused.
+16. Every later release can open a recording that this one saved.
 
 ## Other rules
+- A value's own `==` decides what's a change. So a NaN that's changed and changed back is listed as
+  different, and a write that's `==` to the committed value is dropped.
+- A prune keeps the latest commit and the uncommitted writes. Every other unpinned version is
+  refused after it, even if its entries happened to survive.
+- A `set` goes straight into its cell. It's slower than a queued one, which is the price of rule 11.
 - A commit with no changes still creates a version.
 - If neither of a diff's versions can be read, the error is about the first.
 - The history of a position that has no entries, even a negative one, is empty and isn't an error.
@@ -37,3 +42,8 @@
   versions that can no longer be read.
 - A prune drops a removed entry's value at once, but the slot that held it (16 bytes for an Int) is
   only freed once such slots outnumber the cells plus three times the remaining past entries.
+- Bytes that don't start with the whole of a recording's signature, even empty ones, are not a
+  recording. A recording is only of a later format if its length and checksum are right, so one
+  whose format number was changed by accident is damaged.
+- A recording doesn't name the type of its values. It loads as any type that can read them all.
+- Saving only fails if a value is nested too deeply to be saved by itself.

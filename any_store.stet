@@ -2,6 +2,7 @@
 // So an array has no limit on its size, its entries or its versions.
 import ./commits { Commit, Commits, Span, Version, have_same_sizes }
 import ./entry { Entry }
+import ./recording { Recording }
 import ./store { Store }
 import ./timeline { Timeline }
 import ./word { Narrow, Wide }
@@ -159,6 +160,15 @@ internal fn AnyStore.prune(edit self, edit readable: Commits) -> Int {
   match edit self {
     :narrow(found) => found.prune(edit readable)
     :wide(found) => found.prune(edit readable)
+  }
+}
+
+internal fn AnyStore.record(self, readable: Commits) -> Recording<T> {
+  proved require @is_valid() and readable.by_version == @timeline().commits
+
+  match self {
+    :narrow(found) => found.record(readable)
+    :wide(found) => found.record(readable)
   }
 }
 

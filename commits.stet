@@ -1,4 +1,5 @@
 // The versions that can be read, and their pins.
+import ./recording { SavedVersion }
 
 // Versions are numbered from 0, in the order that they were committed.
 pub type Version = Int where it >= 0
@@ -111,6 +112,15 @@ pub fn Commits.versions(self) -> List<Int> {
   }
 
   versions
+}
+
+pub fn Commits.latest_size(self) -> Size { @rows[@rows.size - 1].size }
+
+pub fn Commits.saved_versions(self) -> List<SavedVersion> {
+  List.filled_by(@rows.size, row => {
+    number = @version_of(row)
+    SavedVersion { number, size: @rows[row].size, pins: @pin_count(number) }
+  })
 }
 
 // Returns where the log ended at the first readable version that was committed after this index.

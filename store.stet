@@ -2,12 +2,13 @@
 //
 // A cell holds its present entry, and a trail that says where its past ones are in the log. The
 // entry that a version sees is the first to have ended after it, or else the present one.
-part diff, validity, proofs/store, proofs/diff
+part diff, saving, validity, proofs/store, proofs/diff
 
 import ./bits { each_bit }
 import ./commits { Commit, Commits, Count, Span, Version, count_up, have_same_sizes }
 import ./entry { Entry }
 import ./log { Log, Slot }
+import ./recording { Draft, Recording, SavedEntry, Write }
 import ./timeline { Timeline }
 import ./trail { Spills, Trail, increase }
 import ./word { Wide, Word }

@@ -12,6 +12,7 @@ pub module
 import ./any_store { AnyStore }
 import ./commits { Commit, Commits, Span }
 import ./entry as entries
+import ./recording { Recording }
 import ./timeline { Timeline }
 
 pub type Version = commits.Version
@@ -348,6 +349,8 @@ pub fn VersionedArray.prune(edit self) -> ignorable Int {
 
   removed
 }
+
+fn VersionedArray.record(self) -> Recording<T> { @store.record(@commits) }
 
 // Returns the value at a position, or none if that was out of range in this version.
 pub inline fn Snapshot.get(self, position: Int) -> read T? {

@@ -1,3 +1,4 @@
+import ./recording { Draft, SavedEntry, SavedVersion, Write }
 import ./tests/against_plain { any_small_shape, expect_same_as_plain }
 
 fn committed(values: [Text]) -> VersionedArray<Text> {
@@ -306,6 +307,35 @@ test "widening an array changes none of its answers" (seed: Int, when: u8) {
   expect_same_as_plain(any_small_shape(seed), seed, (edit array) => {
     if array.latest == when % 50 { array.store.widen() }
   })
+}
+
+test "a recording has the readable versions and their pins, and no pruned entry" {
+  var array = one_cell(["a", "b", "c"])
+  array.pin(1)
+  array.pin(1)
+  array.prune()
+  expect array.record().versions
+    == [SavedVersion { number: 1, size: 1, pins: 2 }, SavedVersion { number: 3, size: 1, pins: 0 }]
+
+  expect array.record().entries == [
+    SavedEntry { position: 0, since: 1, until: 2, value: "a" },
+    SavedEntry { position: 0, since: 3, until: 4, value: "c" },
+  ]
+}
+
+test "a recording keeps the uncommitted writes apart from the entries" {
+  var array = committed(["a", "b", "c"])
+  entries = array.record().entries
+  array.set(1, "x")
+  _ = array.pop()
+  sets: List<Write<Text>> = [Write { position: 1, value: "x" }]
+  expect array.record().draft == Draft { pops: 1, sets, pushes: [] }
+  expect array.record().entries == entries
+
+  array.push("c")
+  array.push("d")
+  expect array.record().draft == Draft { pops: 0, sets, pushes: ["d"] }
+  expect array.record().entries == entries
 }
 
 expect "{OutOfRange { position: 3, size: 2 }}" == "position 3 is outside an array of size 2"

@@ -2,7 +2,7 @@
 // So an array has no limit on its size, its entries or its versions.
 import ./commits { Commit, Commits, Span, Version, have_same_sizes }
 import ./entry { Entry }
-import ./recording { Recording }
+import ./recording { Recording, SavedEntry, SavedVersion }
 import ./store { Store }
 import ./timeline { Timeline }
 import ./word { Narrow, Wide }
@@ -52,6 +52,20 @@ internal fn AnyStore.commit(edit self, limit: Int = word.narrow_limit) -> Commit
 
   if self is :narrow(found) and found.highest_in_draft() >= limit { @widen() }
   commit
+}
+
+internal fn AnyStore.restore(
+  versions: [SavedVersion],
+  take entries: List<SavedEntry<T>>,
+  limit: Int = word.narrow_limit,
+) -> (AnyStore<T>, Commits) {
+  if max(versions[versions.size - 1].number + 1, entries.size) < limit {
+    (narrow, readable) = Store<T, Narrow>.restore(versions, entries)
+    return (:narrow(narrow), readable)
+  }
+
+  (wide, readable) = Store<T, Wide>.restore(versions, entries)
+  (:wide(wide), readable)
 }
 
 // The rest just pass the call on.

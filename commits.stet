@@ -71,6 +71,27 @@ pub fn Commits.new() -> Commits {
   }
 }
 
+internal fn Commits.restore(versions: [SavedVersion], log_end_of: fn(Version) -> Size) -> Commits {
+  var first = versions.size - 1
+  while first > 0 and versions[first - 1].number == versions[first].number - 1 { first -= 1 }
+
+  var pins = Map<Int, Count>()
+  for version in versions {
+    if version.pins > 0 { pins[version.number] = version.pins }
+  }
+
+  Commits {
+    rows: versions.map(version => Commit {
+      size: version.size,
+      log_end: log_end_of(version.number),
+    }),
+    survivors: versions[..first].map(version => version.number),
+    first_recent: versions[first].number,
+    pins,
+    by_version: proof_only([]),
+  }
+}
+
 internal fn Commits.add(edit self, commit: Commit) {
   proved require @latest() < Int.max_value()
   claim @by_version == old @by_version + [some(commit)]

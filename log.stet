@@ -3,6 +3,7 @@
 // So an index says when an entry ended: a version can only see those from its `log_end` on.
 import ./bits { each_bit }
 import ./commits { Gap, Version }
+import ./recording { SavedEntry }
 import ./word { Wide, Word }
 
 // A prune drops an entry's value and leaves its slot as a hole, so that the others keep their
@@ -69,6 +70,19 @@ pub fn Log.new() -> Log<T, W> {
   claim result.size() == 0
 
   Log {}
+}
+
+internal fn Log.restore(take entries: List<SavedEntry<T>>) -> Log<T, W> {
+  var restored = Log<T, W>.new(), until: Version = 0
+  restored.slots.reserve_exact(entries.size)
+  for entry in take entries {
+    if entry.until != until { restored.commit(until) }
+    until = entry.until
+    restored.add(entry.position, entry.since, entry.value)
+  }
+
+  restored.commit(until)
+  restored
 }
 
 pub fn Log.widened(take self) -> Log<T, Wide> {

@@ -5,6 +5,7 @@
 // prove it too.
 must only panic explicitly
 
+import bytes { Anywhere, Bytes }
 import ./commits
 import ./versioned_array { VersionedArray }
 
@@ -80,15 +81,18 @@ pub type Call =
   | read_past
   | diff
   | history
+  | save
+  | load
 
 // No call on any array can panic or run forever, short of 2^63 commits or pins.
 // test/every_call_is_proved.sh checks that they're all here.
-fn make_call<T: Owned + Equal + Copy>(
+fn make_call<T: Owned + Equal + Copy + Bytes<Anywhere>>(
   edit array: VersionedArray<T>,
   call: Call,
   a: Int,
   b: Int,
   value: T,
+  saved: [u8],
 ) {
   claim never panics except [commits.count_up]
   claim terminates
@@ -106,16 +110,18 @@ fn make_call<T: Owned + Equal + Copy>(
     :read_past => _ = (array.at(a).get(b), array.at(a).to_list())
     :diff => _ = array.diff(a, b)
     :history => _ = array.history(a)
+    :save => _ = array.save()
+    :load => array = VersionedArray<T>.load(saved)
   }
 }
 
 // A generic claim is only proved for the types that it's used with, so this uses every call with
 // three: one that's plain, one that owns memory, and one whose `==` is odd.
-pub fn use_each_type(call: Call, a: Int, b: Int, text: Text, float: F64) {
+pub fn use_each_type(call: Call, a: Int, b: Int, text: Text, float: F64, saved: [u8]) {
   var ints = VersionedArray<Int>.new()
   var texts = VersionedArray<Text>.new()
   var floats = VersionedArray<F64>.new()
-  make_call(edit ints, call, a, b, a)
-  make_call(edit texts, call, a, b, text)
-  make_call(edit floats, call, a, b, float)
+  make_call(edit ints, call, a, b, a, saved)
+  make_call(edit texts, call, a, b, text, saved)
+  make_call(edit floats, call, a, b, float, saved)
 }

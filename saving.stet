@@ -1,4 +1,4 @@
-// Copies a store into a recording.
+// Copies a store into a recording, and builds one from a recording.
 part of store
 
 internal fn Store.record(self, readable: Commits) -> Recording<T> {
@@ -49,4 +49,33 @@ fn Store.saved_draft(self, latest_size: Size) -> Draft<T> {
   }
 
   Draft { pops: latest_size - shared, sets, pushes: @cells[shared..].map(cell => cell.value) }
+}
+
+// Returns the store as the latest version left it, and its versions.
+internal fn Store.restore(
+  versions: [SavedVersion],
+  take entries: List<SavedEntry<T>>,
+) -> (Store<T, W>, Commits) {
+  latest = versions[versions.size - 1]
+  current = entries.split_off(entries.size - latest.size)
+  past = Log<T, W>.restore(entries)
+  readable = Commits.restore(versions, version => past.end_at(version))
+
+  var cells = List<Cell<T, W>>()
+  cells.reserve_exact(current.size)
+  for last in take current {
+    cells.push(Cell { since: W.from_int(last.since), trail: Trail.new(), value: last.value })
+  }
+
+  var restored = Store {
+    cells,
+    popped: List.filled(recording.longest(versions) - latest.size, Trail<W>.new()),
+    log: past,
+    draft: latest.number + 1,
+    peak_size: latest.size,
+    timeline: proof_only(Timeline<T>.new()),
+  }
+
+  restored.rebuild_trails()
+  (restored, readable)
 }

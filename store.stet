@@ -8,7 +8,7 @@ import ./bits { each_bit }
 import ./commits { Commit, Commits, Count, Span, Version, count_up, have_same_sizes }
 import ./entry { Entry }
 import ./log { Log, Slot }
-import ./recording { Draft, Recording, SavedEntry, Write }
+import ./recording { Draft, Recording, SavedEntry, SavedVersion, Write }
 import ./timeline { Timeline }
 import ./trail { Spills, Trail, increase }
 import ./word { Wide, Word }

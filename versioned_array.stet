@@ -9,9 +9,12 @@ pub module
 // function. Either would have each user's release prove the claims again, for its own T.
 // test/release_floats.sh checks that.
 
+import bytes { Anywhere, Bytes }
 import ./any_store { AnyStore }
 import ./commits { Commit, Commits, Span }
+import ./encoding
 import ./entry as entries
+import ./envelope
 import ./recording { Recording }
 import ./timeline { Timeline }
 
@@ -112,6 +115,9 @@ pub data NotPinned { version: Int }
 NotPinned is Shown {
   fn text(self) -> Text { "version {@version} isn't pinned" }
 }
+
+// Why `load` refused some bytes: `:not_a_recording`, `:later_format(number)` or `:damaged`.
+pub type LoadError = envelope.LoadError
 
 // Returns an empty array, which is already committed as version 0.
 pub fn VersionedArray.new() -> VersionedArray<T> {
@@ -350,7 +356,34 @@ pub fn VersionedArray.prune(edit self) -> ignorable Int {
   removed
 }
 
+// Returns the whole array as bytes, with its pins, histories and uncommitted writes. It only fails
+// if T contains itself, and a value is nested too deeply to be saved.
+pub fn VersionedArray.save<T: Owned + Equal + Copy + Bytes<Anywhere>>(self) -> List<u8>
+    fails TooDeep {
+  body = encoding.encode(@record())
+  envelope.wrap(body)
+}
+
+// Returns a new array that answers every call as the one that was saved would have.
+pub fn VersionedArray.load<T: Owned + Equal + Copy + Bytes<Anywhere>>(
+  saved: [u8],
+) -> VersionedArray<T> fails LoadError {
+  found = encoding.decode<T>(envelope.unwrap(saved)) else fail :damaged
+  VersionedArray<T>.restore(found) else fail :damaged
+}
+
 fn VersionedArray.record(self) -> Recording<T> { @store.record(@commits) }
+
+fn VersionedArray.restore(take saved: Recording<T>) -> VersionedArray<T>? {
+  if not saved.is_possible() { return none }
+
+  Recording { versions, entries: saved_entries, draft } = take saved
+  var (store, readable) = AnyStore<T>.restore(versions, saved_entries)
+  for _ in 0..draft.pops { _ = store.pop() }
+  for write in take draft.sets { store.set(write.position, write.value) }
+  for value in take draft.pushes { store.push(value) }
+  VersionedArray { size: store.size(), latest: store.latest(), store, commits: readable }
+}
 
 // Returns the value at a position, or none if that was out of range in this version.
 pub inline fn Snapshot.get(self, position: Int) -> read T? {

@@ -9,7 +9,7 @@ body=$(sed -n '/^fn make_call</,/^}/p' proved.stet)
 
 # Each becomes the text that calls it there.
 calls=$(sed -En '
-  s/^(pub|export) (inline )?fn VersionedArray\.new[(<].*/VersionedArray<T>.new(/p
+  s/^(pub|export) (inline )?fn VersionedArray\.(new|load)[(<].*/VersionedArray<T>.\3(/p
   s/^(pub|export) (inline )?fn VersionedArray\.([a-z0-9_]+).*/array.\3(/p
   s/^(pub|export) (inline )?fn Snapshot\.([a-z0-9_]+).*/array.at(a).\3(/p
   s/^(pub|export) (inline )?fn ([A-Za-z0-9_]+\.)?([a-z0-9_]+).*/\4(/p

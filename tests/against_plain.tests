@@ -1,4 +1,5 @@
 // Makes the same calls on the package and on its plain version, and compares every answer.
+import bytes { Bytes }
 import random
 import versioned_array { VersionedArray }
 import ./plain/array as plain
@@ -6,6 +7,8 @@ import ./plain/array as plain
 // A value that owns memory, and whose `==` can hold for two that differ, or fail for one and
 // itself.
 pub data Value { number: F64, label: Text }
+
+Value is Bytes
 
 const numbers = [0.0, -0.0, 1.0, 2.0, 3.0, 4.0, 0.0 / 0.0]
 
@@ -148,6 +151,15 @@ pub fn any_small_shape(seed: Int) -> Shape {
 test "it agrees with the plain version on small arrays" (seed: Int) {
   set_time_limit(120s)
   expect_same_as_plain(any_small_shape(seed), seed, (edit _) => {})
+}
+
+test "saving and loading an array changes none of its answers" (seed: Int, period: u8) {
+  set_time_limit(240s)
+  expect_same_as_plain(any_small_shape(seed), seed, (edit array) => {
+    if array.latest % (Int(period) % 8 + 1) == 0 {
+      array = VersionedArray<Value>.load(array.save()) catch problem { panic("{problem}") }
+    }
+  })
 }
 
 test "it agrees with the plain version on a large array" {

@@ -1,10 +1,13 @@
 // Compares the package, through its public calls, with a model that keeps a full copy of every
 // version.
+import bytes { Bytes }
 import random
 import versioned_array { Entry, NotPinned, OutOfRange, VersionedArray }
 
 // With so few values, cells are often changed back.
 type Color = red | green | blue
+
+Color is Bytes
 
 // These go a little past both ends of what a short run creates.
 type Position = Int where -1 <= it <= 4
@@ -12,7 +15,15 @@ type Position = Int where -1 <= it <= 4
 // Names a version by how far it is behind the latest, so -1 hasn't been committed.
 type Age = Int where -1 <= it <= 3
 
-type Step = set(Position, Color) | push(Color) | pop | commit | pin(Age) | unpin(u8) | prune
+type Step =
+  | set(Position, Color)
+  | push(Color)
+  | pop
+  | commit
+  | pin(Age)
+  | unpin(u8)
+  | prune
+  | reload
 
 type Model {
   present: List<Color> = [],
@@ -92,6 +103,8 @@ fn take_step(edit array: VersionedArray<Color>, edit model: Model, step: Step) {
       model.readable = model.readable.filter(v => model.pins.has(v) or v == model.latest())
       expect array.prune() == count_before - model.entry_count()
     }
+    // The model carries on as if nothing had happened.
+    :reload => array = VersionedArray<Color>.load(array.save())
   }
 }
 
@@ -160,4 +173,14 @@ test "it agrees with the model over long runs" {
   set_time_limit(120s)
   var rng = random.new(each(0..20))
   expect_agreement(List.filled_by(200, _ => random_step(edit rng)))
+}
+
+test "it agrees with the model over long runs, when it's often saved and loaded" {
+  set_time_limit(120s)
+  var rng = random.new(each(20..40))
+  expect_agreement(List.filled_by(250, _ => if rng.chance(0.2) {
+    :reload
+  } else {
+    random_step(edit rng)
+  }))
 }

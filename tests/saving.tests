@@ -1,5 +1,6 @@
 // Saves arrays and loads them again, through the public calls.
 import bytes { Anywhere, Bytes }
+import codec
 import versioned_array { Entry, NotPinned, VersionedArray }
 
 fn reloaded<T: Owned + Equal + Copy + Bytes<Anywhere>>(
@@ -146,4 +147,80 @@ test "the size follows the cells plus the versions, and not their product" {
   expect loaded.at(0).size == 0
   expect loaded.at(5000).get(5000) == 0 and loaded.at(5001).get(5000) == 5000
   expect loaded.diff(1, 10_001) == List.filled_by(10_000, before => before + 1)
+}
+
+// Never change these bytes. Users have recordings like them.
+test "a recording in format 1 still opens" {
+  header = "5665724172726179010000002200000000000000"
+  body = "0300000001020202030004010102140001030a0102031819020203181e0101000b00"
+  checksum = "82446562"
+  saved = codec.from_hex(header + body + checksum) else panic("not hex")
+  expect with_uncommitted_writes().save() == saved
+
+  var loaded = VersionedArray<Int>.load(saved)
+  expect loaded.to_list() == [11, 25] and loaded.versions() == [0, 1, 2]
+  expect loaded.at(1).to_list() == [10, 20] and loaded.at(2).to_list() == [10, 25, 30]
+  expect loaded.is_pinned(1) and not loaded.is_pinned(2)
+}
+
+type Tree = leaf | branch(List<Tree>)
+
+Tree is Bytes
+
+fn tree_of_depth(depth: Int) -> Tree {
+  var tree = Tree.leaf
+  for _ in 0..depth { tree = :branch([tree]) }
+  tree
+}
+
+fn can_be_saved(tree: Tree) -> Bool {
+  var out = List<u8>()
+  bytes.encode_deep_to(tree, edit out) catch _ { return false }
+  true
+}
+
+test "a value that contains itself can be nested just as deeply as when it's saved alone" {
+  var deepest = 0
+  while can_be_saved(tree_of_depth(deepest + 1)) { deepest += 1 }
+
+  var array = VersionedArray<Tree>.new()
+  array.push(tree_of_depth(deepest))
+  _ = array.commit()
+  expect reloaded(array).to_list() == [tree_of_depth(deepest)]
+
+  array.push(tree_of_depth(deepest + 1))
+  expect array.save() fails TooDeep {}
+}
+
+data PriceInDollars is Bytes { dollars: u16 }
+
+data Price { cents: Int }
+
+Price is Bytes {
+  is_saved = true
+  version = 2
+
+  fn upgrade(take old: PriceInDollars) -> Price { Price { cents: Int(old.dollars) * 100 } }
+}
+
+test "a user's records are upgraded as they're loaded" {
+  var array = VersionedArray<PriceInDollars>.new()
+  array.push(PriceInDollars { dollars: 3 })
+  _ = array.commit()
+  loaded = VersionedArray<Price>.load(array.save())
+  expect reloaded(loaded).at(1).to_list() == [Price { cents: 300 }]
+}
+
+// Its saved form leaves out a field that its `==` compares.
+data Lossy { name: Text, hits: Int = 0 }
+
+Lossy is Bytes { skip hits }
+
+test "a change that the saved form loses is refused, since a cell only stores changes" {
+  var array = VersionedArray<Lossy>.new()
+  array.push(Lossy { name: "a" })
+  _ = array.commit()
+  array.set(0, Lossy { name: "a", hits: 1 })
+  _ = array.commit()
+  expect VersionedArray<Lossy>.load(array.save()) fails :damaged
 }

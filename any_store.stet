@@ -2,7 +2,7 @@
 // So an array has no limit on its size, its entries or its versions.
 import ./commits { Commit, Commits, Span, Version, have_same_sizes }
 import ./entry { Entry }
-import ./recording { Recording, SavedEntry, SavedVersion }
+import ./recording { Draft, Recording, SavedEntry, SavedVersion }
 import ./store { Store }
 import ./timeline { Timeline }
 import ./word { Narrow, Wide }
@@ -59,6 +59,16 @@ internal fn AnyStore.restore(
   take entries: List<SavedEntry<T>>,
   limit: Int = word.narrow_limit,
 ) -> (AnyStore<T>, Commits) {
+  proved require recording.is_a_past(versions, entries)
+    and recording.are_within_limits(versions, entries.size)
+  proved require limit <= word.narrow_limit
+  claim result.0.is_valid() and result.0.size() == recording.last_of(versions).size
+  claim result.1.by_version == result.0.timeline().commits and result.1.is_saved_as(versions)
+  claim result.0.timeline().is_saved_as(versions, old entries)
+  claim every position: Int {
+    identical(result.0.present_at(position), result.0.timeline().current.get(position)?.value)
+  }
+
   if max(versions[versions.size - 1].number + 1, entries.size) < limit {
     (narrow, readable) = Store<T, Narrow>.restore(versions, entries)
     return (:narrow(narrow), readable)
@@ -66,6 +76,53 @@ internal fn AnyStore.restore(
 
   (wide, readable) = Store<T, Wide>.restore(versions, entries)
   (:wide(wide), readable)
+}
+
+// Makes a draft's calls on a store that has no uncommitted writes.
+internal fn AnyStore.replay(edit self, take draft: Draft<T>) {
+  spec line = (old self).timeline()
+
+  proved require @is_valid() and @size() == line.current.size and draft.pops <= @size()
+  proved require every write in draft.sets { write.position < @size() - draft.pops }
+  proved require every position: Int {
+    identical(@present_at(position), line.current.get(position)?.value)
+  }
+
+  claim @is_valid() and identical(@timeline(), (old self).timeline())
+  claim every position: Int {
+    identical(@present_at(position), @timeline().value_after(old draft, position))
+  }
+
+  Draft { pops, sets, pushes } = take draft
+  spec kept = line.current.size - pops
+  for done in 0..pops {
+    invariant @is_valid() and identical(@timeline(), line) and @size() == line.current.size - done
+    invariant every position in 0..@size() {
+      identical(@present_at(position), some(line.current[position].value))
+    }
+
+    _ = @pop()
+  }
+
+  spec all_sets = sets
+  for done, write in take sets {
+    invariant @is_valid() and identical(@timeline(), line) and @size() == kept
+    invariant every position in 0..kept {
+      identical(@present_at(position), line.value_after_calls(pops, all_sets[..done], [], position))
+    }
+
+    @set(write.position, write.value)
+  }
+
+  spec all_pushes = pushes
+  for done, value in take pushes {
+    invariant @is_valid() and identical(@timeline(), line) and @size() == kept + done
+    invariant every position in 0..kept + done {
+      identical(@present_at(position), line.value_after_calls(pops, all_sets, all_pushes, position))
+    }
+
+    @push(value)
+  }
 }
 
 // The rest just pass the call on.

@@ -72,23 +72,47 @@ pub fn Commits.new() -> Commits {
 }
 
 internal fn Commits.restore(versions: [SavedVersion], log_end_of: fn(Version) -> Size) -> Commits {
+  proved require versions.size > 0 and recording.are_ascending(versions)
+  claim result.is_saved_as(versions)
+  claim every version in 0..result.by_version.size {
+    if result.at(version) is some(commit) { commit.log_end == log_end_of(version) }
+  }
+
+  // Versions with no gap after them can be found without a search.
   var first = versions.size - 1
-  while first > 0 and versions[first - 1].number == versions[first].number - 1 { first -= 1 }
+  while first > 0 and versions[first - 1].number == versions[first].number - 1 {
+    invariant 0 <= first < versions.size
+    invariant every row in first..versions.size {
+      versions[row].number == versions[first].number + row - first
+    }
+
+    first -= 1
+  }
 
   var pins = Map<Int, Count>()
-  for version in versions {
+  for row, version in versions {
+    invariant every done in versions[..row] { (pins.get(done.number) else 0) == done.pins }
+    invariant every number, _ in pins {
+      any done in 0..row { versions[done].number == number }
+    }
+
     if version.pins > 0 { pins[version.number] = version.pins }
   }
 
+  rows = versions.map(version => Commit { size: version.size, log_end: log_end_of(version.number) })
+  spec by_version = spread(versions, rows)
+  prove every number in versions[first].number..by_version.size {
+    versions[number - versions[first].number + first].number == number
+  }
+
+  survivors = versions[..first].map(version => version.number)
+  prove every row in 0..first { survivors[row] == versions[row].number }
   Commits {
-    rows: versions.map(version => Commit {
-      size: version.size,
-      log_end: log_end_of(version.number),
-    }),
-    survivors: versions[..first].map(version => version.number),
+    rows,
+    survivors,
     first_recent: versions[first].number,
     pins,
-    by_version: proof_only([]),
+    by_version: proof_only(by_version),
   }
 }
 
@@ -135,13 +159,25 @@ pub fn Commits.versions(self) -> List<Int> {
   versions
 }
 
-pub fn Commits.latest_size(self) -> Size { @rows[@rows.size - 1].size }
+pub fn Commits.latest_size(self) -> Size {
+  claim @at(@latest())?.size == result
+
+  @rows[@rows.size - 1].size
+}
 
 pub fn Commits.saved_versions(self) -> List<SavedVersion> {
-  List.filled_by(@rows.size, row => {
+  claim @is_saved_as(result)
+
+  versions = List.filled_by(@rows.size, row => {
     number = @version_of(row)
     SavedVersion { number, size: @rows[row].size, pins: @pin_count(number) }
   })
+
+  prove every number in 0..@by_version.size {
+    @at(number) is none or versions[@row_of(number)].number == number
+  }
+
+  versions
 }
 
 // Returns where the log ended at the first readable version that was committed after this index.
@@ -354,4 +390,37 @@ spec fn Commits.row_of(self, version: Int) -> Int {
   }
 
   @survivors.find_where(found => found == version) else (version - @first_recent + @survivors.size)
+}
+
+pub spec fn Commits.is_saved_as(self, versions: [SavedVersion]) -> Bool {
+  are_saved_as(@by_version, versions)
+    and every version in versions { @pin_count(version.number) == version.pins }
+}
+
+// These are just the versions that can be read, in order, with their sizes.
+pub spec fn are_saved_as(commits: [Commit?], versions: [SavedVersion]) -> Bool {
+  versions.size > 0
+    and recording.are_ascending(versions)
+    and commits.size == recording.last_of(versions).number + 1
+    and (every version in versions { commit_at(commits, version.number)?.size == version.size })
+    and every number in 0..commits.size {
+      commits[number] is none or any version in versions { version.number == number }
+    }
+}
+
+// Puts each row at its version's number.
+spec fn spread(versions: [SavedVersion], rows: [Commit]) -> List<Commit?> {
+  opaque
+
+  claim result.size == recording.last_of(versions).number + 1
+  claim if recording.are_ascending(versions) and rows.size == versions.size {
+    every row, version in versions { commit_at(result, version.number) == rows[row] }
+  }
+
+  claim every number in 0..result.size {
+    result[number] is none or any version in versions { version.number == number }
+  }
+
+  range_list(0, recording.last_of(versions).number + 1)
+    .map(number => rows.get(versions.find_where(version => version.number == number) else -1))
 }

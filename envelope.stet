@@ -27,6 +27,8 @@ const header_size = 20
 const checksum_size = 4
 
 pub fn wrap(body: [u8]) -> List<u8> {
+  claim is_wrapped(result) and body_of(result) == body
+
   var out = List<u8>()
   out.reserve_exact(header_size + body.size + checksum_size)
   out.extend(signature)
@@ -39,6 +41,9 @@ pub fn wrap(body: [u8]) -> List<u8> {
 
 // Returns the body.
 pub fn unwrap(saved: [u8]) -> [u8] fails LoadError {
+  claim succeeds == is_wrapped(saved)
+  claim if succeeds { result == body_of(saved) }
+
   if not saved.starts_with(signature) { fail :not_a_recording }
 
   end = saved.size - checksum_size
@@ -49,4 +54,52 @@ pub fn unwrap(saved: [u8]) -> [u8] fails LoadError {
   if format > current_format { fail :later_format(format) }
   if format < current_format { fail :damaged }
   saved[header_size..end]
+}
+
+// The claims above are written in terms of these definitions.
+
+pub spec fn is_wrapped(saved: [u8]) -> Bool {
+  end = saved.size - checksum_size
+  end >= header_size
+    and saved[..format_at] == signature
+    and little_endian(saved[format_at..size_at]) == current_format
+    and little_endian(saved[size_at..header_size]) == end - header_size
+    and little_endian(saved[end..]) == crc.crc32_of(0, saved[..end])
+}
+
+pub spec fn body_of(saved: [u8]) -> [u8] {
+  if is_wrapped(saved) { saved[header_size..saved.size - checksum_size] } else { [] }
+}
+
+// The bytes have been cut short, added to, or changed in one place.
+pub spec fn is_damaged_copy(other: [u8], saved: [u8]) -> Bool {
+  if other.size != saved.size {
+    return other.is_prefix_of(saved) or saved.is_prefix_of(other)
+  }
+
+  any at in 0..saved.size {
+    other[at] != saved[at] and other == saved.with_item_at(at, other[at])
+  }
+}
+
+pub proof fn damage_is_noticed(saved: [u8], other: [u8]) {
+  require is_wrapped(saved), is_damaged_copy(other, saved)
+  claim not is_wrapped(other)
+
+  end = saved.size - checksum_size
+  prove every at in 0..saved.size {
+    if other.size == saved.size
+        and other[at] != saved[at]
+        and other == saved.with_item_at(at, other[at]) {
+      not is_wrapped(other)
+    }
+  } by {
+    if at < end {
+      crc.crc32_shows_change(0, saved[..end], at, other[at])
+      prove other[..end] == saved[..end].with_item_at(at, other[at])
+      prove other[end..] == saved[end..]
+    } else {
+      prove other[..end] == saved[..end]
+    }
+  }
 }

@@ -73,9 +73,28 @@ pub fn Log.new() -> Log<T, W> {
 }
 
 internal fn Log.restore(take entries: List<SavedEntry<T>>) -> Log<T, W> {
+  proved require every j, entry in entries {
+    entry.position <= W.highest()
+      and entry.since <= W.highest()
+      and every i in 0..j { entries[i].until <= entry.until }
+  }
+
+  claim are_saved_as(result.ended, old entries) and result.draft_start == result.size()
+
+  spec saved = entries
   var restored = Log<T, W>.new(), until: Version = 0
   restored.slots.reserve_exact(entries.size)
-  for entry in take entries {
+  for index, entry in take entries {
+    invariant restored.size() == index and (index == 0 or until == saved[index - 1].until)
+    invariant every done, past in restored.ended {
+      is_saved_as(past, saved[done]) and past.until < until
+    }
+
+    invariant every done in restored.draft_start..index {
+      restored.slots[done].holds(saved[done].position, saved[done].since, some(saved[done].value))
+        and saved[done].until == until
+    }
+
     if entry.until != until { restored.commit(until) }
     until = entry.until
     restored.add(entry.position, entry.since, entry.value)
@@ -270,6 +289,17 @@ inline fn close_holes<T: Owned, W: Word + Plain>(
 
 // An entry that a committed version ended. Its value is none once it's been pruned.
 pub data Ended<T: Owned> { position: Size, since: Version, until: Version, value: T? }
+
+pub spec fn is_saved_as<T: Owned>(past: Ended<T>, saved: SavedEntry<T>) -> Bool {
+  past.position == saved.position
+    and past.since == saved.since
+    and past.until == saved.until
+    and identical(past.value, some(saved.value))
+}
+
+pub spec fn are_saved_as<T: Owned>(ended: [Ended<T>], entries: [SavedEntry<T>]) -> Bool {
+  ended.size == entries.size and every index, past in ended { is_saved_as(past, entries[index]) }
+}
 
 spec fn Slot.ended_by(self, until: Version) -> Ended<T> {
   Ended { position: @position(), since: @since(), until, value: @value }

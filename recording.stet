@@ -1,4 +1,6 @@
 // All that an array's calls can tell about it, as plain lists that don't depend on its layout.
+part proofs/recording
+
 import ./commits { Version }
 
 pub data Recording<T: Owned> {
@@ -27,6 +29,8 @@ pub const highest_count = 1 << 62
 // Whether the recording keeps all of an array's rules. The time and memory that this takes follow
 // the lengths of its lists, whatever numbers are in them.
 pub fn Recording.is_possible<T: Owned + Equal>(self) -> Bool {
+  claim result == @keeps_rules()
+
   latest = @versions.last() else return false
   has_possible_versions(@versions, @entries.size)
     and has_latest_last(@entries, latest)
@@ -37,12 +41,21 @@ pub fn Recording.is_possible<T: Owned + Equal>(self) -> Bool {
 
 // How many positions the versions have between them.
 pub fn longest(versions: [SavedVersion]) -> Size {
+  claim result == longest_of(versions)
+
   var size: Size = 0
-  for version in versions { size = max(size, version.size) }
+  for row, version in versions {
+    invariant size == longest_of(versions[..row])
+
+    size = max(size, version.size)
+  }
+
   size
 }
 
 fn has_possible_versions(versions: [SavedVersion], entry_count: Size) -> Bool {
+  claim result == (are_ascending(versions) and are_within_limits(versions, entry_count))
+
   for row, version in versions {
     if row > 0 and version.number <= versions[row - 1].number { return false }
     if version.number > highest_count or version.pins > highest_count { return false }
@@ -55,6 +68,8 @@ fn has_possible_versions(versions: [SavedVersion], entry_count: Size) -> Bool {
 }
 
 fn has_latest_last<T: Owned>(entries: [SavedEntry<T>], latest: SavedVersion) -> Bool {
+  claim result == is_latest_last(entries, latest)
+
   ended = entries.size - latest.size
   for index, entry in entries {
     if index < ended {
@@ -69,8 +84,13 @@ fn has_latest_last<T: Owned>(entries: [SavedEntry<T>], latest: SavedVersion) -> 
 
 // The entries are in the order that they ended, and each follows the one before it in its cell.
 fn has_ordered_entries<T: Owned + Equal>(entries: [SavedEntry<T>], position_count: Size) -> Bool {
+  claim result
+    == (are_ordered(entries) and every entry in entries { entry.position < position_count })
+
   var newest = List.filled(position_count, -1)
   for index, entry in entries {
+    invariant are_ordered(entries[..index]) and are_newest(newest, entries[..index])
+
     if not (0 < entry.since < entry.until and entry.position < position_count) { return false }
     if index > 0 and entry.until < entries[index - 1].until { return false }
     if entries.get(newest[entry.position]) is some(earlier) and not entry.follows(earlier) {
@@ -103,17 +123,39 @@ fn extent_at(versions: [SavedVersion], row: Int) -> Extent {
 //
 // Trying each position of each version could take far too long. So this goes back through the
 // versions, and only looks at what changed between one and the next.
-fn has_whole_versions<T: Owned>(entries: [SavedEntry<T>], versions: [SavedVersion]) -> Bool {
+fn has_whole_versions<T: Owned + Equal>(
+  entries: [SavedEntry<T>],
+  versions: [SavedVersion],
+) -> Bool {
+  proved require are_ascending(versions) and are_ordered(entries)
+  proved require every version in versions { version.number <= highest_count }
+  proved require every entry in entries { entry.position < longest_of(versions) }
+  claim result == (are_whole(versions, entries) and are_seen(entries, versions))
+
+  proof steps_are_enough(entries, versions)
+
   // For each position, when the first of its entries from `end` on began.
   var next_since = List.filled(longest(versions), Int.max_value())
   var end = entries.size
   for row in reverse 0..versions.size + 1 {
+    invariant next_since.size == longest_of(versions)
+    invariant has_whole_steps_from(entries, versions, row)
+    invariant is_end_at(entries, extent_at(versions, row - 1).number, end)
+    invariant are_next_since(next_since, entries, end)
+
     (earlier, later) = (extent_at(versions, row - 1), extent_at(versions, row))
     start = entries.partition_point(entry => entry.until <= earlier.number)
     ended = entries[start..end]
+    proof step_is_checked(entries, earlier, later, start, end, next_since)
     if not is_whole_step(earlier, later, ended, next_since) { return false }
 
-    for entry in ended { next_since[entry.position] = entry.since }
+    for index in reverse start..end {
+      invariant next_since.size == longest_of(versions)
+        and are_next_since(next_since, entries, index)
+
+      next_since[entries[index].position] = entries[index].since
+    }
+
     end = start
   }
 
@@ -127,6 +169,9 @@ fn is_whole_step<T: Owned>(
   ended: [SavedEntry<T>],
   next_since: [Int],
 ) -> Bool {
+  proved require later.size <= next_since.size
+  claim result == passes_step(earlier, later, ended, next_since)
+
   // A position that was added has an entry that began in between.
   for position in earlier.size..later.size {
     if not (earlier.number < next_since[position] <= later.number) { return false }
@@ -142,4 +187,106 @@ fn is_whole_step<T: Owned>(
 
 fn Draft.fits(self, latest_size: Size) -> Bool {
   @pops <= latest_size and @sets.all(write => write.position < latest_size - @pops)
+}
+
+// The claims above are written in terms of these definitions.
+
+pub spec fn Recording.keeps_rules<T: Owned + Equal>(self) -> Bool {
+  is_a_past(@versions, @entries)
+    and are_within_limits(@versions, @entries.size)
+    and @draft.pops <= last_of(@versions).size
+    and every write in @draft.sets { write.position < last_of(@versions).size - @draft.pops }
+}
+
+pub spec fn is_a_past<T: Owned + Equal>(
+  versions: [SavedVersion],
+  entries: [SavedEntry<T>],
+) -> Bool {
+  versions.size > 0
+    and are_ascending(versions)
+    and are_ordered(entries)
+    and is_latest_last(entries, last_of(versions))
+    and are_whole(versions, entries)
+    and are_seen(entries, versions)
+}
+
+pub spec fn last_of(versions: [SavedVersion]) -> SavedVersion {
+  versions.last() else SavedVersion { number: 0, size: 0, pins: 0 }
+}
+
+pub spec fn longest_of(versions: [SavedVersion]) -> Size {
+  claim every version in versions { version.size <= result }
+  claim result == 0 or any version in versions { version.size == result }
+
+  last = versions.last() else return 0
+  max(longest_of(versions[..versions.size - 1]), last.size)
+}
+
+pub spec fn are_ascending(versions: [SavedVersion]) -> Bool {
+  every j in 0..versions.size {
+    every i in 0..j { versions[i].number < versions[j].number }
+  }
+}
+
+pub spec fn are_within_limits(versions: [SavedVersion], entry_count: Int) -> Bool {
+  every version in versions {
+    version.number <= highest_count
+      and version.pins <= highest_count
+      and version.size <= entry_count
+  }
+}
+
+pub spec fn is_latest_last<T: Owned>(entries: [SavedEntry<T>], latest: SavedVersion) -> Bool {
+  ended = entries.size - latest.size
+  every index, entry in entries {
+    if index < ended {
+      entry.until <= latest.number
+    } else {
+      entry.until == latest.number + 1 and entry.position == index - ended
+    }
+  }
+}
+
+pub spec fn are_ordered<T: Owned + Equal>(entries: [SavedEntry<T>]) -> Bool {
+  (every entry in entries { 0 < entry.since < entry.until }) and every j in 0..entries.size {
+    every i in 0..j { entries[i].comes_before(entries[j]) }
+  }
+}
+
+pub spec fn SavedEntry.comes_before<T: Owned + Equal>(self, later: SavedEntry<T>) -> Bool {
+  if @position != later.position { return @until <= later.until }
+  @until < later.since or (@until == later.since and later.value != @value)
+}
+
+pub spec fn SavedEntry.is_at(self, version: Int, position: Int) -> Bool {
+  @position == position and @since <= version < @until
+}
+
+pub spec fn has_entry<T: Owned>(entries: [SavedEntry<T>], version: Int, position: Int) -> Bool {
+  any entry in entries { entry.is_at(version, position) }
+}
+
+// Each version sees an entry at just the positions below its size.
+pub spec fn are_whole<T: Owned>(versions: [SavedVersion], entries: [SavedEntry<T>]) -> Bool {
+  every version in versions {
+    (every position in 0..version.size { has_entry(entries, version.number, position) })
+      and every entry in entries {
+        if entry.since <= version.number < entry.until { entry.position < version.size }
+      }
+  }
+}
+
+pub spec fn are_seen<T: Owned>(entries: [SavedEntry<T>], versions: [SavedVersion]) -> Bool {
+  every entry in entries {
+    any version in versions { entry.since <= version.number < entry.until }
+  }
+}
+
+pub spec fn last_set<T: Owned>(sets: [Write<T>], position: Int) -> T? {
+  last = sets.last() else return none
+  if last.position == position {
+    some(last.value)
+  } else {
+    last_set(sets[..sets.size - 1], position)
+  }
 }

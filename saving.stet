@@ -56,26 +56,68 @@ internal fn Store.restore(
   versions: [SavedVersion],
   take entries: List<SavedEntry<T>>,
 ) -> (Store<T, W>, Commits) {
+  proved require recording.is_a_past(versions, entries)
+    and recording.are_within_limits(versions, entries.size)
+  proved require recording.last_of(versions).number < W.highest() and entries.size <= W.highest()
+  claim result.0.is_valid()
+    and result.0.has_room()
+    and result.0.size() == recording.last_of(versions).size
+  claim result.1.by_version == result.0.timeline.commits and result.1.is_saved_as(versions)
+  claim result.0.timeline.is_saved_as(versions, old entries)
+  claim every position: Int {
+    identical(result.0.present_at(position), result.0.timeline.current.get(position)?.value)
+  }
+
+  spec saved = entries
   latest = versions[versions.size - 1]
+  position_count = recording.longest(versions)
+  prove every found in saved {
+    found.position < position_count and found.since <= latest.number
+  }
+
   current = entries.split_off(entries.size - latest.size)
   past = Log<T, W>.restore(entries)
   readable = Commits.restore(versions, version => past.end_at(version))
 
-  var cells = List<Cell<T, W>>()
-  cells.reserve_exact(current.size)
-  for last in take current {
-    cells.push(Cell { since: W.from_int(last.since), trail: Trail.new(), value: last.value })
+  spec line = Timeline {
+    copies: timeline.copies_of(saved, readable.by_version, position_count),
+    commits: readable.by_version,
+    current: current.map(last => Entry { value: last.value, since: last.since, until: none }),
+    ended: past.ended,
   }
 
+  proof timeline.restored_is_sound(line, versions, saved)
   var restored = Store {
-    cells,
-    popped: List.filled(recording.longest(versions) - latest.size, Trail<W>.new()),
+    cells: restore_cells<T, W>(current),
+    popped: List.filled(position_count - latest.size, Trail<W>.new()),
     log: past,
     draft: latest.number + 1,
     peak_size: latest.size,
-    timeline: proof_only(Timeline<T>.new()),
+    timeline: proof_only(line),
   }
 
+  prove every cell in restored.cells { cell.since.int() != restored.draft }
+  prove restored.unchanged_count() == latest.size
+  prove restored.has_valid_draft(-1)
   restored.rebuild_trails()
+  prove restored.has_valid_draft(-1)
+  prove restored.has_valid_cells()
   (restored, readable)
+}
+
+fn restore_cells<T: Owned, W: Word + Plain>(take current: List<SavedEntry<T>>) -> List<Cell<T, W>> {
+  proved require every last in current { last.since <= W.highest() }
+  claim result.size == old current.size
+  claim every position, cell in result { cell.is_saved_as((old current)[position]) }
+
+  var cells = List<Cell<T, W>>()
+  cells.reserve_exact(current.size)
+  for position, last in take current {
+    invariant cells.size == position
+    invariant every done, cell in cells { cell.is_saved_as((old current)[done]) }
+
+    cells.push(Cell { since: W.from_int(last.since), trail: Trail.new(), value: last.value })
+  }
+
+  cells
 }

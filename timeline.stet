@@ -2,16 +2,18 @@
 //
 // A timeline has a full copy of every version, which says what a read ought to return, and the
 // entries that the store keeps in their place. Only a commit or a prune changes it.
-part proofs/timeline
+part proofs/timeline, proofs/restoring
 
 import ./commits { Commit, Gap, Span, are_in_order, commit_at, have_same_sizes, leave_nothing_out }
 import ./entry { Entry }
 import ./log { Ended, drops, is_end_at }
+import ./recording { Draft, SavedEntry, SavedVersion, Write }
 import ./trail { increase }
 
 pub spec data Timeline<T: Owned + Equal> {
-  // The array as it stood at each version, even one that has been dropped.
-  copies: List<List<T>>,
+  // The array as it stood at each version, even one that has been dropped. If that was before
+  // the array was saved, the copy only has the values that were kept, and is none elsewhere.
+  copies: List<List<T?>>,
   // An item for each version, which is none once it's dropped.
   commits: List<Commit?>,
   // The entry that the latest version sees at each position.
@@ -31,7 +33,11 @@ pub spec fn Timeline.latest(self) -> Int { @copies.size - 1 }
 pub spec fn Timeline.at(self, version: Int) -> Commit? { commit_at(@commits, version) }
 
 pub spec fn Timeline.value_at(self, version: Int, position: Int) -> T? {
-  if 0 <= version < @copies.size { @copies[version].get(position) } else { none }
+  if 0 <= version < @copies.size and 0 <= position < @copies[version].size {
+    @copies[version][position]
+  } else {
+    none
+  }
 }
 
 // What a position holds once a value is written there. One that's `==` to the latest version's
@@ -130,7 +136,7 @@ pub spec fn Timeline.is_sound(self) -> Bool {
   claim if result {
     every version in 0..@copies.size {
       if @at(version) is some(commit) {
-        commit.size == @copies[version].size and commit.log_end <= @ended.size
+        is_full(@copies[version], commit.size) and commit.log_end <= @ended.size
       }
     }
   }
@@ -158,9 +164,13 @@ pub spec fn Timeline.has_shape(self) -> Bool {
 pub spec fn Timeline.has_right_commits(self) -> Bool {
   every version in 0..@copies.size {
     if @at(version) is some(commit) {
-      commit.size == @copies[version].size and is_end_at(@ended, version, commit.log_end)
+      is_full(@copies[version], commit.size) and is_end_at(@ended, version, commit.log_end)
     }
   }
+}
+
+pub spec fn is_full<T: Owned>(values: [T?], size: Int) -> Bool {
+  values.size == size and every value in values { value is not none }
 }
 
 pub spec fn Timeline.has_true_entries(self) -> Bool {
@@ -213,7 +223,7 @@ pub spec fn Timeline.next(
   ended: [Ended<T>],
 ) -> Timeline<T> {
   Timeline {
-    copies: @copies + [current.map(last => last.value)],
+    copies: @copies + [current.map(last => some(last.value))],
     commits: @commits + [some(commit)],
     current,
     ended,
@@ -231,7 +241,7 @@ pub spec fn Timeline.extends(self, before: Timeline<T>, commit: Commit) -> Bool 
 // ended, and any new one has another value.
 pub spec fn Timeline.follows(self, before: Timeline<T>) -> Bool {
   draft = before.copies.size
-  identical(@copies, before.copies + [@current.map(last => last.value)])
+  identical(@copies, before.copies + [@current.map(last => some(last.value))])
     and @commits.size == draft + 1
     and @commits[..draft] == before.commits
     and @has_shape()
@@ -280,4 +290,44 @@ pub spec fn Timeline.is_packed_from(self, before: Timeline<T>) -> Bool {
 
 pub spec fn Timeline.sees(self, found: Entry<T>) -> Bool {
   found.until is none or @is_seen(found.since, found.until else 0)
+}
+
+// These are its readable versions, and the entries that haven't been pruned.
+pub spec fn Timeline.is_saved_as(self, versions: [SavedVersion], entries: [SavedEntry<T>]) -> Bool {
+  commits.are_saved_as(@commits, versions) and @has_entries(entries)
+}
+
+pub spec fn Timeline.has_entries(self, entries: [SavedEntry<T>]) -> Bool {
+  kept = @ended.filter(past => past.value is not none)
+  entries.size == kept.size + @current.size
+    and log.are_saved_as(kept, entries[..kept.size])
+    and every position in 0..@current.size {
+      @is_saved_last(position, entries[kept.size + position])
+    }
+}
+
+pub spec fn Timeline.is_saved_last(self, position: Int, saved: SavedEntry<T>) -> Bool {
+  @current.get(position) is some(last)
+    and saved.position == position
+    and saved.since == last.since
+    and saved.until == @copies.size
+    and identical(saved.value, last.value)
+}
+
+// What a position holds once a draft's calls have been made on the latest version.
+pub spec fn Timeline.value_after(self, draft: Draft<T>, position: Int) -> T? {
+  @value_after_calls(draft.pops, draft.sets, draft.pushes, position)
+}
+
+pub spec fn Timeline.value_after_calls(
+  self,
+  pops: Int,
+  sets: [Write<T>],
+  pushes: [T],
+  position: Int,
+) -> T? {
+  kept = @current.size - pops
+  if position >= kept { return @settle(position, try pushes.get(position - kept)) }
+  if recording.last_set(sets, position) is some(value) { return @settle(position, value) }
+  @current.get(position)?.value
 }

@@ -139,6 +139,10 @@ spec fn Cell.is_widened_as(self, wide: Cell<T, Wide>) -> Bool {
     and @trail.is_widened_as(wide.trail)
 }
 
+spec fn Cell.is_saved_as(self, saved: SavedEntry<T>) -> Bool {
+  identical(@value, saved.value) and @since.int() == saved.since
+}
+
 spec fn Store.differs_only_in_trails(self, before: Store<T, W>) -> Bool {
   identical(self, Store { ..before, cells: @cells, popped: @popped, spills: @spills })
     and @cells.size == before.cells.size

@@ -375,13 +375,14 @@ pub fn VersionedArray.load<T: Owned + Equal + Copy + Bytes<Anywhere>>(
 fn VersionedArray.record(self) -> Recording<T> { @store.record(@commits) }
 
 fn VersionedArray.restore(take saved: Recording<T>) -> VersionedArray<T>? {
+  claim (result is not none) == (old saved).keeps_rules()
+  claim if result is some(array) { array.is_saved_as(old saved) }
+
   if not saved.is_possible() { return none }
 
   Recording { versions, entries: saved_entries, draft } = take saved
   var (store, readable) = AnyStore<T>.restore(versions, saved_entries)
-  for _ in 0..draft.pops { _ = store.pop() }
-  for write in take draft.sets { store.set(write.position, write.value) }
-  for value in take draft.pushes { store.push(value) }
+  store.replay(draft)
   VersionedArray { size: store.size(), latest: store.latest(), store, commits: readable }
 }
 
@@ -497,6 +498,15 @@ pub spec fn VersionedArray.is_true(self, position: Int, entry: Entry<T>) -> Bool
 
 pub spec fn VersionedArray.changed_at(self, version: Int, position: Int) -> Bool {
   @value_at(version, position) != @value_at(version - 1, position)
+}
+
+// The recording has the array's readable versions, pins, entries and present.
+spec fn VersionedArray.is_saved_as(self, saved: Recording<T>) -> Bool {
+  @commits.is_saved_as(saved.versions)
+    and @timeline().has_entries(saved.entries)
+    and every position: Int {
+      identical(@present(position), @timeline().value_after(saved.draft, position))
+    }
 }
 
 spec fn VersionedArray.timeline(self) -> Timeline<T> { @store.timeline() }

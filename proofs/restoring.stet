@@ -1,0 +1,166 @@
+// Lemmas about timelines and recordings: each is sound if the other is.
+part of timeline
+
+// A copy of each version, made from the entries that it sees. A dropped one has this width.
+pub spec fn copies_of<T: Owned>(
+  entries: [SavedEntry<T>],
+  rows: [Commit?],
+  width: Int,
+) -> List<List<T?>> {
+  opaque
+
+  claim are_copies(result, entries, rows, width)
+
+  if rows.size == 0 { return [] }
+  version = rows.size - 1
+  values = copy_of(entries, version, size_or(rows[version], width))
+  copies_of(entries, rows[..version], width) + [values]
+}
+
+pub spec fn are_copies<T: Owned>(
+  copies: [List<T?>],
+  entries: [SavedEntry<T>],
+  rows: [Commit?],
+  width: Int,
+) -> Bool {
+  copies.size == rows.size and every version, values in copies {
+    values.size == size_or(rows[version], width) and is_copy(values, entries, version)
+  }
+}
+
+spec fn size_or(row: Commit?, width: Int) -> Int {
+  if row is some(commit) { commit.size } else { max(width, 0) }
+}
+
+spec fn copy_of<T: Owned>(entries: [SavedEntry<T>], version: Int, size: Int) -> List<T?> {
+  opaque
+
+  claim result.size == max(size, 0) and is_copy(result, entries, version)
+
+  if size <= 0 { return [] }
+  copy_of(entries, version, size - 1) + [value_seen(entries, version, size - 1)]
+}
+
+spec fn is_copy<T: Owned>(values: [T?], entries: [SavedEntry<T>], version: Int) -> Bool {
+  every position, value in values { identical(value, value_seen(entries, version, position)) }
+}
+
+spec fn value_seen<T: Owned>(entries: [SavedEntry<T>], version: Int, position: Int) -> T? {
+  opaque
+
+  claim if result is some(value) {
+    any saved in entries {
+      saved.is_at(version, position) and identical(saved.value, value)
+    }
+  } else {
+    not recording.has_entry(entries, version, position)
+  }
+
+  index = try entries.find_where(saved => saved.is_at(version, position))
+  some(entries[index].value)
+}
+
+pub proof fn restored_is_sound<T: Owned + Equal>(
+  line: Timeline<T>,
+  versions: [SavedVersion],
+  entries: [SavedEntry<T>],
+) {
+  require recording.is_a_past(versions, entries), commits.are_saved_as(line.commits, versions)
+  require are_copies(line.copies, entries, line.commits, recording.longest_of(versions))
+  require line.current.size == recording.last_of(versions).size
+  require entries.size == line.ended.size + line.current.size
+  require log.are_saved_as(line.ended, entries[..line.ended.size])
+  require every position, last in line.current {
+    last.until is none and line.is_saved_last(position, entries[line.ended.size + position])
+  }
+
+  require every version in 0..line.commits.size {
+    if line.at(version) is some(commit) { is_end_at(line.ended, version, commit.log_end) }
+  }
+
+  claim line.is_sound() and line.is_saved_as(versions, entries)
+
+  prove every past in line.ended { past.value is not none }
+  prove identical(line.ended.filter(past => past.value is not none), line.ended)
+  prove line.has_entries(entries)
+
+  copies_are_right(line, versions, entries)
+  prove every index, saved in entries {
+    line.is_run(saved.position, saved.since, saved.until)
+      and identical(line.value_at(saved.since, saved.position), some(saved.value))
+      and line.is_seen(saved.since, saved.until)
+  } by {
+    entry_is_a_run(line, entries, index)
+  }
+
+  prove every index, past in line.ended { log.is_saved_as(past, entries[index]) }
+  prove line.has_shape()
+  prove line.has_right_commits()
+  prove line.has_true_entries()
+  prove line.is_in_order()
+  prove every index, saved in entries {
+    every version in saved.since..saved.until { line.covers(version, saved.position) }
+  } by {
+    prove if index < line.ended.size { log.is_saved_as(line.ended[index], saved) }
+    prove if index >= line.ended.size { line.is_saved_last(index - line.ended.size, saved) }
+  }
+
+  prove line.has_enough()
+  prove line.has_no_more()
+  unfold line.is_sound()
+}
+
+// The copies have just the values that the entries say.
+spec fn Timeline.is_copied_from(self, entries: [SavedEntry<T>]) -> Bool {
+  (every saved in entries {
+    saved.until <= @copies.size and every version in saved.since..saved.until {
+      identical(@value_at(version, saved.position), some(saved.value))
+    }
+  })
+    and every version in 0..@copies.size {
+      every position in 0..@copies[version].size {
+        @value_at(version, position) is none or recording.has_entry(entries, version, position)
+      }
+    }
+}
+
+proof fn copies_are_right<T: Owned + Equal>(
+  line: Timeline<T>,
+  versions: [SavedVersion],
+  entries: [SavedEntry<T>],
+) {
+  require recording.is_a_past(versions, entries), commits.are_saved_as(line.commits, versions)
+  require are_copies(line.copies, entries, line.commits, recording.longest_of(versions))
+  claim line.is_copied_from(entries)
+
+  prove every saved in entries {
+    saved.position < recording.longest_of(versions) and saved.until <= line.copies.size
+  }
+
+  prove every saved in entries {
+    every version in saved.since..saved.until {
+      identical(line.value_at(version, saved.position), some(saved.value))
+    }
+  } by {
+    prove saved.position < line.copies[version].size
+    prove identical(value_seen(entries, version, saved.position), some(saved.value))
+  }
+}
+
+proof fn entry_is_a_run<T: Owned + Equal>(line: Timeline<T>, entries: [SavedEntry<T>], index: Int) {
+  require recording.are_ordered(entries), line.is_copied_from(entries), 0 <= index < entries.size
+
+  spec saved = entries[index]
+  claim line.is_run(saved.position, saved.since, saved.until)
+
+  prove every other in entries {
+    if other.is_at(saved.since - 1, saved.position) { saved.value != other.value }
+  }
+
+  prove every other in entries {
+    if other.is_at(saved.until, saved.position) { other.value != saved.value }
+  }
+
+  prove line.changes(saved.since, saved.position)
+  prove line.changes(saved.until, saved.position)
+}

@@ -82,8 +82,7 @@ internal fn AnyStore.restore(
 internal fn AnyStore.replay(edit self, take draft: Draft<T>) {
   spec line = (old self).timeline()
 
-  proved require @is_valid() and @size() == line.current.size and draft.pops <= @size()
-  proved require every write in draft.sets { write.position < @size() - draft.pops }
+  proved require @is_valid() and @size() == line.current.size and draft.is_within(@size())
   proved require every position: Int {
     identical(@present_at(position), line.current.get(position)?.value)
   }

@@ -7,6 +7,7 @@ must only panic explicitly
 
 import bytes { Anywhere, Bytes }
 import ./commits
+import ./envelope
 import ./versioned_array { VersionedArray }
 
 pub type Change = set(Int, Text) | push(Text) | pop | commit | pin(Int) | unpin(Int) | prune
@@ -68,6 +69,32 @@ pub fn change_and_change_back(
   positions.is_empty()
 }
 
+// An array is recorded and restored, which is all of saving and loading but the bytes. It's never
+// refused, and has the same versions, pins, histories and present.
+pub fn record_and_restore<T: Owned + Equal + Copy>(array: VersionedArray<T>) -> VersionedArray<T>? {
+  claim if array.has_reachable_counts() { result is some(loaded) and loaded.answers_as(array) }
+
+  saved = array.record()
+  spec recorded = saved
+  loaded = try VersionedArray<T>.restore(saved)
+  proof versioned_array.recording_says_all(loaded, array, recorded)
+  loaded
+}
+
+// An array is saved, and other bytes are loaded. If those are the same but for being cut short,
+// added to or changed in one byte, they're refused. Returns the bytes, and whether the others load.
+pub fn save_and_load_other(array: VersionedArray<Text>, other: [u8]) -> (List<u8>, Bool) {
+  claim if succeeds and envelope.is_damaged_copy(other, result.0) { not result.1 }
+
+  saved = array.save()
+  _ = VersionedArray<Text>.load(other) catch _ { return (saved, false) }
+  prove if envelope.is_damaged_copy(other, saved) { not envelope.is_wrapped(other) } by {
+    envelope.damage_is_noticed(saved, other)
+  }
+
+  (saved, true)
+}
+
 pub type Call =
   | new
   | set
@@ -124,4 +151,5 @@ pub fn use_each_type(call: Call, a: Int, b: Int, text: Text, float: F64, saved: 
   make_call(edit ints, call, a, b, a, saved)
   make_call(edit texts, call, a, b, text, saved)
   make_call(edit floats, call, a, b, float, saved)
+  _ = (record_and_restore(ints), record_and_restore(texts), record_and_restore(floats))
 }

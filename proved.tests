@@ -19,3 +19,14 @@ test "a change that's undone isn't a difference" (first: List<Change>, detour: T
   array.push("b")
   expect change_and_change_back(edit array, each(0, array.size - 1), detour)
 }
+
+test "a recording is restored as it was" (changes: List<Change>) {
+  array = after(changes)
+  expect record_and_restore(array)?.save() == array.save()
+}
+
+test "only the bytes that were saved are loaded" (changes: List<Change>) {
+  array = after(changes)
+  expect save_and_load_other(array, array.save()).1
+  expect not save_and_load_other(array, array.save() + [0]).1
+}

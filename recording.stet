@@ -194,8 +194,11 @@ fn Draft.fits(self, latest_size: Size) -> Bool {
 pub spec fn Recording.keeps_rules<T: Owned + Equal>(self) -> Bool {
   is_a_past(@versions, @entries)
     and are_within_limits(@versions, @entries.size)
-    and @draft.pops <= last_of(@versions).size
-    and every write in @draft.sets { write.position < last_of(@versions).size - @draft.pops }
+    and @draft.is_within(last_of(@versions).size)
+}
+
+pub spec fn Draft.is_within(self, latest_size: Int) -> Bool {
+  @pops <= latest_size and every write in @sets { write.position < latest_size - @pops }
 }
 
 pub spec fn is_a_past<T: Owned + Equal>(

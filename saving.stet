@@ -3,6 +3,11 @@ part of store
 
 internal fn Store.record(self, readable: Commits) -> Recording<T> {
   proved require @is_valid() and readable.by_version == @timeline.commits
+  claim readable.is_saved_as(result.versions) and @timeline.has_entries(result.entries)
+  claim result.draft.is_within(@timeline.current.size)
+  claim every position: Int {
+    identical(@present_at(position), @timeline.value_after(result.draft, position))
+  }
 
   latest_size = readable.latest_size()
   Recording {
@@ -14,22 +19,37 @@ internal fn Store.record(self, readable: Commits) -> Recording<T> {
 
 fn Store.saved_entries(self, latest_size: Size) -> List<SavedEntry<T>> {
   proved require @is_valid() and latest_size == @timeline.current.size
+  claim @timeline.has_entries(result)
 
   var entries = List<SavedEntry<T>>()
   entries.reserve_exact(@log.draft_start - @log.hole_count + latest_size)
   for index, slot in @log.slots {
+    invariant index <= @log.draft_start
+    invariant log.are_saved_as(@log.ended[..index].filter(past => past.value is not none), entries)
+
     until = @log.until(index) else break
     value = slot.value else continue
     entries.push(SavedEntry { position: slot.position(), since: slot.since(), until, value })
   }
 
-  for position in 0..latest_size { entries.push(@latest_entry(position)) }
+  spec ended = entries
+  prove log.are_saved_as(@timeline.ended.filter(past => past.value is not none), ended)
+  for position in 0..latest_size {
+    invariant entries.size == ended.size + position and identical(entries[..ended.size], ended)
+    invariant every done in 0..position {
+      @timeline.is_saved_last(done, entries[ended.size + done])
+    }
+
+    entries.push(@latest_entry(position))
+  }
+
   entries
 }
 
 // The latest version's entry is still in its cell, unless the draft has moved it to the log.
 fn Store.latest_entry(self, position: Size) -> SavedEntry<T> {
   proved require @is_valid() and position < @timeline.current.size
+  claim @timeline.is_saved_last(position, result)
 
   if @cells.get(position) is some(cell) and cell.since.int() != @draft {
     return SavedEntry { position, since: cell.start(), until: @draft, value: cell.value }
@@ -41,10 +61,20 @@ fn Store.latest_entry(self, position: Size) -> SavedEntry<T> {
 
 fn Store.saved_draft(self, latest_size: Size) -> Draft<T> {
   proved require @is_valid() and latest_size == @timeline.current.size
+  claim result.is_within(latest_size)
+  claim every position: Int {
+    identical(@present_at(position), @timeline.value_after(result, position))
+  }
 
   shared = min(latest_size, @size())
   var sets = List<Write<T>>()
   for position, cell in @cells[..shared] {
+    invariant every write in sets { write.position < shared }
+    invariant every other: Int {
+      is_set = 0 <= other < position and not @is_unchanged(other)
+      identical(recording.last_set(sets, other), if is_set { @present_at(other) } else { none })
+    }
+
     if cell.since.int() == @draft { sets.push(Write { position, value: cell.value }) }
   }
 

@@ -360,6 +360,8 @@ pub fn VersionedArray.prune(edit self) -> ignorable Int {
 // if T contains itself, and a value is nested too deeply to be saved.
 pub fn VersionedArray.save<T: Owned + Equal + Copy + Bytes<Anywhere>>(self) -> List<u8>
     fails TooDeep {
+  claim if succeeds { envelope.is_wrapped(result) }
+
   body = encoding.encode(@record())
   envelope.wrap(body)
 }
@@ -368,13 +370,22 @@ pub fn VersionedArray.save<T: Owned + Equal + Copy + Bytes<Anywhere>>(self) -> L
 pub fn VersionedArray.load<T: Owned + Equal + Copy + Bytes<Anywhere>>(
   saved: [u8],
 ) -> VersionedArray<T> fails LoadError {
+  claim if succeeds { envelope.is_wrapped(saved) }
+
   found = encoding.decode<T>(envelope.unwrap(saved)) else fail :damaged
   VersionedArray<T>.restore(found) else fail :damaged
 }
 
-fn VersionedArray.record(self) -> Recording<T> { @store.record(@commits) }
+internal fn VersionedArray.record(self) -> Recording<T> {
+  claim @is_saved_as(result)
+  claim if @has_reachable_counts() { result.keeps_rules() }
 
-fn VersionedArray.restore(take saved: Recording<T>) -> VersionedArray<T>? {
+  saved = @store.record(@commits)
+  proof timeline.saved_is_a_past(@timeline(), saved.versions, saved.entries)
+  saved
+}
+
+internal fn VersionedArray.restore(take saved: Recording<T>) -> VersionedArray<T>? {
   claim (result is not none) == (old saved).keeps_rules()
   claim if result is some(array) { array.is_saved_as(old saved) }
 
@@ -500,8 +511,46 @@ pub spec fn VersionedArray.changed_at(self, version: Int, position: Int) -> Bool
   @value_at(version, position) != @value_at(version - 1, position)
 }
 
+pub spec fn VersionedArray.has_reachable_counts(self) -> Bool {
+  @latest <= recording.highest_count
+    and every version: Int { @pin_count(version) <= recording.highest_count }
+}
+
+// The arrays have the same versions, pins, histories and present.
+pub spec fn VersionedArray.answers_as(self, other: VersionedArray<T>) -> Bool {
+  @size == other.size
+    and @latest == other.latest
+    and (every version: Int {
+      @pin_count(version) == other.pin_count(version)
+        and @size_at(version) == other.size_at(version)
+        and (@size_at(version) is none or @reads_same(other, version))
+    })
+    and every position: Int {
+      identical(@present(position), other.present(position))
+        and identical(@entries_at(position), other.entries_at(position))
+    }
+}
+
+internal proof fn recording_says_all<T: Owned + Equal + Copy>(
+  a: VersionedArray<T>,
+  b: VersionedArray<T>,
+  saved: Recording<T>,
+) {
+  require a.is_saved_as(saved), b.is_saved_as(saved)
+  claim a.answers_as(b)
+
+  timeline.saved_alike(a.timeline(), b.timeline(), saved.versions, saved.entries)
+  prove every position: Int { identical(a.present(position), b.present(position)) }
+  prove a.size == b.size by {
+    prove identical(a.present(min(a.size, b.size)), b.present(min(a.size, b.size)))
+  }
+
+  prove every version: Int { a.size_at(version) == b.size_at(version) }
+  prove every version: Int { a.pin_count(version) == b.pin_count(version) }
+}
+
 // The recording has the array's readable versions, pins, entries and present.
-spec fn VersionedArray.is_saved_as(self, saved: Recording<T>) -> Bool {
+internal spec fn VersionedArray.is_saved_as(self, saved: Recording<T>) -> Bool {
   @commits.is_saved_as(saved.versions)
     and @timeline().has_entries(saved.entries)
     and every position: Int {

@@ -17,7 +17,8 @@ pub data SavedVersion { number: Version, size: Size, pins: Int } where pins >= 0
 // If the latest version sees the entry, `until` is the number after that.
 pub data SavedEntry<T: Owned> { position: Size, since: Version, until: Version, value: T }
 
-// The calls that lead from the latest version to the present: pops, then sets, and then pushes.
+// The calls that lead from the latest version to the present: pops, then sets in order of position,
+// and then pushes.
 pub data Draft<T: Owned> { pops: Size, sets: List<Write<T>>, pushes: List<T> }
 
 pub data Write<T: Owned> { position: Size, value: T }
@@ -185,8 +186,16 @@ fn is_whole_step<T: Owned>(
   )
 }
 
+// No position is set twice, or one long value could be compared with any number of short ones.
 fn Draft.fits(self, latest_size: Size) -> Bool {
-  @pops <= latest_size and @sets.all(write => write.position < latest_size - @pops)
+  claim result == @is_within(latest_size)
+
+  for index, write in @sets {
+    if index > 0 and write.position <= @sets[index - 1].position { return false }
+    if write.position >= latest_size - @pops { return false }
+  }
+
+  @pops <= latest_size
 }
 
 // The claims above are written in terms of these definitions.
@@ -198,7 +207,9 @@ pub spec fn Recording.keeps_rules<T: Owned + Equal>(self) -> Bool {
 }
 
 pub spec fn Draft.is_within(self, latest_size: Int) -> Bool {
-  @pops <= latest_size and every write in @sets { write.position < latest_size - @pops }
+  @pops <= latest_size
+    and (every write in @sets { write.position < latest_size - @pops })
+    and every index in 1..@sets.size { @sets[index - 1].position < @sets[index].position }
 }
 
 pub spec fn is_a_past<T: Owned + Equal>(

@@ -56,6 +56,10 @@ test "the uncommitted writes are in range" {
   expect not allows((edit saved) => saved.draft.sets[0].position = 1)
 }
 
+test "no position is set twice" {
+  expect not allows((edit saved) => saved.draft.sets.push(Write { position: 0, value: 13 }))
+}
+
 test "huge numbers are refused, and no room is made for them" {
   expect not allows((edit saved) => saved.versions[each(0..3)].size = 1 << 48)
   expect not allows((edit saved) => saved.entries[each(0..4)].position = 1 << 48)

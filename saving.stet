@@ -69,7 +69,8 @@ fn Store.saved_draft(self, latest_size: Size) -> Draft<T> {
   shared = min(latest_size, @size())
   var sets = List<Write<T>>()
   for position, cell in @cells[..shared] {
-    invariant every write in sets { write.position < shared }
+    invariant every write in sets { write.position < position }
+    invariant every index in 1..sets.size { sets[index - 1].position < sets[index].position }
     invariant every other: Int {
       is_set = 0 <= other < position and not @is_unchanged(other)
       identical(recording.last_set(sets, other), if is_set { @present_at(other) } else { none })

@@ -43,6 +43,8 @@ demo/main.stet is a longer example, which replays a small game.
 | `history(position)` | Lists a cell's committed entries, oldest first. Each has a `value`, the version that it was held `since`, and the one that it was held `until`, or none if the latest version has it. |
 | `pin(version)`, `unpin(version)`, `is_pinned(version)` | Protect a version from pruning. Pins are counted, so each `pin` needs its own `unpin`. An extra one fails with `NotPinned`. |
 | `prune()` | Drops every version but the pinned ones and the latest, removes the entries that neither they nor the present can see, and returns how many it removed. Nothing else ever drops a version. |
+| `save()` | Returns the whole array as bytes, and changes nothing. |
+| `VersionedArray<T>.load(bytes)` | Makes a new array from those bytes, or fails with a `LoadError`. |
 
 `at`, `diff` and `pin` fail with `:pruned(version)` or `:not_committed(version)` if a version can't
 be read.
@@ -66,6 +68,62 @@ Reading is Equal {
 }
 ```
 
+## Saving and loading
+One program records a match, and saves it to a file:
+
+```stet file=recorder.stet
+import io
+import local/versioned_array { VersionedArray }
+
+fn main() {
+  var heights = VersionedArray<F64>.new()
+  heights.push(1.5)
+  _ = heights.commit()
+  heights.set(0, 1.75)
+  heights.push(2.5)
+  _ = heights.commit()
+  io.save("match.recording", heights.save())
+}
+```
+
+Another replays it:
+
+```stet file=viewer.stet
+import io
+import local/versioned_array { VersionedArray }
+
+fn main() {
+  heights = VersionedArray<F64>.load(io.read("match.recording"))
+  for version in heights.versions() {
+    Console.print("{version}: {heights.at(version).to_list()}")  // 0: [], 1: [1.5], 2: [1.75, 2.5]
+  }
+}
+```
+
+In each project, `stet needs src/main.stet --fix` lets the program use that file.
+
+The loaded array has the same versions, pins, histories and uncommitted writes, and carries on just
+as the saved one would have. The bytes have no pruned value in them.
+
+These two calls need a type that Stet can save: a number, a Text, a list of those and so on, or your
+own type with a line such as `Move is Bytes`. If that line has `is_saved = true` and an `upgrade`,
+older values are upgraded as they're loaded. `save` only fails, with `TooDeep`, if the type contains
+itself and a value is nested too deeply to be saved alone.
+
+**This only covers values that come back unchanged from their own saved form.** A field that's
+skipped doesn't, and every NaN comes back as the same NaN, which `Reading` above could tell. Such a
+value is loaded as it comes back. If that makes a cell's value `==` to the one that it replaced in a
+commit, the whole recording is refused as damaged, since a cell only stores changes.
+
+| `load` fails with | If the bytes |
+|-|-|
+| `:not_a_recording` | Don't start as a recording does. |
+| `:later_format(number)` | Are whole, but need a later release of this package. |
+| `:damaged` | Were cut short, added to or changed, describe an impossible array, or have a value that can't be read as a `T`. |
+
+The checksum catches accidents, and isn't a signature: anyone can write a recording of some other
+possible array. envelope.stet and encoding.stet describe the format.
+
 ## Speed and memory
 A cell holds its present value, and a short sorted list of where its past entries are in one log,
 which is in the order that they ended.
@@ -77,6 +135,8 @@ which is in the order that they ended.
   the next that's kept. Once in a while it also packs the log, which visits every cell and entry.
 - `get` lends a value, and neither copies nor compares any. `to_list` and `history` copy each value
   that they return once, and no other.
+- `save` and `load` visit each cell, entry and readable version that's kept, and need room for
+  another copy of them while they work. With Ints, each takes about 10 bytes in the recording.
 - With Ints, a cell takes 32 bytes and a past entry about 20. At 2^28 cells, entries or versions,
   the array moves to a wider layout, once, which takes nearly twice the room.
 
@@ -92,6 +152,9 @@ of a Xeon server. These times for Ints include the caller's own work:
 | A view's `to_list` | 17 ms |
 | `history` | 0.3 µs |
 | `prune`, on average | 0.4 ms |
+
+A million Ints with four million past entries take 53 MB, 0.3 s to save and 0.7 s to load. If each
+entry has a version of its own, that's 95 MB, 0.6 s and 1.8 s (test/large_recording.stet).
 
 bench/unusual.stet times other uses, such as tiny arrays and long texts.
 
@@ -116,9 +179,15 @@ versioned_array.stet, and `stet prove versioned_array.stet --list-claims` lists 
   `pop` change only their own position, and `set` fails exactly when that's out of range.
 - `commit` numbers the versions 1, 2, 3 and so on. `pin` adds one to a version's count of pins,
   `unpin` takes one off or fails if there's none, and no other call changes a count.
-- A call that fails changes nothing, and its error names the position or the version.
+- **An array that's loaded keeps all of these rules,** whatever the bytes were. That's because
+  `load` checks the recording on every call, and the check is proved to be enough.
+- The lists that `save` copies out of an array always pass that check, short of 2^62 commits or
+  pins, and give back the same versions, pins, histories and present (proved.stet). Writing those
+  lists as bytes and reading them again is only tested.
+- A recording that's cut short, has bytes added or has one byte changed is refused (proved.stet).
+- A call that fails changes nothing. An error about a position or a version names it.
 - No call runs forever or panics, short of about 2^63 commits, or as many pins on one version
-  (proved.stet). That includes moving to the wider layout in time.
+  (proved.stet). That includes moving to the wider layout in time, and loading any bytes.
 
 The proofs stop here:
 
@@ -126,6 +195,8 @@ The proofs stop here:
   tested. The proofs rely on `a == b` meaning the same as `b == a`.
 - If both versions have a NaN at a position, they don't say whether `diff` lists it. It does just if
   the position was written in between, which is only tested.
+- A loaded array's past is what its recording says. Where a version was pruned before the save, the
+  proofs only know the entries that were kept.
 - They assume the claims of Stet's standard library, and that memory doesn't run out.
 - The list of calls that can't panic or run forever is kept by hand, in proved.stet. A script in
   test/ fails if a public call is missing from it. Printing an error isn't on the list.
@@ -134,18 +205,21 @@ timeline.stet and validity.stet say what's true between calls, and proofs/ has t
 that is built into your program.
 
 ## What's checked at run time
-Your release will say that this package can panic in up to 28 places. One is the count of 2^63. The
-others check the indexes and numbers that the array keeps for itself, and are proved never to fail
-for the three types above. They stay because your release doesn't repeat those proofs for your own
-type, which would take minutes.
+Your release will say that this package can panic in up to 28 places, or 40 if you save and load.
+One is the count of 2^63. The others check the indexes and numbers that the array keeps for itself,
+and are proved never to fail for the three types above. They stay because your release doesn't
+repeat those proofs for your own type, which would take minutes.
 
 ## What's only tested
-Speed, memory, when a prune frees its room, and the wording of the errors. tests/work.tests counts
+Speed, memory, when a prune frees its room, and the wording of the errors. So are the size of a
+recording, that it has no pruned value, which of its three errors `load` gives, and that a loaded
+array still knows which of its NaNs were written since the last commit. tests/work.tests counts
 steps, to check that a read does no work on a value except to copy one that it returns.
 
 The tests also check the proved rules in other ways. Every call is compared with a model that keeps
 a full copy of each version (tests/model.tests), and with the package as it was before it was tuned
-(tests/against_plain.tests), on records that hold a float and a Text. The scripts in test/ run the
-benchmark's load, a million cells and a million versions, and enough versions to need the wider
-layout. Another releases a program that stores floats, and fails if that would need a proof or
-reports more places that can panic.
+(tests/against_plain.tests), on records that hold a float and a Text. Both comparisons also save and
+load the array as they go, and forged.tests loads bytes that no array saved. The scripts in test/
+run the benchmark's load, a million cells and a million versions, and enough versions to need the
+wider layout. Another releases programs that store floats, including the recorder and the viewer
+above, and fails if that would need a proof or reports more places that can panic.

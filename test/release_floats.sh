@@ -1,5 +1,5 @@
 #!/bin/sh
-# Releases a program that stores floats, as a user would, and runs it.
+# Releases programs that store floats, as a user would, and runs them.
 #
 # A `must` line in one of the package's modules, or a `proved require` on a `pub` function, has each
 # user's release prove the package's claims again. That's slow, and may fail for their own type.
@@ -14,6 +14,17 @@ fail() {
   cat log
   echo "$1"
   exit 1
+}
+
+# Its argument is how many places that can panic the release may report.
+release() {
+  stet release -v > log 2>&1 || fail "a program that stores floats can't be released"
+  grep -q 'not proved here' log || fail "a user's release has to prove the package's claims"
+
+  # proved.stet shows that these can't fail, but a user's release still reports them.
+  places=$(sed -n 's/^Packages can panic in \([0-9]*\) places.*/\1/p' log)
+  [ "$places" -le "$1" ] || fail "a user is told of $places places that can panic, where it was $1"
+  if grep -q 'may-not-terminate' log; then fail "a user is told that a loop may not end"; fi
 }
 
 stet new . tool empty > log 2>&1 || fail "couldn't create a project"
@@ -40,14 +51,26 @@ fn main() {
 }
 END
 
-stet release -v > log 2>&1 || fail "a program that stores floats can't be released"
-grep -q 'not proved here' log || fail "a user's release has to prove the package's claims"
-
-# proved.stet shows that these can't fail, but a user's release still reports them.
-places=$(sed -n 's/^Packages can panic in \([0-9]*\) places.*/\1/p' log)
-[ "$places" -le 28 ] || fail "a user is told of $places places that can panic, where it was 28"
-if grep -q 'may-not-terminate' log; then fail "a user is told that a loop may not end"; fi
-
+release 28
 out/main > log
 printf '%s\n' '[1.5, NaN, 3.5] 2.5' '[2.5, NaN] 2.5' '[0, 2] 2 [1, 2]' | cmp -s - log \
   || fail "the program's answers are wrong"
+
+# The same calls again, on an array that has been saved and loaded.
+awk '{ print } /prune/ { print "  array = VersionedArray<F64>.load(array.save())" }' src/main.stet \
+  > reloading
+mv reloading src/main.stet
+release 40
+out/main > log
+printf '%s\n' '[1.5, NaN, 3.5] 2.5' '[2.5, NaN] 2.5' '[0, 2] 2 [1, 2]' | cmp -s - log \
+  || fail "the loaded array's answers are wrong"
+
+# README.md has one program that saves to a file, and another that replays it.
+for program in recorder viewer; do
+  sed -n "/^...stet file=$program.stet/,/^}/p" "$package/README.md" | sed 1d > src/main.stet
+  stet needs src/main.stet --fix > log 2>&1 || fail "the $program can't be given its file"
+  release 40
+  out/main > log
+done
+
+printf '%s\n' '0: []' '1: [1.5]' '2: [1.75, 2.5]' | cmp -s - log || fail "the replay is wrong"

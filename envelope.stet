@@ -94,12 +94,6 @@ pub proof fn damage_is_noticed(saved: [u8], other: [u8]) {
       not is_wrapped(other)
     }
   } by {
-    if at < end {
-      crc.crc32_shows_change(0, saved[..end], at, other[at])
-      prove other[..end] == saved[..end].with_item_at(at, other[at])
-      prove other[end..] == saved[end..]
-    } else {
-      prove other[..end] == saved[..end]
-    }
+    if at < end { crc.crc32_shows_change(0, saved[..end], at, other[at]) }
   }
 }

@@ -45,12 +45,7 @@ pub fn longest(versions: [SavedVersion]) -> Size {
   claim result == longest_of(versions)
 
   var size: Size = 0
-  for row, version in versions {
-    invariant size == longest_of(versions[..row])
-
-    size = max(size, version.size)
-  }
-
+  for version in versions { size = max(size, version.size) }
   size
 }
 

@@ -541,12 +541,7 @@ internal proof fn recording_says_all<T: Owned + Equal + Copy>(
 
   timeline.saved_alike(a.timeline(), b.timeline(), saved.versions, saved.entries)
   prove every position: Int { identical(a.present(position), b.present(position)) }
-  prove a.size == b.size by {
-    prove identical(a.present(min(a.size, b.size)), b.present(min(a.size, b.size)))
-  }
-
-  prove every version: Int { a.size_at(version) == b.size_at(version) }
-  prove every version: Int { a.pin_count(version) == b.pin_count(version) }
+  prove a.size == b.size
 }
 
 // The recording has the array's readable versions, pins, entries and present.

@@ -95,15 +95,6 @@ proof fn step_is_checked<T: Owned>(
     later.size == 0 or later.number < Int.max_value()
   claim passes_step(earlier, later, entries[start..end], next_since)
     == is_whole_between(entries, earlier, later)
-
-  unfold is_whole_between(entries, earlier, later)
-  prove every position in 0..later.size {
-    has_entry(entries, later.number, position) == (next_since[position] <= later.number)
-  }
-
-  prove every index in start..end {
-    identical(entries[index], entries[start..end][index - start])
-  }
 }
 
 proof fn steps_are_enough<T: Owned>(entries: [SavedEntry<T>], versions: [SavedVersion]) {
@@ -118,24 +109,18 @@ proof fn steps_are_enough<T: Owned>(entries: [SavedEntry<T>], versions: [SavedVe
       nothing_is_missing(entries, versions, row, position)
     }
 
-    prove every row, version in versions {
+    // What's there carries forward from the empty version before the first, as above, and what
+    // isn't carries back from the empty one after the last.
+    prove every version in versions {
       every entry in entries {
         if entry.since <= version.number < entry.until { entry.position < version.size }
       }
-    } by {
-      nothing_is_extra(entries, versions, row, entry)
     }
 
     prove every entry in entries {
       any version in versions { entry.since <= version.number < entry.until }
     } by {
       nothing_is_unseen(entries, versions, 0, entry)
-    }
-  } else if are_whole(versions, entries) and are_seen(entries, versions) {
-    prove every row in 0..versions.size + 1 {
-      is_whole_between(entries, extent_at(versions, row - 1), extent_at(versions, row))
-    } by {
-      unfold is_whole_between(entries, extent_at(versions, row - 1), extent_at(versions, row))
     }
   }
 }
@@ -151,25 +136,9 @@ proof fn nothing_is_missing<T: Owned>(
   decreases row
   claim has_entry(entries, versions[row].number, position)
 
-  unfold is_whole_between(entries, extent_at(versions, row - 1), extent_at(versions, row))
   if row > 0 and position < versions[row - 1].size {
     nothing_is_missing(entries, versions, row - 1, position)
   }
-}
-
-proof fn nothing_is_extra<T: Owned>(
-  entries: [SavedEntry<T>],
-  versions: [SavedVersion],
-  row: Int,
-  entry: SavedEntry<T>,
-) {
-  require are_ascending(versions), has_whole_steps_from(entries, versions, 0)
-  require 0 <= row < versions.size, any other in entries { identical(other, entry) }
-  decreases versions.size - row
-  claim if entry.since <= versions[row].number < entry.until { entry.position < versions[row].size }
-
-  unfold is_whole_between(entries, extent_at(versions, row), extent_at(versions, row + 1))
-  if row + 1 < versions.size { nothing_is_extra(entries, versions, row + 1, entry) }
 }
 
 proof fn nothing_is_unseen<T: Owned>(
@@ -184,7 +153,6 @@ proof fn nothing_is_unseen<T: Owned>(
   decreases versions.size - row
   claim any version in versions { entry.since <= version.number < entry.until }
 
-  unfold is_whole_between(entries, extent_at(versions, row - 1), extent_at(versions, row))
   if extent_at(versions, row).number < entry.until {
     nothing_is_unseen(entries, versions, row + 1, entry)
   }

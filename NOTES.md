@@ -1,17 +1,17 @@
 # Notes
 
 ## Open questions about the spec
-- **Is a recording damaged if it counts over 2^62 commits, or as many pins on one version?** Here it
-  is. No program could make that many calls, and forged bytes that claimed nearly 2^63 would let the
-  next `commit` or `pin` stop my program. The price is that an array which was forged at just 2^62
-  can be taken past it, and what it then saves is refused.
+- **Should `prune_before` drop a pinned version that's before its cutoff?** Here it doesn't. The
+  ticket says "every version before the cutoff" and doesn't mention pins, but SPEC.md and rule 2
+  promise that a pinned version reads the same. So it stays readable and listed, with the entries
+  that it sees, and the call drops the others. The price is that a forgotten pin holds its memory.
 
 ## Rules that must always hold
 1. A version reads as the array stood when I committed it, including its length.
 2. A version that I've pinned reads the same for as long as it's pinned, whatever is written or
-   pruned.
+   pruned, and whatever the cutoff.
 3. A version that was pruned, or never committed, is refused. I never get a wrong answer from it.
-4. Pruning removes exactly the entries that neither a pinned version nor the present can see.
+4. `prune` removes exactly the entries that neither a pinned version nor the present can see.
 5. A diff lists exactly the positions that read differently, so a cell that was changed and changed
    back isn't listed, unless it holds a NaN.
 6. A cell stores only the versions at which it changed.
@@ -28,22 +28,33 @@
     entries and readable versions that are kept.
 15. A recording that's cut short, has bytes added, or has any one byte changed is refused.
 16. Every later release can open a recording that this one saved.
+17. After `prune_before`, the cutoff and every version after it read just as they did, and so does
+    the present, with its uncommitted writes.
+18. No entry is left that neither a readable version nor the present can see.
+19. Only `prune` and `prune_before` drop a version.
 
 ## Other rules
 - A value's own `==` decides what's a change. So a NaN that's changed and changed back is listed as
   different, and a write that's `==` to the committed value is dropped.
-- A prune keeps the latest commit and the uncommitted writes. Every other unpinned version is
+- `prune` keeps the latest commit and the uncommitted writes. Every other unpinned version is
   refused after it, even if its entries happened to survive.
+- `prune_before` drops every unpinned version before its cutoff, and returns how many entries only
+  those could see. A version that a pin saved is dropped by the first such call after its last
+  `unpin`, even if the cutoff hasn't moved.
+- A cutoff may be a pruned version. One of 0 or less drops nothing. One after the latest version is
+  refused as not committed.
+- `prune_before` doesn't usually visit every cell, so I can call it after every commit.
 - A `set` goes straight into its cell. It's slower than a queued one, which is the price of rule 11.
 - A commit with no changes still creates a version.
 - If neither of a diff's versions can be read, the error is about the first.
 - The history of a position that has no entries, even a negative one, is empty and isn't an error.
-- A prune doesn't alter or merge the entries that it keeps, so their `since` and `until` may name
-  versions that can no longer be read.
-- A prune drops a removed entry's value at once, but the slot that held it (16 bytes for an Int) is
+- Neither kind of prune alters or merges the entries that it keeps, so their `since` and `until` may
+  name versions that can no longer be read.
+- Both drop a removed entry's value at once, but the slot that held it (16 bytes for an Int) is
   only freed once such slots outnumber the cells plus three times the remaining past entries.
 - Bytes that don't start with the whole of a recording's signature, even empty ones, are not a
   recording. A recording is only of a later format if its length and checksum are right, so one
   whose format number was changed by accident is damaged.
+- A recording that counts over 2^62 commits, or as many pins on one version, is damaged.
 - A recording doesn't name the type of its values. It loads as any type that can read them all.
 - Saving only fails if a value is nested too deeply to be saved by itself.

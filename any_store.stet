@@ -215,11 +215,12 @@ internal fn AnyStore.history(self, readable: Commits, position: Int) -> List<Ent
   }
 }
 
-internal fn AnyStore.prune(edit self, edit readable: Commits) -> Int {
+internal fn AnyStore.prune(edit self, edit readable: Commits, cutoff: Int) -> Int {
   proved require @is_valid() and readable.by_version == @timeline().commits
+  proved require cutoff <= readable.latest()
   claim @is_valid() and readable.by_version == @timeline().commits and @size() == (old self).size()
   claim readable.has_same_pins(old readable)
-    and have_same_sizes(readable.by_version, (old readable).kept())
+    and have_same_sizes(readable.by_version, (old readable).kept(cutoff))
   claim @timeline().is_pruned_from((old self).timeline())
   claim every position: Int {
     identical(@present_at(position), (old self).present_at(position))
@@ -228,8 +229,8 @@ internal fn AnyStore.prune(edit self, edit readable: Commits) -> Int {
   claim result == (old self).entry_count() - @entry_count()
 
   match edit self {
-    :narrow(found) => found.prune(edit readable)
-    :wide(found) => found.prune(edit readable)
+    :narrow(found) => found.prune(edit readable, cutoff)
+    :wide(found) => found.prune(edit readable, cutoff)
   }
 }
 

@@ -19,7 +19,7 @@ pub data Commit { size: Size, log_end: Size }
 pub type Commits {
   // One for each version that can be read, oldest first.
   pub readonly rows: List<Commit>,
-  // The versions of the first rows, which were pinned at the last prune.
+  // The versions of the first rows, which were pinned when a prune passed over them.
   survivors: List<Version>,
   // The remaining rows are for this version and each one after it, so they need no search.
   first_recent: Version,
@@ -224,11 +224,11 @@ internal fn Commits.unpin(edit self, version: Int) {
   if count > 1 { @pins[version] = count - 1 } else { _ = @pins.swap_remove(version) }
 }
 
-// Drops every version but the pinned ones and the latest. Returns the parts of the log that may
+// Drops the versions before the cutoff that aren't pinned. Returns the parts of the log that may
 // have an entry which only the dropped ones saw, in order.
-internal fn Commits.prune(edit self) -> List<Gap> {
-  proved require are_in_order(@by_version)
-  claim @by_version == (old self).kept() and @has_same_pins(old self)
+internal fn Commits.prune(edit self, cutoff: Int) -> List<Gap> {
+  proved require are_in_order(@by_version) and cutoff <= @latest()
+  claim @by_version == (old self).kept(cutoff) and @has_same_pins(old self)
   claim every gap in result { gap.is_between(@by_version) }
   claim every version in 0..@by_version.size {
     if (old self).at(version) is some(dropped) and @at(version) is none {
@@ -236,22 +236,25 @@ internal fn Commits.prune(edit self) -> List<Gap> {
     }
   }
 
-  spec kept = @kept()
-  latest = @version_of(@rows.size - 1)
+  spec kept = @kept(cutoff)
+
+  // No version from this one on is dropped, so the later rows needn't be looked at.
+  first_recent: Version = max(cutoff, @first_recent)
+  row_count = @survivors.size + (first_recent - @first_recent) + 1
   var rows = List<Commit>(), survivors = List<Version>(), gaps = List<Gap>()
   var gap_start: Size? = none
-  for row, commit in @rows {
+  for row, commit in @rows[..row_count] {
     spec next = @version_at(row)
-    spec is_done = row == @rows.size
+    spec is_done = row == row_count
 
     invariant rows.size == survivors.size + Int(is_done)
     invariant if is_done {
-      gap_start is none and kept[latest] == some(rows[survivors.size])
+      gap_start is none and kept[first_recent] == some(rows[survivors.size])
     }
 
-    invariant every found in survivors { found < next and found < latest }
+    invariant every found in survivors { found < next and found < first_recent }
     invariant every i, found in survivors { kept[found] == some(rows[i]) }
-    invariant every v in 0..min(next, latest) { kept[v] is none or survivors.has(v) }
+    invariant every v in 0..min(next, first_recent) { kept[v] is none or survivors.has(v) }
     invariant if gap_start is some(start) and survivors.size > 0 {
       rows[survivors.size - 1].log_end <= start
     }
@@ -273,7 +276,7 @@ internal fn Commits.prune(edit self) -> List<Gap> {
 
     version = @version_of(row)
     prove @at(version) == some(commit)
-    if version < latest and not @pins.has(version) {
+    if version < cutoff and not @pins.has(version) {
       gap_start = gap_start else commit.log_end
       continue
     }
@@ -283,10 +286,11 @@ internal fn Commits.prune(edit self) -> List<Gap> {
     }
 
     rows.push(commit)
-    if version < latest { survivors.push(version) }
+    if version < first_recent { survivors.push(version) }
   }
 
-  (@rows, @survivors, @first_recent) = (rows, survivors, latest)
+  rows.extend(@rows[row_count..])
+  (@rows, @survivors, @first_recent) = (rows, survivors, first_recent)
   @by_version = proof_only(kept)
   gaps
 }
@@ -317,18 +321,20 @@ pub spec fn Commits.at(self, version: Int) -> Commit? { commit_at(@by_version, v
 
 pub spec fn Commits.latest(self) -> Int { @by_version.size - 1 }
 
-pub spec fn Commits.keeps(self, version: Int) -> Bool { @pins.has(version) or version == @latest() }
+pub spec fn Commits.keeps(self, cutoff: Int, version: Int) -> Bool {
+  @pins.has(version) or version >= cutoff
+}
 
 // What's left of `by_version` after a prune.
-pub spec fn Commits.kept(self) -> List<Commit?> {
+pub spec fn Commits.kept(self, cutoff: Int) -> List<Commit?> {
   opaque
 
   claim result.size == @by_version.size
   claim every v in 0..result.size {
-    result[v] == if @keeps(v) { @by_version[v] } else { none }
+    result[v] == if @keeps(cutoff, v) { @by_version[v] } else { none }
   }
 
-  range_list(0, @by_version.size).map(v => if @keeps(v) { @at(v) } else { none })
+  range_list(0, @by_version.size).map(v => if @keeps(cutoff, v) { @at(v) } else { none })
 }
 
 pub spec fn Commits.has_same_pins(self, before: Commits) -> Bool { identical(@pins, before.pins) }

@@ -10,7 +10,15 @@ import ./commits
 import ./envelope
 import ./versioned_array { VersionedArray }
 
-pub type Change = set(Int, Text) | push(Text) | pop | commit | pin(Int) | unpin(Int) | prune
+pub type Change =
+  | set(Int, Text)
+  | push(Text)
+  | pop
+  | commit
+  | pin(Int)
+  | unpin(Int)
+  | prune
+  | prune_before(Int)
 
 // A report pins a version, and reads it again after others have done anything but unpin it. It
 // finds the same length and the same value.
@@ -40,6 +48,7 @@ pub fn read_again_later(
         array.unpin(other) catch _ {}
       }
       :prune => _ = array.prune()
+      :prune_before(cutoff) => _ = array.prune_before(cutoff) catch _ {}
     }
   }
 
@@ -104,6 +113,7 @@ pub type Call =
   | pin
   | unpin
   | prune
+  | prune_before
   | read_present
   | read_past
   | diff
@@ -133,6 +143,7 @@ fn make_call<T: Owned + Equal + Copy + Bytes<Anywhere>>(
     :pin => array.pin(a)
     :unpin => array.unpin(a)
     :prune => _ = array.prune()
+    :prune_before => _ = array.prune_before(a)
     :read_present => _ = (array.get(a), array.to_list(), array.versions(), array.is_pinned(a))
     :read_past => _ = (array.at(a).get(b), array.at(a).to_list())
     :diff => _ = array.diff(a, b)

@@ -406,18 +406,19 @@ inline fn Store.until(self, readable: Commits, index: Int, next_since: Version) 
   @log.until(index)
 }
 
-// Drops the versions that aren't needed, and the entries that only they saw. Returns how many
-// entries that was.
-internal fn Store.prune(edit self, edit readable: Commits) -> Int {
+// Drops the versions before the cutoff that aren't pinned, and the entries that only they saw.
+// Returns how many entries that was.
+internal fn Store.prune(edit self, edit readable: Commits, cutoff: Int) -> Int {
   proved require @is_valid() and @has_room() and readable.by_version == @timeline.commits
+  proved require cutoff <= readable.latest()
   claim @is_valid() and @has_room() and readable.by_version == @timeline.commits
   claim @size() == old @size() and @has_same_present(old self)
   claim readable.has_same_pins(old readable)
-    and have_same_sizes(@timeline.commits, (old readable).kept())
+    and have_same_sizes(@timeline.commits, (old readable).kept(cutoff))
   claim @timeline.is_pruned_from(old @timeline)
   claim result == (old self).entry_count() - @entry_count()
 
-  removed = @drop_unseen(edit readable)
+  removed = @drop_unseen(edit readable, cutoff)
 
   // Packing visits every cell and entry, so it waits until there are enough holes to pay for that.
   if @log.hole_count > 3 * (@log.size() - @log.hole_count) + @cells.size {
@@ -434,15 +435,17 @@ internal fn Store.prune(edit self, edit readable: Commits) -> Int {
   removed
 }
 
-inline fn Store.drop_unseen(edit self, edit readable: Commits) -> Int {
+inline fn Store.drop_unseen(edit self, edit readable: Commits, cutoff: Int) -> Int {
   proved require @is_valid() and readable.by_version == @timeline.commits
+  proved require cutoff <= readable.latest()
   claim @is_valid() and identical(self, Store { ..old self, log: @log, timeline: @timeline })
-  claim readable.by_version == @timeline.commits and @timeline.commits == (old readable).kept()
+  claim readable.by_version == @timeline.commits
+    and @timeline.commits == (old readable).kept(cutoff)
   claim readable.has_same_pins(old readable) and @timeline.is_pruned_from(old @timeline)
   claim result == (old self).entry_count() - @entry_count()
 
   proof timeline.commits_are_in_order(@timeline)
-  gaps = readable.prune()
+  gaps = readable.prune(cutoff)
   holes_before = @log.hole_count
   for done, gap in gaps {
     invariant @log.has_same_labels(old @log)

@@ -55,8 +55,8 @@ pub type VersionedArray<T: Owned + Equal + Copy> {
       if (old self).pin_count(version) > 0 { @reads_same(old self, version) }
     }
   }
-  // Only a prune can drop a version.
-  claim every pub method except [prune] { @has_same_past(old self) }
+  // Only the two kinds of prune can drop a version.
+  claim every pub method except [prune, prune_before] { @has_same_past(old self) }
   // No call rewrites the copy of a version, even a pruned one. A history is judged by those too.
   claim every pub method {
     every version in 0..=old @latest {
@@ -73,7 +73,7 @@ pub type VersionedArray<T: Owned + Equal + Copy> {
   }
   // Only a commit adds a version, and only a commit or a prune changes a cell's history.
   claim every pub method except [commit] { @latest == old @latest }
-  claim every pub method except [commit, prune] {
+  claim every pub method except [commit, prune, prune_before] {
     every position: Int {
       identical(@entries_at(position), (old self).entries_at(position))
     }
@@ -279,8 +279,9 @@ pub fn VersionedArray.history(self, position: Int) -> List<Entry<T>> {
   @store.history(@commits, position)
 }
 
-// Protects a version from `prune`. Pins are counted, so readers that share a version don't have to
-// know about each other: it stays pinned until each `pin` has had its `unpin`.
+// Protects a version from `prune` and `prune_before`. Pins are counted, so readers that share a
+// version don't have to know about each other: it stays pinned until each `pin` has had its
+// `unpin`.
 pub fn VersionedArray.pin(edit self, version: Int) fails VersionError {
   claim fails == ((old self).size_at(version) is none)
   claim if fails error { @refusal(version) == error }
@@ -290,7 +291,7 @@ pub fn VersionedArray.pin(edit self, version: Int) fails VersionError {
   @commits.pin(version)
 }
 
-// Takes one pin off a version. It can still be read, and pinned again, until the next `prune`.
+// Takes one pin off a version. It can still be read, and pinned again, until a prune drops it.
 pub fn VersionedArray.unpin(edit self, version: Int) fails NotPinned {
   claim fails == ((old self).pin_count(version) == 0)
   claim if fails error { error.version == version }
@@ -329,7 +330,7 @@ pub fn VersionedArray.prune(edit self) -> ignorable Int {
   claim @size == old @size and @latest == old @latest
   claim every position: Int { identical(@present(position), (old self).present(position)) }
 
-  removed = @store.prune(edit @commits)
+  removed = @store.prune(edit @commits, @latest)
   spec before = old self
   spec after = @timeline()
   prove every version: Int {
@@ -354,6 +355,43 @@ pub fn VersionedArray.prune(edit self) -> ignorable Int {
   }
 
   removed
+}
+
+// Drops the versions before a cutoff, apart from the pinned ones, and removes the entries that only
+// they could see. Returns the number of entries that it removed. The cutoff may be a version that's
+// been pruned, or negative, but can't be after the latest.
+pub fn VersionedArray.prune_before(edit self, cutoff: Int) -> ignorable Int fails VersionError {
+  claim fails == (cutoff > old @latest)
+  claim if fails error {
+    error == :not_committed(cutoff) and identical(self, old self)
+  }
+
+  // The pinned versions and those from the cutoff on are as they were, and the rest are refused.
+  claim every version: Int {
+    if version >= cutoff or (old self).pin_count(version) > 0 {
+      @reads_same(old self, version)
+    } else if succeeds {
+      @size_at(version) is none
+    }
+  }
+
+  // Each cell keeps exactly the entries that can still be seen.
+  claim if succeeds {
+    every position: Int {
+      before = (old self).entries_at(position)
+      identical(@entries_at(position), before.filter(entry => @sees(entry)))
+    }
+  }
+
+  claim if succeeds {
+    result == (old self).store.entry_count() - @store.entry_count()
+  }
+
+  claim @size == old @size
+  claim every position: Int { identical(@present(position), (old self).present(position)) }
+
+  if cutoff > @latest { fail :not_committed(cutoff) }
+  @store.prune(edit @commits, cutoff)
 }
 
 // Returns the whole array as bytes, with its pins, histories and uncommitted writes. It only fails
@@ -488,6 +526,11 @@ pub spec fn VersionedArray.keeps(self, version: Int) -> Bool {
 // A pinned version or the latest can see this entry. The present sees no other that's committed.
 pub spec fn VersionedArray.needs(self, entry: Entry<T>) -> Bool {
   any version in 0..@latest + 1 { @keeps(version) and entry.is_seen_by(version) }
+}
+
+// A version that can be read sees this entry.
+pub spec fn VersionedArray.sees(self, entry: Entry<T>) -> Bool {
+  any version in 0..@latest + 1 { @size_at(version) is not none and entry.is_seen_by(version) }
 }
 
 // The committed entries that are stored for a position, oldest first.

@@ -27,6 +27,7 @@ pub data Shape {
   longest_run: Int,
   pin_chance: Int,
   prune_chance: Int,
+  cutoff_chance: Int = 0,
 }
 
 type Pair { fast: VersionedArray<Value>, slow: plain.VersionedArray<Value>, rng: random.Rng }
@@ -82,6 +83,12 @@ fn Pair.change_pins(edit self, pin_chance: Int) {
   }
 }
 
+// The cutoff is usually a few versions back, but may be anywhere up to the latest.
+fn Pair.prune_before(edit self) {
+  cutoff = @slow.latest - @rng.below(if @rng.chance(0.8) { 12 } else { @slow.latest + 3 })
+  expect @fast.prune_before(cutoff) == @slow.prune_before(cutoff)
+}
+
 fn Pair.expect_same_cell(self, version: Int, position: Int) {
   expect @fast.at(version).get(position).map(exactly)
     == @slow.at(version).get(position).map(exactly)
@@ -123,6 +130,7 @@ pub fn expect_same_as_plain(shape: Shape, seed: Int, meddle: fn(edit VersionedAr
 
     pair.change_pins(shape.pin_chance)
     if pair.rng.below(100) < shape.prune_chance { expect pair.fast.prune() == pair.slow.prune() }
+    if pair.rng.below(100) < shape.cutoff_chance { pair.prune_before() }
     for _ in 0..3 {
       version = pair.any_version()
       position = pair.any_position()
@@ -145,6 +153,7 @@ pub fn any_small_shape(seed: Int) -> Shape {
     longest_run: [1, 6][rng.below(2)],
     pin_chance: [0, 10, 60][rng.below(3)],
     prune_chance: [0, 5, 40][rng.below(3)],
+    cutoff_chance: [0, 10, 100][rng.below(3)],
   }
 }
 
@@ -171,6 +180,7 @@ test "it agrees with the plain version on a large array" {
     longest_run: 3,
     pin_chance: 60,
     prune_chance: 25,
+    cutoff_chance: each(0, 100),
   }
 
   expect_same_as_plain(shape, 1, (edit _) => {})

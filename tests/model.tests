@@ -23,6 +23,7 @@ type Step =
   | pin(Age)
   | unpin(u8)
   | prune
+  | prune_before(Age)
   | reload
 
 type Model {
@@ -103,6 +104,16 @@ fn take_step(edit array: VersionedArray<Color>, edit model: Model, step: Step) {
       model.readable = model.readable.filter(v => model.pins.has(v) or v == model.latest())
       expect array.prune() == count_before - model.entry_count()
     }
+    :prune_before(age) => {
+      cutoff = model.latest() - age
+      if cutoff > model.latest() {
+        expect array.prune_before(cutoff) fails :not_committed(_)
+      } else {
+        count_before = model.entry_count()
+        model.readable.retain(v => v >= cutoff or model.pins.has(v))
+        expect array.prune_before(cutoff) == count_before - model.entry_count()
+      }
+    }
     // The model carries on as if nothing had happened.
     :reload => array = VersionedArray<Color>.load(array.save())
   }
@@ -182,5 +193,15 @@ test "it agrees with the model over long runs, when it's often saved and loaded"
     :reload
   } else {
     random_step(edit rng)
+  }))
+}
+
+test "it agrees with the model over long runs, when a cutoff often drops the old past" {
+  set_time_limit(120s)
+  var rng = random.new(each(40..60))
+  expect_agreement(List.filled_by(250, _ => match rng.below(20) {
+    0..=2 => :prune_before(rng.below(5) - 1)
+    3 => :reload
+    else => random_step(edit rng)
   }))
 }

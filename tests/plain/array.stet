@@ -25,7 +25,7 @@ pub type VersionedArray<T: Owned + Equal + Copy> {
   claim has_size(@cells, @latest + 1, @size)
   claim every version, found in @commits { has_size(@cells, version, found.size) }
   // Only a prune can affect a version that's been committed.
-  claim every pub method except [prune] {
+  claim every pub method except [prune, prune_before] {
     every version, _ in old @commits { @reads_same(old self, version) }
   }
   // No call, even a prune, can affect a pinned version.
@@ -275,6 +275,18 @@ pub fn VersionedArray.prune(edit self) -> ignorable Int {
   }
 
   prove kept.has(latest + 1)
+  prove every version, _ in @commits { kept.has(version) }
+  prune_cells(edit @cells, kept)
+}
+
+// Drops the unpinned versions before a cutoff, and removes the entries that only they could see.
+// Returns the number of entries that it removed.
+pub fn VersionedArray.prune_before(edit self, cutoff: Int) -> ignorable Int fails VersionError {
+  if cutoff > @latest { fail :not_committed(cutoff) }
+
+  @commits.retain((version, found) => found.pins > 0 or version >= cutoff)
+  kept = @versions() + [@draft()]
+  prove kept.has(@latest + 1)
   prove every version, _ in @commits { kept.has(version) }
   prune_cells(edit @cells, kept)
 }

@@ -1,5 +1,6 @@
 // The versions that can be read, and their pins.
 import ./recording { SavedVersion }
+import ./rows as commit_rows { Rows }
 
 // Versions are numbered from 0, in the order that they were committed.
 pub type Version = Int where it >= 0
@@ -18,7 +19,7 @@ pub data Commit { size: Size, log_end: Size }
 
 pub type Commits {
   // One for each version that can be read, oldest first.
-  pub readonly rows: List<Commit>,
+  pub readonly rows: Rows,
   // The versions of the first rows, which were pinned when a prune passed over them.
   survivors: List<Version>,
   // The remaining rows are for this version and each one after it, so they need no search.
@@ -27,17 +28,17 @@ pub type Commits {
   pins: Map<Int, Count>,
   // For proofs, an item for every version that was ever committed, which is none once it's dropped.
   pub readonly by_version: ProofOnly<List<Commit?>>,
-} where survivors.size < rows.size
-  claim @by_version.size == @first_recent + @rows.size - @survivors.size
+} where survivors.size < rows.all().size
+  claim @by_version.size == @first_recent + @rows.all().size - @survivors.size
   claim @by_version.size - 1 <= Int.max_value()
   claim every version in @survivors { version < @first_recent }
   claim every j in 0..@survivors.size {
     every i in 0..j { @survivors[i] < @survivors[j] }
   }
   // The rows are those of the versions that haven't been dropped.
-  claim every row, version in @survivors { @by_version[version] == some(@rows[row]) }
+  claim every row, version in @survivors { @by_version[version] == some(@rows.all()[row]) }
   claim every version in @first_recent..@by_version.size {
-    @by_version[version] == some(@rows[version - @first_recent + @survivors.size])
+    @by_version[version] == some(@rows.all()[version - @first_recent + @survivors.size])
   }
   claim every version in 0..@first_recent {
     @by_version[version] is none or @survivors.has(version)
@@ -63,7 +64,7 @@ pub fn Commits.new() -> Commits {
 
   first = Commit { size: 0, log_end: 0 }
   Commits {
-    rows: [first],
+    rows: Rows.new([first]),
     survivors: [],
     first_recent: 0,
     pins: Map(),
@@ -108,7 +109,7 @@ internal fn Commits.restore(versions: [SavedVersion], log_end_of: fn(Version) ->
   survivors = versions[..first].map(version => version.number)
   prove every row in 0..first { survivors[row] == versions[row].number }
   Commits {
-    rows,
+    rows: Rows.new(rows),
     survivors,
     first_recent: versions[first].number,
     pins,
@@ -128,7 +129,10 @@ internal fn Commits.add(edit self, commit: Commit) {
 pub inline fn Commits.get(self, version: Int) -> Commit? {
   claim result == @at(version)
 
-  if version >= @first_recent { return @rows[@survivors.size..].get(version - @first_recent) }
+  if version >= @first_recent {
+    return @rows.all()[@survivors.size..].get(version - @first_recent)
+  }
+
   @survivor(version)
 }
 
@@ -136,11 +140,11 @@ fn Commits.survivor(self, version: Int) -> Commit? {
   claim if version < @first_recent { result == @at(version) }
 
   row = @survivors.partition_point(survivor => survivor < version)
-  if @survivors.get(row) is some(found) and found == version { @rows[row] } else { none }
+  if @survivors.get(row) is some(found) and found == version { @rows.all()[row] } else { none }
 }
 
 fn Commits.version_of(self, row: Size) -> Version {
-  proved require row < @rows.size
+  proved require row < @rows.all().size
 
   @survivors.get(row) else (@first_recent + (row - @survivors.size))
 }
@@ -149,7 +153,7 @@ pub fn Commits.versions(self) -> List<Int> {
   claim every i in 1..result.size { result[i - 1] < result[i] }
   claim every version: Int { result.has(version) == (@at(version) is not none) }
 
-  versions = List.filled_by(@rows.size, row => Int(@version_of(row)))
+  versions = List.filled_by(@rows.all().size, row => Int(@version_of(row)))
   prove every version: Int {
     if @at(version) is not none { versions.has(version) }
   } by {
@@ -162,15 +166,15 @@ pub fn Commits.versions(self) -> List<Int> {
 pub fn Commits.latest_size(self) -> Size {
   claim @at(@latest())?.size == result
 
-  @rows[@rows.size - 1].size
+  @rows.all()[@rows.all().size - 1].size
 }
 
 pub fn Commits.saved_versions(self) -> List<SavedVersion> {
   claim @is_saved_as(result)
 
-  versions = List.filled_by(@rows.size, row => {
+  versions = List.filled_by(@rows.all().size, row => {
     number = @version_of(row)
-    SavedVersion { number, size: @rows[row].size, pins: @pin_count(number) }
+    SavedVersion { number, size: @rows.all()[row].size, pins: @pin_count(number) }
   })
 
   prove every number in 0..@by_version.size {
@@ -189,7 +193,7 @@ internal fn Commits.next_log_end(self, index: Int) -> Size {
     if @at(version) is some(commit) { commit.log_end <= index or result <= commit.log_end }
   }
 
-  @rows[@rows.partition_point(commit => commit.log_end <= index)].log_end
+  @rows.all()[@rows.all().partition_point(commit => commit.log_end <= index)].log_end
 }
 
 // Returns a size that no version of the span was below. That's 0 if some have been pruned.
@@ -238,23 +242,17 @@ internal fn Commits.prune(edit self, cutoff: Int) -> List<Gap> {
 
   spec kept = @kept(cutoff)
 
-  // No version from this one on is dropped, so the later rows needn't be looked at.
+  // No version from this one on is dropped, so the loop stops there, or at the latest.
   first_recent: Version = max(cutoff, @first_recent)
-  row_count = @survivors.size + (first_recent - @first_recent) + 1
   var rows = List<Commit>(), survivors = List<Version>(), gaps = List<Gap>()
-  var gap_start: Size? = none
-  for row, commit in @rows[..row_count] {
+  var gap_start: Size? = none, passed: Size = 0
+  for row, commit in @rows.all()[..@rows.all().size - 1] {
     spec next = @version_at(row)
-    spec is_done = row == row_count
 
-    invariant rows.size == survivors.size + Int(is_done)
-    invariant if is_done {
-      gap_start is none and kept[first_recent] == some(rows[survivors.size])
-    }
-
-    invariant every found in survivors { found < next and found < first_recent }
+    invariant passed == row and rows.size == survivors.size <= passed and next <= first_recent
+    invariant every found in survivors { found < next }
     invariant every i, found in survivors { kept[found] == some(rows[i]) }
-    invariant every v in 0..min(next, first_recent) { kept[v] is none or survivors.has(v) }
+    invariant every v in 0..next { kept[v] is none or survivors.has(v) }
     invariant if gap_start is some(start) and survivors.size > 0 {
       rows[survivors.size - 1].log_end <= start
     }
@@ -276,23 +274,30 @@ internal fn Commits.prune(edit self, cutoff: Int) -> List<Gap> {
 
     version = @version_of(row)
     prove @at(version) == some(commit)
+    if version == first_recent { break }
+
+    passed += 1
     if version < cutoff and not @pins.has(version) {
       gap_start = gap_start else commit.log_end
-      continue
+    } else {
+      close_gap(edit gaps, survivors, gap_start.take(), commit)
+      rows.push(commit)
+      survivors.push(version)
     }
-
-    if gap_start.take() is some(start) and start < commit.log_end {
-      gaps.push(Gap { earlier: survivors.last() else -1, start, end: commit.log_end })
-    }
-
-    rows.push(commit)
-    if version < first_recent { survivors.push(version) }
   }
 
-  rows.extend(@rows[row_count..])
-  (@rows, @survivors, @first_recent) = (rows, survivors, first_recent)
+  close_gap(edit gaps, survivors, gap_start, @rows.all()[passed])
+  @rows.replace_first(passed, rows)
+  (@survivors, @first_recent) = (survivors, first_recent)
   @by_version = proof_only(kept)
   gaps
+}
+
+// Adds the gap from `gap_start`, if there is one, to the next commit that's kept after `survivors`.
+inline fn close_gap(edit gaps: List<Gap>, survivors: [Version], gap_start: Size?, next: Commit) {
+  if gap_start is some(start) and start < next.log_end {
+    gaps.push(Gap { earlier: survivors.last() else -1, start, end: next.log_end })
+  }
 }
 
 // Moves each version's end, once the log has been packed.
@@ -302,12 +307,13 @@ pub fn Commits.move_log_ends(edit self, log_end_of: fn(Version) -> Size) {
     @by_version[version] == before.map(commit => Commit { ..commit, log_end: log_end_of(version) })
   }
 
-  for row in 0..@rows.size {
-    invariant @rows.size == old @rows.size and @by_version.size == old @by_version.size
+  for row in 0..@rows.all().size {
+    invariant @rows.all().size == (old @rows).all().size
+      and @by_version.size == old @by_version.size
 
     version = @version_of(row)
-    @rows[row].log_end = log_end_of(version)
-    @by_version = proof_only(@by_version.with_item_at(version, some(@rows[row])))
+    @rows.all()[row].log_end = log_end_of(version)
+    @by_version = proof_only(@by_version.with_item_at(version, some(@rows.all()[row])))
   }
 }
 
@@ -392,7 +398,9 @@ spec fn Commits.row_of(self, version: Int) -> Int {
   opaque
 
   claim if @at(version) is not none {
-    0 <= result < @rows.size and @version_at(result) == version and @at(version) == @rows[result]
+    0 <= result < @rows.all().size
+      and @version_at(result) == version
+      and @at(version) == @rows.all()[result]
   }
 
   @survivors.find_where(found => found == version) else (version - @first_recent + @survivors.size)

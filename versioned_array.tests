@@ -249,7 +249,7 @@ test "a pinned version keeps its length when the array is emptied" {
 
   array.unpin(1)
   expect array.prune() == 2
-  expect array.store.room() == 0 and array.commits.rows.size == 1
+  expect array.store.room() == 0 and array.commits.rows.room() == 1
 }
 
 test "a prune keeps both the latest commit and what's been written since" {
@@ -282,6 +282,20 @@ test "an array that's pruned as it's written doesn't keep growing" {
     _ = array.commit()
     array.prune()
     expect array.store.room() <= 10
+  }
+
+  expect array.at(1).to_list() == ["a", "b", "c"]
+}
+
+test "an array that's given a cutoff as it's written doesn't keep growing" {
+  var array = committed(["a", "b", "c"])
+  array.pin(1)
+  for round in 0..500 {
+    array.set(0, "{round}")
+    array.prune_before(array.commit() - 9)
+
+    // That's 3 cells, 10 past entries and their holes, and twice the 11 versions.
+    expect array.store.room() <= 3 + 10 + 33 and array.commits.rows.room() <= 22
   }
 
   expect array.at(1).to_list() == ["a", "b", "c"]

@@ -75,7 +75,30 @@ fn long_history() {
   for version in 2..=count by 2 { check(array.at(version).get(0) == version, "pinned value") }
 }
 
+// Each commit changes one cell, and is followed by a cutoff that keeps this many versions.
+fn sliding_window(window: Int) {
+  var array = VersionedArray<Int>.new(), removed = 0
+  for _ in 0..count { array.push(0) }
+  array.pin(array.commit())
+  timed(
+    "commit and keep the last {window} versions",
+    () => for step in 0..3 * count {
+      array.set(scattered(step), step + 1)
+      removed += array.prune_before(array.commit() - (window - 1))
+    },
+  )
+
+  // Each step ended one entry. The pin keeps a million of those, and the window its own.
+  oldest = array.latest - (window - 1)
+  check(removed == 2 * count - (window - 1), "count of removed entries")
+  check(array.versions().size == window + 1, "versions")
+  check(array.diff(oldest, array.latest).size == window - 1, "diff of the window")
+  check(array.at(1).to_list() == List.filled(count, 0), "pinned version")
+}
+
 fn main() {
   many_cells()
   long_history()
+  sliding_window(600)
+  sliding_window(count)
 }

@@ -391,7 +391,23 @@ pub fn VersionedArray.prune_before(edit self, cutoff: Int) -> ignorable Int fail
   claim every position: Int { identical(@present(position), (old self).present(position)) }
 
   if cutoff > @latest { fail :not_committed(cutoff) }
-  @store.prune(edit @commits, cutoff)
+  removed = @store.prune(edit @commits, cutoff)
+  spec before = old self
+  spec after = @timeline()
+  prove every position: Int {
+    found = before.entries_at(position)
+    identical(after.entries_at(position), found.filter(entry => @sees(entry)))
+  } by {
+    timeline.entries_are_right(before.timeline(), position)
+    prove every entry in before.entries_at(position) {
+      0 <= entry.since <= before.latest and (entry.until else 0) <= before.latest
+    }
+
+    prove every entry in before.entries_at(position) { after.sees(entry) == @sees(entry) }
+    filter_same(before.entries_at(position), entry => after.sees(entry), entry => @sees(entry))
+  }
+
+  removed
 }
 
 // Returns the whole array as bytes, with its pins, histories and uncommitted writes. It only fails

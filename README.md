@@ -41,8 +41,9 @@ demo/main.stet is a longer example, which replays a small game.
 | `at(version)` | Returns a view with that version's `size`, `get(position)` and `to_list()`. It borrows the array, so keep the version's number between writes, and not the view. |
 | `diff(first, second)` | Lists the positions that read differently, in order, with those that only one version has. |
 | `history(position)` | Lists a cell's committed entries, oldest first. Each has a `value`, the version that it was held `since`, and the one that it was held `until`, or none if the latest version has it. |
-| `pin(version)`, `unpin(version)`, `is_pinned(version)` | Protect a version from pruning. Pins are counted, so each `pin` needs its own `unpin`. An extra one fails with `NotPinned`. |
-| `prune()` | Drops every version but the pinned ones and the latest, removes the entries that neither they nor the present can see, and returns how many it removed. Nothing else ever drops a version. |
+| `pin(version)`, `unpin(version)`, `is_pinned(version)` | Protect a version from `prune` and `prune_before`. Pins are counted, so each `pin` needs its own `unpin`. An extra one fails with `NotPinned`. |
+| `prune()` | Drops every version but the pinned ones and the latest, removes the entries that neither they nor the present can see, and returns how many it removed. |
+| `prune_before(cutoff)` | Drops the versions before the cutoff that aren't pinned, removes the entries that only they could see, and returns how many it removed. Only this and `prune` ever drop a version. |
 | `save()` | Returns the whole array as bytes, and changes nothing. |
 | `VersionedArray<T>.load(bytes)` | Makes a new array from those bytes, or fails with a `LoadError`. |
 
@@ -67,6 +68,35 @@ Reading is Equal {
   fn equals(self, other: Reading) -> Bool { @number.bits() == other.number.bits() }
 }
 ```
+
+## Keeping only the recent past
+A live viewer that lets people rewind ten seconds needs the last 600 versions. If it calls
+`prune_before` after every commit, its memory doesn't grow with the length of the match:
+
+```stet file=live_viewer.stet
+import local/versioned_array { VersionedArray }
+
+fn main() {
+  var heights = VersionedArray<F64>.new()
+  heights.push(0.0)
+  for tick in 1..=10_000 {
+    heights.set(0, F64(tick) / 2.0)
+    latest = heights.commit()
+    heights.prune_before(latest - 599)
+  }
+
+  oldest = heights.latest - 599
+  Console.print("{heights.versions().size} versions")  // 600 versions
+  Console.print("{oldest}: {heights.at(oldest).to_list()}")  // 9401: [4700.5]
+}
+```
+
+The cutoff, the later versions and the present are left as they are. The cutoff may be a version
+that's been pruned, and one of 0 or less drops nothing. One after the latest version fails with
+`:not_committed(cutoff)`.
+
+**A pinned version is kept, even if it's before the cutoff,** and so are the entries that it sees.
+Once it's unpinned, the next call drops it.
 
 ## Saving and loading
 One program records a match, and saves it to a file:
@@ -133,6 +163,8 @@ which is in the order that they ended.
 - `diff` looks at the entries that ended between its two versions, and not at every cell.
 - `prune` looks at the readable versions, and at the entries that ended between a dropped one and
   the next that's kept. Once in a while it also packs the log, which visits every cell and entry.
+- `prune_before` does the same, but only looks at the versions before its cutoff, and any that a pin
+  has saved from a prune. So its time doesn't depend on how many recent versions it keeps.
 - `get` lends a value, and neither copies nor compares any. `to_list` and `history` copy each value
   that they return once, and no other.
 - `save` and `load` visit each cell, entry and readable version that's kept, and need room for
@@ -156,6 +188,10 @@ of a Xeon server. These times for Ints include the caller's own work:
 A million Ints with four million past entries take 53 MB, 0.3 s to save and 0.7 s to load. If each
 entry has a version of its own, that's 95 MB, 0.6 s and 1.8 s (test/large_recording.stet).
 
+On a million Ints, a `set`, a `commit` and a `prune_before` take 0.25 µs together, on average,
+whether they keep 600 versions or a million (test/large.stet). Each pin before the cutoff adds about
+10 ns.
+
 bench/unusual.stet times other uses, such as tiny arrays and long texts.
 
 ## What's proved
@@ -163,11 +199,16 @@ These are proved of the code that you run, in both its layouts. The claims are i
 versioned_array.stet, and `stet prove versioned_array.stet --list-claims` lists them.
 
 - **A version reads as the array stood when it was committed,** including its length.
-- **A pinned version reads the same after any call,** and only `prune` drops a version. Both are
-  claimed once, of every public method that changes the array, so they'll cover any that's added.
+- **A pinned version reads the same after any call,** and only `prune` and `prune_before` drop a
+  version. Both rules are claimed once, of every public method that changes the array, so they'll
+  cover any that's added.
 - **`prune` removes exactly the committed entries that neither a pinned version nor the latest can
   see,** leaves the present alone, and returns how many it removed. It drops the rest of the
   versions, and a dropped one never comes back.
+- **`prune_before` drops exactly the unpinned versions before its cutoff.** The others and the
+  present read as they did. Each cell keeps just the committed entries that a readable version still
+  sees, unaltered, and the call returns how many it removed. It fails exactly when the cutoff is
+  after the latest version.
 - **`diff` lists exactly the positions that read differently,** once each and in order. So a cell
   that was changed and changed back isn't listed, unless it holds a NaN (see below).
 - `history` lists exactly a cell's committed entries that a readable version sees, oldest first.
@@ -220,6 +261,7 @@ The tests also check the proved rules in other ways. Every call is compared with
 a full copy of each version (tests/model.tests), and with the package as it was before it was tuned
 (tests/against_plain.tests), on records that hold a float and a Text. Both comparisons also save and
 load the array as they go, and forged.tests loads bytes that no array saved. The scripts in test/
-run the benchmark's load, a million cells and a million versions, and enough versions to need the
-wider layout. Another releases programs that store floats, including the recorder and the viewer
-above, and fails if that would need a proof or reports more places that can panic.
+run the benchmark's load, a million cells and a million versions, three million cutoffs, and enough
+versions to need the wider layout. Another releases programs that store floats, including the
+recorder and both viewers above, and fails if that would need a proof or reports more places that
+can panic.

@@ -20,7 +20,7 @@ pub data Commit { size: Size, log_end: Size }
 pub type Commits {
   // One for each version that can be read, oldest first.
   pub readonly rows: Rows,
-  // The versions of the first rows, which were pinned when a prune passed over them.
+  // The versions of the first rows, which a pin has saved from a prune.
   survivors: List<Version>,
   // The remaining rows are for this version and each one after it, so they need no search.
   first_recent: Version,

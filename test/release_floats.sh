@@ -42,6 +42,7 @@ fn main() {
   array.set(0, 2.5)
   _ = array.pop()
   second = array.commit()
+  array.prune_before(second)
   array.prune()
 
   Console.print("{array.at(first).to_list()} {array.at(second).get(0) else 0.0}")
@@ -57,7 +58,7 @@ printf '%s\n' '[1.5, NaN, 3.5] 2.5' '[2.5, NaN] 2.5' '[0, 2] 2 [1, 2]' | cmp -s 
   || fail "the program's answers are wrong"
 
 # The same calls again, on an array that has been saved and loaded.
-awk '{ print } /prune/ { print "  array = VersionedArray<F64>.load(array.save())" }' src/main.stet \
+awk '{ print } /prune\(/ { print "  array = VersionedArray<F64>.load(array.save())" }' src/main.stet \
   > reloading
 mv reloading src/main.stet
 release 40
@@ -65,9 +66,18 @@ out/main > log
 printf '%s\n' '[1.5, NaN, 3.5] 2.5' '[2.5, NaN] 2.5' '[0, 2] 2 [1, 2]' | cmp -s - log \
   || fail "the loaded array's answers are wrong"
 
+readme_program() {
+  sed -n "/^...stet file=$1.stet/,/^}/p" "$package/README.md" | sed 1d > src/main.stet
+}
+
+readme_program live_viewer
+release 28
+out/main > log
+printf '%s\n' '600 versions' '9401: [4700.5]' | cmp -s - log || fail "the live viewer is wrong"
+
 # README.md has one program that saves to a file, and another that replays it.
 for program in recorder viewer; do
-  sed -n "/^...stet file=$program.stet/,/^}/p" "$package/README.md" | sed 1d > src/main.stet
+  readme_program $program
   stet needs src/main.stet --fix > log 2>&1 || fail "the $program can't be given its file"
   release 40
   out/main > log

@@ -177,10 +177,6 @@ pub fn Commits.saved_versions(self) -> List<SavedVersion> {
     SavedVersion { number, size: @rows.all()[row].size, pins: @pin_count(number) }
   })
 
-  prove every number in 0..@by_version.size {
-    @at(number) is none or versions[@row_of(number)].number == number
-  }
-
   versions
 }
 
@@ -308,9 +304,6 @@ pub fn Commits.move_log_ends(edit self, log_end_of: fn(Version) -> Size) {
   }
 
   for row in 0..@rows.all().size {
-    invariant @rows.all().size == (old @rows).all().size
-      and @by_version.size == old @by_version.size
-
     version = @version_of(row)
     @rows.all()[row].log_end = log_end_of(version)
     @by_version = proof_only(@by_version.with_item_at(version, some(@rows.all()[row])))

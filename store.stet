@@ -449,6 +449,8 @@ inline fn Store.drop_unseen(edit self, edit readable: Commits, cutoff: Int) -> I
   holes_before = @log.hole_count
   for done, gap in gaps {
     invariant @log.has_same_labels(old @log)
+
+    // Just the entries that the gaps so far drop have lost their values.
     invariant timeline.are_pruned(@log.ended, old @log.ended, gaps[..done])
 
     @log.prune(gap)
@@ -456,9 +458,6 @@ inline fn Store.drop_unseen(edit self, edit readable: Commits, cutoff: Int) -> I
 
   @timeline = proof_only(Timeline { ..@timeline, commits: readable.by_version, ended: @log.ended })
   proof timeline.prune_is_sound(old @timeline, @timeline, gaps)
-  prove every position: Int {
-    identical(@trail_at(position), (old self).trail_at(position))
-  }
 
   @log.hole_count - holes_before
 }

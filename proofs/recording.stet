@@ -103,6 +103,7 @@ proof fn steps_are_enough<T: Owned>(entries: [SavedEntry<T>], versions: [SavedVe
     == (are_whole(versions, entries) and are_seen(entries, versions))
 
   if has_whole_steps_from(entries, versions, 0) {
+    // By induction on the versions, each has an entry at all of its positions.
     prove every row, version in versions {
       every position in 0..version.size { has_entry(entries, version.number, position) }
     } by {

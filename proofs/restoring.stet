@@ -157,14 +157,6 @@ proof fn saved_are_true<T: Owned + Equal>(line: Timeline<T>, entries: [SavedEntr
       line.at(version) is none or recording.has_entry(entries, version, position)
     }
   }
-
-  prove every version in 0..line.copies.size {
-    every position in 0..line.copies[version].size {
-      if line.at(version) is not none { recording.has_entry(entries, version, position) }
-    }
-  } by {
-    prove line.covers(version, position)
-  }
 }
 
 proof fn saved_are_ordered<T: Owned + Equal>(line: Timeline<T>, entries: [SavedEntry<T>]) {
@@ -231,7 +223,7 @@ pub proof fn saved_alike<T: Owned + Equal>(
   // Their logs only differ in their holes, which are in neither's histories.
   prove every position: Int { identical(a.entries_at(position), b.entries_at(position)) } by {
     holes_are_left_out(a.ended, position)
-    holes_are_left_out(b.ended, position)
+    holes_are_left_out(b.ended, position)  // The same goes for the other log.
   }
 
   saved_are_true(a, entries)

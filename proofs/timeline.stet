@@ -5,7 +5,6 @@ pub proof fn commit_is_sound<T: Owned + Equal>(before: Timeline<T>, after: Timel
   require before.is_sound(), after.follows(before)
   claim after.is_sound()
 
-  prove every position, last in after.current { after.is_true(position, last) }
   prove after.has_true_entries()
 }
 
@@ -63,8 +62,6 @@ pub proof fn prune_is_sound<T: Owned + Equal>(
     if after.ended[index].value is not none { after.is_seen(past.since, past.until) }
   }
 
-  prove after.has_no_more()
-  unfold after.is_sound()
   prove every position: Int {
     identical(
       after.entries_at(position),
@@ -174,7 +171,6 @@ pub proof fn entries_are_right<T: Owned + Equal>(line: Timeline<T>, position: In
     }
   }
 
-  unfold line.is_sound()
   past_entries_are_ended(line.ended, position)
 }
 

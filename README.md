@@ -195,16 +195,16 @@ whether they keep 600 versions or a million (test/large.stet). Each pin before t
 bench/unusual.stet times other uses, such as tiny arrays and long texts.
 
 ## What's proved
-These are proved of the code that you run, in both its layouts. The claims are in
-versioned_array.stet, and `stet prove versioned_array.stet --list-claims` lists them.
+These rules are proved of the code that you run, for arrays of Int, Text and F64 of any size. Other
+types run the same code, but are only tested. The claims are in versioned_array.stet and
+proved.stet, and `stet prove FILE --list-claims` lists them.
 
 - **A version reads as the array stood when it was committed,** including its length.
 - **A pinned version reads the same after any call,** and only `prune` and `prune_before` drop a
-  version. Both rules are claimed once, of every public method that changes the array, so they'll
-  cover any that's added.
+  version. A dropped one never comes back.
 - **`prune` removes exactly the committed entries that neither a pinned version nor the latest can
-  see,** leaves the present alone, and returns how many it removed. It drops the rest of the
-  versions, and a dropped one never comes back.
+  see,** and returns how many it removed. It drops every version but the pinned ones and the
+  latest, and leaves the present alone.
 - **`prune_before` drops exactly the unpinned versions before its cutoff.** The others and the
   present read as they did. Each cell keeps just the committed entries that a readable version still
   sees, unaltered, and the call returns how many it removed. It fails exactly when the cutoff is
@@ -212,33 +212,35 @@ versioned_array.stet, and `stet prove versioned_array.stet --list-claims` lists 
 - **`diff` lists exactly the positions that read differently,** once each and in order. So a cell
   that was changed and changed back isn't listed, unless it holds a NaN (see below).
 - `history` lists exactly a cell's committed entries that a readable version sees, oldest first.
-  The cell changed to each entry's value at its `since`, and held it until it changed at its
-  `until`. Those are all the committed entries that it stores, so it only stores changes.
+  Each starts at a version where the cell changed, and ends at its next change, if there is one.
+  The cell stores no other committed entries.
 - `at`, `diff` and `pin` fail exactly when a version can't be read: with `:pruned` if it was once
   committed, and otherwise with `:not_committed`. `versions` lists exactly those that can be read.
 - `get` and `to_list` give what was last written, or a value that's `==` to it. `set`, `push` and
   `pop` change only their own position, and `set` fails exactly when that's out of range.
 - `commit` numbers the versions 1, 2, 3 and so on. `pin` adds one to a version's count of pins,
   `unpin` takes one off or fails if there's none, and no other call changes a count.
-- **An array that's loaded keeps all of these rules,** whatever the bytes were. That's because
-  `load` checks the recording on every call, and the check is proved to be enough.
-- The lists that `save` copies out of an array always pass that check, short of 2^62 commits or
-  pins, and give back the same versions, pins, histories and present (proved.stet). Writing those
-  lists as bytes and reading them again is only tested.
-- A recording that's cut short, has bytes added or has one byte changed is refused (proved.stet).
+- **If `load` returns an array, it keeps all of these rules,** whatever the bytes were. `load`
+  checks the recording on every call, and the check is proved to be enough.
+- A recording that's cut short, has bytes added or has one byte changed is refused.
 - A call that fails changes nothing. An error about a position or a version names it.
-- No call runs forever or panics, short of about 2^63 commits, or as many pins on one version
-  (proved.stet). That includes moving to the wider layout in time, and loading any bytes.
+- No call runs forever or panics, short of about 2^63 commits, or as many pins on one version. That
+  includes loading any bytes.
 
 The proofs stop here:
 
-- They're checked for arrays of Int, Text and F64. Other types run the same code, but are only
-  tested. The proofs rely on `a == b` meaning the same as `b == a`.
-- If both versions have a NaN at a position, they don't say whether `diff` lists it. It does just if
-  the position was written in between, which is only tested.
-- A loaded array's past is what its recording says. Where a version was pruned before the save, the
-  proofs only know the entries that were kept.
-- They assume the claims of Stet's standard library, and that memory doesn't run out.
+- **That a saved array loads again, as the same array, is only partly proved.** `save` takes a copy
+  of the array, and writes that as bytes. It's proved that the copy passes `load`'s check, short of
+  2^62 commits or pins, and gives back the same versions, pins, histories and present. That `save`
+  writes it correctly, and `load` reads it back, is only tested.
+- Your own type's `==`, saved form and `upgrade` aren't covered, and `a == b` has to mean the same
+  as `b == a`. If your type contains itself and is very large, `load` can run out of stack and
+  panic, which `stet check` warns of as `deep-input`.
+- If both versions have a NaN at a position, `diff` lists it if the position was written in between,
+  and not otherwise. That's only tested.
+- For a loaded array, "as it stood" means as its recording says. Nothing proves that a recording
+  tells the truth.
+- The proofs assume the claims of Stet's standard library, and that memory doesn't run out.
 - The list of calls that can't panic or run forever is kept by hand, in proved.stet. A script in
   test/ fails if a public call is missing from it. Printing an error isn't on the list.
 

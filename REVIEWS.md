@@ -1,5 +1,82 @@
 # Reviews
 
+## 2027-01-07, second review, of 5674790
+One new bug, in releasing a program that uses the package. No call gave a wrong answer. The code
+hasn't changed since the review below, so its bug is still open.
+
+### Bug: with one claim of its own, a user's release proves the package's claims, and can be refused
+**Input.** Run `stet new . tool empty`, add the package, and run `stet release` on this. Its only
+claim has nothing to do with the array.
+
+```stet fragment
+import local/versioned_array { VersionedArray }
+
+type Name { text: Text }
+Name is Equal {
+  fn equals(self, other: Name) -> Bool { @text.equals_no_case_ascii(other.text) }
+}
+
+fn cap(n: Int) -> Int {
+  claim result <= 3
+  min(n, 3)
+}
+
+fn main() {
+  var names = VersionedArray<Name>.new()
+  names.push(Name { text: "a" })
+  _ = names.commit()
+  Console.print("{cap(names.prune())}")
+}
+```
+
+**Right answer.** A release, which prints 0. Rule 10 in NOTES.md is "I can release a program that
+stores any type, even floats, without proving the package's claims", and README.md says that "your
+release doesn't repeat those proofs for your own type". README.md also invites a type's own `==`,
+and this one means the same either way round.
+
+**What it did.** No release was built: "the claim at deps/local.versioned_array/any_store.stet:15
+isn't proved", since "the step on log.stet:243 isn't proved" for `Log.pack<Name, Narrow>`.
+`stet prove` fails too. It's the same on a second try, with an empty cache, with `prune_before` in
+place of `prune`, and with an `equals` that compares `lower_ascii()`. Without the `claim` line, the
+program is released in a second.
+
+About 20 other types were released, including Int, F64 and README.md's `Reading`. But with that
+claim, those releases also proved the package's claims again, up to 112 of them, and the first
+release of each took 22 to 92 s. None of the programs in test/release_floats.sh has a claim.
+
+### Gaps that README.md or NOTES.md names, for the owner to decide
+- **A value that many cells share is saved once for each.** 100,000 cells with the same
+  `Frozen<Text>` of 10 KB take 13 MB. They save as 1 GB, and saving and loading took 1.9 GB.
+  README.md says that those calls need room for "another copy".
+- **The move to the wider layout stalls one commit.** With 20 million `u8` cells that all changed in
+  each version, commit 14 took 12 s, and those around it took microseconds. The run peaked at 11 GB.
+  README.md gives the room that's needed afterward, but not the pause.
+
+### Also noticed
+- Under `must only panic explicitly`, a user's `all = a.to_list()` and then `all[0]` is refused as
+  unproved, even after a test that `a.size` isn't 0, though `to_list` claims its size. I couldn't
+  tell whether that's down to the package or to Stet.
+
+### What I tried
+I looked where the review below didn't, from separate programs that added the package.
+
+- **The wider layout.** 2,940 random runs of 500 steps against a new model that keeps full copies,
+  with seven value types, bursts of up to 600 writes, copies of the array, and saves and loads. They
+  began at version 0, or just short of 2^28, 2^31, 2^32, 2^53 or 2^62. One more array was widened by
+  really having 2^28 entries, and was then read, compared, pruned, saved and loaded.
+- **A JavaScript build.** 147 of those runs passed, and their recordings had the same checksums as
+  the native ones. A viewer's tick took no longer with more cells or a longer window, there or in a
+  development build.
+- **Upgrades** that change a field's unit, across two accepted releases, of a value by itself and in
+  a record, a variant, a Map, a `Frozen`, a list and an optional. The older release refuses the
+  newer one's recordings, and `stet check` refuses to narrow a type that the array saves.
+- **Sharing.** Fifty tasks pinned, read, wrote and pruned one array. The compiler refuses a view
+  that's kept across a write, and an edit through `get`.
+- Records nested to either side of the limit on depth, an `==` that isn't the same either way round,
+  a false length for values that take no room, and a recording with a million far-apart pins.
+
+I didn't try Wasm, a library built for another language, or an array of 2^28 cells.
+
 ## 2027-01-07, of 754128b
 One bug, in loading. The array's own calls gave no wrong answer.
 

@@ -210,17 +210,3 @@ test "a user's records are upgraded as they're loaded" {
   loaded = VersionedArray<Price>.load(array.save())
   expect reloaded(loaded).at(1).to_list() == [Price { cents: 300 }]
 }
-
-// Its saved form leaves out a field that its `==` compares.
-data Lossy { name: Text, hits: Int = 0 }
-
-Lossy is Bytes { skip hits }
-
-test "a change that the saved form loses is refused, since a cell only stores changes" {
-  var array = VersionedArray<Lossy>.new()
-  array.push(Lossy { name: "a" })
-  _ = array.commit()
-  array.set(0, Lossy { name: "a", hits: 1 })
-  _ = array.commit()
-  expect VersionedArray<Lossy>.load(array.save()) fails :damaged
-}

@@ -1,5 +1,6 @@
 // Loads values that come back without a field that their `==` compared.
 import bytes { Anywhere, Bytes }
+import random
 import versioned_array { Entry, VersionedArray }
 
 data FlashingUnit is Bytes { x: Int, flash: Bool }
@@ -114,4 +115,101 @@ test "entries with a pruned one between them stay apart" {
 
   loaded = VersionedArray<Hit>.load(array.save())
   expect loaded.versions() == [1, 3, 4] and loaded.history(0) == either_side_of_a_gap
+}
+
+// `==` compares x and the flash, and the saved form has x and the label. So the label shows which
+// of two equal values was kept.
+type Mark { x: Bool, flash: Bool = false, label: u8 }
+
+Mark is Bytes { skip flash }
+
+Mark is Equal {
+  fn equals(self, other: Mark) -> Bool { @x == other.x and @flash == other.flash }
+}
+
+fn Mark.as_it_comes_back(self) -> Mark { Mark { ..self, flash: false } }
+
+type Step = set(u8, Mark) | push(Mark) | pop | commit | commit_and_pin | prune_before(u8)
+
+fn array_after(steps: [Step]) -> VersionedArray<Mark> {
+  var array = VersionedArray<Mark>.new()
+  for step in steps {
+    match step {
+      :set(pick, mark) => if array.size > 0 { array.set(Int(pick) % array.size, mark) }
+      :push(mark) => array.push(mark)
+      :pop => _ = array.pop()
+      :commit => _ = array.commit()
+      :commit_and_pin => array.pin(array.commit())
+      :prune_before(age) => _ = array.prune_before(array.latest - age)
+    }
+  }
+
+  array
+}
+
+fn history_as_it_comes_back(saved: [Entry<Mark>]) -> List<Entry<Mark>> {
+  var entries = List<Entry<Mark>>()
+  for entry in saved {
+    value = entry.value.as_it_comes_back()
+    if edit entries.last() is some(last) and last.until == entry.since and last.value == value {
+      last.until = entry.until
+    } else {
+      entries.push(Entry { ..entry, value })
+    }
+  }
+
+  entries
+}
+
+fn expect_loaded_from(loaded: VersionedArray<Mark>, array: VersionedArray<Mark>) {
+  expect loaded.versions() == array.versions()
+  expect loaded.to_list() == array.to_list().map(mark => mark.as_it_comes_back())
+  latest = loaded.at(loaded.latest).to_list()
+  var longest = 0
+  for version in array.versions() {
+    marks = array.at(version).to_list().map(mark => mark.as_it_comes_back())
+    expect loaded.at(version).to_list() == marks
+    expect loaded.is_pinned(version) == array.is_pinned(version)
+    positions = List.filled_by(max(marks.size, latest.size), position => position)
+    expect loaded.diff(version, loaded.latest)
+      == positions.filter(at => marks.get(at) != latest.get(at))
+    longest = max(longest, marks.size)
+  }
+
+  for position in 0..=longest {
+    (found, expected) =
+      (loaded.history(position), history_as_it_comes_back(array.history(position)))
+    expect found == expected
+    expect found.map(entry => entry.value.label) == expected.map(entry => entry.value.label)
+  }
+}
+
+fn expect_it_loads(steps: [Step]) {
+  var array = array_after(steps)
+  var loaded = VersionedArray<Mark>.load(array.save())
+  expect_loaded_from(loaded, array)
+
+  // This shows which uncommitted writes were kept.
+  expect loaded.commit() == array.commit()
+  expect_loaded_from(loaded, array)
+}
+
+test "any array loads as its values come back, and stores only changes" (steps: List<Step>) {
+  expect_it_loads(steps)
+}
+
+// Generated lists are mostly too short to give several cells a run of lost changes.
+test "an array with a long past loads as its values come back, and stores only changes" {
+  var rng = random.new(each(0..100))
+  expect_it_loads(List.filled_by(150, step => {
+    mark = Mark { x: rng.chance(0.3), flash: rng.chance(0.5), label: u8(step) }
+    match rng.below(20) {
+      0..=7 => :set(u8(rng.below(4)), mark)
+      8..=10 => :push(mark)
+      11..=12 => :pop
+      13..=16 => :commit
+      17..=18 => :commit_and_pin
+      else => :prune_before(u8(rng.below(6)))
+    }
+  }))
 }

@@ -5,6 +5,11 @@
   ticket says "every version before the cutoff" and doesn't mention pins, but SPEC.md and rule 2
   promise that a pinned version reads the same. So it stays readable and listed, with the entries
   that it sees, and the call drops the others. The price is that a forgotten pin holds its memory.
+- **When `load` merges a run, what is each value compared with?** Here it's the value that the run
+  has kept, as in a `set`, and not the one saved just before. The answers only differ if a type's
+  `==` isn't transitive, as with a tolerance, where the other way would lose a slow drift. The price
+  is that rule 13's limit on time doesn't cover an `==` that finds a very long value equal to a run
+  of short ones, and goes through all of it each time.
 
 ## Rules that must always hold
 1. A version reads as the array stood when I committed it, including its length.
@@ -32,6 +37,8 @@
     the present, with its uncommitted writes.
 18. No entry is left that neither a readable version nor the present can see.
 19. Only `prune` and `prune_before` drop a version.
+20. An intact recording loads whenever each of its values can be read, whatever an upgrade or a
+    saved form loses. The loaded array's cells store only the versions at which they changed.
 
 ## Other rules
 - A value's own `==` decides what's a change. So a NaN that's changed and changed back is listed as
@@ -55,6 +62,10 @@
 - Bytes that don't start with the whole of a recording's signature, even empty ones, are not a
   recording. A recording is only of a later format if its length and checksum are right, so one
   whose format number was changed by accident is damaged.
+- Each value is loaded as it comes back. If it's then `==` to the one that it replaced in a commit,
+  the two entries become one, with the earlier value, and so do longer runs. Entries with a gap
+  between them stay apart. An uncommitted write that comes back `==` to the committed value is
+  dropped. Versions, lengths and pins are as saved.
 - A recording that counts over 2^62 commits, or as many pins on one version, is damaged.
 - A recording doesn't name the type of its values. It loads as any type that can read them all.
 - Saving only fails if a value is nested too deeply to be saved by itself.

@@ -132,18 +132,20 @@ fn main() {
 
 In each project, `stet needs src/main.stet --fix` lets the program use that file.
 
-The loaded array has the same versions, pins, histories and uncommitted writes, and carries on just
-as the saved one would have. The bytes have no pruned value in them.
+If its values come back unchanged, the loaded array has the same versions, pins, histories and
+uncommitted writes, and carries on just as the saved one would have. The bytes have no pruned value
+in them.
 
 These two calls need a type that Stet can save: a number, a Text, a list of those and so on, or your
 own type with a line such as `Move is Bytes`. If that line has `is_saved = true` and an `upgrade`,
 older values are upgraded as they're loaded. `save` only fails, with `TooDeep`, if the type contains
 itself and a value is nested too deeply to be saved alone.
 
-**This only covers values that come back unchanged from their own saved form.** A field that's
-skipped doesn't, and every NaN comes back as the same NaN, which `Reading` above could tell. Such a
-value is loaded as it comes back. If that makes a cell's value `==` to the one that it replaced in a
-commit, the whole recording is refused as damaged, since a cell only stores changes.
+**Each value is loaded as it comes back,** and an upgrade or a skipped field may lose part of it.
+If a value is then `==` to the one that it replaced in a commit, that's no longer a change. The two
+entries become one, with the earlier value, and so do longer runs. Entries with a gap between them,
+from a pop or a prune, stay apart. An uncommitted write that comes back `==` to the committed value
+is dropped. Versions, lengths and pins are always as they were saved.
 
 | `load` fails with | If the bytes |
 |-|-|
@@ -222,6 +224,8 @@ proved.stet, and `stet prove FILE --list-claims` lists them.
   `unpin` takes one off or fails if there's none, and no other call changes a count.
 - **If `load` returns an array, it keeps all of these rules,** whatever the bytes were. `load`
   checks the recording on every call, and the check is proved to be enough.
+- **Once a recording's values have been read, they can't get it refused.** `load` merges just those
+  entries of a cell that meet with equal values, and keeps the first value of each run.
 - A recording that's cut short, has bytes added or has one byte changed is refused.
 - A call that fails changes nothing. An error about a position or a version names it.
 - No call runs forever or panics, short of about 2^63 commits, or as many pins on one version. That
@@ -262,8 +266,8 @@ steps, to check that a read does no work on a value except to copy one that it r
 The tests also check the proved rules in other ways. Every call is compared with a model that keeps
 a full copy of each version (tests/model.tests), and with the package as it was before it was tuned
 (tests/against_plain.tests), on records that hold a float and a Text. Both comparisons also save and
-load the array as they go, and forged.tests loads bytes that no array saved. The scripts in test/
-run the benchmark's load, a million cells and a million versions, three million cutoffs, and enough
+load the array as they go, and forged.tests loads bytes that no array saved. tests/lossy.tests
+loads arrays whose values lose a field. The scripts in test/ run the benchmark's load, a million cells and a million versions, three million cutoffs, and enough
 versions to need the wider layout. Another releases programs that store floats, including the
 recorder and both viewers above, and fails if that would need a proof or reports more places that
 can panic.

@@ -27,6 +27,24 @@ test "overlapping entries are damaged" {
   }
 }
 
+test "impossible entries are damaged, even if merging their equal values would hide that" {
+  versions = [
+    SavedVersion { number: 1, size: 1, pins: 0 },
+    SavedVersion { number: 3, size: 1, pins: 0 },
+  ]
+
+  // The middle entry is one that no version sees, or is empty, or ends before it starts.
+  (since, until) = each((2, 3), (2, 2), (3, 2))
+  entries = [(1, since), (since, until), (until, 4)].map(held => SavedEntry {
+    position: 0,
+    since: held.0,
+    until: held.1,
+    value: 7,
+  })
+
+  expect VersionedArray<Int>.load(forged(versions, entries)) fails :damaged
+}
+
 test "huge numbers cost nothing, and every call works on the array that they give" {
   latest = each((1 << 28) - 3, (1 << 28) - 2, (1 << 28) - 1, 1 << 28, highest_count)
   saved = forged(

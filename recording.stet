@@ -1,5 +1,5 @@
 // All that an array's calls can tell about it, as plain lists that don't depend on its layout.
-part proofs/recording
+part merging, proofs/recording, proofs/merging
 
 import ./commits { Version }
 
@@ -27,10 +27,10 @@ pub data Write<T: Owned> { position: Size, value: T }
 // let the next one stop the program.
 pub const highest_count = 1 << 62
 
-// Whether the recording keeps all of an array's rules. The time and memory that this takes follow
-// the lengths of its lists, whatever numbers are in them.
-pub fn Recording.is_possible<T: Owned + Equal>(self) -> Bool {
-  claim result == @keeps_rules()
+// Whether some array could have saved this, whatever its values have come back as. The time and
+// memory that this takes follow the lengths of its lists, whatever numbers are in them.
+pub fn Recording.is_possible(self) -> Bool {
+  claim result == @is_intact()
 
   latest = @versions.last() else return false
   has_possible_versions(@versions, @entries.size)
@@ -79,7 +79,7 @@ fn has_latest_last<T: Owned>(entries: [SavedEntry<T>], latest: SavedVersion) -> 
 }
 
 // The entries are in the order that they ended, and each follows the one before it in its cell.
-fn has_ordered_entries<T: Owned + Equal>(entries: [SavedEntry<T>], position_count: Size) -> Bool {
+fn has_ordered_entries<T: Owned>(entries: [SavedEntry<T>], position_count: Size) -> Bool {
   claim result
     == (are_ordered(entries) and every entry in entries { entry.position < position_count })
 
@@ -89,7 +89,7 @@ fn has_ordered_entries<T: Owned + Equal>(entries: [SavedEntry<T>], position_coun
 
     if not (0 < entry.since < entry.until and entry.position < position_count) { return false }
     if index > 0 and entry.until < entries[index - 1].until { return false }
-    if entries.get(newest[entry.position]) is some(earlier) and not entry.follows(earlier) {
+    if entries.get(newest[entry.position]) is some(earlier) and entry.since < earlier.until {
       return false
     }
 
@@ -97,11 +97,6 @@ fn has_ordered_entries<T: Owned + Equal>(entries: [SavedEntry<T>], position_coun
   }
 
   true
-}
-
-// They don't overlap, and if they meet, the value changed.
-fn SavedEntry.follows<T: Owned + Equal>(self, earlier: SavedEntry<T>) -> Bool {
-  earlier.until < @since or (earlier.until == @since and @value != earlier.value)
 }
 
 // A version's number and size. There's an empty one before the first and after the last.
@@ -119,10 +114,7 @@ fn extent_at(versions: [SavedVersion], row: Int) -> Extent {
 //
 // Trying each position of each version could take far too long. So this goes back through the
 // versions, and only looks at what changed between one and the next.
-fn has_whole_versions<T: Owned + Equal>(
-  entries: [SavedEntry<T>],
-  versions: [SavedVersion],
-) -> Bool {
+fn has_whole_versions<T: Owned>(entries: [SavedEntry<T>], versions: [SavedVersion]) -> Bool {
   proved require are_ascending(versions) and are_ordered(entries)
   proved require every version in versions { version.number <= highest_count }
   proved require every entry in entries { entry.position < longest_of(versions) }
@@ -196,7 +188,12 @@ fn Draft.fits(self, latest_size: Size) -> Bool {
 // The claims above are written in terms of these definitions.
 
 pub spec fn Recording.keeps_rules<T: Owned + Equal>(self) -> Bool {
-  is_a_past(@versions, @entries)
+  @is_intact() and are_changes(@entries)
+}
+
+// It keeps each of an array's rules that isn't about its values.
+pub spec fn Recording.is_intact(self) -> Bool {
+  fit_together(@versions, @entries)
     and are_within_limits(@versions, @entries.size)
     and @draft.is_within(last_of(@versions).size)
 }
@@ -211,6 +208,10 @@ pub spec fn is_a_past<T: Owned + Equal>(
   versions: [SavedVersion],
   entries: [SavedEntry<T>],
 ) -> Bool {
+  fit_together(versions, entries) and are_changes(entries)
+}
+
+pub spec fn fit_together<T: Owned>(versions: [SavedVersion], entries: [SavedEntry<T>]) -> Bool {
   versions.size > 0
     and are_ascending(versions)
     and are_ordered(entries)
@@ -256,15 +257,27 @@ pub spec fn is_latest_last<T: Owned>(entries: [SavedEntry<T>], latest: SavedVers
   }
 }
 
-pub spec fn are_ordered<T: Owned + Equal>(entries: [SavedEntry<T>]) -> Bool {
+pub spec fn are_ordered<T: Owned>(entries: [SavedEntry<T>]) -> Bool {
   (every entry in entries { 0 < entry.since < entry.until }) and every j in 0..entries.size {
     every i in 0..j { entries[i].comes_before(entries[j]) }
   }
 }
 
-pub spec fn SavedEntry.comes_before<T: Owned + Equal>(self, later: SavedEntry<T>) -> Bool {
-  if @position != later.position { return @until <= later.until }
-  @until < later.since or (@until == later.since and later.value != @value)
+pub spec fn SavedEntry.comes_before(self, later: SavedEntry<T>) -> Bool {
+  @until <= if @position == later.position { later.since } else { later.until }
+}
+
+// Wherever two entries of a cell meet, its value changed.
+pub spec fn are_changes<T: Owned + Equal>(entries: [SavedEntry<T>]) -> Bool {
+  opaque
+
+  every j in 0..entries.size {
+    every i in 0..j { entries[j].is_distinct_from(entries[i]) }
+  }
+}
+
+pub spec fn SavedEntry.is_distinct_from<T: Owned + Equal>(self, earlier: SavedEntry<T>) -> Bool {
+  @position != earlier.position or @since != earlier.until or @value != earlier.value
 }
 
 pub spec fn SavedEntry.is_at(self, version: Int, position: Int) -> Bool {

@@ -29,10 +29,10 @@ test "the versions are in order, and there's at least one" {
   expect not allows((edit saved) => saved.versions.clear())
 }
 
-test "a cell's entries can't overlap, and only meet at a change" {
+test "a cell's entries can't overlap, but may meet whatever their values are" {
   expect not allows((edit saved) => saved.entries[2].since = 2)
   expect allows((edit saved) => saved.entries[2] = entry(0, 3, 7, 11))
-  expect not allows((edit saved) => saved.entries[2] = entry(0, 3, 7, 10))
+  expect allows((edit saved) => saved.entries[2] = entry(0, 3, 7, 10))
   expect allows((edit saved) => saved.entries[2] = entry(0, 4, 7, 10))
 }
 
@@ -75,7 +75,8 @@ test "a count that no program could reach is refused" {
   }) == (count == highest_count)
 }
 
-// The rules, with no care for speed: each version is tried at each position.
+// The rules that aren't about values, with no care for speed: each version is tried at each
+// position.
 fn keeps_the_rules(saved: Recording<Int>) -> Bool {
   (versions, entries) = (saved.versions, saved.entries)
   latest = versions.last() else return false
@@ -94,11 +95,16 @@ fn keeps_the_rules(saved: Recording<Int>) -> Bool {
       if earlier.until > held.until { return false }
       if earlier.position != held.position { continue }
       if earlier.until > held.since { return false }
-      if earlier.until == held.since and earlier.value == held.value { return false }
     }
   }
 
   true
+}
+
+fn has_a_repeat(entries: [SavedEntry<Int>]) -> Bool {
+  entries.any(
+    a => entries.any(b => a.position == b.position and a.until == b.since and a.value == b.value)
+  )
 }
 
 fn mutate(edit saved: Recording<Int>, edit rng: random.Rng) {
@@ -127,6 +133,11 @@ test "the quick check agrees with trying every version and position" {
     var next = copy saved
     for _ in 0..=rng.below(3) { mutate(edit next, edit rng) }
     expect next.is_possible() == keeps_the_rules(next)
-    if next.is_possible() { saved = next }
+    if not next.is_possible() { continue }
+
+    merged = next.merged()
+    expect keeps_the_rules(merged) and not has_a_repeat(merged.entries)
+    expect (merged == next) == not has_a_repeat(next.entries)
+    saved = next
   }
 }

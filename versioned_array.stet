@@ -420,7 +420,8 @@ pub fn VersionedArray.save<T: Owned + Equal + Copy + Bytes<Anywhere>>(self) -> L
   envelope.wrap(body)
 }
 
-// Returns a new array that answers every call as the one that was saved would have.
+// Returns a new array that answers every call as the one that was saved would have. If a value
+// comes back `==` to the one that it replaced, as after an upgrade, that's no longer a change.
 pub fn VersionedArray.load<T: Owned + Equal + Copy + Bytes<Anywhere>>(
   saved: [u8],
 ) -> VersionedArray<T> fails LoadError {
@@ -440,10 +441,17 @@ internal fn VersionedArray.record(self) -> Recording<T> {
 }
 
 internal fn VersionedArray.restore(take saved: Recording<T>) -> VersionedArray<T>? {
-  claim (result is not none) == (old saved).keeps_rules()
-  claim if result is some(array) { array.is_saved_as(old saved) }
+  claim (result is not none) == (old saved).is_intact()
+  claim if result is some(array) { array.is_saved_as((old saved).merged()) }
+  claim if result is some(array) and (old saved).keeps_rules() { array.is_saved_as(old saved) }
 
   if not saved.is_possible() { return none }
+  VersionedArray<T>.rebuild(saved.merged())
+}
+
+fn VersionedArray.rebuild(take saved: Recording<T>) -> VersionedArray<T> {
+  proved require saved.keeps_rules()
+  claim result.is_saved_as(old saved)
 
   Recording { versions, entries: saved_entries, draft } = take saved
   var (store, readable) = AnyStore<T>.restore(versions, saved_entries)

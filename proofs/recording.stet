@@ -158,3 +158,10 @@ proof fn nothing_is_unseen<T: Owned>(
     nothing_is_unseen(entries, versions, row + 1, entry)
   }
 }
+
+pub proof fn positions_need_entries<T: Owned>(entries: [SavedEntry<T>], version: Int, size: Int) {
+  require size >= 0, every position in 0..size { has_entry(entries, version, position) }
+  claim size <= entries.count(saved => saved.position < size)
+
+  if size > 0 { positions_need_entries(entries, version, size - 1) }
+}

@@ -137,7 +137,8 @@ proof fn copies_are_right<T: Owned + Equal>(
 }
 
 proof fn entry_is_a_run<T: Owned + Equal>(line: Timeline<T>, entries: [SavedEntry<T>], index: Int) {
-  require recording.are_ordered(entries), line.is_copied_from(entries), 0 <= index < entries.size
+  require recording.are_ordered(entries), recording.are_changes(entries)
+  require line.is_copied_from(entries), 0 <= index < entries.size
 
   spec saved = entries[index]
   claim line.is_run(saved.position, saved.since, saved.until)
@@ -161,7 +162,7 @@ proof fn saved_are_true<T: Owned + Equal>(line: Timeline<T>, entries: [SavedEntr
 
 proof fn saved_are_ordered<T: Owned + Equal>(line: Timeline<T>, entries: [SavedEntry<T>]) {
   require line.is_sound(), line.has_entries(entries)
-  claim recording.are_ordered(entries)
+  claim recording.are_ordered(entries) and recording.are_changes(entries)
 
   kept = line.ended.filter(past => past.value is not none)
   prove every j in 0..kept.size {
@@ -186,15 +187,8 @@ pub proof fn saved_is_a_past<T: Owned + Equal>(
   prove recording.last_of(versions).size == line.current.size
 
   prove every version in versions { version.size <= entries.size } by {
-    positions_need_entries(entries, version.number, version.size)
+    recording.positions_need_entries(entries, version.number, version.size)
   }
-}
-
-proof fn positions_need_entries<T: Owned>(entries: [SavedEntry<T>], version: Int, size: Int) {
-  require size >= 0, every position in 0..size { recording.has_entry(entries, version, position) }
-  claim size <= entries.count(saved => saved.position < size)
-
-  if size > 0 { positions_need_entries(entries, version, size - 1) }
 }
 
 // Two timelines that are saved alike have the same readable versions and the same histories.

@@ -117,6 +117,44 @@ test "entries with a pruned one between them stay apart" {
   expect loaded.versions() == [1, 3, 4] and loaded.history(0) == either_side_of_a_gap
 }
 
+// Its `==` allows a difference of 1, so it isn't transitive.
+type Rough { x: Int, count: Int = 0 }
+
+Rough is Bytes { skip count }
+
+Rough is Equal {
+  fn equals(self, other: Rough) -> Bool { (@x - other.x).abs() <= 1 and @count == other.count }
+}
+
+test "a value is compared with the one that its run has kept, so a slow drift isn't lost" {
+  var array = VersionedArray<Rough>.new()
+  array.push(Rough { x: 0 })
+  for count, x in [0, 1, -1, 0, 1, 2, 3, 4] {
+    array.set(0, Rough { x, count })
+    _ = array.commit()
+  }
+
+  history = VersionedArray<Rough>.load(array.save()).history(0)
+  expect history.map(entry => (entry.value.x, Int(entry.since))) == [(0, 1), (2, 6), (4, 8)]
+}
+
+data Scratch { count: Int = 0 }
+
+Scratch is Bytes { skip count }
+
+test "a saved form may lose everything" {
+  var array = VersionedArray<Scratch>.new()
+  for count in 1..=3 {
+    array.push(Scratch { count })
+    array.set(0, Scratch { count })
+    if count < 3 { _ = array.commit() }
+  }
+
+  loaded = VersionedArray<Scratch>.load(array.save())
+  expect loaded.size == 3 and loaded.at(1).size == 1 and loaded.at(2).size == 2
+  expect loaded.history(0) == [Entry { value: Scratch {}, since: 1, until: none }]
+}
+
 // `==` compares x and the flash, and the saved form has x and the label. So the label shows which
 // of two equal values was kept.
 type Mark { x: Bool, flash: Bool = false, label: u8 }

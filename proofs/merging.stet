@@ -1,0 +1,88 @@
+// The terms and lemmas for merging a recording's entries.
+part of recording
+
+// The repeats before `end` have been merged, and the entries that they emptied are still there.
+spec fn are_emptied_from<T: Owned + Equal>(
+  entries: [SavedEntry<T>],
+  saved: [SavedEntry<T>],
+  end: Int,
+) -> Bool {
+  0 <= end <= entries.size
+    and entries.size == saved.size
+    and (every index, entry in entries {
+      entry.position == saved[index].position
+        and entry.until == saved[index].until
+        and 0 < entry.since <= entry.until
+    })
+    and (every index in end..entries.size { identical(entries[index], saved[index]) })
+    and (every j in 0..end {
+      every i in 0..j {
+        entries[i].is_empty()
+          or entries[j].is_empty()
+          or (entries[i].comes_before(entries[j]) and entries[j].is_distinct_from(entries[i]))
+      }
+    })
+    and (every piece in saved {
+      any run in entries { run.includes(piece) }
+    })
+    and (every run in entries {
+      if run.is_empty() {
+        any next in saved { next.since == run.until }
+      } else {
+        run.is_made_from(saved)
+      }
+    })
+    and (not are_changes(saved) or identical(entries, saved))
+}
+
+proof fn merged_is_a_past<T: Owned + Equal>(
+  versions: [SavedVersion],
+  saved: [SavedEntry<T>],
+  emptied: [SavedEntry<T>],
+) {
+  require fit_together(versions, saved), are_within_limits(versions, saved.size)
+  require are_emptied_from(emptied, saved, saved.size)
+
+  spec merged = emptied.filter(entry => not entry.is_empty())
+  claim is_a_past(versions, merged) and are_merged_from(merged, saved)
+  claim every version in versions { version.size <= merged.size }
+  claim if are_changes(saved) { identical(merged, saved) }
+
+  prove are_merged_from(merged, saved)
+  prove are_ordered(merged) and are_changes(merged)
+  versions_see_as_before(versions, saved, merged)
+  latest_stays_last(last_of(versions), saved, emptied)
+  prove every version in versions { version.size <= merged.size } by {
+    positions_need_entries(merged, version.number, version.size)
+  }
+}
+
+proof fn versions_see_as_before<T: Owned + Equal>(
+  versions: [SavedVersion],
+  saved: [SavedEntry<T>],
+  merged: [SavedEntry<T>],
+) {
+  require are_whole(versions, saved), are_seen(saved, versions), are_merged_from(merged, saved)
+  claim are_whole(versions, merged) and are_seen(merged, versions)
+
+  prove every version in versions {
+    every run in merged {
+      if run.since <= version.number < run.until { has_entry(saved, version.number, run.position) }
+    }
+  }
+}
+
+proof fn latest_stays_last<T: Owned + Equal>(
+  latest: SavedVersion,
+  saved: [SavedEntry<T>],
+  emptied: [SavedEntry<T>],
+) {
+  require are_ordered(saved), is_latest_last(saved, latest), latest.size <= saved.size
+  require are_emptied_from(emptied, saved, saved.size)
+  claim is_latest_last(emptied.filter(entry => not entry.is_empty()), latest)
+
+  ended = saved.size - latest.size
+  filter_all(emptied[ended..], entry => not entry.is_empty())
+  filter_join(emptied[..ended], emptied[ended..], entry => not entry.is_empty())
+  prove identical(emptied, emptied[..ended] + emptied[ended..])
+}

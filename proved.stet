@@ -153,14 +153,26 @@ fn make_call<T: Owned + Equal + Copy + Bytes<Anywhere>>(
   }
 }
 
-// A generic claim is only proved for the types that it's used with, so this uses every call with
-// three: one that's plain, one that owns memory, and one whose `==` is odd.
+type Name { text: Text }
+
+Name is Bytes
+
+Name is Equal {
+  fn equals(self, other: Name) -> Bool { @text.equals_no_case_ascii(other.text) }
+}
+
+// A generic claim is only proved for the types that it's used with, and a user's release may have
+// to prove it for theirs. So this uses every call with four: one that's plain, one that owns
+// memory, one with a value that isn't `==` to itself, and one that has its own `equals`.
 pub fn use_each_type(call: Call, a: Int, b: Int, text: Text, float: F64, saved: [u8]) {
   var ints = VersionedArray<Int>.new()
   var texts = VersionedArray<Text>.new()
   var floats = VersionedArray<F64>.new()
+  var names = VersionedArray<Name>.new()
   make_call(edit ints, call, a, b, a, saved)
   make_call(edit texts, call, a, b, text, saved)
   make_call(edit floats, call, a, b, float, saved)
-  _ = (record_and_restore(ints), record_and_restore(texts), record_and_restore(floats))
+  make_call(edit names, call, a, b, Name { text }, saved)
+  _ = (record_and_restore(ints), record_and_restore(texts))
+  _ = (record_and_restore(floats), record_and_restore(names))
 }

@@ -234,13 +234,13 @@ pub fn Log.pack(edit self) {
     spec more = @ended[start..batch.end].filter(entry => entry.value is not none)
     proof filter_join(@ended[..start], @ended[start..batch.end], entry => entry.value is not none)
     prove identical(@ended[..batch.end], @ended[..start] + @ended[start..batch.end])
-    prove every entry in more { entry.until == batch.version }
+    proof batch_follows(@ended, @batches, number)
     proof filters_agree((old @slots)[..batch.end], @ended[..batch.end])
 
     new_end = close_holes(edit @slots, start, batch.end, end, proof_only(old @slots))
+    proof batch_is_dated(kept, batches, more, batch.version, new_end)
     if end < new_end { batches.push(Batch { version: batch.version, end: new_end }) }
     prove identical(@ended[..batch.end].filter(entry => entry.value is not none), kept + more)
-    prove are_dated(kept + more, batches)
     (start, end) = (batch.end, new_end)
   }
 
@@ -432,4 +432,35 @@ proof fn filters_agree<T: Owned, W: Word + Plain>(slots: [Slot<T, W>], ended: [E
   if slots.size > 0 {
     filters_agree(slots[..slots.size - 1], ended[..ended.size - 1])
   }
+}
+
+// What's left of a batch ended at its version, and what's left of the earlier ones ended by then.
+proof fn batch_follows<T: Owned>(ended: [Ended<T>], batches: [Batch], number: Int) {
+  require are_dated(ended, batches), 0 <= number < batches.size
+
+  spec start = start_of(batches, number)
+  spec batch = batches[number]
+  claim every entry in ended[..start].filter(entry => entry.value is not none) {
+    entry.until <= batch.version
+  }
+
+  claim every entry in ended[start..batch.end].filter(entry => entry.value is not none) {
+    entry.until == batch.version
+  }
+}
+
+proof fn batch_is_dated<T: Owned>(
+  ended: [Ended<T>],
+  batches: [Batch],
+  more: [Ended<T>],
+  version: Version,
+  end: Size,
+) {
+  require are_dated(ended, batches), end == ended.size + more.size
+  require every entry in ended { entry.until <= version }
+  require every entry in more { entry.until == version }
+  claim if more.size > 0 { are_dated(ended + more, batches + [Batch { version, end }]) }
+
+  // No batch is empty, so each has an entry that shows its version to be no later.
+  prove every batch in batches { batch.version == ended[batch.end - 1].until }
 }

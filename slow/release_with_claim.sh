@@ -6,9 +6,8 @@
 set -eu
 
 package=$PWD
-project=$(mktemp -d)
-trap 'rm -rf "$project"' EXIT
-cd "$project"
+projects=$(mktemp -d)
+trap 'rm -rf "$projects"' EXIT
 
 fail() {
   cat log
@@ -18,6 +17,9 @@ fail() {
 
 # Its arguments are how two names compare, and the calls whose last result is printed, which is 0.
 release() {
+  cd "$(mktemp -d "$projects/XXXXXX")"
+  stet new . tool empty > log 2>&1 || fail "couldn't create a project"
+  stet add "$package" local/versioned_array > log 2>&1 || fail "couldn't add the package"
   cat > src/main.stet <<END
 import bytes { Bytes }
 import local/versioned_array { VersionedArray }
@@ -53,9 +55,6 @@ END
   out/main > log
   [ "$(cat log)" = 0 ] || fail "the answer is wrong with \`$1\` and \`$2\`"
 }
-
-stet new . tool empty > log 2>&1 || fail "couldn't create a project"
-stet add "$package" local/versioned_array > log 2>&1 || fail "couldn't add the package"
 
 every_call='names.pin(1)
   names.set(0, Name { text: "A" })

@@ -1,5 +1,5 @@
-// Checks how much work a call does when the values are large. Steps are counted, and not timed, so
-// the machine makes no difference.
+// Checks how much work a call does when the values are large, or the pins are many. Steps are
+// counted, and not timed, so the machine makes no difference.
 import runtime
 import versioned_array { VersionedArray }
 
@@ -105,4 +105,73 @@ test "a read does no work on a value except to copy one that it returns" (steps:
 
   for version in twins.heavy.versions() { twins.check_version(version) }
   for position in 0..steps.count(step => step is :push(_)) { twins.check_history(position) }
+}
+
+const keyframe_count = 10_000
+
+// Cutoffs have kept versions 1 to `keyframe_count`, which are now behind any window.
+fn with_keyframes(has_changes: Bool) -> VersionedArray<Int> {
+  var array = VersionedArray<Int>.new()
+  array.push(0)
+  for version in 1..=keyframe_count {
+    if has_changes { array.set(0, version) }
+    array.pin(array.commit())
+  }
+
+  for _ in 0..256 { _ = array.commit() }
+  array.prune_before(array.latest)
+  array
+}
+
+type Keyframe = Int where 1 <= it <= keyframe_count
+
+// What a viewer does in a tick, between its commit and its cutoff.
+type Action =
+  | nothing
+  | pin
+  | pin_for_a_tick
+  | visit(Keyframe)
+  | repin(Keyframe)
+  | unpin_oldest
+  | prune
+
+// Keyframes with no changes have no entries, so they alone don't put off packing the log.
+test "a cutoff doesn't go through the pinned versions that earlier ones kept" (
+  actions: List<Action>,
+  window: u8,
+  has_changes: Bool,
+) {
+  set_time_limit(120s)
+  var array = with_keyframes(has_changes), oldest = 1, held: Int? = none
+  for action in actions {
+    array.set(0, -array.latest)
+    latest = array.commit()
+    if held.take() is some(version) {
+      array.unpin(version)
+    } else {
+      match action {
+        :nothing => {}
+        :pin => array.pin(latest)
+        :pin_for_a_tick => {
+          array.pin(latest - 1)
+          held = latest - 1
+        }
+        :visit(version) => if version >= oldest {
+          array.pin(version)
+          array.unpin(version)
+        }
+        :repin(version) => if version >= oldest {
+          array.unpin(version)
+          array.pin(version)
+        }
+        :unpin_oldest => {
+          array.unpin(oldest)
+          oldest += 1
+        }
+        :prune => expect steps_of(() => _ = array.prune()) < keyframe_count / 2
+      }
+    }
+
+    expect steps_of(() => _ = array.prune_before(latest - window)) < keyframe_count / 2
+  }
 }

@@ -10,7 +10,7 @@ internal fn Recording.merged<T: Owned + Equal>(take self) -> Recording<T> {
   claim identical(result, Recording { ..old self, entries: result.entries })
   claim if (old self).keeps_rules() { identical(result, old self) }
 
-  empty_repeats(edit @entries, longest(@versions))
+  empty_repeats(edit @entries)
   proof merged_is_a_past(@versions, old @entries, @entries)
   @entries.retain(entry => not entry.is_empty())
   self
@@ -20,17 +20,20 @@ fn SavedEntry.is_empty(self) -> Bool { @since == @until }
 
 // An entry that repeats another takes over its start and its value, and leaves it empty. So they
 // all stay in the order that they ended, and no value is copied.
-fn empty_repeats<T: Owned + Equal>(edit entries: [SavedEntry<T>], position_count: Size) {
-  proved require are_ordered(entries) and every entry in entries { entry.position < position_count }
+fn empty_repeats<T: Owned + Equal>(edit entries: [SavedEntry<T>]) {
+  proved require are_ordered(entries)
   claim are_emptied_from(entries, old entries, entries.size)
 
-  var newest = List.filled(position_count, -1)
+  // For each position, the index of its last entry so far, or -1.
+  var newest = List<Int>()
   for index in 0..entries.size {
-    invariant newest.size == position_count and are_newest(newest, (old entries)[..index])
+    invariant are_newest(newest, (old entries)[..index])
     invariant are_emptied_from(entries, old entries, index)
 
-    previous = replace(edit newest[entries[index].position], index)
-    if entries.get(previous) is some(earlier) and entries[index].repeats(earlier) {
+    position = entries[index].position
+    newest.grow_to(position + 1, -1)
+    previous = replace(edit newest[position], index)
+    if entries[..index].get(previous) is some(earlier) and entries[index].repeats(earlier) {
       entries.edit_two(previous, index, (emptied, run) => {
         swap(edit emptied.since, edit run.since)
         swap(edit emptied.value, edit run.value)

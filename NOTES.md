@@ -50,7 +50,8 @@
   `unpin`, even if the cutoff hasn't moved.
 - A cutoff may be a pruned version. One of 0 or less drops nothing. One after the latest version is
   refused as not committed.
-- `prune_before` doesn't usually visit every cell, so I can call it after every commit.
+- `prune_before` doesn't usually visit every cell, or the pinned versions that earlier calls have
+  kept, so I can call it after every commit.
 - A `set` goes straight into its cell. It's slower than a queued one, which is the price of rule 11.
 - A commit with no changes still creates a version.
 - If neither of a diff's versions can be read, the error is about the first.
@@ -58,7 +59,8 @@
 - Neither kind of prune alters or merges the entries that it keeps, so their `since` and `until` may
   name versions that can no longer be read.
 - Both drop a removed entry's value at once, but the slot that held it (16 bytes for an Int) is
-  only freed once such slots outnumber the cells plus three times the remaining past entries.
+  only freed once such slots outnumber the cells plus three times the remaining past entries, and
+  also the versions that a pin has saved.
 - Bytes that don't start with the whole of a recording's signature, even empty ones, are not a
   recording. A recording is only of a later format if its length and checksum are right, so one
   whose format number was changed by accident is damaged.

@@ -163,10 +163,14 @@ which is in the order that they ended.
 - `set`, `push`, `pop` and `commit` take amortized constant time, apart from comparing or copying
   the value. A read of the past searches one cell.
 - `diff` looks at the entries that ended between its two versions, and not at every cell.
-- `prune` looks at the readable versions, and at the entries that ended between a dropped one and
-  the next that's kept. Once in a while it also packs the log, which visits every cell and entry.
-- `prune_before` does the same, but only looks at the versions before its cutoff, and any that a pin
-  has saved from a prune. So its time doesn't depend on how many recent versions it keeps.
+- `prune` looks at the versions that no prune has reached yet, and at the entries that ended between
+  a dropped one and the next that's kept. Once in a while it also packs the log, which visits every
+  cell, entry and readable version.
+- `prune_before` does the same, but stops at its cutoff. So its time doesn't depend on how many
+  recent versions it keeps.
+- Neither goes back over the pinned versions that earlier calls have kept, until some lose their
+  last pin. The next call past those looks at the ones from the first of them to the last, and then
+  moves the earlier or the later ones, whichever are fewer.
 - `get` lends a value, and neither copies nor compares any. `to_list` and `history` copy each value
   that they return once, and no other.
 - `save` and `load` visit each cell, entry and readable version that's kept, and need room for
@@ -191,8 +195,8 @@ A million Ints with four million past entries take 53 MB, 0.3 s to save and 0.7 
 entry has a version of its own, that's 95 MB, 0.6 s and 1.8 s (test/large_recording.stet).
 
 On a million Ints, a `set`, a `commit` and a `prune_before` take 0.25 µs together, on average,
-whether they keep 600 versions or a million (test/large.stet). Each pin before the cutoff adds about
-10 ns.
+whether they keep 600 versions or a million (test/large.stet). A viewer of one cell that
+pins every tenth version takes 0.04 s for two hours at 60 ticks a second (test/keyframes.stet).
 
 bench/unusual.stet times other uses, such as tiny arrays and long texts.
 

@@ -1,4 +1,6 @@
 // The versions that can be read, and their pins.
+part proofs/commits
+
 import ./recording { SavedVersion }
 import ./rows as commit_rows { Rows }
 
@@ -17,31 +19,51 @@ pub fn count_up(count: Int) -> Count {
 // How long the array and the log were when a version was committed.
 pub data Commit { size: Size, log_end: Size }
 
+// A version that can be read. The rows are counted from the oldest, so the survivors come first.
+type Row { version: Version, commit: Commit }
+
+// The versions from `first` up to but not including `end`.
+type Range { first: Version, end: Version }
+
+fn Range.is_empty(self) -> Bool { @end <= @first }
+
+// The result also has any versions between the two.
+fn Range.joined(self, other: Range) -> Range {
+  if @is_empty() {
+    other
+  } else {
+    Range { first: min(@first, other.first), end: max(@end, other.end) }
+  }
+}
+
 pub type Commits {
-  // One for each version that can be read, oldest first.
-  pub readonly rows: Rows,
-  // The versions of the first rows, which a pin has saved from a prune.
-  survivors: List<Version>,
-  // The remaining rows are for this version and each one after it, so they need no search.
+  // The versions that a pin has saved from a prune, oldest first.
+  survivors: Rows<Row>,
+  // The commits of `first_recent` and of each version after it, so they need no search.
+  recent: Rows<Commit>,
   first_recent: Version,
   // Only versions that have a pin are here.
   pins: Map<Int, Count>,
+  // The survivors outside this are all still pinned, so a prune needn't look at them.
+  released: Range,
   // For proofs, an item for every version that was ever committed, which is none once it's dropped.
   pub readonly by_version: ProofOnly<List<Commit?>>,
-} where survivors.size < rows.all().size
-  claim @by_version.size == @first_recent + @rows.all().size - @survivors.size
+} where recent.size() > 0
+  claim @by_version.size == @first_recent + @recent.size()
   claim @by_version.size - 1 <= Int.max_value()
-  claim every version in @survivors { version < @first_recent }
-  claim every j in 0..@survivors.size {
-    every i in 0..j { @survivors[i] < @survivors[j] }
-  }
+  claim every row in @survivors.all() { row.version < @first_recent }
+  claim @released.end <= @first_recent
+  claim are_ascending(@survivors.all())
   // The rows are those of the versions that haven't been dropped.
-  claim every row, version in @survivors { @by_version[version] == some(@rows.all()[row]) }
+  claim every row in @survivors.all() { @by_version[row.version] == some(row.commit) }
   claim every version in @first_recent..@by_version.size {
-    @by_version[version] == some(@rows.all()[version - @first_recent + @survivors.size])
+    @by_version[version] == some(@recent.all()[version - @first_recent])
   }
   claim every version in 0..@first_recent {
-    @by_version[version] is none or @survivors.has(version)
+    @by_version[version] is none or has_version(@survivors.all(), version)
+  }
+  claim every version in 0..@first_recent {
+    @by_version[version] is none or @pins.has(version) or @released.has(version)
   }
   claim every version, _ in @pins { commit_at(@by_version, version) is not none }
 
@@ -64,10 +86,11 @@ pub fn Commits.new() -> Commits {
 
   first = Commit { size: 0, log_end: 0 }
   Commits {
-    rows: Rows.new([first]),
-    survivors: [],
+    survivors: Rows<Row>.new([]),
+    recent: Rows<Commit>.new([first]),
     first_recent: 0,
     pins: Map(),
+    released: Range { first: 0, end: 0 },
     by_version: proof_only([some(first)]),
   }
 }
@@ -106,13 +129,14 @@ internal fn Commits.restore(versions: [SavedVersion], log_end_of: fn(Version) ->
     versions[number - versions[first].number + first].number == number
   }
 
-  survivors = versions[..first].map(version => version.number)
-  prove every row in 0..first { survivors[row] == versions[row].number }
+  survivors = List.filled_by(first, row => Row { version: versions[row].number, commit: rows[row] })
+  prove every row in 0..first { survivors[row].version == versions[row].number }
   Commits {
-    rows: Rows.new(rows),
-    survivors,
+    survivors: Rows.new(survivors),
+    recent: Rows<Commit>.new(rows[first..]),
     first_recent: versions[first].number,
     pins,
+    released: Range { first: 0, end: versions[first].number },
     by_version: proof_only(by_version),
   }
 }
@@ -122,38 +146,55 @@ internal fn Commits.add(edit self, commit: Commit) {
   claim @by_version == old @by_version + [some(commit)]
   claim @has_same_pins(old self)
 
-  @rows.push(commit)
+  @recent.push(commit)
   @by_version = proof_only(@by_version + [some(commit)])
 }
 
 pub inline fn Commits.get(self, version: Int) -> Commit? {
   claim result == @at(version)
 
-  if version >= @first_recent {
-    return @rows.all()[@survivors.size..].get(version - @first_recent)
-  }
+  if version >= @first_recent { return @recent.all().get(version - @first_recent) }
 
   @survivor(version)
 }
 
 fn Commits.survivor(self, version: Int) -> Commit? {
-  claim if version < @first_recent { result == @at(version) }
+  proved require version < @first_recent
+  claim result == @at(version)
 
-  row = @survivors.partition_point(survivor => survivor < version)
-  if @survivors.get(row) is some(found) and found == version { @rows.all()[row] } else { none }
+  row = try @survivors.all().get(@survivors_before(version))
+  if row.version == version { row.commit } else { none }
 }
 
-fn Commits.version_of(self, row: Size) -> Version {
-  proved require row < @rows.all().size
+inline fn Commits.survivors_before(self, version: Int) -> Size {
+  claim result <= @survivors.size()
+  claim every index, row in @survivors.all() { (index < result) == (row.version < version) }
 
-  @survivors.get(row) else (@first_recent + (row - @survivors.size))
+  if version >= @first_recent { return @survivors.size() }
+  @survivors.all().partition_point(row => row.version < version)
 }
+
+fn Commits.row(self, index: Size) -> Row {
+  require index < @row_count()
+  claim result.version == @version_at(index) and @at(result.version) == result.commit
+
+  if @survivors.all().get(index) is some(row) { return row }
+  offset = index - @survivors.size()
+  Row { version: @first_recent + offset, commit: @recent.all()[offset] }
+}
+
+fn Commits.row_count(self) -> Size { @survivors.size() + @recent.size() }
+
+pub fn Commits.survivor_count(self) -> Size { @survivors.size() }
+
+// How many rows it holds, counting the dropped ones.
+pub fn Commits.room(self) -> Int { @survivors.room() + @recent.room() }
 
 pub fn Commits.versions(self) -> List<Int> {
   claim every i in 1..result.size { result[i - 1] < result[i] }
   claim every version: Int { result.has(version) == (@at(version) is not none) }
 
-  versions = List.filled_by(@rows.all().size, row => Int(@version_of(row)))
+  versions = List.filled_by(@row_count(), index => Int(@row(index).version))
   prove every version: Int {
     if @at(version) is not none { versions.has(version) }
   } by {
@@ -166,15 +207,15 @@ pub fn Commits.versions(self) -> List<Int> {
 pub fn Commits.latest_size(self) -> Size {
   claim @at(@latest())?.size == result
 
-  @rows.all()[@rows.all().size - 1].size
+  @recent.all()[@recent.size() - 1].size
 }
 
 pub fn Commits.saved_versions(self) -> List<SavedVersion> {
   claim @is_saved_as(result)
 
-  versions = List.filled_by(@rows.all().size, row => {
-    number = @version_of(row)
-    SavedVersion { number, size: @rows.all()[row].size, pins: @pin_count(number) }
+  versions = List.filled_by(@row_count(), index => {
+    Row { version, commit } = @row(index)
+    SavedVersion { number: version, size: commit.size, pins: @pin_count(version) }
   })
 
   versions
@@ -189,7 +230,13 @@ internal fn Commits.next_log_end(self, index: Int) -> Size {
     if @at(version) is some(commit) { commit.log_end <= index or result <= commit.log_end }
   }
 
-  @rows.all()[@rows.all().partition_point(commit => commit.log_end <= index)].log_end
+  (survivors, recent) = (@survivors.all(), @recent.all())
+  if survivors.get(survivors.partition_point(row => row.commit.log_end <= index)) is some(row) {
+    return row.commit.log_end
+  }
+
+  // It's the latest, unless it's one before that.
+  recent[recent[..recent.size - 1].partition_point(commit => commit.log_end <= index)].log_end
 }
 
 // Returns a size that no version of the span was below. That's 0 if some have been pruned.
@@ -221,7 +268,14 @@ internal fn Commits.unpin(edit self, version: Int) {
   claim @repins(old self, version, -1)
 
   count = @pin_count(version)
-  if count > 1 { @pins[version] = count - 1 } else { _ = @pins.swap_remove(version) }
+  if count > 1 {
+    @pins[version] = count - 1
+  } else {
+    _ = @pins.swap_remove(version)
+    if 0 <= version < @first_recent {
+      @released = @released.joined(Range { first: version, end: version + 1 })
+    }
+  }
 }
 
 // Drops the versions before the cutoff that aren't pinned. Returns the parts of the log that may
@@ -229,70 +283,94 @@ internal fn Commits.unpin(edit self, version: Int) {
 internal fn Commits.prune(edit self, cutoff: Int) -> List<Gap> {
   proved require are_in_order(@by_version) and cutoff <= @latest()
   claim @by_version == (old self).kept(cutoff) and @has_same_pins(old self)
-  claim every gap in result { gap.is_between(@by_version) }
-  claim every version in 0..@by_version.size {
-    if (old self).at(version) is some(dropped) and @at(version) is none {
-      leave_nothing_out(result, @by_version, version, dropped.log_end)
-    }
-  }
+  claim are_gaps(result, old @by_version, @by_version)
 
-  spec kept = @kept(cutoff)
+  // The survivors between these two are left alone.
+  released = Range { first: @released.first, end: cutoff.clamp(0, @released.end) }
+  recent = Range { first: @first_recent, end: max(cutoff, @first_recent) }
+  if released.is_empty() { return @drop_unpinned(recent) }
 
-  // No version from this one on is dropped, so the loop stops there, or at the latest.
-  first_recent: Version = max(cutoff, @first_recent)
-  var rows = List<Commit>(), survivors = List<Version>(), gaps = List<Gap>()
-  var gap_start: Size? = none, passed: Size = 0
-  for row, commit in @rows.all()[..@rows.all().size - 1] {
-    spec next = @version_at(row)
+  gaps = @drop_unpinned(released)
+  @released.first = released.end
+  spec halfway = @by_version
+  later_gaps = @drop_unpinned(recent)
+  proof gaps_join(gaps, later_gaps, old @by_version, halfway, @by_version, released.end)
+  gaps + later_gaps
+}
 
-    invariant passed == row and rows.size == survivors.size <= passed and next <= first_recent
-    invariant every found in survivors { found < next }
-    invariant every i, found in survivors { kept[found] == some(rows[i]) }
-    invariant every v in 0..next { kept[v] is none or survivors.has(v) }
-    invariant if gap_start is some(start) and survivors.size > 0 {
-      rows[survivors.size - 1].log_end <= start
-    }
+// Drops a range's unpinned versions, and returns their gaps. Its pinned ones are then survivors.
+fn Commits.drop_unpinned(edit self, range: Range) -> List<Gap> {
+  proved require are_in_order(@by_version)
+    and range.first <= @first_recent
+    and range.first <= range.end <= @latest()
+  claim @by_version == (old self).without(range.first, range.end)
+    and @has_same_pins(old self)
+    and @released == old @released
+  claim @first_recent == max(old @first_recent, range.end)
+  claim are_gaps(result, old @by_version, @by_version)
+  claim every gap in result { gap.earlier < range.end }
 
-    // No gap passes a version that's kept, and each dropped one is in a gap or in the open one.
-    invariant every gap in gaps { gap.is_between(kept) }
-    invariant every v in 0..next {
-      if @at(v) is some(dropped) and kept[v] is none {
-        (gap_start is some(start) and start <= dropped.log_end)
-          or leave_nothing_out(gaps, kept, v, dropped.log_end)
-      }
-    }
+  // The range has the survivors from `first` up to `end`, and then this many recent versions.
+  passed = max(range.end - @first_recent, 0)
+  if passed >= @recent.size() { panic("a range that has the latest version") }
 
-    invariant if gap_start is some(start) {
-      every v in next..kept.size {
-        if @at(v) is some(later) { start <= later.log_end }
-      }
-    }
+  first = @survivors_before(range.first)
+  end = first + @survivors.all()[first..].partition_point(row => row.version < range.end)
+  (pinned, gaps) = @sift(first, end + passed)
+  spec kept = @without(range.first, range.end)
+  proof none_is_skipped(self, range.first, first)
+  proof none_is_skipped(self, range.end, end + passed)
+  prove kept == @without(@version_at(first), @version_at(end + passed))
+  prove @are_pinned_rows(pinned, range.first, range.end)
 
-    version = @version_of(row)
-    prove @at(version) == some(commit)
-    if version == first_recent { break }
-
-    passed += 1
-    if version < cutoff and not @pins.has(version) {
-      gap_start = gap_start else commit.log_end
-    } else {
-      close_gap(edit gaps, survivors, gap_start.take(), commit)
-      rows.push(commit)
-      survivors.push(version)
-    }
-  }
-
-  close_gap(edit gaps, survivors, gap_start, @rows.all()[passed])
-  @rows.replace_first(passed, rows)
-  (@survivors, @first_recent) = (survivors, first_recent)
+  @survivors.replace_range(first, end, pinned)
+  @recent.replace_range(0, passed, [])
+  @first_recent = max(@first_recent, range.end)
   @by_version = proof_only(kept)
   gaps
 }
 
-// Adds the gap from `gap_start`, if there is one, to the next commit that's kept after `survivors`.
-inline fn close_gap(edit gaps: List<Gap>, survivors: [Version], gap_start: Size?, next: Commit) {
+// Returns the pinned rows from `first` up to `end`, and the gaps that dropping the others leaves.
+fn Commits.sift(self, first: Size, end: Size) -> (List<Row>, List<Gap>) {
+  spec kept = @without(@version_at(first), @version_at(end))
+
+  require first <= end < @row_count()
+  proved require are_in_order(@by_version) and first <= @survivors.size()
+  claim @are_pinned_rows(result.0, @version_at(first), @version_at(end))
+  claim are_gaps(result.1, @by_version, kept)
+  claim every gap in result.1 { gap.earlier < @version_at(end) }
+
+  var pinned = List<Row>(), gaps = List<Gap>(), gap_start: Size? = none
+  var earlier: Int = @survivors.all().get(first - 1)?.version else -1
+  for index in first..end {
+    spec next = @version_at(index)
+
+    invariant @are_pinned_rows(pinned, @version_at(first), next)
+    invariant are_gaps_before(gaps, earlier, gap_start, @by_version, kept, next)
+
+    row = @row(index)
+    proof rows_are_adjacent(self, index)
+    proof gaps_go_on(gaps, earlier, gap_start, @by_version, kept, next, @version_at(index + 1))
+    if @pins.has(row.version) {
+      close_gap(edit gaps, earlier, gap_start.take(), row.commit)
+      pinned.push(row)
+      earlier = row.version
+    } else {
+      gap_start = gap_start else row.commit.log_end
+    }
+  }
+
+  proof gaps_end(gaps, earlier, gap_start, @by_version, kept, @version_at(end))
+  close_gap(edit gaps, earlier, gap_start, @row(end).commit)
+  (pinned, gaps)
+}
+
+// Adds the gap from `gap_start`, if there is one, to the next commit that's kept after `earlier`.
+inline fn close_gap(edit gaps: List<Gap>, earlier: Int, gap_start: Size?, next: Commit) {
+  claim gaps == closed(old gaps, earlier, gap_start, next)
+
   if gap_start is some(start) and start < next.log_end {
-    gaps.push(Gap { earlier: survivors.last() else -1, start, end: next.log_end })
+    gaps.push(Gap { earlier, start, end: next.log_end })
   }
 }
 
@@ -303,10 +381,16 @@ pub fn Commits.move_log_ends(edit self, log_end_of: fn(Version) -> Size) {
     @by_version[version] == before.map(commit => Commit { ..commit, log_end: log_end_of(version) })
   }
 
-  for row in 0..@rows.all().size {
-    version = @version_of(row)
-    @rows.all()[row].log_end = log_end_of(version)
-    @by_version = proof_only(@by_version.with_item_at(version, some(@rows.all()[row])))
+  for index in 0..@survivors.size() {
+    edit row = @survivors.all()[index]
+    row.commit.log_end = log_end_of(row.version)
+    @by_version = proof_only(@by_version.with_item_at(row.version, some(row.commit)))
+  }
+
+  for offset in 0..@recent.size() {
+    version = @row(@survivors.size() + offset).version
+    @recent.all()[offset].log_end = log_end_of(version)
+    @by_version = proof_only(@by_version.with_item_at(version, some(@recent.all()[offset])))
   }
 }
 
@@ -338,9 +422,9 @@ pub spec fn Commits.kept(self, cutoff: Int) -> List<Commit?> {
 
 pub spec fn Commits.has_same_pins(self, before: Commits) -> Bool { identical(@pins, before.pins) }
 
-// One version's count of pins has changed by this much, and nothing else has.
+// One version's count of pins has changed by this much. The other counts and the rows haven't.
 pub spec fn Commits.repins(self, before: Commits, version: Int, change: Int) -> Bool {
-  identical(self, Commits { ..before, pins: @pins }) and every other: Int {
+  identical(self, Commits { ..before, pins: @pins, released: @released }) and every other: Int {
     @pin_count(other) == before.pin_count(other) + if other == version { change } else { 0 }
   }
 }
@@ -360,6 +444,15 @@ pub spec fn are_in_order(commits: [Commit?]) -> Bool {
   }
 }
 
+// No gap passes a version that's kept, and each dropped one is in a gap.
+pub spec fn are_gaps(gaps: [Gap], before: [Commit?], kept: [Commit?]) -> Bool {
+  (every gap in gaps { gap.is_between(kept) }) and every version in 0..kept.size {
+    if commit_at(before, version) is some(dropped) and kept[version] is none {
+      leave_nothing_out(gaps, kept, version, dropped.log_end)
+    }
+  }
+}
+
 // The gap's earlier version is one of these, and was committed by its start. Each later one was
 // committed at or after its end.
 pub spec fn Gap.is_between(self, commits: [Commit?]) -> Bool {
@@ -371,32 +464,44 @@ pub spec fn Gap.is_between(self, commits: [Commit?]) -> Bool {
     }
 }
 
-// From a dropped version's end to that of a later one that's kept, the log is all in one gap.
+// From a dropped version's end to that of a later one that's kept, the log is all in the gaps.
 pub spec fn leave_nothing_out(gaps: [Gap], kept: [Commit?], version: Int, log_end: Int) -> Bool {
   any v in version + 1..kept.size {
-    commit_at(kept, v) is some(later) and is_in_a_gap(gaps, log_end, later.log_end)
+    commit_at(kept, v) is some(later)
+      and every index in log_end..later.log_end { is_in_a_gap(gaps, index) }
   }
 }
 
-pub spec fn is_in_a_gap(gaps: [Gap], start: Int, end: Int) -> Bool {
-  end <= start or any gap in gaps { gap.start <= start and end <= gap.end }
+pub spec fn is_in_a_gap(gaps: [Gap], index: Int) -> Bool {
+  any gap in gaps { gap.start <= index < gap.end }
 }
 
 // The version of a row, or for the row after the last, the next to be committed.
 spec fn Commits.version_at(self, row: Int) -> Int {
-  if 0 <= row < @survivors.size { @survivors[row] } else { @first_recent + row - @survivors.size }
+  @survivors.all().get(row)?.version else (@first_recent + row - @survivors.size())
 }
 
 spec fn Commits.row_of(self, version: Int) -> Int {
   opaque
 
   claim if @at(version) is not none {
-    0 <= result < @rows.all().size
-      and @version_at(result) == version
-      and @at(version) == @rows.all()[result]
+    0 <= result < @row_count() and @version_at(result) == version
   }
 
-  @survivors.find_where(found => found == version) else (version - @first_recent + @survivors.size)
+  @survivors.all().find_where(row => row.version == version)
+    else (version - @first_recent + @survivors.size())
+}
+
+spec fn Range.has(self, version: Int) -> Bool { @first <= version < @end }
+
+spec fn has_version(rows: [Row], version: Int) -> Bool {
+  any row in rows { row.version == version }
+}
+
+spec fn are_ascending(rows: [Row]) -> Bool {
+  every j in 0..rows.size {
+    every i in 0..j { rows[i].version < rows[j].version }
+  }
 }
 
 pub spec fn Commits.is_saved_as(self, versions: [SavedVersion]) -> Bool {

@@ -1,42 +1,43 @@
-// A list of commits whose first items can be dropped without moving all the rest each time.
-import ./commits { Commit }
+// A list whose first or last items can be dropped without moving all the rest each time.
 
-pub type Rows {
-  buffer: List<Commit>,
+pub type Rows<Row: Plain> {
+  buffer: List<Row>,
   // The items before this have been dropped.
   start: Size,
 } where start <= buffer.size
 
-pub fn Rows.new(take rows: List<Commit>) -> Rows {
-  claim result.all() == old rows
+pub fn Rows.new(take rows: List<Row>) -> Rows<Row> {
+  claim identical(result.all(), old rows)
 
   Rows { buffer: rows, start: 0 }
 }
 
-pub inline fn Rows.all(self) -> edit [Commit] { @buffer[@start..] }
+pub inline fn Rows.all(self) -> edit [Row] { @buffer[@start..] }
+
+pub fn Rows.size(self) -> Size { @buffer.size - @start }
 
 // How many items it holds, counting the dropped ones.
 pub fn Rows.room(self) -> Size { @buffer.size }
 
-pub fn Rows.push(edit self, commit: Commit) {
-  claim @all() == (old self).all() + [commit]
+pub fn Rows.push(edit self, row: Row) {
+  claim identical(@all(), (old self).all() + [row])
 
-  @buffer.push(commit)
+  @buffer.push(row)
 }
 
-// Replaces the first `count` items with those that are kept. The later ones are only moved once
-// there are no more of them than come before.
-pub fn Rows.replace_first(edit self, count: Size, take kept: List<Commit>) {
-  require kept.size <= count <= @all().size
+// Replaces the items from `first` up to `end` with others. If that leaves a gap, it's closed from
+// the side that has fewer items. The dropped ones' room is freed once they're as many as the rest.
+internal fn Rows.replace_range(edit self, first: Size, end: Size, take others: List<Row>) {
+  require first <= end <= @size()
+  claim identical(@all(), (old self).all()[..first] + old others + (old self).all()[end..])
 
-  claim @all() == old kept + (old self).all()[count..]
-
-  end = @start + count
-  if @buffer.size - end <= end {
-    kept.extend(@buffer[end..])
-    self = Rows.new(kept)
+  if first + others.size < end and first < @size() - end {
+    front = @all()[..first] + others
+    @all()[end - front.size..end].copy_from(front)
+    @start += end - front.size
   } else {
-    @start = end - kept.size
-    @buffer[@start..end].copy_from(kept)
+    @buffer.replace_range(@start + first, @start + end, others)
   }
+
+  if @start >= @size() { self = Rows.new(copy @all()) }
 }

@@ -420,8 +420,10 @@ internal fn Store.prune(edit self, edit readable: Commits, cutoff: Int) -> Int {
 
   removed = @drop_unseen(edit readable, cutoff)
 
-  // Packing visits every cell and entry, so it waits until there are enough holes to pay for that.
-  if @log.hole_count > 3 * (@log.size() - @log.hole_count) + @cells.size {
+  // Packing visits every cell and entry, and each version that a pin has saved. So it waits until
+  // there are enough holes to pay for that.
+  past_entries = @log.size() - @log.hole_count
+  if @log.hole_count > max(3 * past_entries + @cells.size, readable.survivor_count()) {
     spec unpacked = @timeline
     @pack(edit readable)
     proof timeline.still_pruned(old @timeline, unpacked, @timeline)

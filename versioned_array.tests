@@ -249,7 +249,7 @@ test "a pinned version keeps its length when the array is emptied" {
 
   array.unpin(1)
   expect array.prune() == 2
-  expect array.store.room() == 0 and array.commits.rows.room() == 1
+  expect array.store.room() == 0 and array.commits.room() == 1
 }
 
 test "a prune keeps both the latest commit and what's been written since" {
@@ -295,7 +295,7 @@ test "an array that's given a cutoff as it's written doesn't keep growing" {
     array.prune_before(array.commit() - 9)
 
     // That's 3 cells, 10 past entries and their holes, and twice the 11 versions.
-    expect array.store.room() <= 3 + 10 + 33 and array.commits.rows.room() <= 22
+    expect array.store.room() <= 3 + 10 + 33 and array.commits.room() <= 22
   }
 
   expect array.at(1).to_list() == ["a", "b", "c"]

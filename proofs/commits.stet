@@ -1,0 +1,177 @@
+// The terms and lemmas for dropping versions.
+part of commits
+
+// What's left of `by_version` once the unpinned versions of a range are dropped.
+spec fn Commits.without(self, first: Int, end: Int) -> List<Commit?> {
+  opaque
+
+  claim result.size == @by_version.size
+  claim every v in 0..result.size {
+    result[v] == if first <= v < end and not @pins.has(v) { none } else { @by_version[v] }
+  }
+
+  range_list(0, @by_version.size)
+    .map(v => if first <= v < end and not @pins.has(v) { none } else { @at(v) })
+}
+
+// These are the rows of the pinned versions from `first` up to `end`.
+spec fn Commits.are_pinned_rows(self, rows: [Row], first: Int, end: Int) -> Bool {
+  are_ascending(rows)
+    and (every row in rows {
+      first <= row.version < end and @pins.has(row.version) and @at(row.version) == row.commit
+    })
+    and every version in first..end { not @pins.has(version) or has_version(rows, version) }
+}
+
+// `earlier` is the last version before `next` that's kept. Each one that's dropped before it is in
+// a gap, and those after it are in the gap that's still open.
+spec fn are_gaps_before(
+  gaps: [Gap],
+  earlier: Int,
+  gap_start: Size?,
+  before: [Commit?],
+  kept: [Commit?],
+  next: Int,
+) -> Bool {
+  -1 <= earlier < next
+    and (earlier == -1 or commit_at(kept, earlier) is not none)
+    and (every gap in gaps { gap.is_between(kept) and gap.earlier < next })
+    and (every v in 0..earlier {
+      if commit_at(before, v) is some(dropped) and commit_at(kept, v) is none {
+        leave_nothing_out(gaps, kept, v, dropped.log_end)
+      }
+    })
+    and (every v in earlier + 1..next { commit_at(kept, v) is none })
+    and (every v in earlier + 1..next {
+      if commit_at(before, v) is some(dropped) {
+        gap_start is some(start) and start <= dropped.log_end
+      }
+    })
+    and (gap_start is none
+      or any v in earlier + 1..next { commit_at(before, v)?.log_end == gap_start })
+}
+
+spec fn closed(gaps: [Gap], earlier: Int, gap_start: Size?, next: Commit) -> List<Gap> {
+  if gap_start is some(start) and start < next.log_end {
+    gaps + [Gap { earlier, start, end: next.log_end }]
+  } else {
+    gaps
+  }
+}
+
+spec fn are_kept_from(kept: [Commit?], before: [Commit?]) -> Bool {
+  kept.size == before.size and every v, commit in kept { commit is none or commit == before[v] }
+}
+
+// The row at `index` is the first for this version or a later one.
+proof fn none_is_skipped(readable: Commits, version: Int, index: Int) {
+  require 0 <= index < readable.row_count()
+  require every i in 0..readable.row_count() { (i < index) == (readable.version_at(i) < version) }
+  claim version <= readable.version_at(index)
+  claim every v in version..readable.version_at(index) { readable.at(v) is none } by {
+    prove if readable.at(v) is not none { readable.row_of(v) >= index }
+  }
+}
+
+proof fn rows_are_adjacent(readable: Commits, index: Int) {
+  require 0 <= index < readable.row_count() - 1
+
+  spec next = readable.version_at(index + 1)
+  claim readable.version_at(index) < next
+  claim every v in readable.version_at(index) + 1..next { readable.at(v) is none }
+}
+
+proof fn gap_is_closed(
+  gaps: [Gap],
+  earlier: Int,
+  gap_start: Size?,
+  before: [Commit?],
+  kept: [Commit?],
+  version: Int,
+  commit: Commit,
+) {
+  require are_in_order(before), are_kept_from(kept, before), commit_at(kept, version) == commit
+  require are_gaps_before(gaps, earlier, gap_start, before, kept, version)
+
+  spec all = closed(gaps, earlier, gap_start, commit)
+  claim every gap in all { gap.is_between(kept) and gap.earlier < version }
+  claim every v in 0..version {
+    if commit_at(before, v) is some(dropped) and commit_at(kept, v) is none {
+      leave_nothing_out(all, kept, v, dropped.log_end)
+    }
+  }
+
+  prove every index: Int {
+    if is_in_a_gap(gaps, index) { is_in_a_gap(all, index) }
+  }
+
+  prove if gap_start is some(start) {
+    every index in start..commit.log_end { is_in_a_gap(all, index) }
+  }
+}
+
+proof fn gaps_go_on(
+  gaps: [Gap],
+  earlier: Int,
+  gap_start: Size?,
+  before: [Commit?],
+  kept: [Commit?],
+  version: Int,
+  next: Int,
+) {
+  require are_in_order(before), are_kept_from(kept, before), version < next
+  require are_gaps_before(gaps, earlier, gap_start, before, kept, version)
+  require every v in version + 1..next { commit_at(before, v) is none }
+  claim if commit_at(kept, version) is some(commit) {
+    are_gaps_before(closed(gaps, earlier, gap_start, commit), version, none, before, kept, next)
+  } else if commit_at(before, version) is some(dropped) {
+    are_gaps_before(gaps, earlier, gap_start else dropped.log_end, before, kept, next)
+  }
+
+  if commit_at(kept, version) is some(commit) {
+    gap_is_closed(gaps, earlier, gap_start, before, kept, version, commit)
+  }
+}
+
+proof fn gaps_end(
+  gaps: [Gap],
+  earlier: Int,
+  gap_start: Size?,
+  before: [Commit?],
+  kept: [Commit?],
+  version: Int,
+) {
+  require are_in_order(before), are_kept_from(kept, before), version >= 0
+  require are_gaps_before(gaps, earlier, gap_start, before, kept, version)
+  require every v in version..kept.size { kept[v] == before[v] }
+  claim if commit_at(kept, version) is some(commit) {
+    are_gaps(closed(gaps, earlier, gap_start, commit), before, kept)
+  }
+
+  if commit_at(kept, version) is some(commit) {
+    gap_is_closed(gaps, earlier, gap_start, before, kept, version, commit)
+  }
+}
+
+// Some versions are dropped, and then some more from `split` on.
+proof fn gaps_join(
+  first: [Gap],
+  second: [Gap],
+  before: [Commit?],
+  halfway: [Commit?],
+  kept: [Commit?],
+  split: Int,
+) {
+  require are_kept_from(halfway, before), are_kept_from(kept, halfway)
+  require are_gaps(first, before, halfway), are_gaps(second, halfway, kept)
+  require every gap in first { gap.earlier < split }
+  require every v in 0..split { commit_at(kept, v) == commit_at(halfway, v) }
+  claim are_gaps(first + second, before, kept)
+
+  prove every gap in first { gap.is_between(kept) }
+  prove every index: Int {
+    if is_in_a_gap(first, index) or is_in_a_gap(second, index) {
+      is_in_a_gap(first + second, index)
+    }
+  }
+}

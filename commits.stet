@@ -367,8 +367,6 @@ fn Commits.sift(self, first: Size, end: Size) -> (List<Row>, List<Gap>) {
 
 // Adds the gap from `gap_start`, if there is one, to the next commit that's kept after `earlier`.
 inline fn close_gap(edit gaps: List<Gap>, earlier: Int, gap_start: Size?, next: Commit) {
-  claim gaps == closed(old gaps, earlier, gap_start, next)
-
   if gap_start is some(start) and start < next.log_end {
     gaps.push(Gap { earlier, start, end: next.log_end })
   }
@@ -389,6 +387,7 @@ pub fn Commits.move_log_ends(edit self, log_end_of: fn(Version) -> Size) {
 
   for offset in 0..@recent.size() {
     version = @row(@survivors.size() + offset).version
+    prove version == @first_recent + offset
     @recent.all()[offset].log_end = log_end_of(version)
     @by_version = proof_only(@by_version.with_item_at(version, some(@recent.all()[offset])))
   }

@@ -33,12 +33,15 @@ fn empty_repeats<T: Owned + Equal>(edit entries: [SavedEntry<T>]) {
     position = entries[index].position
     newest.grow_to(position + 1, -1)
     previous = replace(edit newest[position], index)
+    spec before = entries
     if entries[..index].get(previous) is some(earlier) and entries[index].repeats(earlier) {
       entries.edit_two(previous, index, (emptied, run) => {
         swap(edit emptied.since, edit run.since)
         swap(edit emptied.value, edit run.value)
       })
     }
+
+    proof one_more_is_merged(entries, before, old entries, previous, index)
   }
 }
 

@@ -305,6 +305,8 @@ pub spec fn are_seen<T: Owned>(entries: [SavedEntry<T>], versions: [SavedVersion
 }
 
 pub spec fn last_set<T: Owned>(sets: [Write<T>], position: Int) -> T? {
+  claim position >= 0 or result is none
+
   last = sets.last() else return none
   if last.position == position {
     some(last.value)

@@ -188,7 +188,12 @@ pub fn VersionedArray.commit(edit self) -> Version {
 
   claim every position: Int { identical(@present(position), (old self).present(position)) }
 
-  @commits.add(@store.commit())
+  added = @store.commit()
+  @commits.add(added)
+
+  // These two spare a user's release a long search.
+  proof timeline.past_is_kept(@store.timeline(), (old self).timeline(), added)
+  proof timeline.versions_are_full(@store.timeline())
   @latest = @store.latest()
   @latest
 }
@@ -331,6 +336,7 @@ pub fn VersionedArray.prune(edit self) -> ignorable Int {
   claim every position: Int { identical(@present(position), (old self).present(position)) }
 
   removed = @store.prune(edit @commits, @latest)
+  proof timeline.versions_are_full(@store.timeline())
   spec before = old self
   spec after = @timeline()
   prove every version: Int {
@@ -392,6 +398,7 @@ pub fn VersionedArray.prune_before(edit self, cutoff: Int) -> ignorable Int fail
 
   if cutoff > @latest { fail :not_committed(cutoff) }
   removed = @store.prune(edit @commits, cutoff)
+  proof timeline.versions_are_full(@store.timeline())
   spec before = old self
   spec after = @timeline()
   prove every position: Int {
@@ -456,6 +463,7 @@ fn VersionedArray.rebuild(take saved: Recording<T>) -> VersionedArray<T> {
   Recording { versions, entries: saved_entries, draft } = take saved
   var (store, readable) = AnyStore<T>.restore(versions, saved_entries)
   store.replay(draft)
+  proof timeline.versions_are_full(store.timeline())
   VersionedArray { size: store.size(), latest: store.latest(), store, commits: readable }
 }
 

@@ -33,7 +33,7 @@ spec fn are_gaps_before(
   kept: [Commit?],
   next: Int,
 ) -> Bool {
-  -1 <= earlier < next
+  -1 <= earlier < next <= Int.max_value()
     and (earlier == -1 or commit_at(kept, earlier) is not none)
     and (every gap in gaps { gap.is_between(kept) and gap.earlier < next })
     and (every v in 0..earlier {
@@ -52,6 +52,8 @@ spec fn are_gaps_before(
 }
 
 spec fn closed(gaps: [Gap], earlier: Int, gap_start: Size?, next: Commit) -> List<Gap> {
+  require -1 <= earlier <= Int.max_value()
+
   if gap_start is some(start) and start < next.log_end {
     gaps + [Gap { earlier, start, end: next.log_end }]
   } else {
@@ -119,7 +121,7 @@ proof fn gaps_go_on(
   version: Int,
   next: Int,
 ) {
-  require are_in_order(before), are_kept_from(kept, before), version < next
+  require are_in_order(before), are_kept_from(kept, before), version < next <= Int.max_value()
   require are_gaps_before(gaps, earlier, gap_start, before, kept, version)
   require every v in version + 1..next { commit_at(before, v) is none }
   claim if commit_at(kept, version) is some(commit) {

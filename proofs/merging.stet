@@ -7,6 +7,13 @@ spec fn are_emptied_from<T: Owned + Equal>(
   saved: [SavedEntry<T>],
   end: Int,
 ) -> Bool {
+  opaque
+
+  claim if result {
+    entries.size == saved.size
+      and every index, entry in entries { entry.position == saved[index].position }
+  }
+
   0 <= end <= entries.size
     and entries.size == saved.size
     and (every index, entry in entries {
@@ -25,14 +32,47 @@ spec fn are_emptied_from<T: Owned + Equal>(
     and (every piece in saved {
       any run in entries { run.includes(piece) }
     })
-    and (every run in entries {
+    and (every index, run in entries {
       if run.is_empty() {
-        any next in saved { next.since == run.until }
+        any next in index + 1..end { saved[next].position == run.position }
       } else {
         run.is_made_from(saved)
       }
     })
     and (not are_changes(saved) or identical(entries, saved))
+}
+
+// `previous` is the index of the cell's entry before the one at `index`, or -1.
+proof fn one_more_is_merged<T: Owned + Equal>(
+  after: [SavedEntry<T>],
+  before: [SavedEntry<T>],
+  saved: [SavedEntry<T>],
+  previous: Int,
+  index: Int,
+) {
+  require are_ordered(saved),
+    are_emptied_from(before, saved, index),
+    -1 <= previous < index < saved.size
+  require previous == -1 or saved[previous].position == saved[index].position
+  require every i in previous + 1..index { saved[i].position != saved[index].position }
+  require if previous >= 0 and before[index].repeats(before[previous]) {
+    after.size == before.size
+      and identical(after[index], SavedEntry { ..before[previous], until: before[index].until })
+      and identical(after[previous], SavedEntry { ..before[index], until: before[previous].until })
+      and every i, entry in before { i == previous or i == index or identical(after[i], entry) }
+  } else {
+    identical(after, before)
+  }
+
+  claim are_emptied_from(after, saved, index + 1)
+
+  unfold are_emptied_from(before, saved, index)
+  prove previous == -1 or not before[previous].is_empty()
+  prove every piece in saved {
+    any run in after { run.includes(piece) }
+  }
+
+  prove after[index].is_made_from(saved)
 }
 
 proof fn merged_is_a_past<T: Owned + Equal>(

@@ -8,6 +8,35 @@ pub proof fn commit_is_sound<T: Owned + Equal>(before: Timeline<T>, after: Timel
   prove after.has_true_entries()
 }
 
+pub proof fn past_is_kept<T: Owned + Equal>(
+  after: Timeline<T>,
+  before: Timeline<T>,
+  added: Commit,
+) {
+  require after.extends(before, added)
+  claim every version in 0..before.copies.size {
+    every position: Int {
+      identical(after.value_at(version, position), before.value_at(version, position))
+    }
+  }
+
+  claim every version: Int {
+    after.at(version)
+      == if version == before.commits.size { some(added) } else { before.at(version) }
+  }
+}
+
+pub proof fn versions_are_full<T: Owned + Equal>(line: Timeline<T>) {
+  require line.is_sound()
+  claim every version: Int {
+    every position: Int {
+      if line.at(version) is some(commit) {
+        (line.value_at(version, position) is not none) == (0 <= position < commit.size)
+      }
+    }
+  }
+}
+
 pub proof fn commits_are_in_order<T: Owned + Equal>(line: Timeline<T>) {
   require line.is_sound()
   claim are_in_order(line.commits)

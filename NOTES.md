@@ -23,7 +23,10 @@
 7. A write changes only the cell that I wrote to, and a call that's refused changes nothing.
 8. A history is exactly the cell's committed entries that a readable version sees.
 9. No call stops my program, short of running out of memory, or counting 2^63 commits or pins.
-10. I can release a program that stores any type, even floats, without proving the package's claims.
+10. I can release a program that stores any type, even floats, without proving the package's claims,
+    unless it has a claim of its own, or a `must` line that needs them. Its first release then
+    proves them again for my type, in about 20 to 40 s, and they pass even for names that compare
+    without regard to case. If one fails, I can release by making mine `tested claim`s.
 11. A `get`, `to_list` or `history` does no work on a value, except to copy one that it returns.
 12. A loaded array answers every call, now and after any further calls, just as the saved one would
     have, if its values come back unchanged from their own saved form.

@@ -201,9 +201,9 @@ pins every tenth version takes 0.04 s for two hours at 60 ticks a second (test/k
 bench/unusual.stet times other uses, such as tiny arrays and long texts.
 
 ## What's proved
-These rules are proved of the code that you run, for arrays of Int, Text and F64 of any size. Other
-types run the same code, but are only tested. The claims are in versioned_array.stet and
-proved.stet, and `stet prove FILE --list-claims` lists them.
+These rules are proved of the code that you run, for arrays of any size, of Int, Text, F64 and a
+name that compares without regard to case. Other types run the same code, but are only tested. The
+claims are in versioned_array.stet and proved.stet, and `stet prove FILE --list-claims` lists them.
 
 - **A version reads as the array stood when it was committed,** including its length.
 - **A pinned version reads the same after any call,** and only `prune` and `prune_before` drop a
@@ -255,23 +255,43 @@ The proofs stop here:
 timeline.stet and validity.stet say what's true between calls, and proofs/ has the lemmas. None of
 that is built into your program.
 
-## What's checked at run time
+## Releasing your program
+**If your program has a claim of its own, its release proves some of the package's claims again,**
+for your value type, even if your claim has nothing to do with the array. Stet then checks the rules
+that the array keeps for itself in each call that you make, and a package can't turn that off. A
+`must` line whose proof needs the package's claims, such as `must not panic`, does the same. Any
+other program is released in a few seconds, with none of those proofs.
+
+They take about 20 s on four cores for a program that pushes, commits and prunes, and about 40 s if
+it makes every call. That's for each value type, the first time on each machine. Later releases
+reuse them. Commit your own proofs/found/, to save other machines the longest searches.
+
+They pass for numbers, Text, and names that compare without regard to case. But the prover's search
+has a limit, so one could fail for another type. If your release is refused over a claim in deps/:
+
+- **To release now,** make each of your own claims a `tested claim`, which is tested and not proved,
+  or a `where`, which is checked as the program runs. Take out such a `must` line too. The release
+  then proves none of the package's claims.
+- Report the type and the message, since the package's proof probably needs one more step.
+
 Your release will say that this package can panic in up to 28 places, or 40 if you save and load.
 One is the count of 2^63. The others check the indexes and numbers that the array keeps for itself,
-and are proved never to fail for the three types above. They stay because your release doesn't
-repeat those proofs for your own type, which would take minutes.
+and are proved never to fail for the four types above. They stay so that a program with no claims
+needn't repeat those proofs for its own type.
 
 ## What's only tested
 Speed, memory, when a prune frees its room, and the wording of the errors. So are the size of a
 recording, that it has no pruned value, which of its three errors `load` gives, and that a loaded
 array still knows which of its NaNs were written since the last commit. tests/work.tests counts
-steps, to check that a read does no work on a value except to copy one that it returns.
+steps, to check that a read does no work on a value except to copy one that it returns, and that a
+cutoff doesn't go back over the pinned versions.
 
 The tests also check the proved rules in other ways. Every call is compared with a model that keeps
 a full copy of each version (tests/model.tests), and with the package as it was before it was tuned
 (tests/against_plain.tests), on records that hold a float and a Text. Both comparisons also save and
-load the array as they go, and forged.tests loads bytes that no array saved. tests/lossy.tests
-loads arrays whose values lose a field. The scripts in test/ run the benchmark's load, a million cells and a million versions, three million cutoffs, and enough
-versions to need the wider layout. Another releases programs that store floats, including the
-recorder and both viewers above, and fails if that would need a proof or reports more places that
-can panic.
+load the array as they go, forged.tests loads bytes that no array saved, and tests/lossy.tests loads
+arrays whose values lose a field. The scripts in test/ run the benchmark's load, a million cells and
+a million versions, three million cutoffs, and enough versions to need the wider layout. Another
+releases programs that store floats, including the recorder and both viewers above, and fails if
+that would need a proof or reports more places that can panic. One more releases a program that has
+a claim of its own. After changing a proof, run slow/more_releases_with_claim.sh too.

@@ -1,10 +1,6 @@
 # Notes
 
 ## Open questions about the spec
-- **Should `prune_before` drop a pinned version that's before its cutoff?** Here it doesn't. The
-  ticket says "every version before the cutoff" and doesn't mention pins, but SPEC.md and rule 2
-  promise that a pinned version reads the same. So it stays readable and listed, with the entries
-  that it sees, and the call drops the others. The price is that a forgotten pin holds its memory.
 - **When `load` merges a run, what is each value compared with?** Here it's the value that the run
   has kept, as in a `set`, and not the one saved just before. The answers only differ if a type's
   `==` isn't transitive, as with a tolerance, where the other way would lose a slow drift. The price
@@ -42,6 +38,8 @@
 19. Only `prune` and `prune_before` drop a version.
 20. An intact recording loads whenever each of its values can be read, whatever an upgrade or a
     saved form loses. The loaded array's cells store only the versions at which they changed.
+21. A pinned version before the cutoff is kept, with the entries that it sees. The first cutoff past
+    it after its last `unpin` drops it, even if the cutoff hasn't moved.
 
 ## Other rules
 - A value's own `==` decides what's a change. So a NaN that's changed and changed back is listed as
@@ -49,8 +47,7 @@
 - `prune` keeps the latest commit and the uncommitted writes. Every other unpinned version is
   refused after it, even if its entries happened to survive.
 - `prune_before` drops every unpinned version before its cutoff, and returns how many entries only
-  those could see. A version that a pin saved is dropped by the first such call after its last
-  `unpin`, even if the cutoff hasn't moved.
+  those could see.
 - A cutoff may be a pruned version. One of 0 or less drops nothing. One after the latest version is
   refused as not committed.
 - `prune_before` doesn't usually visit every cell, or the pinned versions that earlier calls have

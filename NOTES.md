@@ -69,5 +69,6 @@
   between them stay apart. An uncommitted write that comes back `==` to the committed value is
   dropped. Versions, lengths and pins are as saved.
 - A recording that counts over 2^62 commits, or as many pins on one version, is damaged.
-- A recording doesn't name the type of its values. It loads as any type that can read them all.
+- A recording doesn't name the type of its values. It loads as any type that can read them all,
+  even with other meanings, so I have to keep track of the type.
 - Saving only fails if a value is nested too deeply to be saved by itself.

@@ -147,6 +147,10 @@ entries become one, with the earlier value, and so do longer runs. Entries with 
 from a pop or a prune, stay apart. An uncommitted write that comes back `==` to the committed value
 is dropped. Versions, lengths and pins are always as they were saved.
 
+**You have to keep track of a recording's type.** The bytes don't name it, so they load as any type
+that can read their values, even if those then mean something else. The Ints 150 and 175 load as the
+`Decimal(2)` amounts 1.50 and 1.75, with no error or warning.
+
 | `load` fails with | If the bytes |
 |-|-|
 | `:not_a_recording` | Don't start as a recording does. |

@@ -116,6 +116,16 @@ test "other bytes aren't a recording, and one of another type is damaged" {
   expect VersionedArray<Int>.load(with_a_gap().save()) fails :damaged
 }
 
+type Amount = Decimal(2)
+
+test "a recording loads as any type that can read its values, even with other meanings" {
+  var array = VersionedArray<Int>.new()
+  array.push(150)
+  array.push(175)
+  amounts = VersionedArray<Amount>.load(array.save()).to_list()
+  expect "{amounts}" == "[1.50, 1.75]"
+}
+
 test "versions that were pruned take no room" {
   set_time_limit(120s)
   var array = VersionedArray<Int>.new()

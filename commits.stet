@@ -194,14 +194,7 @@ pub fn Commits.versions(self) -> List<Int> {
   claim every i in 1..result.size { result[i - 1] < result[i] }
   claim every version: Int { result.has(version) == (@at(version) is not none) }
 
-  versions = List.filled_by(@row_count(), index => Int(@row(index).version))
-  prove every version: Int {
-    if @at(version) is not none { versions.has(version) }
-  } by {
-    prove versions[@row_of(version)] == version
-  }
-
-  versions
+  List.filled_by(@row_count(), index => Int(@row(index).version))
 }
 
 pub fn Commits.latest_size(self) -> Size {

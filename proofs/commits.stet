@@ -83,35 +83,6 @@ proof fn rows_are_adjacent(readable: Commits, index: Int) {
   claim every v in readable.version_at(index) + 1..next { readable.at(v) is none }
 }
 
-proof fn gap_is_closed(
-  gaps: [Gap],
-  earlier: Int,
-  gap_start: Size?,
-  before: [Commit?],
-  kept: [Commit?],
-  version: Int,
-  commit: Commit,
-) {
-  require are_in_order(before), are_kept_from(kept, before), commit_at(kept, version) == commit
-  require are_gaps_before(gaps, earlier, gap_start, before, kept, version)
-
-  spec all = closed(gaps, earlier, gap_start, commit)
-  claim every gap in all { gap.is_between(kept) and gap.earlier < version }
-  claim every v in 0..version {
-    if commit_at(before, v) is some(dropped) and commit_at(kept, v) is none {
-      leave_nothing_out(all, kept, v, dropped.log_end)
-    }
-  }
-
-  prove every index: Int {
-    if is_in_a_gap(gaps, index) { is_in_a_gap(all, index) }
-  }
-
-  prove if gap_start is some(start) {
-    every index in start..commit.log_end { is_in_a_gap(all, index) }
-  }
-}
-
 proof fn gaps_go_on(
   gaps: [Gap],
   earlier: Int,
@@ -129,10 +100,6 @@ proof fn gaps_go_on(
   } else if commit_at(before, version) is some(dropped) {
     are_gaps_before(gaps, earlier, gap_start else dropped.log_end, before, kept, next)
   }
-
-  if commit_at(kept, version) is some(commit) {
-    gap_is_closed(gaps, earlier, gap_start, before, kept, version, commit)
-  }
 }
 
 proof fn gaps_end(
@@ -148,10 +115,6 @@ proof fn gaps_end(
   require every v in version..kept.size { kept[v] == before[v] }
   claim if commit_at(kept, version) is some(commit) {
     are_gaps(closed(gaps, earlier, gap_start, commit), before, kept)
-  }
-
-  if commit_at(kept, version) is some(commit) {
-    gap_is_closed(gaps, earlier, gap_start, before, kept, version, commit)
   }
 }
 
@@ -169,11 +132,4 @@ proof fn gaps_join(
   require every gap in first { gap.earlier < split }
   require every v in 0..split { commit_at(kept, v) == commit_at(halfway, v) }
   claim are_gaps(first + second, before, kept)
-
-  prove every gap in first { gap.is_between(kept) }
-  prove every index: Int {
-    if is_in_a_gap(first, index) or is_in_a_gap(second, index) {
-      is_in_a_gap(first + second, index)
-    }
-  }
 }

@@ -66,13 +66,10 @@ proof fn one_more_is_merged<T: Owned + Equal>(
 
   claim are_emptied_from(after, saved, index + 1)
 
-  unfold are_emptied_from(before, saved, index)
   prove previous == -1 or not before[previous].is_empty()
   prove every piece in saved {
     any run in after { run.includes(piece) }
   }
-
-  prove after[index].is_made_from(saved)
 }
 
 proof fn merged_is_a_past<T: Owned + Equal>(
@@ -88,8 +85,6 @@ proof fn merged_is_a_past<T: Owned + Equal>(
   claim every version in versions { version.size <= merged.size }
   claim if are_changes(saved) { identical(merged, saved) }
 
-  prove are_merged_from(merged, saved)
-  prove are_ordered(merged) and are_changes(merged)
   versions_see_as_before(versions, saved, merged)
   latest_stays_last(last_of(versions), saved, emptied)
   prove every version in versions { version.size <= merged.size } by {

@@ -107,7 +107,7 @@ proof fn steps_are_enough<T: Owned>(entries: [SavedEntry<T>], versions: [SavedVe
     prove every row, version in versions {
       every position in 0..version.size { has_entry(entries, version.number, position) }
     } by {
-      nothing_is_missing(entries, versions, row, position)
+      nothing_is_missing(entries, versions, row, position)  // This is the induction.
     }
 
     // What's there carries forward from the empty version before the first, as above, and what

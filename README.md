@@ -232,8 +232,8 @@ claims are in versioned_array.stet and proved.stet, and `stet prove FILE --list-
   `unpin` takes one off or fails if there's none, and no other call changes a count.
 - **If `load` returns an array, it keeps all of these rules,** whatever the bytes were. `load`
   checks the recording on every call, and the check is proved to be enough.
-- **Once a recording's values have been read, they can't get it refused.** `load` merges just those
-  entries of a cell that meet with equal values, and keeps the first value of each run.
+- **That check never refuses a recording for its values.** The merging that follows it joins just
+  those entries of a cell that meet with equal values, and keeps the first value of each run.
 - A recording that's cut short, has bytes added or has one byte changed is refused.
 - A call that fails changes nothing. An error about a position or a version names it.
 - No call runs forever or panics, short of about 2^63 commits, or as many pins on one version. That
@@ -244,7 +244,8 @@ The proofs stop here:
 - **That a saved array loads again, as the same array, is only partly proved.** `save` takes a copy
   of the array, and writes that as bytes. It's proved that the copy passes `load`'s check, short of
   2^62 commits or pins, and gives back the same versions, pins, histories and present. That `save`
-  writes it correctly, and `load` reads it back, is only tested.
+  writes it correctly, and `load` reads it back, is only tested. So is the whole trip for values
+  that come back changed.
 - Your own type's `==`, saved form and `upgrade` aren't covered, and `a == b` has to mean the same
   as `b == a`. If your type contains itself and is very large, `load` can run out of stack and
   panic, which `stet check` warns of as `deep-input`.

@@ -1,12 +1,6 @@
 import ./recording { Draft, SavedEntry, SavedVersion, Write }
 import ./tests/against_plain { any_small_shape, expect_same_as_plain }
-
-fn committed(values: [Text]) -> VersionedArray<Text> {
-  var array = VersionedArray<Text>.new()
-  for value in values { array.push(value) }
-  _ = array.commit()
-  array
-}
+import ./tests/helpers { committed, one_cell }
 
 test "a new array is empty, and is version 0" {
   array = VersionedArray<Text>.new()
@@ -207,57 +201,15 @@ test "a history leaves out what hasn't been committed" {
   expect array.history(each(-1, 1, 2)).is_empty()
 }
 
-// Version 1 is ["a"], version 2 is ["b"], and so on.
-fn one_cell(values: [Text]) -> VersionedArray<Text> {
-  var array = committed([values[0]])
-  for value in values[1..] {
-    array.set(0, value)
-    _ = array.commit()
-  }
-
-  array
-}
-
-test "a prune keeps only what the pinned versions and the present see" {
-  var array = one_cell(["a", "b", "c", "a"])
-  array.pin(1)
-  expect array.prune() == 2
-  expect array.versions() == [1, 4]
-  expect array.history(0)
-    == [Entry { value: "a", since: 1, until: 2 }, Entry { value: "a", since: 4, until: none }]
-
-  expect array.diff(1, 4).is_empty()
-  expect array.prune() == 0
-}
-
-test "a pruned version is refused, even if its entries are still there" {
-  var array = one_cell(["a", "a"])
-  expect array.prune() == 0
-  expect array.at(1) fails :pruned(1)
-  expect array.diff(2, 1) fails :pruned(1)
-  expect array.pin(1) fails :pruned(1)
-  expect array.pin(3) fails :not_committed(3)
-}
-
-test "a pinned version keeps its length when the array is emptied" {
+test "an emptied array takes no room once its pinned past is pruned" {
   var array = committed(["a", "b"])
   array.pin(1)
   while array.pop() is not none {}
   _ = array.commit()
-  expect array.prune() == 0
-  expect array.at(1).size == 2 and array.at(1).to_list() == ["a", "b"]
-
+  array.prune()
   array.unpin(1)
-  expect array.prune() == 2
+  array.prune()
   expect array.store.room() == 0 and array.commits.room() == 1
-}
-
-test "a prune keeps both the latest commit and what's been written since" {
-  var array = one_cell(["a", "b"])
-  array.set(0, "c")
-  array.push("d")
-  expect array.prune() == 1
-  expect array.at(2).to_list() == ["b"] and array.to_list() == ["c", "d"]
 }
 
 test "writes that cancel out take no room" {
@@ -299,21 +251,6 @@ test "an array that's given a cutoff as it's written doesn't keep growing" {
   }
 
   expect array.at(1).to_list() == ["a", "b", "c"]
-}
-
-test "one reader's unpin doesn't release a version that another has pinned" {
-  var array = one_cell(["a", "b"])
-  array.pin(1)
-  array.pin(1)
-  array.unpin(1)
-  array.prune()
-  expect array.at(1).get(0) == "a"
-
-  array.unpin(1)
-  expect array.unpin(1) fails NotPinned { version: 1 }
-  expect array.at(1).get(0) == "a"
-  array.prune()
-  expect array.at(1) fails :pruned(1)
 }
 
 test "widening an array changes none of its answers" (seed: Int, when: u8) {

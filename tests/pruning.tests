@@ -1,5 +1,62 @@
-// Drops the versions before a cutoff, through the public calls.
-import versioned_array { Entry, VersionedArray }
+// Pins versions, and drops them with `prune` and `prune_before`.
+import versioned_array { Entry, NotPinned, VersionedArray }
+import ./helpers { committed, one_cell }
+
+test "a prune keeps only what the pinned versions and the present see" {
+  var array = one_cell(["a", "b", "c", "a"])
+  array.pin(1)
+  expect array.prune() == 2
+  expect array.versions() == [1, 4]
+  expect array.history(0)
+    == [Entry { value: "a", since: 1, until: 2 }, Entry { value: "a", since: 4, until: none }]
+
+  expect array.diff(1, 4).is_empty()
+  expect array.prune() == 0
+}
+
+test "a pruned version is refused, even if its entries are still there" {
+  var array = one_cell(["a", "a"])
+  expect array.prune() == 0
+  expect array.at(1) fails :pruned(1)
+  expect array.diff(2, 1) fails :pruned(1)
+  expect array.pin(1) fails :pruned(1)
+  expect array.pin(3) fails :not_committed(3)
+}
+
+test "a prune keeps both the latest commit and what's been written since" {
+  var array = one_cell(["a", "b"])
+  array.set(0, "c")
+  array.push("d")
+  expect array.prune() == 1
+  expect array.at(2).to_list() == ["b"] and array.to_list() == ["c", "d"]
+}
+
+test "one reader's unpin doesn't release a version that another has pinned" {
+  var array = one_cell(["a", "b"])
+  array.pin(1)
+  array.pin(1)
+  array.unpin(1)
+  array.prune()
+  expect array.at(1).get(0) == "a"
+
+  array.unpin(1)
+  expect array.unpin(1) fails NotPinned { version: 1 }
+  expect array.at(1).get(0) == "a"
+  array.prune()
+  expect array.at(1) fails :pruned(1)
+}
+
+test "a pinned version keeps its length when the array is emptied" {
+  var array = committed(["a", "b"])
+  array.pin(1)
+  while array.pop() is not none {}
+  _ = array.commit()
+  expect array.prune() == 0
+  expect array.at(1).size == 2 and array.at(1).to_list() == ["a", "b"]
+
+  array.unpin(1)
+  expect array.prune() == 2
+}
 
 // Versions 1 to 4 are [10, 20], [11, 20], [12, 20, 30] and [12, 21, 30].
 fn four_versions() -> VersionedArray<Int> {

@@ -1,4 +1,5 @@
 // Loads bytes that have the right length and checksum, but that no array saved.
+// It's here, and not in tests/, because it writes them with the package's private modules.
 import random
 import ./versioned_array { VersionedArray }
 import ./encoding

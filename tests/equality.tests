@@ -67,3 +67,29 @@ test "a type's own == can make -0.0 a change, and let a NaN be changed back" {
   expect array.at(3).to_list()[0].number.bits() == 1 << 63
   expect array.diff(1, 3) == [0]
 }
+
+test "a Reading can't tell one NaN from another" {
+  var array = VersionedArray<Reading>.new()
+  array.push(Reading { number: F64.from_bits(0x7ff8_0000_0000_0001) })
+  _ = array.commit()
+  array.set(0, Reading { number: F64.from_bits(0x7ff8_0000_0000_0002) })
+  _ = array.commit()
+  expect array.diff(1, 2).is_empty() and array.history(0).size == 1
+}
+
+type Name { text: Text }
+
+Name is Equal {
+  fn equals(self, other: Name) -> Bool { @text.equals_no_case_ascii(other.text) }
+}
+
+test "a write that's == to the committed value brings that one back" {
+  var array = VersionedArray<Name>.new()
+  array.push(Name { text: "Ann" })
+  _ = array.commit()
+  array.set(0, Name { text: "Bob" })
+  array.set(0, Name { text: "ANN" })
+  expect array.to_list().map(name => name.text) == ["Ann"]
+  expect array.commit() == 2
+  expect array.diff(1, 2).is_empty() and array.history(0).size == 1
+}

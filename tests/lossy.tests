@@ -85,6 +85,18 @@ test "a run of changes that the saved form loses is one entry, and so is a write
   expect loaded.versions() == [2, 4]
 }
 
+test "a value that's popped and pushed back with only a lost change is no change" {
+  var array = one_hit()
+  _ = array.pop()
+  array.push(Hit { x: 1, count: 1 })
+  array.push(Hit { x: 2 })
+
+  var loaded = VersionedArray<Hit>.load(array.save())
+  expect loaded.commit() == 2
+  expect loaded.diff(1, 2) == [1]
+  expect loaded.history(0) == [Entry { value: Hit { x: 1 }, since: 1, until: none }]
+}
+
 const either_side_of_a_gap: List<Entry<Hit>> = [
   Entry { value: Hit { x: 1 }, since: 1, until: 2 },
   Entry { value: Hit { x: 1 }, since: 3, until: none },

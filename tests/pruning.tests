@@ -172,3 +172,54 @@ test "a cutoff among pruned versions leaves the unpinned ones after it" {
   expect array.prune_before(2) == 1
   expect array.versions() == [3, 4] and array.at(3).to_list() == [12, 20, 30]
 }
+
+// The one cell holds n in version n. A cutoff has left the latest, 8, and the pinned 2, 4 and 6.
+fn pinned_behind_a_cutoff() -> VersionedArray<Int> {
+  var array = VersionedArray<Int>.new()
+  array.push(0)
+  for n in 1..=8 {
+    array.set(0, n)
+    _ = array.commit()
+  }
+
+  for version in [2, 4, 6] { array.pin(version) }
+  expect array.prune_before(8) == 4 and array.versions() == [2, 4, 6, 8]
+  array
+}
+
+test "if neither of a diff's versions can be read, the error is about the first" {
+  array = pinned_behind_a_cutoff()
+  expect array.diff(3, 9) fails :pruned(3)
+  expect array.diff(9, 3) fails :not_committed(9)
+}
+
+test "each unpinned version waits for a cutoff past it, and a pinned one between them stays" {
+  var array = pinned_behind_a_cutoff()
+  for version in [6, 2] { array.unpin(version) }
+
+  expect array.prune_before(5) == 1 and array.versions() == [4, 6, 8]
+  expect array.prune_before(6) == 0
+  expect array.prune_before(7) == 1 and array.versions() == [4, 8]
+  expect array.at(4).to_list() == [4]
+}
+
+test "a version that was unpinned before a save can be pinned again, or else is dropped" {
+  var array = pinned_behind_a_cutoff()
+  for version in [2, 4] { array.unpin(version) }
+
+  var loaded = VersionedArray<Int>.load(array.save())
+  expect loaded.versions() == [2, 4, 6, 8]
+  loaded.pin(2)
+  expect loaded.prune_before(8) == 1 and loaded.versions() == [2, 6, 8]
+}
+
+test "pruning a copy leaves the original as it was" {
+  original = pinned_behind_a_cutoff()
+  var copied = copy original
+  copied.unpin(4)
+  copied.set(0, 9)
+  expect copied.commit() == 9
+  expect copied.prune() == 2 and copied.versions() == [2, 6, 9]
+  expect original.versions() == [2, 4, 6, 8] and original.is_pinned(4)
+  expect original.to_list() == [8]
+}

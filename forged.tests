@@ -5,6 +5,7 @@ import ./versioned_array { VersionedArray }
 import ./encoding
 import ./envelope
 import ./recording { Draft, Recording, SavedEntry, SavedVersion, highest_count }
+import ./tests/helpers { Step, array_after }
 
 fn forged(versions: [SavedVersion], entries: [SavedEntry<Int>]) -> List<u8> {
   draft = Draft<Int> { pops: 0, sets: [], pushes: [] }
@@ -67,20 +68,15 @@ test "huge numbers cost nothing, and every call works on the array that they giv
   expect array.history(0).map(entry => Int(entry.since)) == [latest, latest + 3]
 }
 
-fn any_array(edit rng: random.Rng) -> VersionedArray<Int> {
-  var array = VersionedArray<Int>.new()
-  for _ in 0..40 {
-    match rng.below(12) {
-      0..=2 => if array.size > 0 { array.set(rng.below(array.size), rng.below(3)) }
-      3..=5 => array.push(rng.below(3))
-      6..=7 => _ = array.pop()
-      8..=9 => _ = array.commit()
-      10 => array.pin(array.commit())
-      else => _ = array.prune()
-    }
+fn random_step(edit rng: random.Rng) -> Step<Int> {
+  match rng.below(12) {
+    0..=2 => :set(u8(rng.below(256)), rng.below(3))
+    3..=5 => :push(rng.below(3))
+    6..=7 => :pop
+    8..=9 => :commit
+    10 => :commit_and_pin
+    else => :prune
   }
-
-  array
 }
 
 // The versions, the histories and the diffs all tell the same story.
@@ -103,7 +99,7 @@ fn expect_consistent(array: VersionedArray<Int>) {
 test "a body that's been tampered with is damaged, or else gives a consistent array" {
   set_time_limit(120s)
   var rng = random.new(each(0..30)), accepted = 0
-  saved = any_array(edit rng).save()
+  saved = array_after(List.filled_by(40, _ => random_step(edit rng))).save()
   for _ in 0..500 {
     var body = copy envelope.unwrap(saved)
     for _ in 0..=rng.below(2) { body[rng.below(body.size)] = u8(rng.below(12)) }

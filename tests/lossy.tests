@@ -2,6 +2,7 @@
 import bytes { Anywhere, Bytes }
 import random
 import versioned_array { Entry, VersionedArray }
+import ./helpers { Step, array_after }
 
 data FlashingUnit is Bytes { x: Int, flash: Bool }
 
@@ -179,24 +180,6 @@ Mark is Equal {
 
 fn Mark.as_it_comes_back(self) -> Mark { Mark { ..self, flash: false } }
 
-type Step = set(u8, Mark) | push(Mark) | pop | commit | commit_and_pin | prune_before(u8)
-
-fn array_after(steps: [Step]) -> VersionedArray<Mark> {
-  var array = VersionedArray<Mark>.new()
-  for step in steps {
-    match step {
-      :set(pick, mark) => if array.size > 0 { array.set(Int(pick) % array.size, mark) }
-      :push(mark) => array.push(mark)
-      :pop => _ = array.pop()
-      :commit => _ = array.commit()
-      :commit_and_pin => array.pin(array.commit())
-      :prune_before(age) => _ = array.prune_before(array.latest - age)
-    }
-  }
-
-  array
-}
-
 fn history_as_it_comes_back(saved: [Entry<Mark>]) -> List<Entry<Mark>> {
   var entries = List<Entry<Mark>>()
   for entry in saved {
@@ -234,7 +217,7 @@ fn expect_loaded_from(loaded: VersionedArray<Mark>, array: VersionedArray<Mark>)
   }
 }
 
-fn expect_it_loads(steps: [Step]) {
+fn expect_it_loads(steps: [Step<Mark>]) {
   var array = array_after(steps)
   var loaded = VersionedArray<Mark>.load(array.save())
   expect_loaded_from(loaded, array)
@@ -244,7 +227,7 @@ fn expect_it_loads(steps: [Step]) {
   expect_loaded_from(loaded, array)
 }
 
-test "any array loads as its values come back, and stores only changes" (steps: List<Step>) {
+test "any array loads as its values come back, and stores only changes" (steps: List<Step<Mark>>) {
   expect_it_loads(steps)
 }
 

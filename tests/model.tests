@@ -15,6 +15,7 @@ type Position = Int where -1 <= it <= 4
 // Names a version by how far it is behind the latest, so -1 hasn't been committed.
 type Age = Int where -1 <= it <= 3
 
+// Unlike the steps in helpers.tests, these may be refused, and the model says when.
 type Step =
   | set(Position, Color)
   | push(Color)

@@ -2,6 +2,7 @@
 // counted, and not timed, so the machine makes no difference.
 import runtime
 import versioned_array { VersionedArray }
+import ./helpers { Step, take_step }
 
 type Row = List<Int>
 
@@ -41,23 +42,8 @@ test "copying a version doesn't copy a value that was written later" {
 // Only a large row is ever long.
 type Kind = large | small
 
-type Step = set(u8, Kind) | push(Kind) | pop | commit | commit_and_pin | prune
-
 fn row_of(kind: Kind, large_size: Size) -> Row {
   if kind is :large { List.filled(large_size, 0) } else { [1] }
-}
-
-fn take_step(edit array: VersionedArray<Row>, step: Step, large_size: Size) {
-  match step {
-    :set(pick, kind) => if array.size > 0 {
-      array.set(Int(pick) % array.size, row_of(kind, large_size))
-    }
-    :push(kind) => array.push(row_of(kind, large_size))
-    :pop => _ = array.pop()
-    :commit => _ = array.commit()
-    :commit_and_pin => array.pin(array.commit())
-    :prune => _ = array.prune()
-  }
 }
 
 // Two arrays that only differ in the size of their large rows.
@@ -94,12 +80,12 @@ fn Twins.check_history(self, position: Int) {
   expect @passes(array => _ = array.history(position)) == count_long(rows)
 }
 
-test "a read does no work on a value except to copy one that it returns" (steps: List<Step>) {
+test "a read does no work on a value except to copy one that it returns" (steps: List<Step<Kind>>) {
   set_time_limit(120s)
   var twins = Twins {}
   for step in steps {
-    take_step(edit twins.light, step, 1)
-    take_step(edit twins.heavy, step, long)
+    take_step(edit twins.light, step, kind => row_of(kind, 1))
+    take_step(edit twins.heavy, step, kind => row_of(kind, long))
     twins.check_present()
   }
 

@@ -7,7 +7,7 @@ pub module
 
 // Don't add a `must` line to this module or those it imports, or a `proved require` to a `pub`
 // function. Either would have each user's release prove the claims again, for its own T, even if
-// their program has no claims. test/release_floats.sh checks that.
+// their program has no claims. test/release_without_claim.sh checks that.
 
 import bytes { Anywhere, Bytes }
 import ./any_store { AnyStore }

@@ -1,11 +1,8 @@
 // Runs a viewer that keeps 600 versions and pins every tenth, for two hours at 60 ticks a second.
 import versioned_array { VersionedArray }
+import ./support/checking { check }
 
 const ticks = 432_000
-
-fn check(is_right: Bool, what: Str) {
-  if not is_right { panic("wrong {what}") }
-}
 
 fn is_pruned(array: VersionedArray<Int>, version: Int) -> Bool {
   _ = array.at(version) catch error { return error is :pruned(_) }

@@ -1,15 +1,12 @@
 // Runs each call on a million cells and a million versions, checks the answers and prints the
 // times. A call that took time in proportion to the whole array or history would never finish.
 import versioned_array { VersionedArray }
+import ./support/checking { check }
 
 const count = 1_000_000
 
 // Visits each number below `count` once, in an order that defeats the processor's caches.
 fn scattered(step: Int) -> Int { step * 611_953 % count }
-
-fn check(is_right: Bool, what: Str) {
-  if not is_right { panic("wrong {what}") }
-}
 
 fn timed<E>(label: Str, work: fn() fails E) fails E {
   start = Clock.monotonic()

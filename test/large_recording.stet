@@ -2,13 +2,10 @@
 // the times.
 import bytes { Anywhere, Bytes }
 import versioned_array { VersionedArray }
+import ./support/checking { check }
 
 const cell_count = 1_000_000
 const past_count = 4_000_000
-
-fn check(is_right: Bool, what: Str) {
-  if not is_right { panic("wrong {what}") }
-}
 
 fn round_trip<T: Owned + Equal + Copy + Bytes<Anywhere>>(
   label: Str,

@@ -1,5 +1,6 @@
 // Commits more versions than fit in 28 bits, so that the array has to be widened.
 import versioned_array { Entry, VersionedArray }
+import ./support/checking { check }
 
 const last = (1 << 28) + 1000
 
@@ -13,15 +14,13 @@ fn main() {
     if version % 100_000 == 0 { array.prune() }
   }
 
-  for version in last - 2000..=last {
-    if array.at(version).get(0) != version { panic("wrong past value") }
-  }
+  for version in last - 2000..=last { check(array.at(version).get(0) == version, "past value") }
 
   array.prune()
   expected = [
     Entry { value: 1, since: 1, until: 1000 },
     Entry { value: last, since: last, until: none },
   ]
-  if array.history(0) != expected { panic("wrong history") }
+  check(array.history(0) == expected, "history")
   Console.print("{array.latest} versions")
 }

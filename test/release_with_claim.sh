@@ -8,20 +8,10 @@ set -eu
 # How two names compare, and the calls to make. The last one has to give 0.
 equals=${1:-'@text.equals_no_case_ascii(other.text)'}
 calls=${2:-'names.prune()'}
+echo "Releasing with \`$equals\` and \`$calls\`"
 
-package=$PWD
-project=$(mktemp -d)
-trap 'rm -rf "$project"' EXIT
-cd "$project"
+. test/support/scratch_project.sh
 
-fail() {
-  cat log
-  echo "$1, with \`$equals\` and \`$calls\`"
-  exit 1
-}
-
-stet new . tool empty > log 2>&1 || fail "couldn't create a project"
-stet add "$package" local/versioned_array > log 2>&1 || fail "couldn't add the package"
 cat > src/main.stet <<END
 import bytes { Bytes }
 import local/versioned_array { VersionedArray }

@@ -1,20 +1,11 @@
 #!/bin/sh
-# Releases programs that store floats, as a user would, and runs them.
+# Releases programs that have no claims and store floats, as a user would, and runs them.
 #
 # A `must` line in one of the package's modules, or a `proved require` on a `pub` function, has each
 # user's release prove the package's claims again. That's slow, and may fail for their own type.
 set -eu
 
-package=$PWD
-project=$(mktemp -d)
-trap 'rm -rf "$project"' EXIT
-cd "$project"
-
-fail() {
-  cat log
-  echo "$1"
-  exit 1
-}
+. test/support/scratch_project.sh
 
 # Its argument is how many places that can panic the release may report.
 release() {
@@ -27,8 +18,6 @@ release() {
   if grep -q 'may-not-terminate' log; then fail "a user is told that a loop may not end"; fi
 }
 
-stet new . tool empty > log 2>&1 || fail "couldn't create a project"
-stet add "$package" local/versioned_array > log 2>&1 || fail "couldn't add the package"
 cat > src/main.stet <<'END'
 import local/versioned_array { VersionedArray }
 

@@ -1,8 +1,9 @@
 // A store that starts out narrow, and is widened for good just before a number could outgrow that.
 // So an array has no limit on its size, its entries or its versions.
-import ./commits { Commit, Commits, Span, Version, have_same_sizes }
+import ./commits { Commit, Commits, Version, have_same_sizes }
 import ./entry { Entry }
 import ./recording { Draft, Recording, SavedEntry, SavedVersion }
+import ./span as spans { Span }
 import ./store { Store }
 import ./timeline { Timeline }
 import ./word { Narrow, Wide }

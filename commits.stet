@@ -71,15 +71,6 @@ pub type Commits {
 // only those that the earlier version sees are still needed. Before the first version, that's -1.
 pub data Gap { earlier: Int, start: Size, end: Size }
 
-// Two readable versions.
-pub data Span { earlier_version: Version, later_version: Version, earlier: Commit, later: Commit }
-
-pub fn Span.steps(self) -> Int { @later_version - @earlier_version }
-
-pub fn Span.shared_size(self) -> Size { min(@earlier.size, @later.size) }
-
-pub fn Span.larger_size(self) -> Size { max(@earlier.size, @later.size) }
-
 pub fn Commits.new() -> Commits {
   claim result.by_version == [some(Commit { size: 0, log_end: 0 })]
   claim every version: Int { result.pin_count(version) == 0 }
@@ -230,21 +221,6 @@ internal fn Commits.next_log_end(self, index: Int) -> Size {
 
   // It's the latest, unless it's one before that.
   recent[recent[..recent.size - 1].partition_point(commit => commit.log_end <= index)].log_end
-}
-
-// Returns a size that no version of the span was below. That's 0 if some have been pruned.
-pub fn Commits.lowest_size(self, span: Span) -> Size {
-  claim result == 0 or every version in span.earlier_version..span.later_version + 1 {
-    @at(version) is some(commit) and result <= commit.size
-  }
-
-  var lowest = span.earlier.size
-  for version in span.earlier_version..=span.later_version {
-    commit = @get(version) else return 0
-    lowest = min(lowest, commit.size)
-  }
-
-  lowest
 }
 
 pub fn Commits.pin_count(self, version: Int) -> Int { @pins.get(version) else 0 }

@@ -14,7 +14,7 @@ internal fn Store.diff(self, readable: Commits, span: Span) -> List<Int> {
     @diff_by_sorting(span)
   } else if ended < 8 * shared {
     // Finding the lowest size would be the slow part if most of the commits were empty.
-    @diff_by_marking(span, if span.steps() <= ended { readable.lowest_size(span) } else { 0 })
+    @diff_by_marking(span, if span.steps() <= ended { span.lowest_size(readable) } else { 0 })
   } else {
     @differing(span, List.filled_by(shared, position => position))
   }

@@ -5,10 +5,11 @@
 part diff, saving, validity, proofs/store, proofs/diff
 
 import ./bits { each_bit }
-import ./commits { Commit, Commits, Count, Span, Version, count_up, have_same_sizes }
+import ./commits { Commit, Commits, Count, Version, count_up, have_same_sizes }
 import ./entry { Entry }
 import ./log { Log, Slot }
 import ./recording { Draft, Recording, SavedEntry, SavedVersion, Write }
+import ./span as spans { Span }
 import ./timeline { Timeline }
 import ./trail { Spills, Trail, increase }
 import ./word { Wide, Word }

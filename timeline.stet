@@ -4,10 +4,11 @@
 // entries that the store keeps in their place. Only a commit or a prune changes it.
 part proofs/timeline, proofs/restoring
 
-import ./commits { Commit, Gap, Span, are_in_order, commit_at, have_same_sizes, leave_nothing_out }
+import ./commits { Commit, Gap, are_in_order, commit_at, have_same_sizes, leave_nothing_out }
 import ./entry { Entry }
 import ./log { Ended, drops, is_end_at }
 import ./recording { Draft, SavedEntry, SavedVersion, Write }
+import ./span as spans { Span }
 import ./trail { increase }
 
 pub spec data Timeline<T: Owned + Equal> {

@@ -11,11 +11,12 @@ pub module
 
 import bytes { Anywhere, Bytes }
 import ./any_store { AnyStore }
-import ./commits { Commit, Commits, Span }
+import ./commits { Commit, Commits }
 import ./encoding
 import ./entry as entries
 import ./envelope
 import ./recording { Recording }
+import ./span as spans { Span }
 import ./timeline { Timeline }
 
 pub type Version = commits.Version

@@ -1,4 +1,4 @@
-// The terms and lemmas for dropping versions.
+// The terms and lemmas for pruning.stet.
 part of commits
 
 // What's left of `by_version` once the unpinned versions of a range are dropped.

@@ -1,0 +1,166 @@
+// Drops the unpinned versions before a cutoff.
+part of commits
+
+// The stretch of the log that ended in between two versions that a prune keeps. Of its entries,
+// only those that the earlier version sees are still needed. Before the first version, that's -1.
+pub data Gap { earlier: Int, start: Size, end: Size }
+
+// The versions from `first` up to but not including `end`.
+type Range { first: Version, end: Version }
+
+fn Range.is_empty(self) -> Bool { @end <= @first }
+
+// The result also has any versions between the two.
+fn Range.joined(self, other: Range) -> Range {
+  if @is_empty() {
+    other
+  } else {
+    Range { first: min(@first, other.first), end: max(@end, other.end) }
+  }
+}
+
+// Drops the versions before the cutoff that aren't pinned. Returns the parts of the log that may
+// have an entry which only the dropped ones saw, in order.
+internal fn Commits.prune(edit self, cutoff: Int) -> List<Gap> {
+  proved require are_in_order(@by_version) and cutoff <= @latest()
+  claim @by_version == (old self).kept(cutoff) and @has_same_pins(old self)
+  claim are_gaps(result, old @by_version, @by_version)
+
+  // The survivors between these two are left alone.
+  released = Range { first: @released.first, end: cutoff.clamp(0, @released.end) }
+  recent = Range { first: @first_recent, end: max(cutoff, @first_recent) }
+  if released.is_empty() { return @drop_unpinned(recent) }
+
+  gaps = @drop_unpinned(released)
+  @released.first = released.end
+  spec halfway = @by_version
+  later_gaps = @drop_unpinned(recent)
+  proof gaps_join(gaps, later_gaps, old @by_version, halfway, @by_version, released.end)
+  gaps + later_gaps
+}
+
+// Drops a range's unpinned versions, and returns their gaps. Its pinned ones are then survivors.
+fn Commits.drop_unpinned(edit self, range: Range) -> List<Gap> {
+  proved require are_in_order(@by_version)
+    and range.first <= @first_recent
+    and range.first <= range.end <= @latest()
+  claim @by_version == (old self).without(range.first, range.end)
+    and @has_same_pins(old self)
+    and @released == old @released
+  claim @first_recent == max(old @first_recent, range.end)
+  claim are_gaps(result, old @by_version, @by_version)
+  claim every gap in result { gap.earlier < range.end }
+
+  // The range has the survivors from `first` up to `end`, and then this many recent versions.
+  passed = max(range.end - @first_recent, 0)
+  if passed >= @recent.size() { panic("a range that has the latest version") }
+
+  first = @survivors_before(range.first)
+  end = first + @survivors.all()[first..].partition_point(row => row.version < range.end)
+  (pinned, gaps) = @sift(first, end + passed)
+  spec kept = @without(range.first, range.end)
+  proof none_is_skipped(self, range.first, first)
+  proof none_is_skipped(self, range.end, end + passed)
+  prove kept == @without(@version_at(first), @version_at(end + passed))
+  prove @are_pinned_rows(pinned, range.first, range.end)
+
+  @survivors.replace_range(first, end, pinned)
+  @recent.replace_range(0, passed, [])
+  @first_recent = max(@first_recent, range.end)
+  @by_version = proof_only(kept)
+  gaps
+}
+
+// Returns the pinned rows from `first` up to `end`, and the gaps that dropping the others leaves.
+fn Commits.sift(self, first: Size, end: Size) -> (List<Row>, List<Gap>) {
+  spec kept = @without(@version_at(first), @version_at(end))
+
+  require first <= end < @row_count()
+  proved require are_in_order(@by_version) and first <= @survivors.size()
+  claim @are_pinned_rows(result.0, @version_at(first), @version_at(end))
+  claim are_gaps(result.1, @by_version, kept)
+  claim every gap in result.1 { gap.earlier < @version_at(end) }
+
+  var pinned = List<Row>(), gaps = List<Gap>(), gap_start: Size? = none
+  var earlier: Int = @survivors.all().get(first - 1)?.version else -1
+  for index in first..end {
+    spec next = @version_at(index)
+
+    invariant @are_pinned_rows(pinned, @version_at(first), next)
+    invariant are_gaps_before(gaps, earlier, gap_start, @by_version, kept, next)
+
+    row = @row(index)
+    proof rows_are_adjacent(self, index)
+    proof gaps_go_on(gaps, earlier, gap_start, @by_version, kept, next, @version_at(index + 1))
+    if @pins.has(row.version) {
+      close_gap(edit gaps, earlier, gap_start.take(), row.commit)
+      pinned.push(row)
+      earlier = row.version
+    } else {
+      gap_start = gap_start else row.commit.log_end
+    }
+  }
+
+  proof gaps_end(gaps, earlier, gap_start, @by_version, kept, @version_at(end))
+  close_gap(edit gaps, earlier, gap_start, @row(end).commit)
+  (pinned, gaps)
+}
+
+// Adds the gap from `gap_start`, if there is one, to the next commit that's kept after `earlier`.
+inline fn close_gap(edit gaps: List<Gap>, earlier: Int, gap_start: Size?, next: Commit) {
+  if gap_start is some(start) and start < next.log_end {
+    gaps.push(Gap { earlier, start, end: next.log_end })
+  }
+}
+
+// The claims above are written in terms of these definitions.
+
+pub spec fn Commits.keeps(self, cutoff: Int, version: Int) -> Bool {
+  @pins.has(version) or version >= cutoff
+}
+
+// What's left of `by_version` after a prune.
+pub spec fn Commits.kept(self, cutoff: Int) -> List<Commit?> {
+  opaque
+
+  claim result.size == @by_version.size
+  claim every v in 0..result.size {
+    result[v] == if @keeps(cutoff, v) { @by_version[v] } else { none }
+  }
+
+  range_list(0, @by_version.size).map(v => if @keeps(cutoff, v) { @at(v) } else { none })
+}
+
+// No gap passes a version that's kept, and each dropped one is in a gap.
+pub spec fn are_gaps(gaps: [Gap], before: [Commit?], kept: [Commit?]) -> Bool {
+  (every gap in gaps { gap.is_between(kept) }) and every version in 0..kept.size {
+    if commit_at(before, version) is some(dropped) and kept[version] is none {
+      leave_nothing_out(gaps, kept, version, dropped.log_end)
+    }
+  }
+}
+
+// The gap's earlier version is one of these, and was committed by its start. Each later one was
+// committed at or after its end.
+pub spec fn Gap.is_between(self, commits: [Commit?]) -> Bool {
+  -1 <= @earlier < commits.size - 1
+    and @start <= @end
+    and (@earlier == -1 or (commits[@earlier] is some(commit) and commit.log_end <= @start))
+    and every v in @earlier + 1..commits.size {
+      if commits[v] is some(later) { @end <= later.log_end }
+    }
+}
+
+// From a dropped version's end to that of a later one that's kept, the log is all in the gaps.
+pub spec fn leave_nothing_out(gaps: [Gap], kept: [Commit?], version: Int, log_end: Int) -> Bool {
+  any v in version + 1..kept.size {
+    commit_at(kept, v) is some(later)
+      and every index in log_end..later.log_end { is_in_a_gap(gaps, index) }
+  }
+}
+
+pub spec fn is_in_a_gap(gaps: [Gap], index: Int) -> Bool {
+  any gap in gaps { gap.start <= index < gap.end }
+}
+
+spec fn Range.has(self, version: Int) -> Bool { @first <= version < @end }

@@ -1,0 +1,94 @@
+// Copies the readable versions and their pins into a recording, and rebuilds them from one.
+part of commits
+
+pub fn Commits.saved_versions(self) -> List<SavedVersion> {
+  claim @is_saved_as(result)
+
+  versions = List.filled_by(@row_count(), index => {
+    Row { version, commit } = @row(index)
+    SavedVersion { number: version, size: commit.size, pins: @pin_count(version) }
+  })
+
+  versions
+}
+
+internal fn Commits.restore(versions: [SavedVersion], log_end_of: fn(Version) -> Size) -> Commits {
+  proved require versions.size > 0 and recording.are_ascending(versions)
+  claim result.is_saved_as(versions)
+  claim every version in 0..result.by_version.size {
+    if result.at(version) is some(commit) { commit.log_end == log_end_of(version) }
+  }
+
+  // Versions with no gap after them can be found without a search.
+  var first = versions.size - 1
+  while first > 0 and versions[first - 1].number == versions[first].number - 1 {
+    invariant 0 <= first < versions.size
+    invariant every row in first..versions.size {
+      versions[row].number == versions[first].number + row - first
+    }
+
+    first -= 1
+  }
+
+  var pins = Map<Int, Count>()
+  for row, version in versions {
+    invariant every done in versions[..row] { (pins.get(done.number) else 0) == done.pins }
+    invariant every number, _ in pins {
+      any done in 0..row { versions[done].number == number }
+    }
+
+    if version.pins > 0 { pins[version.number] = version.pins }
+  }
+
+  rows = versions.map(version => Commit { size: version.size, log_end: log_end_of(version.number) })
+  spec by_version = spread(versions, rows)
+  prove every number in versions[first].number..by_version.size {
+    versions[number - versions[first].number + first].number == number
+  }
+
+  survivors = List.filled_by(first, row => Row { version: versions[row].number, commit: rows[row] })
+  prove every row in 0..first { survivors[row].version == versions[row].number }
+  Commits {
+    survivors: Rows.new(survivors),
+    recent: Rows<Commit>.new(rows[first..]),
+    first_recent: versions[first].number,
+    pins,
+    released: Range { first: 0, end: versions[first].number },
+    by_version: proof_only(by_version),
+  }
+}
+
+// The claims above are written in terms of these definitions.
+
+pub spec fn Commits.is_saved_as(self, versions: [SavedVersion]) -> Bool {
+  are_saved_as(@by_version, versions)
+    and every version in versions { @pin_count(version.number) == version.pins }
+}
+
+// These are just the versions that can be read, in order, with their sizes.
+pub spec fn are_saved_as(commits: [Commit?], versions: [SavedVersion]) -> Bool {
+  versions.size > 0
+    and recording.are_ascending(versions)
+    and commits.size == recording.last_of(versions).number + 1
+    and (every version in versions { commit_at(commits, version.number)?.size == version.size })
+    and every number in 0..commits.size {
+      commits[number] is none or any version in versions { version.number == number }
+    }
+}
+
+// Puts each row at its version's number.
+spec fn spread(versions: [SavedVersion], rows: [Commit]) -> List<Commit?> {
+  opaque
+
+  claim result.size == recording.last_of(versions).number + 1
+  claim if recording.are_ascending(versions) and rows.size == versions.size {
+    every row, version in versions { commit_at(result, version.number) == rows[row] }
+  }
+
+  claim every number in 0..result.size {
+    result[number] is none or any version in versions { version.number == number }
+  }
+
+  range_list(0, recording.last_of(versions).number + 1)
+    .map(number => rows.get(versions.find_where(version => version.number == number) else -1))
+}

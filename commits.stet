@@ -1,8 +1,12 @@
-// The versions that can be read, and their pins.
+// The versions that can be read, and how to find each one's commit.
+//
+// A *survivor* is a version that a pin has saved from a prune, and a *recent* one is one that no
+// prune has passed yet. A readable version's *rank* is how many readable ones are older than it, so
+// the survivors have the lowest.
 part pins, pruning, saved_versions, proofs/pruning
 
 import ./recording { SavedVersion }
-import ./rows as commit_rows { Rows }
+import ./sliding_list { SlidingList }
 
 // Versions are numbered from 0, in the order that they were committed.
 pub type Version = Int where it >= 0
@@ -19,14 +23,13 @@ pub fn count_up(count: Int) -> Count {
 // How long the array and the log were when a version was committed.
 pub data Commit { size: Size, log_end: Size }
 
-// A version that can be read. The rows are counted from the oldest, so the survivors come first.
-type Row { version: Version, commit: Commit }
+type NumberedCommit { version: Version, commit: Commit }
 
 pub type Commits {
-  // The versions that a pin has saved from a prune, oldest first.
-  survivors: Rows<Row>,
+  // These are oldest first. One that loses its pin stays until a prune drops it.
+  survivors: SlidingList<NumberedCommit>,
   // The commits of `first_recent` and of each version after it, so they need no search.
-  recent: Rows<Commit>,
+  recent: SlidingList<Commit>,
   first_recent: Version,
   // Only versions that have a pin are here.
   pins: Map<Int, Count>,
@@ -37,11 +40,13 @@ pub type Commits {
 } where recent.size() > 0
   claim @by_version.size == @first_recent + @recent.size()
   claim @by_version.size - 1 <= Int.max_value()
-  claim every row in @survivors.all() { row.version < @first_recent }
+  claim every survivor in @survivors.all() { survivor.version < @first_recent }
   claim @released.end <= @first_recent
   claim are_ascending(@survivors.all())
-  // The rows are those of the versions that haven't been dropped.
-  claim every row in @survivors.all() { @by_version[row.version] == some(row.commit) }
+  // The survivors and the recent versions are those that haven't been dropped.
+  claim every survivor in @survivors.all() {
+    @by_version[survivor.version] == some(survivor.commit)
+  }
   claim every version in @first_recent..@by_version.size {
     @by_version[version] == some(@recent.all()[version - @first_recent])
   }
@@ -59,8 +64,8 @@ pub fn Commits.new() -> Commits {
 
   first = Commit { size: 0, log_end: 0 }
   Commits {
-    survivors: Rows<Row>.new([]),
-    recent: Rows<Commit>.new([first]),
+    survivors: SlidingList<NumberedCommit>.new([]),
+    recent: SlidingList<Commit>.new([first]),
     first_recent: 0,
     pins: Map(),
     released: Range { first: 0, end: 0 },
@@ -89,39 +94,39 @@ fn Commits.survivor(self, version: Int) -> Commit? {
   proved require version < @first_recent
   claim result == @at(version)
 
-  row = try @survivors.all().get(@survivors_before(version))
-  if row.version == version { row.commit } else { none }
+  survivor = try @survivors.all().get(@survivors_before(version))
+  if survivor.version == version { survivor.commit } else { none }
 }
 
 inline fn Commits.survivors_before(self, version: Int) -> Size {
   claim result <= @survivors.size()
-  claim every index, row in @survivors.all() { (index < result) == (row.version < version) }
+  claim every rank, survivor in @survivors.all() { (rank < result) == (survivor.version < version) }
 
   if version >= @first_recent { return @survivors.size() }
-  @survivors.all().partition_point(row => row.version < version)
+  @survivors.all().partition_point(survivor => survivor.version < version)
 }
 
-fn Commits.row(self, index: Size) -> Row {
-  require index < @row_count()
-  claim result.version == @version_at(index) and @at(result.version) == result.commit
+fn Commits.at_rank(self, rank: Size) -> NumberedCommit {
+  require rank < @readable_count()
+  claim result.version == @version_at_rank(rank) and @at(result.version) == result.commit
 
-  if @survivors.all().get(index) is some(row) { return row }
-  offset = index - @survivors.size()
-  Row { version: @first_recent + offset, commit: @recent.all()[offset] }
+  if @survivors.all().get(rank) is some(survivor) { return survivor }
+  offset = rank - @survivors.size()
+  NumberedCommit { version: @first_recent + offset, commit: @recent.all()[offset] }
 }
 
-fn Commits.row_count(self) -> Size { @survivors.size() + @recent.size() }
+fn Commits.readable_count(self) -> Size { @survivors.size() + @recent.size() }
 
 pub fn Commits.survivor_count(self) -> Size { @survivors.size() }
 
-// How many rows it holds, counting the dropped ones.
+// How many commits it holds, counting the dropped ones.
 pub fn Commits.room(self) -> Int { @survivors.room() + @recent.room() }
 
 pub fn Commits.versions(self) -> List<Int> {
   claim every i in 1..result.size { result[i - 1] < result[i] }
   claim every version: Int { result.has(version) == (@at(version) is not none) }
 
-  List.filled_by(@row_count(), index => Int(@row(index).version))
+  List.filled_by(@readable_count(), rank => Int(@at_rank(rank).version))
 }
 
 pub fn Commits.latest_size(self) -> Size {
@@ -140,8 +145,9 @@ internal fn Commits.next_log_end(self, index: Int) -> Size {
   }
 
   (survivors, recent) = (@survivors.all(), @recent.all())
-  if survivors.get(survivors.partition_point(row => row.commit.log_end <= index)) is some(row) {
-    return row.commit.log_end
+  if survivors.get(survivors.partition_point(survivor => survivor.commit.log_end <= index))
+      is some(survivor) {
+    return survivor.commit.log_end
   }
 
   // It's the latest, unless it's one before that.
@@ -155,14 +161,14 @@ pub fn Commits.move_log_ends(edit self, log_end_of: fn(Version) -> Size) {
     @by_version[version] == before.map(commit => Commit { ..commit, log_end: log_end_of(version) })
   }
 
-  for index in 0..@survivors.size() {
-    edit row = @survivors.all()[index]
-    row.commit.log_end = log_end_of(row.version)
-    @by_version = proof_only(@by_version.with_item_at(row.version, some(row.commit)))
+  for rank in 0..@survivors.size() {
+    edit survivor = @survivors.all()[rank]
+    survivor.commit.log_end = log_end_of(survivor.version)
+    @by_version = proof_only(@by_version.with_item_at(survivor.version, some(survivor.commit)))
   }
 
   for offset in 0..@recent.size() {
-    version = @row(@survivors.size() + offset).version
+    version = @at_rank(@survivors.size() + offset).version
     prove version == @first_recent + offset
     @recent.all()[offset].log_end = log_end_of(version)
     @by_version = proof_only(@by_version.with_item_at(version, some(@recent.all()[offset])))
@@ -194,28 +200,28 @@ pub spec fn are_in_order(commits: [Commit?]) -> Bool {
   }
 }
 
-// The version of a row, or for the row after the last, the next to be committed.
-spec fn Commits.version_at(self, row: Int) -> Int {
-  @survivors.all().get(row)?.version else (@first_recent + row - @survivors.size())
+// The version that has a rank, or for the rank after the last, the next to be committed.
+spec fn Commits.version_at_rank(self, rank: Int) -> Int {
+  @survivors.all().get(rank)?.version else (@first_recent + rank - @survivors.size())
 }
 
-spec fn Commits.row_of(self, version: Int) -> Int {
+spec fn Commits.rank_of(self, version: Int) -> Int {
   opaque
 
   claim if @at(version) is not none {
-    0 <= result < @row_count() and @version_at(result) == version
+    0 <= result < @readable_count() and @version_at_rank(result) == version
   }
 
-  @survivors.all().find_where(row => row.version == version)
+  @survivors.all().find_where(survivor => survivor.version == version)
     else (version - @first_recent + @survivors.size())
 }
 
-spec fn has_version(rows: [Row], version: Int) -> Bool {
-  any row in rows { row.version == version }
+spec fn has_version(numbered: [NumberedCommit], version: Int) -> Bool {
+  any found in numbered { found.version == version }
 }
 
-spec fn are_ascending(rows: [Row]) -> Bool {
-  every j in 0..rows.size {
-    every i in 0..j { rows[i].version < rows[j].version }
+spec fn are_ascending(numbered: [NumberedCommit]) -> Bool {
+  every j in 0..numbered.size {
+    every i in 0..j { numbered[i].version < numbered[j].version }
   }
 }

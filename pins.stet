@@ -29,7 +29,7 @@ internal fn Commits.unpin(edit self, version: Int) {
 
 pub spec fn Commits.has_same_pins(self, before: Commits) -> Bool { identical(@pins, before.pins) }
 
-// One version's count of pins has changed by this much. The other counts and the rows haven't.
+// One version's count of pins has changed by this much. The other counts and the commits haven't.
 pub spec fn Commits.repins(self, before: Commits, version: Int, change: Int) -> Bool {
   identical(self, Commits { ..before, pins: @pins, released: @released }) and every other: Int {
     @pin_count(other) == before.pin_count(other) + if other == version { change } else { 0 }

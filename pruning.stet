@@ -56,13 +56,13 @@ fn Commits.drop_unpinned(edit self, range: Range) -> List<Gap> {
   if passed >= @recent.size() { panic("a range that has the latest version") }
 
   first = @survivors_before(range.first)
-  end = first + @survivors.all()[first..].partition_point(row => row.version < range.end)
+  end = first + @survivors.all()[first..].partition_point(found => found.version < range.end)
   (pinned, gaps) = @sift(first, end + passed)
   spec kept = @without(range.first, range.end)
   proof none_is_skipped(self, range.first, first)
   proof none_is_skipped(self, range.end, end + passed)
-  prove kept == @without(@version_at(first), @version_at(end + passed))
-  prove @are_pinned_rows(pinned, range.first, range.end)
+  prove kept == @without(@version_at_rank(first), @version_at_rank(end + passed))
+  prove @are_pinned_between(pinned, range.first, range.end)
 
   @survivors.replace_range(first, end, pinned)
   @recent.replace_range(0, passed, [])
@@ -71,38 +71,39 @@ fn Commits.drop_unpinned(edit self, range: Range) -> List<Gap> {
   gaps
 }
 
-// Returns the pinned rows from `first` up to `end`, and the gaps that dropping the others leaves.
-fn Commits.sift(self, first: Size, end: Size) -> (List<Row>, List<Gap>) {
-  spec kept = @without(@version_at(first), @version_at(end))
+// Returns the pinned versions from `first` up to `end`, and the gaps that dropping the others
+// leaves.
+fn Commits.sift(self, first: Size, end: Size) -> (List<NumberedCommit>, List<Gap>) {
+  spec kept = @without(@version_at_rank(first), @version_at_rank(end))
 
-  require first <= end < @row_count()
+  require first <= end < @readable_count()
   proved require are_in_order(@by_version) and first <= @survivors.size()
-  claim @are_pinned_rows(result.0, @version_at(first), @version_at(end))
+  claim @are_pinned_between(result.0, @version_at_rank(first), @version_at_rank(end))
   claim are_gaps(result.1, @by_version, kept)
-  claim every gap in result.1 { gap.earlier < @version_at(end) }
+  claim every gap in result.1 { gap.earlier < @version_at_rank(end) }
 
-  var pinned = List<Row>(), gaps = List<Gap>(), gap_start: Size? = none
+  var pinned = List<NumberedCommit>(), gaps = List<Gap>(), gap_start: Size? = none
   var earlier: Int = @survivors.all().get(first - 1)?.version else -1
-  for index in first..end {
-    spec next = @version_at(index)
+  for rank in first..end {
+    spec next = @version_at_rank(rank)
 
-    invariant @are_pinned_rows(pinned, @version_at(first), next)
+    invariant @are_pinned_between(pinned, @version_at_rank(first), next)
     invariant are_gaps_before(gaps, earlier, gap_start, @by_version, kept, next)
 
-    row = @row(index)
-    proof rows_are_adjacent(self, index)
-    proof gaps_go_on(gaps, earlier, gap_start, @by_version, kept, next, @version_at(index + 1))
-    if @pins.has(row.version) {
-      close_gap(edit gaps, earlier, gap_start.take(), row.commit)
-      pinned.push(row)
-      earlier = row.version
+    found = @at_rank(rank)
+    proof ranks_are_adjacent(self, rank)
+    proof gaps_go_on(gaps, earlier, gap_start, @by_version, kept, next, @version_at_rank(rank + 1))
+    if @pins.has(found.version) {
+      close_gap(edit gaps, earlier, gap_start.take(), found.commit)
+      pinned.push(found)
+      earlier = found.version
     } else {
-      gap_start = gap_start else row.commit.log_end
+      gap_start = gap_start else found.commit.log_end
     }
   }
 
-  proof gaps_end(gaps, earlier, gap_start, @by_version, kept, @version_at(end))
-  close_gap(edit gaps, earlier, gap_start, @row(end).commit)
+  proof gaps_end(gaps, earlier, gap_start, @by_version, kept, @version_at_rank(end))
+  close_gap(edit gaps, earlier, gap_start, @at_rank(end).commit)
   (pinned, gaps)
 }
 

@@ -52,8 +52,8 @@ pub fn longest(versions: [SavedVersion]) -> Size {
 fn has_possible_versions(versions: [SavedVersion], entry_count: Size) -> Bool {
   claim result == (are_ascending(versions) and are_within_limits(versions, entry_count))
 
-  for row, version in versions {
-    if row > 0 and version.number <= versions[row - 1].number { return false }
+  for rank, version in versions {
+    if rank > 0 and version.number <= versions[rank - 1].number { return false }
     if version.number > highest_count or version.pins > highest_count { return false }
 
     // Each position needs an entry, so this limits the tables that are indexed by position.
@@ -102,12 +102,12 @@ fn has_ordered_entries<T: Owned>(entries: [SavedEntry<T>], position_count: Size)
 // A version's number and size. There's an empty one before the first and after the last.
 type Extent { number: Int, size: Size }
 
-fn extent_at(versions: [SavedVersion], row: Int) -> Extent {
-  if versions.get(row) is some(version) {
+fn extent_at(versions: [SavedVersion], rank: Int) -> Extent {
+  if versions.get(rank) is some(version) {
     return Extent { number: version.number, size: version.size }
   }
 
-  Extent { number: if row < 0 { -1 } else { Int.max_value() }, size: 0 }
+  Extent { number: if rank < 0 { -1 } else { Int.max_value() }, size: 0 }
 }
 
 // Each version sees an entry at just the positions below its size, and each entry is seen.
@@ -125,13 +125,13 @@ fn has_whole_versions<T: Owned>(entries: [SavedEntry<T>], versions: [SavedVersio
   // For each position, when the first of its entries from `end` on began.
   var next_since = List.filled(longest(versions), Int.max_value())
   var end = entries.size
-  for row in reverse 0..versions.size + 1 {
+  for rank in reverse 0..versions.size + 1 {
     invariant next_since.size == longest_of(versions)
-    invariant has_whole_steps_from(entries, versions, row)
-    invariant is_end_at(entries, extent_at(versions, row - 1).number, end)
+    invariant has_whole_steps_from(entries, versions, rank)
+    invariant is_end_at(entries, extent_at(versions, rank - 1).number, end)
     invariant are_next_since(next_since, entries, end)
 
-    (earlier, later) = (extent_at(versions, row - 1), extent_at(versions, row))
+    (earlier, later) = (extent_at(versions, rank - 1), extent_at(versions, rank))
     start = entries.partition_point(entry => entry.until <= earlier.number)
     ended = entries[start..end]
     proof step_is_checked(entries, earlier, later, start, end, next_since)

@@ -80,12 +80,12 @@ test "a count that no program could reach is refused" {
 fn keeps_the_rules(saved: Recording<Int>) -> Bool {
   (versions, entries) = (saved.versions, saved.entries)
   latest = versions.last() else return false
-  for row, found in versions {
+  for rank, found in versions {
     seen = entries.filter(held => held.since <= found.number < held.until)
     positions = seen.map(held => Int(held.position))
     if positions.sorted() != List.filled_by(found.size, position => position) { return false }
     if found.number == latest.number and not positions.is_sorted() { return false }
-    if versions[..row].any(earlier => earlier.number >= found.number) { return false }
+    if versions[..rank].any(earlier => earlier.number >= found.number) { return false }
   }
 
   for index, held in entries {
@@ -108,13 +108,13 @@ fn has_a_repeat(entries: [SavedEntry<Int>]) -> Bool {
 }
 
 fn mutate(edit saved: Recording<Int>, edit rng: random.Rng) {
-  (row, index) = (rng.below(saved.versions.size), rng.below(saved.entries.size))
+  (rank, index) = (rng.below(saved.versions.size), rng.below(saved.entries.size))
   (number, size) = (rng.below(9), rng.below(4))
   match rng.below(10) {
-    0 => saved.versions[row].number = number
-    1 => saved.versions[row].size = size
-    2 => saved.versions.insert(row, version(number, size))
-    3 => if saved.versions.size > 1 { _ = saved.versions.remove(row) }
+    0 => saved.versions[rank].number = number
+    1 => saved.versions[rank].size = size
+    2 => saved.versions.insert(rank, version(number, size))
+    3 => if saved.versions.size > 1 { _ = saved.versions.remove(rank) }
     4 => saved.entries[index].position = size
     5 => saved.entries[index].since = number
     6 => saved.entries[index].until = number

@@ -4,8 +4,8 @@ part of commits
 pub fn Commits.saved_versions(self) -> List<SavedVersion> {
   claim @is_saved_as(result)
 
-  versions = List.filled_by(@row_count(), index => {
-    Row { version, commit } = @row(index)
+  versions = List.filled_by(@readable_count(), index => {
+    NumberedCommit { version, commit } = @at_rank(index)
     SavedVersion { number: version, size: commit.size, pins: @pin_count(version) }
   })
 
@@ -23,34 +23,39 @@ internal fn Commits.restore(versions: [SavedVersion], log_end_of: fn(Version) ->
   var first = versions.size - 1
   while first > 0 and versions[first - 1].number == versions[first].number - 1 {
     invariant 0 <= first < versions.size
-    invariant every row in first..versions.size {
-      versions[row].number == versions[first].number + row - first
+    invariant every rank in first..versions.size {
+      versions[rank].number == versions[first].number + rank - first
     }
 
     first -= 1
   }
 
   var pins = Map<Int, Count>()
-  for row, version in versions {
-    invariant every done in versions[..row] { (pins.get(done.number) else 0) == done.pins }
+  for rank, version in versions {
+    invariant every done in versions[..rank] { (pins.get(done.number) else 0) == done.pins }
     invariant every number, _ in pins {
-      any done in 0..row { versions[done].number == number }
+      any done in 0..rank { versions[done].number == number }
     }
 
     if version.pins > 0 { pins[version.number] = version.pins }
   }
 
-  rows = versions.map(version => Commit { size: version.size, log_end: log_end_of(version.number) })
-  spec by_version = spread(versions, rows)
+  by_rank =
+    versions.map(version => Commit { size: version.size, log_end: log_end_of(version.number) })
+  spec by_version = spread(versions, by_rank)
   prove every number in versions[first].number..by_version.size {
     versions[number - versions[first].number + first].number == number
   }
 
-  survivors = List.filled_by(first, row => Row { version: versions[row].number, commit: rows[row] })
-  prove every row in 0..first { survivors[row].version == versions[row].number }
+  survivors = List.filled_by(first, rank => NumberedCommit {
+    version: versions[rank].number,
+    commit: by_rank[rank],
+  })
+
+  prove every rank in 0..first { survivors[rank].version == versions[rank].number }
   Commits {
-    survivors: Rows.new(survivors),
-    recent: Rows<Commit>.new(rows[first..]),
+    survivors: SlidingList.new(survivors),
+    recent: SlidingList<Commit>.new(by_rank[first..]),
     first_recent: versions[first].number,
     pins,
     released: Range { first: 0, end: versions[first].number },
@@ -76,13 +81,13 @@ pub spec fn are_saved_as(commits: [Commit?], versions: [SavedVersion]) -> Bool {
     }
 }
 
-// Puts each row at its version's number.
-spec fn spread(versions: [SavedVersion], rows: [Commit]) -> List<Commit?> {
+// Puts each commit at its version's number.
+spec fn spread(versions: [SavedVersion], by_rank: [Commit]) -> List<Commit?> {
   opaque
 
   claim result.size == recording.last_of(versions).number + 1
-  claim if recording.are_ascending(versions) and rows.size == versions.size {
-    every row, version in versions { commit_at(result, version.number) == rows[row] }
+  claim if recording.are_ascending(versions) and by_rank.size == versions.size {
+    every rank, version in versions { commit_at(result, version.number) == by_rank[rank] }
   }
 
   claim every number in 0..result.size {
@@ -90,5 +95,5 @@ spec fn spread(versions: [SavedVersion], rows: [Commit]) -> List<Commit?> {
   }
 
   range_list(0, recording.last_of(versions).number + 1)
-    .map(number => rows.get(versions.find_where(version => version.number == number) else -1))
+    .map(number => by_rank.get(versions.find_where(version => version.number == number) else -1))
 }

@@ -14,13 +14,15 @@ spec fn Commits.without(self, first: Int, end: Int) -> List<Commit?> {
     .map(v => if first <= v < end and not @pins.has(v) { none } else { @at(v) })
 }
 
-// These are the rows of the pinned versions from `first` up to `end`.
-spec fn Commits.are_pinned_rows(self, rows: [Row], first: Int, end: Int) -> Bool {
-  are_ascending(rows)
-    and (every row in rows {
-      first <= row.version < end and @pins.has(row.version) and @at(row.version) == row.commit
+// These are the pinned versions from `first` up to `end`.
+spec fn Commits.are_pinned_between(self, pinned: [NumberedCommit], first: Int, end: Int) -> Bool {
+  are_ascending(pinned)
+    and (every found in pinned {
+      first <= found.version < end
+        and @pins.has(found.version)
+        and @at(found.version) == found.commit
     })
-    and every version in first..end { not @pins.has(version) or has_version(rows, version) }
+    and every version in first..end { not @pins.has(version) or has_version(pinned, version) }
 }
 
 // `earlier` is the last version before `next` that's kept. Each one that's dropped before it is in
@@ -65,22 +67,25 @@ spec fn are_kept_from(kept: [Commit?], before: [Commit?]) -> Bool {
   kept.size == before.size and every v, commit in kept { commit is none or commit == before[v] }
 }
 
-// The row at `index` is the first for this version or a later one.
-proof fn none_is_skipped(readable: Commits, version: Int, index: Int) {
-  require 0 <= index < readable.row_count()
-  require every i in 0..readable.row_count() { (i < index) == (readable.version_at(i) < version) }
-  claim version <= readable.version_at(index)
-  claim every v in version..readable.version_at(index) { readable.at(v) is none } by {
-    prove if readable.at(v) is not none { readable.row_of(v) >= index }
+// The rank is the lowest that belongs to this version or a later one.
+proof fn none_is_skipped(readable: Commits, version: Int, rank: Int) {
+  require 0 <= rank < readable.readable_count()
+  require every i in 0..readable.readable_count() {
+    (i < rank) == (readable.version_at_rank(i) < version)
+  }
+
+  claim version <= readable.version_at_rank(rank)
+  claim every v in version..readable.version_at_rank(rank) { readable.at(v) is none } by {
+    prove if readable.at(v) is not none { readable.rank_of(v) >= rank }
   }
 }
 
-proof fn rows_are_adjacent(readable: Commits, index: Int) {
-  require 0 <= index < readable.row_count() - 1
+proof fn ranks_are_adjacent(readable: Commits, rank: Int) {
+  require 0 <= rank < readable.readable_count() - 1
 
-  spec next = readable.version_at(index + 1)
-  claim readable.version_at(index) < next
-  claim every v in readable.version_at(index) + 1..next { readable.at(v) is none }
+  spec next = readable.version_at_rank(rank + 1)
+  claim readable.version_at_rank(rank) < next
+  claim every v in readable.version_at_rank(rank) + 1..next { readable.at(v) is none }
 }
 
 proof fn gaps_go_on(

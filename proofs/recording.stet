@@ -75,8 +75,8 @@ spec fn has_whole_steps_from<T: Owned>(
   versions: [SavedVersion],
   first: Int,
 ) -> Bool {
-  every row in max(first, 0)..versions.size + 1 {
-    is_whole_between(entries, extent_at(versions, row - 1), extent_at(versions, row))
+  every rank in max(first, 0)..versions.size + 1 {
+    is_whole_between(entries, extent_at(versions, rank - 1), extent_at(versions, rank))
   }
 }
 
@@ -104,10 +104,10 @@ proof fn steps_are_enough<T: Owned>(entries: [SavedEntry<T>], versions: [SavedVe
 
   if has_whole_steps_from(entries, versions, 0) {
     // By induction on the versions, each has an entry at all of its positions.
-    prove every row, version in versions {
+    prove every rank, version in versions {
       every position in 0..version.size { has_entry(entries, version.number, position) }
     } by {
-      nothing_is_missing(entries, versions, row, position)  // This is the induction.
+      nothing_is_missing(entries, versions, rank, position)  // This is the induction.
     }
 
     // What's there carries forward from the empty version before the first, as above, and what
@@ -129,33 +129,33 @@ proof fn steps_are_enough<T: Owned>(entries: [SavedEntry<T>], versions: [SavedVe
 proof fn nothing_is_missing<T: Owned>(
   entries: [SavedEntry<T>],
   versions: [SavedVersion],
-  row: Int,
+  rank: Int,
   position: Int,
 ) {
   require are_ascending(versions), has_whole_steps_from(entries, versions, 0)
-  require 0 <= row < versions.size, 0 <= position < versions[row].size
-  decreases row
-  claim has_entry(entries, versions[row].number, position)
+  require 0 <= rank < versions.size, 0 <= position < versions[rank].size
+  decreases rank
+  claim has_entry(entries, versions[rank].number, position)
 
-  if row > 0 and position < versions[row - 1].size {
-    nothing_is_missing(entries, versions, row - 1, position)
+  if rank > 0 and position < versions[rank - 1].size {
+    nothing_is_missing(entries, versions, rank - 1, position)
   }
 }
 
 proof fn nothing_is_unseen<T: Owned>(
   entries: [SavedEntry<T>],
   versions: [SavedVersion],
-  row: Int,
+  rank: Int,
   entry: SavedEntry<T>,
 ) {
   require has_whole_steps_from(entries, versions, 0),
     any other in entries { identical(other, entry) }
-  require 0 <= row <= versions.size, extent_at(versions, row - 1).number < entry.until
-  decreases versions.size - row
+  require 0 <= rank <= versions.size, extent_at(versions, rank - 1).number < entry.until
+  decreases versions.size - rank
   claim any version in versions { entry.since <= version.number < entry.until }
 
-  if extent_at(versions, row).number < entry.until {
-    nothing_is_unseen(entries, versions, row + 1, entry)
+  if extent_at(versions, rank).number < entry.until {
+    nothing_is_unseen(entries, versions, rank + 1, entry)
   }
 }
 

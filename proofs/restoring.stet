@@ -4,32 +4,32 @@ part of timeline
 // A copy of each version, made from the entries that it sees. A dropped one has this width.
 pub spec fn copies_of<T: Owned>(
   entries: [SavedEntry<T>],
-  rows: [Commit?],
+  by_version: [Commit?],
   width: Int,
 ) -> List<List<T?>> {
   opaque
 
-  claim are_copies(result, entries, rows, width)
+  claim are_copies(result, entries, by_version, width)
 
-  if rows.size == 0 { return [] }
-  version = rows.size - 1
-  values = copy_of(entries, version, size_or(rows[version], width))
-  copies_of(entries, rows[..version], width) + [values]
+  if by_version.size == 0 { return [] }
+  version = by_version.size - 1
+  values = copy_of(entries, version, size_or(by_version[version], width))
+  copies_of(entries, by_version[..version], width) + [values]
 }
 
 pub spec fn are_copies<T: Owned>(
   copies: [List<T?>],
   entries: [SavedEntry<T>],
-  rows: [Commit?],
+  by_version: [Commit?],
   width: Int,
 ) -> Bool {
-  copies.size == rows.size and every version, values in copies {
-    values.size == size_or(rows[version], width) and is_copy(values, entries, version)
+  copies.size == by_version.size and every version, values in copies {
+    values.size == size_or(by_version[version], width) and is_copy(values, entries, version)
   }
 }
 
-spec fn size_or(row: Commit?, width: Int) -> Int {
-  if row is some(commit) { commit.size } else { max(width, 0) }
+spec fn size_or(found: Commit?, width: Int) -> Int {
+  if found is some(commit) { commit.size } else { max(width, 0) }
 }
 
 spec fn copy_of<T: Owned>(entries: [SavedEntry<T>], version: Int, size: Int) -> List<T?> {

@@ -1,25 +1,25 @@
 // A list whose first or last items can be dropped without moving all the rest each time.
 
-pub type Rows<Row: Plain> {
-  buffer: List<Row>,
+pub type SlidingList<Item: Plain> {
+  buffer: List<Item>,
   // The items before this have been dropped.
   start: Size,
 } where start <= buffer.size
 
-pub fn Rows.new(take rows: List<Row>) -> Rows<Row> {
-  claim identical(result.all(), old rows)
+pub fn SlidingList.new(take items: List<Item>) -> SlidingList<Item> {
+  claim identical(result.all(), old items)
 
-  Rows { buffer: rows, start: 0 }
+  SlidingList { buffer: items, start: 0 }
 }
 
-pub inline fn Rows.all(self) -> edit [Row] { @buffer[@start..] }
+pub inline fn SlidingList.all(self) -> edit [Item] { @buffer[@start..] }
 
-pub fn Rows.size(self) -> Size { @buffer.size - @start }
+pub fn SlidingList.size(self) -> Size { @buffer.size - @start }
 
 // How many items it holds, counting the dropped ones.
-pub fn Rows.room(self) -> Size { @buffer.size }
+pub fn SlidingList.room(self) -> Size { @buffer.size }
 
-pub fn Rows.push(edit self, row: Row) {
+pub fn SlidingList.push(edit self, row: Item) {
   claim identical(@all(), (old self).all() + [row])
 
   @buffer.push(row)
@@ -27,7 +27,7 @@ pub fn Rows.push(edit self, row: Row) {
 
 // Replaces the items from `first` up to `end` with others. If that leaves a gap, it's closed from
 // the side that has fewer items. The dropped ones' room is freed once they're as many as the rest.
-internal fn Rows.replace_range(edit self, first: Size, end: Size, take others: List<Row>) {
+internal fn SlidingList.replace_range(edit self, first: Size, end: Size, take others: List<Item>) {
   require first <= end <= @size()
   claim identical(@all(), (old self).all()[..first] + old others + (old self).all()[end..])
 
@@ -39,5 +39,5 @@ internal fn Rows.replace_range(edit self, first: Size, end: Size, take others: L
     @buffer.replace_range(@start + first, @start + end, others)
   }
 
-  if @start >= @size() { self = Rows.new(copy @all()) }
+  if @start >= @size() { self = SlidingList.new(copy @all()) }
 }

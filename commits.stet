@@ -33,15 +33,17 @@ pub type Commits {
   first_recent: Version,
   // Only versions that have a pin are here.
   pins: Map<Int, Count>,
-  // The survivors outside this are all still pinned, so a prune needn't look at them.
-  released: Range,
+  // The survivors that a prune has to look at again, because they may have no pin. It has each one
+  // that's lost its last, and may have pinned ones too. `unpin` widens it, and a prune takes off
+  // the part before its cutoff.
+  to_recheck: VersionRange,
   // For proofs, an item for every version that was ever committed, which is none once it's dropped.
   pub readonly by_version: ProofOnly<List<Commit?>>,
 } where recent.size() > 0
   claim @by_version.size == @first_recent + @recent.size()
   claim @by_version.size - 1 <= Int.max_value()
   claim every survivor in @survivors.all() { survivor.version < @first_recent }
-  claim @released.end <= @first_recent
+  claim @to_recheck.until <= @first_recent
   claim are_ascending(@survivors.all())
   // The survivors and the recent versions are those that haven't been dropped.
   claim every survivor in @survivors.all() {
@@ -54,7 +56,7 @@ pub type Commits {
     @by_version[version] is none or has_version(@survivors.all(), version)
   }
   claim every version in 0..@first_recent {
-    @by_version[version] is none or @pins.has(version) or @released.has(version)
+    @by_version[version] is none or @pins.has(version) or @to_recheck.has(version)
   }
   claim every version, _ in @pins { commit_at(@by_version, version) is not none }
 
@@ -68,7 +70,7 @@ pub fn Commits.new() -> Commits {
     recent: SlidingList<Commit>.new([first]),
     first_recent: 0,
     pins: Map(),
-    released: Range { first: 0, end: 0 },
+    to_recheck: VersionRange { since: 0, until: 0 },
     by_version: proof_only([some(first)]),
   }
 }
@@ -145,10 +147,8 @@ internal fn Commits.next_log_end(self, index: Int) -> Size {
   }
 
   (survivors, recent) = (@survivors.all(), @recent.all())
-  if survivors.get(survivors.partition_point(survivor => survivor.commit.log_end <= index))
-      is some(survivor) {
-    return survivor.commit.log_end
-  }
+  rank = survivors.partition_point(survivor => survivor.commit.log_end <= index)
+  if survivors.get(rank) is some(survivor) { return survivor.commit.log_end }
 
   // It's the latest, unless it's one before that.
   recent[recent[..recent.size - 1].partition_point(commit => commit.log_end <= index)].log_end

@@ -19,8 +19,10 @@ internal fn Commits.unpin(edit self, version: Int) {
     @pins[version] = count - 1
   } else {
     _ = @pins.swap_remove(version)
+
+    // No prune would look at this survivor again otherwise.
     if 0 <= version < @first_recent {
-      @released = @released.joined(Range { first: version, end: version + 1 })
+      @to_recheck = @to_recheck.joined(VersionRange { since: version, until: version + 1 })
     }
   }
 }
@@ -31,7 +33,7 @@ pub spec fn Commits.has_same_pins(self, before: Commits) -> Bool { identical(@pi
 
 // One version's count of pins has changed by this much. The other counts and the commits haven't.
 pub spec fn Commits.repins(self, before: Commits, version: Int, change: Int) -> Bool {
-  identical(self, Commits { ..before, pins: @pins, released: @released }) and every other: Int {
+  identical(self, Commits { ..before, pins: @pins, to_recheck: @to_recheck }) and every other: Int {
     @pin_count(other) == before.pin_count(other) + if other == version { change } else { 0 }
   }
 }

@@ -1,21 +1,25 @@
 // Drops the unpinned versions before a cutoff.
+//
+// A viewer may prune after every commit, with thousands of pinned survivors behind it. So a prune
+// only looks where a version can be without a pin: first at the survivors in `to_recheck`, and then
+// at the recent versions.
 part of commits
 
 // The stretch of the log that ended in between two versions that a prune keeps. Of its entries,
 // only those that the earlier version sees are still needed. Before the first version, that's -1.
 pub data Gap { earlier: Int, start: Size, end: Size }
 
-// The versions from `first` up to but not including `end`.
-type Range { first: Version, end: Version }
+// The versions from `since` up to but not including `until`.
+type VersionRange { since: Version, until: Version }
 
-fn Range.is_empty(self) -> Bool { @end <= @first }
+fn VersionRange.is_empty(self) -> Bool { @until <= @since }
 
 // The result also has any versions between the two.
-fn Range.joined(self, other: Range) -> Range {
+fn VersionRange.joined(self, other: VersionRange) -> VersionRange {
   if @is_empty() {
     other
   } else {
-    Range { first: min(@first, other.first), end: max(@end, other.end) }
+    VersionRange { since: min(@since, other.since), until: max(@until, other.until) }
   }
 }
 
@@ -26,68 +30,73 @@ internal fn Commits.prune(edit self, cutoff: Int) -> List<Gap> {
   claim @by_version == (old self).kept(cutoff) and @has_same_pins(old self)
   claim are_gaps(result, old @by_version, @by_version)
 
-  // The survivors between these two are left alone.
-  released = Range { first: @released.first, end: cutoff.clamp(0, @released.end) }
-  recent = Range { first: @first_recent, end: max(cutoff, @first_recent) }
-  if released.is_empty() { return @drop_unpinned(recent) }
+  // Neither range goes past the cutoff. The survivors between them are pinned, and stay.
+  older = VersionRange { since: @to_recheck.since, until: cutoff.clamp(0, @to_recheck.until) }
+  recent = VersionRange { since: @first_recent, until: max(cutoff, @first_recent) }
+  if older.is_empty() { return @drop_unpinned(recent) }
 
-  gaps = @drop_unpinned(released)
-  @released.first = released.end
+  gaps = @drop_unpinned(older)
+  @to_recheck.since = older.until
   spec halfway = @by_version
   later_gaps = @drop_unpinned(recent)
-  proof gaps_join(gaps, later_gaps, old @by_version, halfway, @by_version, released.end)
+  proof gaps_join(gaps, later_gaps, old @by_version, halfway, @by_version, older.until)
   gaps + later_gaps
 }
 
 // Drops a range's unpinned versions, and returns their gaps. Its pinned ones are then survivors.
-fn Commits.drop_unpinned(edit self, range: Range) -> List<Gap> {
+fn Commits.drop_unpinned(edit self, range: VersionRange) -> List<Gap> {
   proved require are_in_order(@by_version)
-    and range.first <= @first_recent
-    and range.first <= range.end <= @latest()
-  claim @by_version == (old self).without(range.first, range.end)
+    and range.since <= @first_recent
+    and range.since <= range.until <= @latest()
+  claim @by_version == (old self).without(range.since, range.until)
     and @has_same_pins(old self)
-    and @released == old @released
-  claim @first_recent == max(old @first_recent, range.end)
+    and @to_recheck == old @to_recheck
+  claim @first_recent == max(old @first_recent, range.until)
   claim are_gaps(result, old @by_version, @by_version)
-  claim every gap in result { gap.earlier < range.end }
+  claim every gap in result { gap.earlier < range.until }
 
-  // The range has the survivors from `first` up to `end`, and then this many recent versions.
-  passed = max(range.end - @first_recent, 0)
-  if passed >= @recent.size() { panic("a range that has the latest version") }
+  recent_count = max(range.until - @first_recent, 0)
+  if recent_count >= @recent.size() { panic("a range that has the latest version") }
 
-  first = @survivors_before(range.first)
-  end = first + @survivors.all()[first..].partition_point(found => found.version < range.end)
-  (pinned, gaps) = @sift(first, end + passed)
-  spec kept = @without(range.first, range.end)
-  proof none_is_skipped(self, range.first, first)
-  proof none_is_skipped(self, range.end, end + passed)
-  prove kept == @without(@version_at_rank(first), @version_at_rank(end + passed))
-  prove @are_pinned_between(pinned, range.first, range.end)
+  // The range's ranks are those of some survivors, and then of `recent_count` recent versions.
+  first_rank = @survivors_before(range.since)
+  survivors_end = first_rank
+    + @survivors.all()[first_rank..].partition_point(found => found.version < range.until)
+  end_rank = survivors_end + recent_count
+  (pinned, gaps) = @sift(first_rank, end_rank)
 
-  @survivors.replace_range(first, end, pinned)
-  @recent.replace_range(0, passed, [])
-  @first_recent = max(@first_recent, range.end)
+  spec kept = @without(range.since, range.until)
+  proof none_is_skipped(self, range.since, first_rank)
+  proof none_is_skipped(self, range.until, end_rank)
+  prove kept == @without(@version_at_rank(first_rank), @version_at_rank(end_rank))
+  prove @are_pinned_between(pinned, range.since, range.until)
+
+  @survivors.replace_range(first_rank, survivors_end, pinned)
+  @recent.replace_range(0, recent_count, [])
+  @first_recent = max(@first_recent, range.until)
   @by_version = proof_only(kept)
   gaps
 }
 
-// Returns the pinned versions from `first` up to `end`, and the gaps that dropping the others
-// leaves.
-fn Commits.sift(self, first: Size, end: Size) -> (List<NumberedCommit>, List<Gap>) {
-  spec kept = @without(@version_at_rank(first), @version_at_rank(end))
+// Returns the pinned versions from `first_rank` up to `end_rank`, and the gaps that dropping the
+// others leaves.
+fn Commits.sift(self, first_rank: Size, end_rank: Size) -> (List<NumberedCommit>, List<Gap>) {
+  spec kept = @without(@version_at_rank(first_rank), @version_at_rank(end_rank))
 
-  require first <= end < @readable_count()
-  proved require are_in_order(@by_version) and first <= @survivors.size()
-  claim @are_pinned_between(result.0, @version_at_rank(first), @version_at_rank(end))
+  require first_rank <= end_rank < @readable_count()
+  proved require are_in_order(@by_version) and first_rank <= @survivors.size()
+  claim @are_pinned_between(result.0, @version_at_rank(first_rank), @version_at_rank(end_rank))
   claim are_gaps(result.1, @by_version, kept)
-  claim every gap in result.1 { gap.earlier < @version_at_rank(end) }
+  claim every gap in result.1 { gap.earlier < @version_at_rank(end_rank) }
 
+  // `earlier` is the last version so far that's kept. A gap opens at the first one that's dropped
+  // after it, and closes at the next that's kept.
   var pinned = List<NumberedCommit>(), gaps = List<Gap>(), gap_start: Size? = none
-  var earlier: Int = @survivors.all().get(first - 1)?.version else -1
-  for rank in first..end {
+  var earlier: Int = @survivors.all().get(first_rank - 1)?.version else -1
+  for rank in first_rank..end_rank {
     spec next = @version_at_rank(rank)
 
-    invariant @are_pinned_between(pinned, @version_at_rank(first), next)
+    invariant @are_pinned_between(pinned, @version_at_rank(first_rank), next)
     invariant are_gaps_before(gaps, earlier, gap_start, @by_version, kept, next)
 
     found = @at_rank(rank)
@@ -102,8 +111,8 @@ fn Commits.sift(self, first: Size, end: Size) -> (List<NumberedCommit>, List<Gap
     }
   }
 
-  proof gaps_end(gaps, earlier, gap_start, @by_version, kept, @version_at_rank(end))
-  close_gap(edit gaps, earlier, gap_start, @at_rank(end).commit)
+  proof gaps_end(gaps, earlier, gap_start, @by_version, kept, @version_at_rank(end_rank))
+  close_gap(edit gaps, earlier, gap_start, @at_rank(end_rank).commit)
   (pinned, gaps)
 }
 
@@ -164,4 +173,4 @@ pub spec fn is_in_a_gap(gaps: [Gap], index: Int) -> Bool {
   any gap in gaps { gap.start <= index < gap.end }
 }
 
-spec fn Range.has(self, version: Int) -> Bool { @first <= version < @end }
+spec fn VersionRange.has(self, version: Int) -> Bool { @since <= version < @until }

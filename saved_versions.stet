@@ -4,8 +4,8 @@ part of commits
 pub fn Commits.saved_versions(self) -> List<SavedVersion> {
   claim @is_saved_as(result)
 
-  versions = List.filled_by(@readable_count(), index => {
-    NumberedCommit { version, commit } = @at_rank(index)
+  versions = List.filled_by(@readable_count(), rank => {
+    NumberedCommit { version, commit } = @at_rank(rank)
     SavedVersion { number: version, size: commit.size, pins: @pin_count(version) }
   })
 
@@ -19,15 +19,16 @@ internal fn Commits.restore(versions: [SavedVersion], log_end_of: fn(Version) ->
     if result.at(version) is some(commit) { commit.log_end == log_end_of(version) }
   }
 
-  // Versions with no gap after them can be found without a search.
-  var first = versions.size - 1
-  while first > 0 and versions[first - 1].number == versions[first].number - 1 {
-    invariant 0 <= first < versions.size
-    invariant every rank in first..versions.size {
-      versions[rank].number == versions[first].number + rank - first
+  // Versions with no gap after them can be found without a search, so they count as recent.
+  // This looks for the rank of the first.
+  var recent_rank = versions.size - 1
+  while recent_rank > 0 and versions[recent_rank - 1].number == versions[recent_rank].number - 1 {
+    invariant 0 <= recent_rank < versions.size
+    invariant every rank in recent_rank..versions.size {
+      versions[rank].number == versions[recent_rank].number + rank - recent_rank
     }
 
-    first -= 1
+    recent_rank -= 1
   }
 
   var pins = Map<Int, Count>()
@@ -43,22 +44,24 @@ internal fn Commits.restore(versions: [SavedVersion], log_end_of: fn(Version) ->
   by_rank =
     versions.map(version => Commit { size: version.size, log_end: log_end_of(version.number) })
   spec by_version = spread(versions, by_rank)
-  prove every number in versions[first].number..by_version.size {
-    versions[number - versions[first].number + first].number == number
+  prove every number in versions[recent_rank].number..by_version.size {
+    versions[number - versions[recent_rank].number + recent_rank].number == number
   }
 
-  survivors = List.filled_by(first, rank => NumberedCommit {
+  survivors = List.filled_by(recent_rank, rank => NumberedCommit {
     version: versions[rank].number,
     commit: by_rank[rank],
   })
 
-  prove every rank in 0..first { survivors[rank].version == versions[rank].number }
+  prove every rank in 0..recent_rank { survivors[rank].version == versions[rank].number }
   Commits {
     survivors: SlidingList.new(survivors),
-    recent: SlidingList<Commit>.new(by_rank[first..]),
-    first_recent: versions[first].number,
+    recent: SlidingList<Commit>.new(by_rank[recent_rank..]),
+    first_recent: versions[recent_rank].number,
     pins,
-    released: Range { first: 0, end: versions[first].number },
+    // A survivor may have lost its last pin before the save, and a recording doesn't have this
+    // range. Taking in every survivor is always safe, and later prunes only pay for it once.
+    to_recheck: VersionRange { since: 0, until: versions[recent_rank].number },
     by_version: proof_only(by_version),
   }
 }

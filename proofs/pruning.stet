@@ -2,27 +2,27 @@
 part of commits
 
 // What's left of `by_version` once the unpinned versions of a range are dropped.
-spec fn Commits.without(self, first: Int, end: Int) -> List<Commit?> {
+spec fn Commits.without(self, since: Int, until: Int) -> List<Commit?> {
   opaque
 
   claim result.size == @by_version.size
   claim every v in 0..result.size {
-    result[v] == if first <= v < end and not @pins.has(v) { none } else { @by_version[v] }
+    result[v] == if since <= v < until and not @pins.has(v) { none } else { @by_version[v] }
   }
 
   range_list(0, @by_version.size)
-    .map(v => if first <= v < end and not @pins.has(v) { none } else { @at(v) })
+    .map(v => if since <= v < until and not @pins.has(v) { none } else { @at(v) })
 }
 
-// These are the pinned versions from `first` up to `end`.
-spec fn Commits.are_pinned_between(self, pinned: [NumberedCommit], first: Int, end: Int) -> Bool {
+// These are the pinned versions from `since` up to `until`.
+spec fn Commits.are_pinned_between(self, pinned: [NumberedCommit], since: Int, until: Int) -> Bool {
   are_ascending(pinned)
     and (every found in pinned {
-      first <= found.version < end
+      since <= found.version < until
         and @pins.has(found.version)
         and @at(found.version) == found.commit
     })
-    and every version in first..end { not @pins.has(version) or has_version(pinned, version) }
+    and every version in since..until { not @pins.has(version) or has_version(pinned, version) }
 }
 
 // `earlier` is the last version before `next` that's kept. Each one that's dropped before it is in

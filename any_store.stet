@@ -55,12 +55,12 @@ internal fn AnyStore.commit(edit self, limit: Int = word.narrow_limit) -> Commit
   commit
 }
 
-internal fn AnyStore.restore(
+internal fn AnyStore.rebuild(
   versions: [SavedVersion],
   take entries: List<SavedEntry<T>>,
   limit: Int = word.narrow_limit,
 ) -> (AnyStore<T>, Commits) {
-  proved require recording.is_a_past(versions, entries)
+  proved require recording.past_is_well_formed_and_merged(versions, entries)
     and recording.are_within_limits(versions, entries.size)
   proved require limit <= word.narrow_limit
   claim result.0.is_valid() and result.0.size() == recording.last_of(versions).size
@@ -71,11 +71,11 @@ internal fn AnyStore.restore(
   }
 
   if max(versions[versions.size - 1].number + 1, entries.size) < limit {
-    (narrow, readable) = Store<T, Narrow>.restore(versions, entries)
+    (narrow, readable) = Store<T, Narrow>.rebuild(versions, entries)
     return (:narrow(narrow), readable)
   }
 
-  (wide, readable) = Store<T, Wide>.restore(versions, entries)
+  (wide, readable) = Store<T, Wide>.rebuild(versions, entries)
   (:wide(wide), readable)
 }
 

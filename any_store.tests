@@ -28,12 +28,12 @@ test "a store is widened before a draft could take the log to the limit" {
   }
 }
 
-test "a store is restored wide if its next version or its entries reach the limit" {
+test "a store is rebuilt wide if its next version or its entries reach the limit" {
   (latest, size) = (each(1, limit - 2, limit - 1), each(0, limit - 1, limit))
   entries =
     List.filled_by(size, position => SavedEntry { position, since: 1, until: latest + 1, value: 7 })
   (found, _) =
-    AnyStore<Int>.restore([SavedVersion { number: latest, size, pins: 0 }], entries, limit)
+    AnyStore<Int>.rebuild([SavedVersion { number: latest, size, pins: 0 }], entries, limit)
   expect (found is :wide(_)) == (latest == limit - 1 or size == limit)
   expect found.latest() == latest and found.present_values() == List.filled(size, 7)
 }

@@ -72,7 +72,7 @@ pub fn Log.new() -> Log<T, W> {
   Log {}
 }
 
-internal fn Log.restore(take entries: List<SavedEntry<T>>) -> Log<T, W> {
+internal fn Log.rebuild(take entries: List<SavedEntry<T>>) -> Log<T, W> {
   proved require every j, entry in entries {
     entry.position <= W.highest()
       and entry.since <= W.highest()
@@ -82,26 +82,26 @@ internal fn Log.restore(take entries: List<SavedEntry<T>>) -> Log<T, W> {
   claim are_saved_as(result.ended, old entries) and result.draft_start == result.size()
 
   spec saved = entries
-  var restored = Log<T, W>.new(), until: Version = 0
-  restored.slots.reserve_exact(entries.size)
+  var rebuilt = Log<T, W>.new(), until: Version = 0
+  rebuilt.slots.reserve_exact(entries.size)
   for index, entry in take entries {
-    invariant restored.size() == index and (index == 0 or until == saved[index - 1].until)
-    invariant every done, past in restored.ended {
+    invariant rebuilt.size() == index and (index == 0 or until == saved[index - 1].until)
+    invariant every done, past in rebuilt.ended {
       is_saved_as(past, saved[done]) and past.until < until
     }
 
-    invariant every done in restored.draft_start..index {
-      restored.slots[done].holds(saved[done].position, saved[done].since, some(saved[done].value))
+    invariant every done in rebuilt.draft_start..index {
+      rebuilt.slots[done].holds(saved[done].position, saved[done].since, some(saved[done].value))
         and saved[done].until == until
     }
 
-    if entry.until != until { restored.commit(until) }
+    if entry.until != until { rebuilt.commit(until) }
     until = entry.until
-    restored.add(entry.position, entry.since, entry.value)
+    rebuilt.add(entry.position, entry.since, entry.value)
   }
 
-  restored.commit(until)
-  restored
+  rebuilt.commit(until)
+  rebuilt
 }
 
 pub fn Log.widened(take self) -> Log<T, Wide> {

@@ -5,13 +5,13 @@ part of recording
 
 // Returns the recording with each run of equal values as one entry, which has the first of them.
 internal fn Recording.merged<T: Owned + Equal>(take self) -> Recording<T> {
-  proved require @is_intact()
-  claim result.keeps_rules() and are_merged_from(result.entries, old @entries)
+  proved require @is_well_formed()
+  claim result.is_well_formed_and_merged() and are_merged_from(result.entries, old @entries)
   claim identical(result, Recording { ..old self, entries: result.entries })
-  claim if (old self).keeps_rules() { identical(result, old self) }
+  claim if (old self).is_well_formed_and_merged() { identical(result, old self) }
 
   empty_repeats(edit @entries)
-  proof merged_is_a_past(@versions, old @entries, @entries)
+  proof merged_past_is_well_formed(@versions, old @entries, @entries)
   @entries.retain(entry => not entry.is_empty())
   self
 }

@@ -78,14 +78,14 @@ pub fn change_and_change_back(
   positions.is_empty()
 }
 
-// An array is recorded and restored, which is all of saving and loading but the bytes. It's never
-// refused, and has the same versions, pins, histories and present.
-pub fn record_and_restore<T: Owned + Equal + Copy>(array: VersionedArray<T>) -> VersionedArray<T>? {
+// An array is made from another's recording, which is all of saving and loading but the bytes. It's
+// never refused, and has the same versions, pins, histories and present.
+pub fn through_recording<T: Owned + Equal + Copy>(array: VersionedArray<T>) -> VersionedArray<T>? {
   claim if array.has_reachable_counts() { result is some(loaded) and loaded.answers_as(array) }
 
   saved = array.record()
   spec recorded = saved
-  loaded = try VersionedArray<T>.restore(saved)
+  loaded = try VersionedArray<T>.from_recording(saved)
   proof versioned_array.recording_says_all(loaded, array, recorded)
   loaded
 }
@@ -173,6 +173,6 @@ pub fn use_each_type(call: Call, a: Int, b: Int, text: Text, float: F64, saved: 
   make_call(edit texts, call, a, b, text, saved)
   make_call(edit floats, call, a, b, float, saved)
   make_call(edit names, call, a, b, Name { text }, saved)
-  _ = (record_and_restore(ints), record_and_restore(texts))
-  _ = (record_and_restore(floats), record_and_restore(names))
+  _ = (through_recording(ints), through_recording(texts))
+  _ = (through_recording(floats), through_recording(names))
 }

@@ -20,9 +20,9 @@ test "a change that's undone isn't a difference" (first: List<Change>, detour: T
   expect change_and_change_back(edit array, each(0, array.size - 1), detour)
 }
 
-test "a recording is restored as it was" (changes: List<Change>) {
+test "an array comes back from its recording as it was" (changes: List<Change>) {
   array = after(changes)
-  expect record_and_restore(array)?.save() == array.save()
+  expect through_recording(array)?.save() == array.save()
 }
 
 test "only the bytes that were saved are loaded" (changes: List<Change>) {

@@ -1,4 +1,9 @@
 // All that an array's calls can tell about it, as plain lists that don't depend on its layout.
+//
+// A recording is *well formed* if it keeps each of an array's rules that isn't about values, and
+// *merged* if a cell's value changes wherever two of its entries meet. Its *past* is its versions
+// and entries, without the draft. An array's own recording is both well formed and merged, but its
+// values may come back changed. So loading checks the first, and then brings about the second.
 part merging, proofs/recording, proofs/merging
 
 import ./commits { Version }
@@ -29,8 +34,8 @@ pub const highest_count = 1 << 62
 
 // Whether some array could have saved this, whatever its values have come back as. The time and
 // memory that this takes follow the lengths of its lists, whatever numbers are in them.
-pub fn Recording.is_possible(self) -> Bool {
-  claim result == @is_intact()
+pub fn Recording.check_well_formed(self) -> Bool {
+  claim result == @is_well_formed()
 
   latest = @versions.last() else return false
   has_possible_versions(@versions, @entries.size)
@@ -187,37 +192,40 @@ fn Draft.fits(self, latest_size: Size) -> Bool {
 
 // The claims above are written in terms of these definitions.
 
-pub spec fn Recording.keeps_rules<T: Owned + Equal>(self) -> Bool {
-  @is_intact() and are_changes(@entries)
+pub spec fn Recording.is_well_formed_and_merged<T: Owned + Equal>(self) -> Bool {
+  @is_well_formed() and are_changes(@entries)
 }
 
-// It keeps each of an array's rules that isn't about its values.
-pub spec fn Recording.is_intact(self) -> Bool {
-  fit_together(@versions, @entries)
+// Its past is well formed, its counts aren't too high, and its draft fits the latest version.
+pub spec fn Recording.is_well_formed(self) -> Bool {
+  past_is_well_formed(@versions, @entries)
     and are_within_limits(@versions, @entries.size)
     and @draft.is_within(last_of(@versions).size)
 }
 
-pub spec fn Draft.is_within(self, latest_size: Int) -> Bool {
-  @pops <= latest_size
-    and (every write in @sets { write.position < latest_size - @pops })
-    and every index in 1..@sets.size { @sets[index - 1].position < @sets[index].position }
-}
-
-pub spec fn is_a_past<T: Owned + Equal>(
+pub spec fn past_is_well_formed_and_merged<T: Owned + Equal>(
   versions: [SavedVersion],
   entries: [SavedEntry<T>],
 ) -> Bool {
-  fit_together(versions, entries) and are_changes(entries)
+  past_is_well_formed(versions, entries) and are_changes(entries)
 }
 
-pub spec fn fit_together<T: Owned>(versions: [SavedVersion], entries: [SavedEntry<T>]) -> Bool {
+pub spec fn past_is_well_formed<T: Owned>(
+  versions: [SavedVersion],
+  entries: [SavedEntry<T>],
+) -> Bool {
   versions.size > 0
     and are_ascending(versions)
     and are_ordered(entries)
     and is_latest_last(entries, last_of(versions))
     and are_whole(versions, entries)
     and are_seen(entries, versions)
+}
+
+pub spec fn Draft.is_within(self, latest_size: Int) -> Bool {
+  @pops <= latest_size
+    and (every write in @sets { write.position < latest_size - @pops })
+    and every index in 1..@sets.size { @sets[index - 1].position < @sets[index].position }
 }
 
 pub spec fn last_of(versions: [SavedVersion]) -> SavedVersion {

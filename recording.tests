@@ -18,10 +18,10 @@ fn sample() -> Recording<Int> {
 fn allows(change: fn(edit Recording<Int>)) -> Bool {
   var saved = sample()
   change(edit saved)
-  saved.is_possible()
+  saved.check_well_formed()
 }
 
-expect sample().is_possible()
+expect sample().check_well_formed()
 
 test "the versions are in order, and there's at least one" {
   expect not allows((edit saved) => saved.versions.swap(0, 1))
@@ -77,7 +77,7 @@ test "a count that no program could reach is refused" {
 
 // The rules that aren't about values, with no care for speed: each version is tried at each
 // position.
-fn keeps_the_rules(saved: Recording<Int>) -> Bool {
+fn check_slowly(saved: Recording<Int>) -> Bool {
   (versions, entries) = (saved.versions, saved.entries)
   latest = versions.last() else return false
   for rank, found in versions {
@@ -132,11 +132,11 @@ test "the quick check agrees with trying every version and position" {
   for _ in 0..10_000 {
     var next = copy saved
     for _ in 0..=rng.below(3) { mutate(edit next, edit rng) }
-    expect next.is_possible() == keeps_the_rules(next)
-    if not next.is_possible() { continue }
+    expect next.check_well_formed() == check_slowly(next)
+    if not next.check_well_formed() { continue }
 
     merged = next.merged()
-    expect keeps_the_rules(merged) and not has_a_repeat(merged.entries)
+    expect check_slowly(merged) and not has_a_repeat(merged.entries)
     expect (merged == next) == not has_a_repeat(next.entries)
     saved = next
   }

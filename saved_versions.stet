@@ -12,7 +12,7 @@ pub fn Commits.saved_versions(self) -> List<SavedVersion> {
   versions
 }
 
-internal fn Commits.restore(versions: [SavedVersion], log_end_of: fn(Version) -> Size) -> Commits {
+internal fn Commits.rebuild(versions: [SavedVersion], log_end_of: fn(Version) -> Size) -> Commits {
   proved require versions.size > 0 and recording.are_ascending(versions)
   claim result.is_saved_as(versions)
   claim every version in 0..result.by_version.size {

@@ -83,11 +83,11 @@ fn Store.saved_draft(self, latest_size: Size) -> Draft<T> {
 }
 
 // Returns the store as the latest version left it, and its versions.
-internal fn Store.restore(
+internal fn Store.rebuild(
   versions: [SavedVersion],
   take entries: List<SavedEntry<T>>,
 ) -> (Store<T, W>, Commits) {
-  proved require recording.is_a_past(versions, entries)
+  proved require recording.past_is_well_formed_and_merged(versions, entries)
     and recording.are_within_limits(versions, entries.size)
   proved require recording.last_of(versions).number < W.highest() and entries.size <= W.highest()
   claim result.0.is_valid()
@@ -107,8 +107,8 @@ internal fn Store.restore(
   }
 
   current = entries.split_off(entries.size - latest.size)
-  past = Log<T, W>.restore(entries)
-  readable = Commits.restore(versions, version => past.end_at(version))
+  past = Log<T, W>.rebuild(entries)
+  readable = Commits.rebuild(versions, version => past.end_at(version))
 
   spec line = Timeline {
     copies: timeline.copies_of(saved, readable.by_version, position_count),
@@ -117,9 +117,9 @@ internal fn Store.restore(
     ended: past.ended,
   }
 
-  proof timeline.restored_is_sound(line, versions, saved)
-  var restored = Store {
-    cells: restore_cells<T, W>(current),
+  proof timeline.rebuilt_is_sound(line, versions, saved)
+  var rebuilt = Store {
+    cells: rebuild_cells<T, W>(current),
     popped: List.filled(position_count - latest.size, Trail<W>.new()),
     log: past,
     draft: latest.number + 1,
@@ -127,16 +127,16 @@ internal fn Store.restore(
     timeline: proof_only(line),
   }
 
-  prove every cell in restored.cells { cell.since.int() != restored.draft }
-  prove restored.unchanged_count() == latest.size
-  prove restored.has_valid_draft(-1)
-  restored.rebuild_trails()
-  prove restored.has_valid_draft(-1)
-  prove restored.has_valid_cells()
-  (restored, readable)
+  prove every cell in rebuilt.cells { cell.since.int() != rebuilt.draft }
+  prove rebuilt.unchanged_count() == latest.size
+  prove rebuilt.has_valid_draft(-1)
+  rebuilt.rebuild_trails()
+  prove rebuilt.has_valid_draft(-1)
+  prove rebuilt.has_valid_cells()
+  (rebuilt, readable)
 }
 
-fn restore_cells<T: Owned, W: Word + Plain>(take current: List<SavedEntry<T>>) -> List<Cell<T, W>> {
+fn rebuild_cells<T: Owned, W: Word + Plain>(take current: List<SavedEntry<T>>) -> List<Cell<T, W>> {
   proved require every last in current { last.since <= W.highest() }
   claim result.size == old current.size
   claim every position, cell in result { cell.is_saved_as((old current)[position]) }

@@ -2,7 +2,7 @@
 //
 // A timeline has a full copy of every version, which says what a read ought to return, and the
 // entries that the store keeps in their place. Only a commit or a prune changes it.
-part proofs/timeline, proofs/restoring
+part proofs/timeline, proofs/rebuilding
 
 import ./commits { Commit, Gap, are_in_order, commit_at, have_same_sizes, leave_nothing_out }
 import ./entry { Entry }

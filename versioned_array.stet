@@ -436,33 +436,37 @@ pub fn VersionedArray.load<T: Owned + Equal + Copy + Bytes<Anywhere>>(
   claim if succeeds { envelope.is_wrapped(saved) }
 
   found = encoding.decode<T>(envelope.unwrap(saved)) else fail :damaged
-  VersionedArray<T>.restore(found) else fail :damaged
+  VersionedArray<T>.from_recording(found) else fail :damaged
 }
 
 internal fn VersionedArray.record(self) -> Recording<T> {
   claim @is_saved_as(result)
-  claim if @has_reachable_counts() { result.keeps_rules() }
+  claim if @has_reachable_counts() { result.is_well_formed_and_merged() }
 
   saved = @store.record(@commits)
-  proof timeline.saved_is_a_past(@timeline(), saved.versions, saved.entries)
+  proof timeline.saved_past_is_well_formed(@timeline(), saved.versions, saved.entries)
   saved
 }
 
-internal fn VersionedArray.restore(take saved: Recording<T>) -> VersionedArray<T>? {
-  claim (result is not none) == (old saved).is_intact()
+// The steps of loading that follow the bytes: check the recording, merge it and rebuild the array.
+internal fn VersionedArray.from_recording(take saved: Recording<T>) -> VersionedArray<T>? {
+  claim (result is not none) == (old saved).is_well_formed()
   claim if result is some(array) { array.is_saved_as((old saved).merged()) }
-  claim if result is some(array) and (old saved).keeps_rules() { array.is_saved_as(old saved) }
+  claim if result is some(array) and (old saved).is_well_formed_and_merged() {
+    array.is_saved_as(old saved)
+  }
 
-  if not saved.is_possible() { return none }
+  if not saved.check_well_formed() { return none }
   VersionedArray<T>.rebuild(saved.merged())
 }
 
+// Like each `rebuild` that it leads to, this neither checks nor merges.
 fn VersionedArray.rebuild(take saved: Recording<T>) -> VersionedArray<T> {
-  proved require saved.keeps_rules()
+  proved require saved.is_well_formed_and_merged()
   claim result.is_saved_as(old saved)
 
   Recording { versions, entries: saved_entries, draft } = take saved
-  var (store, readable) = AnyStore<T>.restore(versions, saved_entries)
+  var (store, readable) = AnyStore<T>.rebuild(versions, saved_entries)
   store.replay(draft)
   proof timeline.versions_are_full(store.timeline())
   VersionedArray { size: store.size(), latest: store.latest(), store, commits: readable }

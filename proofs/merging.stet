@@ -72,16 +72,16 @@ proof fn one_more_is_merged<T: Owned + Equal>(
   }
 }
 
-proof fn merged_is_a_past<T: Owned + Equal>(
+proof fn merged_past_is_well_formed<T: Owned + Equal>(
   versions: [SavedVersion],
   saved: [SavedEntry<T>],
   emptied: [SavedEntry<T>],
 ) {
-  require fit_together(versions, saved), are_within_limits(versions, saved.size)
+  require past_is_well_formed(versions, saved), are_within_limits(versions, saved.size)
   require are_emptied_from(emptied, saved, saved.size)
 
   spec merged = emptied.filter(entry => not entry.is_empty())
-  claim is_a_past(versions, merged) and are_merged_from(merged, saved)
+  claim past_is_well_formed_and_merged(versions, merged) and are_merged_from(merged, saved)
   claim every version in versions { version.size <= merged.size }
   claim if are_changes(saved) { identical(merged, saved) }
 

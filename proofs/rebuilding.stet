@@ -60,12 +60,13 @@ spec fn value_seen<T: Owned>(entries: [SavedEntry<T>], version: Int, position: I
   some(entries[index].value)
 }
 
-pub proof fn restored_is_sound<T: Owned + Equal>(
+pub proof fn rebuilt_is_sound<T: Owned + Equal>(
   line: Timeline<T>,
   versions: [SavedVersion],
   entries: [SavedEntry<T>],
 ) {
-  require recording.is_a_past(versions, entries), commits.are_saved_as(line.commits, versions)
+  require recording.past_is_well_formed_and_merged(versions, entries),
+    commits.are_saved_as(line.commits, versions)
   require are_copies(line.copies, entries, line.commits, recording.longest_of(versions))
   require line.current.size == recording.last_of(versions).size
   require entries.size == line.ended.size + line.current.size
@@ -123,7 +124,8 @@ proof fn copies_are_right<T: Owned + Equal>(
   versions: [SavedVersion],
   entries: [SavedEntry<T>],
 ) {
-  require recording.is_a_past(versions, entries), commits.are_saved_as(line.commits, versions)
+  require recording.past_is_well_formed_and_merged(versions, entries),
+    commits.are_saved_as(line.commits, versions)
   require are_copies(line.copies, entries, line.commits, recording.longest_of(versions))
   claim line.is_copied_from(entries)
 
@@ -170,13 +172,13 @@ proof fn saved_are_ordered<T: Owned + Equal>(line: Timeline<T>, entries: [SavedE
   }
 }
 
-pub proof fn saved_is_a_past<T: Owned + Equal>(
+pub proof fn saved_past_is_well_formed<T: Owned + Equal>(
   line: Timeline<T>,
   versions: [SavedVersion],
   entries: [SavedEntry<T>],
 ) {
   require line.is_sound(), line.is_saved_as(versions, entries)
-  claim recording.is_a_past(versions, entries)
+  claim recording.past_is_well_formed_and_merged(versions, entries)
   claim every version in versions { version.size <= entries.size }
   claim recording.last_of(versions).size == line.current.size
 

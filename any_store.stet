@@ -64,8 +64,9 @@ internal fn AnyStore.rebuild(
     and recording.are_within_limits(versions, entries.size)
   proved require limit <= word.narrow_limit
   claim result.0.is_valid() and result.0.size() == recording.last_of(versions).size
-  claim result.1.by_version == result.0.timeline().commits and result.1.is_saved_as(versions)
-  claim result.0.timeline().is_saved_as(versions, old entries)
+  claim result.1.by_version == result.0.timeline().commits
+    and result.1.has_versions_and_pins(versions)
+  claim result.0.timeline().has_past(versions, old entries)
   claim every position: Int {
     identical(result.0.present_at(position), result.0.timeline().current.get(position)?.value)
   }

@@ -79,7 +79,7 @@ internal fn Log.rebuild(take entries: List<SavedEntry<T>>) -> Log<T, W> {
       and every i in 0..j { entries[i].until <= entry.until }
   }
 
-  claim are_saved_as(result.ended, old entries) and result.draft_start == result.size()
+  claim match_entries(result.ended, old entries) and result.draft_start == result.size()
 
   spec saved = entries
   var rebuilt = Log<T, W>.new(), until: Version = 0
@@ -87,7 +87,7 @@ internal fn Log.rebuild(take entries: List<SavedEntry<T>>) -> Log<T, W> {
   for index, entry in take entries {
     invariant rebuilt.size() == index and (index == 0 or until == saved[index - 1].until)
     invariant every done, past in rebuilt.ended {
-      is_saved_as(past, saved[done]) and past.until < until
+      matches_entry(past, saved[done]) and past.until < until
     }
 
     invariant every done in rebuilt.draft_start..index {
@@ -290,15 +290,15 @@ inline fn close_holes<T: Owned, W: Word + Plain>(
 // An entry that a committed version ended. Its value is none once it's been pruned.
 pub data Ended<T: Owned> { position: Size, since: Version, until: Version, value: T? }
 
-pub spec fn is_saved_as<T: Owned>(past: Ended<T>, saved: SavedEntry<T>) -> Bool {
+pub spec fn matches_entry<T: Owned>(past: Ended<T>, saved: SavedEntry<T>) -> Bool {
   past.position == saved.position
     and past.since == saved.since
     and past.until == saved.until
     and identical(past.value, some(saved.value))
 }
 
-pub spec fn are_saved_as<T: Owned>(ended: [Ended<T>], entries: [SavedEntry<T>]) -> Bool {
-  ended.size == entries.size and every index, past in ended { is_saved_as(past, entries[index]) }
+pub spec fn match_entries<T: Owned>(ended: [Ended<T>], entries: [SavedEntry<T>]) -> Bool {
+  ended.size == entries.size and every index, past in ended { matches_entry(past, entries[index]) }
 }
 
 spec fn Slot.ended_by(self, until: Version) -> Ended<T> {

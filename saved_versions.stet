@@ -2,7 +2,7 @@
 part of commits
 
 pub fn Commits.saved_versions(self) -> List<SavedVersion> {
-  claim @is_saved_as(result)
+  claim @has_versions_and_pins(result)
 
   versions = List.filled_by(@readable_count(), rank => {
     NumberedCommit { version, commit } = @at_rank(rank)
@@ -14,7 +14,7 @@ pub fn Commits.saved_versions(self) -> List<SavedVersion> {
 
 internal fn Commits.rebuild(versions: [SavedVersion], log_end_of: fn(Version) -> Size) -> Commits {
   proved require versions.size > 0 and recording.are_ascending(versions)
-  claim result.is_saved_as(versions)
+  claim result.has_versions_and_pins(versions)
   claim every version in 0..result.by_version.size {
     if result.at(version) is some(commit) { commit.log_end == log_end_of(version) }
   }
@@ -68,13 +68,13 @@ internal fn Commits.rebuild(versions: [SavedVersion], log_end_of: fn(Version) ->
 
 // The claims above are written in terms of these definitions.
 
-pub spec fn Commits.is_saved_as(self, versions: [SavedVersion]) -> Bool {
-  are_saved_as(@by_version, versions)
+pub spec fn Commits.has_versions_and_pins(self, versions: [SavedVersion]) -> Bool {
+  match_versions(@by_version, versions)
     and every version in versions { @pin_count(version.number) == version.pins }
 }
 
 // These are just the versions that can be read, in order, with their sizes.
-pub spec fn are_saved_as(commits: [Commit?], versions: [SavedVersion]) -> Bool {
+pub spec fn match_versions(commits: [Commit?], versions: [SavedVersion]) -> Bool {
   versions.size > 0
     and recording.are_ascending(versions)
     and commits.size == recording.last_of(versions).number + 1

@@ -3,7 +3,7 @@ part of store
 
 internal fn Store.record(self, readable: Commits) -> Recording<T> {
   proved require @is_valid() and readable.by_version == @timeline.commits
-  claim readable.is_saved_as(result.versions) and @timeline.has_entries(result.entries)
+  claim readable.has_versions_and_pins(result.versions) and @timeline.has_entries(result.entries)
   claim result.draft.is_within(@timeline.current.size)
   claim every position: Int {
     identical(@present_at(position), @timeline.value_after(result.draft, position))
@@ -25,7 +25,7 @@ fn Store.saved_entries(self, latest_size: Size) -> List<SavedEntry<T>> {
   entries.reserve_exact(@log.draft_start - @log.hole_count + latest_size)
   for index, slot in @log.slots {
     invariant index <= @log.draft_start
-    invariant log.are_saved_as(@log.ended[..index].filter(past => past.value is not none), entries)
+    invariant log.match_entries(@log.ended[..index].filter(past => past.value is not none), entries)
 
     until = @log.until(index) else break
     value = slot.value else continue
@@ -33,11 +33,11 @@ fn Store.saved_entries(self, latest_size: Size) -> List<SavedEntry<T>> {
   }
 
   spec ended = entries
-  prove log.are_saved_as(@timeline.ended.filter(past => past.value is not none), ended)
+  prove log.match_entries(@timeline.ended.filter(past => past.value is not none), ended)
   for position in 0..latest_size {
     invariant entries.size == ended.size + position and identical(entries[..ended.size], ended)
     invariant every done in 0..position {
-      @timeline.is_saved_last(done, entries[ended.size + done])
+      @timeline.has_latest_entry(done, entries[ended.size + done])
     }
 
     entries.push(@latest_entry(position))
@@ -49,7 +49,7 @@ fn Store.saved_entries(self, latest_size: Size) -> List<SavedEntry<T>> {
 // The latest version's entry is still in its cell, unless the draft has moved it to the log.
 fn Store.latest_entry(self, position: Size) -> SavedEntry<T> {
   proved require @is_valid() and position < @timeline.current.size
-  claim @timeline.is_saved_last(position, result)
+  claim @timeline.has_latest_entry(position, result)
 
   if @cells.get(position) is some(cell) and cell.since.int() != @draft {
     return SavedEntry { position, since: cell.start(), until: @draft, value: cell.value }
@@ -93,8 +93,9 @@ internal fn Store.rebuild(
   claim result.0.is_valid()
     and result.0.has_room()
     and result.0.size() == recording.last_of(versions).size
-  claim result.1.by_version == result.0.timeline.commits and result.1.is_saved_as(versions)
-  claim result.0.timeline.is_saved_as(versions, old entries)
+  claim result.1.by_version == result.0.timeline.commits
+    and result.1.has_versions_and_pins(versions)
+  claim result.0.timeline.has_past(versions, old entries)
   claim every position: Int {
     identical(result.0.present_at(position), result.0.timeline.current.get(position)?.value)
   }
@@ -139,13 +140,13 @@ internal fn Store.rebuild(
 fn rebuild_cells<T: Owned, W: Word + Plain>(take current: List<SavedEntry<T>>) -> List<Cell<T, W>> {
   proved require every last in current { last.since <= W.highest() }
   claim result.size == old current.size
-  claim every position, cell in result { cell.is_saved_as((old current)[position]) }
+  claim every position, cell in result { cell.holds_entry((old current)[position]) }
 
   var cells = List<Cell<T, W>>()
   cells.reserve_exact(current.size)
   for position, last in take current {
     invariant cells.size == position
-    invariant every done, cell in cells { cell.is_saved_as((old current)[done]) }
+    invariant every done, cell in cells { cell.holds_entry((old current)[done]) }
 
     cells.push(Cell { since: W.from_int(last.since), trail: Trail.new(), value: last.value })
   }

@@ -294,20 +294,20 @@ pub spec fn Timeline.sees(self, found: Entry<T>) -> Bool {
 }
 
 // These are its readable versions, and the entries that haven't been pruned.
-pub spec fn Timeline.is_saved_as(self, versions: [SavedVersion], entries: [SavedEntry<T>]) -> Bool {
-  commits.are_saved_as(@commits, versions) and @has_entries(entries)
+pub spec fn Timeline.has_past(self, versions: [SavedVersion], entries: [SavedEntry<T>]) -> Bool {
+  commits.match_versions(@commits, versions) and @has_entries(entries)
 }
 
 pub spec fn Timeline.has_entries(self, entries: [SavedEntry<T>]) -> Bool {
   kept = @ended.filter(past => past.value is not none)
   entries.size == kept.size + @current.size
-    and log.are_saved_as(kept, entries[..kept.size])
+    and log.match_entries(kept, entries[..kept.size])
     and every position in 0..@current.size {
-      @is_saved_last(position, entries[kept.size + position])
+      @has_latest_entry(position, entries[kept.size + position])
     }
 }
 
-pub spec fn Timeline.is_saved_last(self, position: Int, saved: SavedEntry<T>) -> Bool {
+pub spec fn Timeline.has_latest_entry(self, position: Int, saved: SavedEntry<T>) -> Bool {
   @current.get(position) is some(last)
     and saved.position == position
     and saved.since == last.since

@@ -139,7 +139,7 @@ spec fn Cell.is_widened_as(self, wide: Cell<T, Wide>) -> Bool {
     and @trail.is_widened_as(wide.trail)
 }
 
-spec fn Cell.is_saved_as(self, saved: SavedEntry<T>) -> Bool {
+spec fn Cell.holds_entry(self, saved: SavedEntry<T>) -> Bool {
   identical(@value, saved.value) and @since.int() == saved.since
 }
 

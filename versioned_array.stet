@@ -626,7 +626,7 @@ internal proof fn recording_says_all<T: Owned + Equal + Copy>(
 
 // The recording has the array's readable versions, pins, entries and present.
 internal spec fn VersionedArray.is_saved_as(self, saved: Recording<T>) -> Bool {
-  @commits.is_saved_as(saved.versions)
+  @commits.has_versions_and_pins(saved.versions)
     and @timeline().has_entries(saved.entries)
     and every position: Int {
       identical(@present(position), @timeline().value_after(saved.draft, position))

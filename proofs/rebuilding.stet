@@ -66,20 +66,20 @@ pub proof fn rebuilt_is_sound<T: Owned + Equal>(
   entries: [SavedEntry<T>],
 ) {
   require recording.past_is_well_formed_and_merged(versions, entries),
-    commits.are_saved_as(line.commits, versions)
+    commits.match_versions(line.commits, versions)
   require are_copies(line.copies, entries, line.commits, recording.longest_of(versions))
   require line.current.size == recording.last_of(versions).size
   require entries.size == line.ended.size + line.current.size
-  require log.are_saved_as(line.ended, entries[..line.ended.size])
+  require log.match_entries(line.ended, entries[..line.ended.size])
   require every position, last in line.current {
-    last.until is none and line.is_saved_last(position, entries[line.ended.size + position])
+    last.until is none and line.has_latest_entry(position, entries[line.ended.size + position])
   }
 
   require every version in 0..line.commits.size {
     if line.at(version) is some(commit) { is_end_at(line.ended, version, commit.log_end) }
   }
 
-  claim line.is_sound() and line.is_saved_as(versions, entries)
+  claim line.is_sound() and line.has_past(versions, entries)
 
   prove every past in line.ended { past.value is not none }
 
@@ -92,14 +92,14 @@ pub proof fn rebuilt_is_sound<T: Owned + Equal>(
     entry_is_a_run(line, entries, index)
   }
 
-  prove every index, past in line.ended { log.is_saved_as(past, entries[index]) }
+  prove every index, past in line.ended { log.matches_entry(past, entries[index]) }
   prove line.has_right_commits()
   prove line.has_true_entries()
   prove line.is_in_order()
   prove every index, saved in entries {
     every version in saved.since..saved.until { line.covers(version, saved.position) }
   } by {
-    prove if index < line.ended.size { log.is_saved_as(line.ended[index], saved) }
+    prove if index < line.ended.size { log.matches_entry(line.ended[index], saved) }
   }
 
   prove line.has_enough()
@@ -125,7 +125,7 @@ proof fn copies_are_right<T: Owned + Equal>(
   entries: [SavedEntry<T>],
 ) {
   require recording.past_is_well_formed_and_merged(versions, entries),
-    commits.are_saved_as(line.commits, versions)
+    commits.match_versions(line.commits, versions)
   require are_copies(line.copies, entries, line.commits, recording.longest_of(versions))
   claim line.is_copied_from(entries)
 
@@ -177,7 +177,7 @@ pub proof fn saved_past_is_well_formed<T: Owned + Equal>(
   versions: [SavedVersion],
   entries: [SavedEntry<T>],
 ) {
-  require line.is_sound(), line.is_saved_as(versions, entries)
+  require line.is_sound(), line.has_past(versions, entries)
   claim recording.past_is_well_formed_and_merged(versions, entries)
   claim every version in versions { version.size <= entries.size }
   claim recording.last_of(versions).size == line.current.size
@@ -200,8 +200,8 @@ pub proof fn saved_alike<T: Owned + Equal>(
   versions: [SavedVersion],
   entries: [SavedEntry<T>],
 ) {
-  require a.is_sound(), a.is_saved_as(versions, entries)
-  require b.is_sound(), b.is_saved_as(versions, entries)
+  require a.is_sound(), a.has_past(versions, entries)
+  require b.is_sound(), b.has_past(versions, entries)
   claim have_same_sizes(a.commits, b.commits) and identical(a.current, b.current)
   claim every position: Int { identical(a.entries_at(position), b.entries_at(position)) }
   claim every version in 0..a.copies.size {

@@ -245,17 +245,17 @@ internal fn AnyStore.record(self, readable: Commits) -> Recording<T> {
   }
 }
 
-pub fn AnyStore.room(self) -> Int {
+pub fn AnyStore.footprint(self) -> Int {
   match self {
-    :narrow(found) => found.room()
-    :wide(found) => found.room()
+    :narrow(found) => found.footprint()
+    :wide(found) => found.footprint()
   }
 }
 
 pub spec fn AnyStore.is_valid(self) -> Bool {
   match self {
-    :narrow(found) => found.is_valid() and found.has_room()
-    :wide(found) => found.is_valid() and found.has_room()
+    :narrow(found) => found.is_valid() and found.fits_layout()
+    :wide(found) => found.is_valid() and found.fits_layout()
   }
 }
 

@@ -121,8 +121,8 @@ fn Commits.readable_count(self) -> Size { @survivors.size() + @recent.size() }
 
 pub fn Commits.survivor_count(self) -> Size { @survivors.size() }
 
-// How many commits it holds, counting the dropped ones.
-pub fn Commits.room(self) -> Int { @survivors.room() + @recent.room() }
+// How many commits it holds, counting the dropped ones. Only tests use this.
+pub fn Commits.footprint(self) -> Int { @survivors.footprint() + @recent.footprint() }
 
 pub fn Commits.versions(self) -> List<Int> {
   claim every i in 1..result.size { result[i - 1] < result[i] }

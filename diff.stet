@@ -104,10 +104,10 @@ fn Store.diff_by_marking(self, span: Span, never_popped: Size) -> List<Int> {
   }
 
   // At most this many positions differ.
-  room = marks.sum(word => word.once.count_ones()) + span.larger_size() - shared
+  capacity = marks.sum(word => word.once.count_ones()) + span.larger_size() - shared
   doubtful = take_doubtful(edit marks, never_popped)
   mark_again(edit marks, @differing(span, doubtful))
-  marked(marks, room)
+  marked(marks, capacity)
 }
 
 // Marks the positions below `shared` whose entries these are.
@@ -166,12 +166,12 @@ inline fn mark_again(edit marks: [Marks], positions: [Int]) {
 }
 
 // Lists the positions that are marked, with room for this many.
-inline fn marked(marks: [Marks], room: Int) -> List<Int> {
+inline fn marked(marks: [Marks], capacity: Int) -> List<Int> {
   claim increase(result)
     and every position: Int { result.has(position) == is_once(marks, position) }
 
   var positions = List<Int>()
-  positions.reserve_exact(room)
+  positions.reserve_exact(capacity)
   for number, word in marks { push_bits(edit positions, number, word.once) }
 
   positions

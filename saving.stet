@@ -91,7 +91,7 @@ internal fn Store.rebuild(
     and recording.are_within_limits(versions, entries.size)
   proved require recording.last_of(versions).number < W.highest() and entries.size <= W.highest()
   claim result.0.is_valid()
-    and result.0.has_room()
+    and result.0.fits_layout()
     and result.0.size() == recording.last_of(versions).size
   claim result.1.by_version == result.0.timeline.commits
     and result.1.has_versions_and_pins(versions)

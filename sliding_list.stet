@@ -16,8 +16,8 @@ pub inline fn SlidingList.all(self) -> edit [Item] { @buffer[@start..] }
 
 pub fn SlidingList.size(self) -> Size { @buffer.size - @start }
 
-// How many items it holds, counting the dropped ones.
-pub fn SlidingList.room(self) -> Size { @buffer.size }
+// How many items it holds, counting the dropped ones. Only tests use this.
+pub fn SlidingList.footprint(self) -> Size { @buffer.size }
 
 pub fn SlidingList.push(edit self, row: Item) {
   claim identical(@all(), (old self).all() + [row])

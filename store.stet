@@ -49,7 +49,7 @@ internal fn Store.widened(take self) -> Store<T, Wide> {
     identical(result.present_at(position), @present_at(position))
   }
 
-  claim result.entry_count() == @entry_count() and result.has_room()
+  claim result.entry_count() == @entry_count() and result.fits_layout()
 
   spec narrow = self
   var cells = List<Cell<T, Wide>>()
@@ -113,8 +113,8 @@ pub fn Store.highest_in_draft(self) -> Int { max(@draft, @log.size() + @cells.si
 
 fn Store.position_count(self) -> Int { @cells.size + @popped.size }
 
-// How many cells, entries and holes there are.
-pub fn Store.room(self) -> Int { @position_count() + @log.size() }
+// How many cells, entries and holes there are. Only tests use this, to see that memory is freed.
+pub fn Store.footprint(self) -> Int { @position_count() + @log.size() }
 
 fn Store.trail(self, position: Size) -> edit Trail<W> {
   if position < @cells.size {
@@ -140,8 +140,8 @@ pub fn Store.present_values(self) -> List<T> {
 // Queuing sets would hide the wait for their cells, but then `present` would have to compare a
 // queued value with the committed one on every read.
 internal fn Store.set(edit self, position: Size, take value: T) {
-  proved require @is_valid() and @has_room() and position < @size()
-  claim @has_room()
+  proved require @is_valid() and @fits_layout() and position < @size()
+  claim @fits_layout()
   claim @is_valid() and identical(@timeline, old @timeline) and @size() == old @size()
   claim identical(@present_at(position), some(@timeline.settle(position, old value)))
   claim @has_same_present_but(old self, position)
@@ -158,8 +158,8 @@ internal fn Store.set(edit self, position: Size, take value: T) {
 }
 
 internal fn Store.push(edit self, take value: T) {
-  proved require @is_valid() and @has_room() and @size() <= W.highest()
-  claim @has_room()
+  proved require @is_valid() and @fits_layout() and @size() <= W.highest()
+  claim @fits_layout()
   claim @is_valid() and identical(@timeline, old @timeline) and @size() == old @size() + 1
   claim identical(@present_at(old @size()), some(@timeline.settle(old @size(), old value)))
   claim @has_same_present_but(old self, old @size())
@@ -170,8 +170,8 @@ internal fn Store.push(edit self, take value: T) {
 }
 
 internal fn Store.pop(edit self) -> T? {
-  proved require @is_valid() and @has_room()
-  claim @has_room()
+  proved require @is_valid() and @fits_layout()
+  claim @fits_layout()
   claim @is_valid() and identical(@timeline, old @timeline) and @size() == max(old @size() - 1, 0)
   claim identical(result, (old self).present_at(old @size() - 1))
   claim @has_same_present_but(old self, @size())
@@ -198,9 +198,9 @@ internal fn Store.pop(edit self) -> T? {
 // which cancel out leave no entry.
 fn Store.restore_if_unchanged(edit self, position: Size) {
   proved require @has_valid_cells_but(position)
-  proved require @has_room() and position < @size() and not @is_unchanged(position)
+  proved require @fits_layout() and position < @size() and not @is_unchanged(position)
   claim @has_valid_cells() and @has_same_past(old self)
-  claim @has_same_values_but(old self, position) and @has_room()
+  claim @has_same_values_but(old self, position) and @fits_layout()
   claim identical(@cells[position].value, @timeline.settle(position, (old @cells)[position].value))
 
   edit cell = @cells[position]
@@ -231,8 +231,8 @@ fn Store.restore_if_unchanged(edit self, position: Size) {
 }
 
 internal fn Store.commit(edit self) -> Commit {
-  proved require @is_valid() and @has_room()
-  claim if @highest_in_draft() <= W.highest() { @has_room() }
+  proved require @is_valid() and @fits_layout()
+  claim if @highest_in_draft() <= W.highest() { @fits_layout() }
   claim @is_valid() and @size() == old @size() == result.size and @has_same_present(old self)
   claim @timeline.extends(old @timeline, result)
   claim every position: Int {
@@ -410,9 +410,9 @@ inline fn Store.until(self, readable: Commits, index: Int, next_since: Version) 
 // Drops the versions before the cutoff that aren't pinned, and the entries that only they saw.
 // Returns how many entries that was.
 internal fn Store.prune(edit self, edit readable: Commits, cutoff: Int) -> Int {
-  proved require @is_valid() and @has_room() and readable.by_version == @timeline.commits
+  proved require @is_valid() and @fits_layout() and readable.by_version == @timeline.commits
   proved require cutoff <= readable.latest()
-  claim @is_valid() and @has_room() and readable.by_version == @timeline.commits
+  claim @is_valid() and @fits_layout() and readable.by_version == @timeline.commits
   claim @size() == old @size() and @has_same_present(old self)
   claim readable.has_same_pins(old readable)
     and have_same_sizes(@timeline.commits, (old readable).kept(cutoff))
@@ -467,8 +467,8 @@ inline fn Store.drop_unseen(edit self, edit readable: Commits, cutoff: Int) -> I
 
 // Closes the log's holes, which moves each version's end, and builds the trails again.
 fn Store.pack(edit self, edit readable: Commits) {
-  proved require @is_valid() and @has_room() and readable.by_version == @timeline.commits
-  claim @is_valid() and @has_room() and readable.by_version == @timeline.commits
+  proved require @is_valid() and @fits_layout() and readable.by_version == @timeline.commits
+  claim @is_valid() and @fits_layout() and readable.by_version == @timeline.commits
   claim @size() == old @size() and @has_same_present(old self)
   claim readable.has_same_pins(old readable) and @timeline.is_packed_from(old @timeline)
   claim @entry_count() == (old self).entry_count()

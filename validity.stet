@@ -4,7 +4,7 @@ part of store
 pub spec fn Store.is_valid(self) -> Bool { @has_valid_cells() and @has_valid_past() }
 
 // W can hold each position, the draft's version, and each index that the draft could add.
-pub spec fn Store.has_room(self) -> Bool {
+pub spec fn Store.fits_layout(self) -> Bool {
   @draft <= W.highest()
     and @position_count() <= W.highest() + 1
     and @log.draft_start + @timeline.current.size <= W.highest()

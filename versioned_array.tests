@@ -12,12 +12,12 @@ test "an emptied array takes no room once its pinned past is pruned" {
   array.prune()
   array.unpin(1)
   array.prune()
-  expect array.store.room() == 0 and array.commits.room() == 1
+  expect array.store.footprint() == 0 and array.commits.footprint() == 1
 }
 
 test "writes that cancel out take no room" {
   var array = committed(["a", "b"])
-  room = array.store.room()
+  footprint = array.store.footprint()
   for _ in 0..10 {
     array.set(0, "x")
     _ = array.pop()
@@ -26,7 +26,7 @@ test "writes that cancel out take no room" {
   }
 
   _ = array.commit()
-  expect array.store.room() == room
+  expect array.store.footprint() == footprint
 }
 
 test "an array that's pruned as it's written doesn't keep growing" {
@@ -36,7 +36,7 @@ test "an array that's pruned as it's written doesn't keep growing" {
     array.set(0, "{round}")
     _ = array.commit()
     array.prune()
-    expect array.store.room() <= 10
+    expect array.store.footprint() <= 10
   }
 
   expect array.at(1).to_list() == ["a", "b", "c"]
@@ -50,7 +50,7 @@ test "an array that's given a cutoff as it's written doesn't keep growing" {
     array.prune_before(array.commit() - 9)
 
     // That's 3 cells, 10 past entries and their holes, and twice the 11 versions.
-    expect array.store.room() <= 3 + 10 + 33 and array.commits.room() <= 22
+    expect array.store.footprint() <= 3 + 10 + 33 and array.commits.footprint() <= 22
   }
 
   expect array.at(1).to_list() == ["a", "b", "c"]

@@ -1,3 +1,5 @@
+part proofs/bits
+
 // Visits the number of each bit that's set, lowest first.
 pub inline fn each_bit(bits: u64, visit: fn(Int)) {
   var rest = bits
@@ -9,17 +11,5 @@ pub inline fn each_bit(bits: u64, visit: fn(Int)) {
     proof lowest_bit(rest)
     visit(rest.trailing_zeros())
     rest &= rest - 1
-  }
-}
-
-proof fn lowest_bit(bits: u64) {
-  require bits != 0
-  claim bits.trailing_zeros() < 64 and has_bit(bits, bits.trailing_zeros())
-  claim every k in 0..64 {
-    if k < bits.trailing_zeros() { not has_bit(bits, k) }
-  }
-
-  claim every k in 0..64 {
-    has_bit(bits & (bits - 1), k) == (has_bit(bits, k) and k != bits.trailing_zeros())
   }
 }

@@ -4,6 +4,8 @@
 //
 // Numbers have their lowest byte first. A later format may change the body but nothing else, which
 // is how a release can tell a format that it doesn't know from damage.
+part proofs/envelope
+
 import crc
 
 pub type LoadError = not_a_recording | later_format(Int) | damaged
@@ -79,21 +81,5 @@ pub spec fn is_damaged_copy(other: [u8], saved: [u8]) -> Bool {
 
   any at in 0..saved.size {
     other[at] != saved[at] and other == saved.with_item_at(at, other[at])
-  }
-}
-
-pub proof fn damage_is_noticed(saved: [u8], other: [u8]) {
-  require is_wrapped(saved), is_damaged_copy(other, saved)
-  claim not is_wrapped(other)
-
-  end = saved.size - checksum_size
-  prove every at in 0..saved.size {
-    if other.size == saved.size
-        and other[at] != saved[at]
-        and other == saved.with_item_at(at, other[at]) {
-      not is_wrapped(other)
-    }
-  } by {
-    if at < end { crc.crc32_shows_change(0, saved[..end], at, other[at]) }
   }
 }

@@ -2,6 +2,8 @@
 //
 // Most cells have only a few, and those fit in the cell itself, so a read finds the right one in
 // the same cache line. A busy cell spills its older ones into a list of their own.
+part proofs/trail
+
 import ./word { Wide, Word }
 
 const slot_count = 5
@@ -238,16 +240,6 @@ pub spec fn are_widened_as<W: Word + Plain>(spills: Spills<W>, wide: Spills<Wide
     wide[number].size == older.size
       and every at, index in older { wide[number][at].int() == index.int() }
   }
-}
-
-pub proof fn widening_is_sound<W: Word + Plain>(
-  narrow: Trail<W>,
-  spills: Spills<W>,
-  wide: Trail<Wide>,
-  wide_spills: Spills<Wide>,
-) {
-  require narrow.is_sound(spills), narrow.is_widened_as(wide), are_widened_as(spills, wide_spills)
-  claim wide.is_sound(wide_spills)
 }
 
 pub spec fn are_numbers<W: Word + Plain>(words: [W], numbers: [Int]) -> Bool {

@@ -5,6 +5,8 @@
 
 pub module
 
+part proofs/versioned_array
+
 // Don't add a `must` line to this module or those it imports, or a `proved require` to a `pub`
 // function. Either would have each user's release prove the claims again, for its own T, even if
 // their program has no claims. test/release_without_claim.sh checks that.
@@ -212,10 +214,6 @@ pub inline fn VersionedArray.at(self, version: Int) -> Snapshot<T> fails Version
 
   found = @commits.get(version) else fail @why_missing(version)
   Snapshot { store: @store, version, log_end: found.log_end, size: found.size }
-}
-
-fn VersionedArray.why_missing(self, version: Int) -> VersionError {
-  if 0 <= version <= @latest { :pruned(version) } else { :not_committed(version) }
 }
 
 // Returns the versions that can be read, oldest first.
@@ -439,6 +437,29 @@ pub fn VersionedArray.load<T: Owned + Equal + Copy + Bytes<Anywhere>>(
   VersionedArray<T>.from_recording(found) else fail :damaged
 }
 
+// Returns the value at a position, or none if that was out of range in this version.
+pub inline fn Snapshot.get(self, position: Int) -> read T? {
+  claim identical(result, @value_at(position))
+  claim (result is not none) == (0 <= position < @size)
+
+  if not (0 <= position < @size) { return none }
+  @store.value_at(proof_only(@version), Commit { size: @size, log_end: @log_end }, position)
+}
+
+// Returns a copy of this version's values.
+pub fn Snapshot.to_list(self) -> List<T> {
+  claim result.size == @size
+  claim every position, value in result { identical(@value_at(position), some(value)) }
+
+  @store.values_at(@version, Commit { size: @size, log_end: @log_end })
+}
+
+// Those are all the calls that users can make. These are their helpers.
+
+fn VersionedArray.why_missing(self, version: Int) -> VersionError {
+  if 0 <= version <= @latest { :pruned(version) } else { :not_committed(version) }
+}
+
 internal fn VersionedArray.record(self) -> Recording<T> {
   claim @is_saved_as(result)
   claim if @has_reachable_counts() { result.is_well_formed_and_merged() }
@@ -470,23 +491,6 @@ fn VersionedArray.rebuild(take saved: Recording<T>) -> VersionedArray<T> {
   store.replay(draft)
   proof timeline.versions_are_full(store.timeline())
   VersionedArray { size: store.size(), latest: store.latest(), store, commits: readable }
-}
-
-// Returns the value at a position, or none if that was out of range in this version.
-pub inline fn Snapshot.get(self, position: Int) -> read T? {
-  claim identical(result, @value_at(position))
-  claim (result is not none) == (0 <= position < @size)
-
-  if not (0 <= position < @size) { return none }
-  @store.value_at(proof_only(@version), Commit { size: @size, log_end: @log_end }, position)
-}
-
-// Returns a copy of this version's values.
-pub fn Snapshot.to_list(self) -> List<T> {
-  claim result.size == @size
-  claim every position, value in result { identical(@value_at(position), some(value)) }
-
-  @store.values_at(@version, Commit { size: @size, log_end: @log_end })
 }
 
 // The claims above are written in terms of these definitions.
@@ -609,19 +613,6 @@ pub spec fn VersionedArray.answers_as(self, other: VersionedArray<T>) -> Bool {
       identical(@present(position), other.present(position))
         and identical(@entries_at(position), other.entries_at(position))
     }
-}
-
-internal proof fn recording_says_all<T: Owned + Equal + Copy>(
-  a: VersionedArray<T>,
-  b: VersionedArray<T>,
-  saved: Recording<T>,
-) {
-  require a.is_saved_as(saved), b.is_saved_as(saved)
-  claim a.answers_as(b)
-
-  timeline.saved_alike(a.timeline(), b.timeline(), saved.versions, saved.entries)
-  prove every position: Int { identical(a.present(position), b.present(position)) }
-  prove a.size == b.size
 }
 
 // The recording has the array's readable versions, pins, entries and present.

@@ -336,29 +336,7 @@ pub fn VersionedArray.prune(edit self) -> ignorable Int {
 
   removed = @store.prune(edit @commits, @latest)
   proof timeline.versions_are_full(@store.timeline())
-  spec before = old self
-  spec after = @timeline()
-  prove every version: Int {
-    after.at(version)?.size == if before.keeps(version) { before.size_at(version) } else { none }
-  }
-
-  prove every position: Int {
-    found = before.entries_at(position)
-    identical(after.entries_at(position), found.filter(entry => before.needs(entry)))
-  } by {
-    timeline.entries_are_right(before.timeline(), position)
-    prove every entry in before.entries_at(position) {
-      0 <= entry.since <= before.latest and (entry.until else 0) <= before.latest
-    }
-
-    prove every entry in before.entries_at(position) { after.sees(entry) == before.needs(entry) }
-    filter_same(
-      before.entries_at(position),
-      entry => after.sees(entry),
-      entry => before.needs(entry),
-    )
-  }
-
+  proof prune_keeps_what_is_seen(old self, self)
   removed
 }
 
@@ -398,21 +376,7 @@ pub fn VersionedArray.prune_before(edit self, cutoff: Int) -> ignorable Int fail
   if cutoff > @latest { fail :not_committed(cutoff) }
   removed = @store.prune(edit @commits, cutoff)
   proof timeline.versions_are_full(@store.timeline())
-  spec before = old self
-  spec after = @timeline()
-  prove every position: Int {
-    found = before.entries_at(position)
-    identical(after.entries_at(position), found.filter(entry => @sees(entry)))
-  } by {
-    timeline.entries_are_right(before.timeline(), position)
-    prove every entry in before.entries_at(position) {
-      0 <= entry.since <= before.latest and (entry.until else 0) <= before.latest
-    }
-
-    prove every entry in before.entries_at(position) { after.sees(entry) == @sees(entry) }
-    filter_same(before.entries_at(position), entry => after.sees(entry), entry => @sees(entry))
-  }
-
+  proof prune_keeps_what_is_seen(old self, self)
   removed
 }
 

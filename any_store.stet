@@ -126,6 +126,22 @@ internal fn AnyStore.replay(edit self, take draft: Draft<T>) {
   }
 }
 
+// A wide store goes to `search`, which gives the same answer. `Store.value_at` is inlined into each
+// of a user's reads, and few arrays grow wide enough to be worth a second copy of it there.
+internal inline fn AnyStore.value_at(
+  self,
+  version: ProofOnly<Int>,
+  commit: Commit,
+  position: Size,
+) -> read T {
+  proved require @is_valid() and @timeline().at(version) == commit and 0 <= position < commit.size
+
+  match self {
+    :narrow(found) => found.value_at(version, commit, position)
+    :wide(found) => found.search(version, commit, position)
+  }
+}
+
 // The rest just pass the call on.
 
 pub fn AnyStore.size(self) -> Size {
@@ -171,20 +187,6 @@ internal fn AnyStore.pop(edit self) -> T? {
   match edit self {
     :narrow(found) => found.pop()
     :wide(found) => found.pop()
-  }
-}
-
-internal inline fn AnyStore.value_at(
-  self,
-  version: ProofOnly<Int>,
-  commit: Commit,
-  position: Size,
-) -> read T {
-  proved require @is_valid() and @timeline().at(version) == commit and 0 <= position < commit.size
-
-  match self {
-    :narrow(found) => found.value_at(version, commit, position)
-    :wide(found) => found.search(version, commit, position)
   }
 }
 

@@ -4,6 +4,12 @@
 // entries are one stretch of the log.
 part of store
 
+// The three ways give the same answer, so 128 and 8 only affect the time. They were tuned by hand,
+// and are roughly where the next way becomes quicker.
+// - Marking goes through a word for every 64 positions, however few entries ended. With at most one
+//   entry for every two words, which is 128 positions, the entries are sorted instead.
+// - With 8 entries for each position, most have usually had two, and have to be read anyway. So
+//   they're all read, with no marking first.
 internal fn Store.diff(self, readable: Commits, span: Span) -> List<Int> {
   proved require @can_compare(span) and readable.by_version == @timeline.commits
   claim @timeline.is_diff(span, result, span.larger_size())

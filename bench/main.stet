@@ -1,5 +1,6 @@
-// The load of TICKET.md: a simulation that's replayed and reported on while it's written. It prints
-// a digest of every answer, so that two builds can be compared, and then where the time went.
+// The work that the package is tuned for: a simulation that's replayed and reported on while it's
+// written. It prints a digest of every answer, so that two builds can be compared, and then where
+// the time went.
 //
 //     stet build bench/main.stet -o tmp/bench && tmp/bench [REPEATS]
 import random

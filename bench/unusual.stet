@@ -1,4 +1,4 @@
-// Times uses that the ticket's load leaves out, so that tuning for that one doesn't slow these.
+// Times uses that bench/main.stet leaves out, so that tuning for that one doesn't slow these.
 //
 //     stet build bench/unusual.stet -o tmp/unusual && tmp/unusual
 import random

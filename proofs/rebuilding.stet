@@ -1,4 +1,5 @@
-// Lemmas about timelines and recordings: each is sound if the other is.
+// Lemmas about timelines and recordings: a sound timeline gives a well-formed, merged recording,
+// and such a recording is rebuilt as a sound timeline.
 part of timeline
 
 // A copy of each version, made from the entries that it sees. A dropped one has this width.

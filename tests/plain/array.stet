@@ -1,5 +1,9 @@
-// The package as it was before it was tuned, with a list of entries in each cell. It's slow on
-// large arrays, but its claims are proved, and against_plain.tests compares the package with it.
+// A plain version of the package, with a list of entries in each cell, and no saving or loading.
+// It's slow on large arrays. against_plain.tests compares the package with it, so the two mustn't
+// share any code.
+//
+// Its claims are proved. But `prune_before` has none of its own, so it's only proved to keep the
+// type's, such as that a pinned version reads the same. Which versions it drops is only tested.
 
 import ./cell { Cell }
 
@@ -214,7 +218,7 @@ pub fn VersionedArray.history(self, position: Int) -> List<Entry<T>> {
   if @cells.get(position) is some(found) { found.history(@draft()) } else { [] }
 }
 
-// Protects a version from `prune`. Pins are counted, so readers that share a version don't have to
+// Protects a version from pruning. Pins are counted, so readers that share a version don't have to
 // know about each other: it stays pinned until each `pin` has had its `unpin`.
 pub fn VersionedArray.pin(edit self, version: Int) fails VersionError {
   claim fails == ((old self).size_at(version) is none)
@@ -224,7 +228,7 @@ pub fn VersionedArray.pin(edit self, version: Int) fails VersionError {
   found.pins += 1
 }
 
-// Takes one pin off a version. It can still be read, and pinned again, until the next `prune`.
+// Takes one pin off a version. It can still be read, and pinned again, until a prune drops it.
 pub fn VersionedArray.unpin(edit self, version: Int) fails NotPinned {
   claim fails == ((old self).pin_count(version) == 0)
   claim if fails { identical(self, old self) } else { @repins(old self, version, -1) }

@@ -1,5 +1,6 @@
 #!/bin/sh
-# Releases programs that have no claims and store floats, as a user would, and runs them.
+# Releases programs that have no claims, as a user would, and runs them: one that stores floats, and
+# then those in README.md.
 #
 # A `must` line in one of the package's modules, or a `proved require` on a `pub` function, has each
 # user's release prove the package's claims again. That's slow, and may fail for their own type.
@@ -9,7 +10,7 @@ set -eu
 
 # Its argument is how many places that can panic the release may report.
 release() {
-  stet release -v > log 2>&1 || fail "a program that stores floats can't be released"
+  stet release -v > log 2>&1 || fail "a program with no claims can't be released"
   grep -q 'not proved here' log || fail "a user's release has to prove the package's claims"
 
   # proved.stet shows that these can't fail, but a user's release still reports them.
@@ -58,6 +59,11 @@ printf '%s\n' '[1.5, NaN, 3.5] 2.5' '[2.5, NaN] 2.5' '[0, 2] 2 [1, 2]' | cmp -s 
 readme_program() {
   sed -n "/^...stet file=$1.stet/,/^}/p" "$package/README.md" | sed 1d > src/main.stet
 }
+
+readme_program scores
+release 28
+out/main > log
+printf '%s\n' '[10, 20]' '[10, 25, 30]' '[1, 2]' | cmp -s - log || fail "the scores are wrong"
 
 readme_program live_viewer
 release 28

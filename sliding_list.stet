@@ -19,10 +19,10 @@ pub fn SlidingList.size(self) -> Size { @buffer.size - @start }
 // How many items it holds, counting the dropped ones. Only tests use this.
 pub fn SlidingList.footprint(self) -> Size { @buffer.size }
 
-pub fn SlidingList.push(edit self, row: Item) {
-  claim identical(@all(), (old self).all() + [row])
+pub fn SlidingList.push(edit self, item: Item) {
+  claim identical(@all(), (old self).all() + [item])
 
-  @buffer.push(row)
+  @buffer.push(item)
 }
 
 // Replaces the items from `first` up to `end` with others. If that leaves a gap, it's closed from
